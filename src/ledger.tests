@@ -1,0 +1,54 @@
+// Makes a ledger with a box in each of these places on the way to the truck. The hallway has to
+// have space for each box as it passes through.
+fn ledger_with(places: [Place], capacity: Capacity) -> Ledger {
+  var ledger = Ledger.new(places.size, capacity)
+  for box, place in places {
+    for step in [Place.packing, :staged, :carried, :at_curb, :loading, :loaded] {
+      if ledger.place(box) != place { expect ledger.move(box, step) }
+    }
+  }
+
+  ledger
+}
+
+test "a full hallway takes no more until a box leaves" {
+  var ledger = ledger_with([:staged, :staged, :packing], 2)
+  expect not ledger.move(2, :staged)
+  expect ledger.move(0, :carried)
+  expect ledger.move(2, :staged)
+}
+
+test "a box can't skip a step" {
+  var ledger = ledger_with([:staged], 1)
+  expect not ledger.move(0, :loaded)
+  expect ledger.place(0) == :staged
+}
+
+test "a canceled box's fate depends on where it is" {
+  var ledger =
+    ledger_with([:loaded, :loading, :at_curb, :carried, :staged, :packing, :unpacked, :staged], 2)
+  ledger.cancel(0, 7)
+  expect ledger.boxes.places == [
+    :loaded,
+    :recalled_at_curb,
+    :recalled_at_curb,
+    :recalled_in_transit,
+    :recalled_in_hallway,
+    :kept,
+    :kept,
+    :staged,
+  ]
+  expect not ledger.move(1, :loaded)
+}
+
+test "a returning box needs space, and gets it before a packer does" {
+  var ledger = ledger_with([:at_curb, :staged, :packing], 1)
+  ledger.cancel(0, 1)
+  expect not ledger.move(0, :returning)
+  expect ledger.move(1, :carried)
+  expect not ledger.move(2, :staged)
+  expect ledger.move(0, :returning)
+  expect not ledger.move(2, :staged)
+  expect ledger.move(0, :returned)
+  expect ledger.move(2, :staged)
+}
