@@ -3,26 +3,26 @@ import ./whereabouts { Place }
 
 // The steps that the crew can take with a box.
 pub table is_step(from: Place, to: Place) -> Bool {
-  :unpacked | :packing => true
-  :packing | :staged or :stuck_staging => true
-  :staged | :carried => true
-  :carried | :at_curb or :stuck_carrying => true
-  :at_curb | :loading => true
-  :loading | :loaded or :stuck_loading => true
-  :recalled_in_hallway | :returning => true
+  :unpacked            | :packing                        => true
+  :packing             | :staged or :stuck_staging       => true
+  :staged              | :carried                        => true
+  :carried             | :at_curb or :stuck_carrying     => true
+  :at_curb             | :loading                        => true
+  :loading             | :loaded or :stuck_loading       => true
+  :recalled_in_hallway | :returning                      => true
   :recalled_in_transit | :returning or :recalled_at_curb => true
-  :recalled_at_curb | :returning => true
-  :returning | :returned or :stuck_returning => true
-  _ | _ => false
+  :recalled_at_curb    | :returning                      => true
+  :returning           | :returned or :stuck_returning   => true
+  _                    | _                               => false
 }
 
 // What becomes of a box at the moment that its room is canceled.
 pub table after_cancel(place: Place) -> Place {
   :unpacked or :packing => :kept
-  :staged => :recalled_in_hallway
-  :carried => :recalled_in_transit
-  :at_curb or :loading => :recalled_at_curb
-  _ => place
+  :staged               => :recalled_in_hallway
+  :carried              => :recalled_in_transit
+  :at_curb or :loading  => :recalled_at_curb
+  _                     => place
 }
 
 pub fn is_in_hallway(place: Place) -> Bool { place is :staged | :recalled_in_hallway | :returning }
@@ -59,6 +59,7 @@ pub proof fn every_route_ends(from: Place, to: Place) {
   claim if from != to and (is_step(from, to) or to == after_cancel(from)) {
     0 <= changes_left(to) < changes_left(from)
   }
+
   claim is_settled(from) == not Place.all.any(next => is_step(from, next))
 }
 
