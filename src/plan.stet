@@ -1,0 +1,72 @@
+// Reads the crew chief's plan. README.md describes the format.
+import ./house { House }
+import ./jobs { Role }
+import ./words { Count, Mistake, Span }
+
+pub data Plan {
+  house: House,
+  packers: Count,
+  carriers: Count,
+  loaders: Count,
+  hallway: Count,
+  pack_time: Span = 2m,
+  carry_time: Span = 1m,
+  load_time: Span = 30s,
+}
+
+// `line` is none if the plan as a whole is at fault.
+pub data BadPlan { line: Int?, message: Text }
+
+const byte_order_mark = "\u{feff}"
+const required_settings: List<Text> = ["packers", "carriers", "loaders", "hallway"]
+
+pub fn Plan.crew_size(self, role: Role) -> Count {
+  match role {
+    :packer => @packers
+    :carrier => @carriers
+    :loader => @loaders
+  }
+}
+
+pub fn parse(input: [u8]) -> Plan {
+  // These four numbers never survive, since the plan has to give each of them.
+  var plan = Plan { house: House.new(), packers: 1, carriers: 1, loaders: 1, hallway: 1 }
+  var given = Set<Text>()
+  text = input.strip_prefix(byte_order_mark) else input
+  for index, line in text.split('\n').list() {
+    plan.read_line(words.split(line), edit given) catch mistake {
+      fail BadPlan { line: index + 1, message: mistake.message }
+    }
+  }
+
+  if required_settings.first_where(setting => not given.has(setting)) is some(missing) {
+    fail BadPlan { line: none, message: "the plan needs a line such as '{missing} 2'" }
+  }
+
+  plan
+}
+
+fn Plan.read_line(edit self, line: [Text], edit given: Set<Text>) {
+  match line {
+    [] => {}
+    ["room", name, ..] => @house.add_room(name, line[2..])
+    [setting, value] => {
+      @set(setting, value)
+      if not given.add(setting) { fail Mistake { message: "'{setting}' is set twice" } }
+    }
+    else => fail Mistake { message: "expected 'room NAME BOX...' or a setting and its value" }
+  }
+}
+
+fn Plan.set(edit self, setting: Str, value: Str) {
+  match setting {
+    "packers" => @packers = words.count(value)
+    "carriers" => @carriers = words.count(value)
+    "loaders" => @loaders = words.count(value)
+    "hallway" => @hallway = words.count(value)
+    "pack" => @pack_time = words.span(value)
+    "carry" => @carry_time = words.span(value)
+    "load" => @load_time = words.span(value)
+    else => fail Mistake { message: "there's no setting called '{setting}'" }
+  }
+}

@@ -1,0 +1,41 @@
+import ./house { Room }
+
+const crew = "packers 3\ncarriers 2\nloaders 1\nhallway 4\n"
+
+// Returns why the plan is refused if these lines follow the crew's.
+fn refusal(lines: Str) -> Text {
+  _ = parse("{crew}{lines}") catch bad { return "{bad.line else 0}: {bad.message}" }
+  "accepted"
+}
+
+test "a plan gives the crew, the times and the rooms" {
+  plan = parse("\u{feff}{crew}\r\n# Upstairs\nroom den tv books  # heavy\r\nroom hall\ncarry 1m30s")
+  expect Role.all.map(role => plan.crew_size(role)) == [3, 2, 1]
+  expect plan.hallway == 4
+  expect (plan.pack_time, plan.carry_time, plan.load_time) == (2m, 90s, 30s)
+  expect plan.house.box_names == ["den/tv", "den/books"]
+  expect plan.house.rooms.values()
+    == [Room { name: "den", first: 0, end: 2 }, Room { name: "hall", first: 2, end: 2 }]
+}
+
+test "the crew sizes and the hallway have to be given" {
+  setting = each("packers", "carriers", "loaders", "hallway")
+  lines = crew.lines().filter(line => not line.starts_with(setting)).join("\n")
+  expect parse(lines) fails BadPlan { line: none, .. }
+}
+
+test refusal {
+  "room a x\nroom b x" => "accepted"
+  "room a x\nroom a y" => "6: the room 'a' is listed twice"
+  "room a x x"         => "5: the box 'a/x' is listed twice"
+  "room a/b x"         => "5: the name 'a/b' has a slash or a control character"
+  "room a \u{1b}"      => "5: the name '\u{1b}' has a slash or a control character"
+  "room"               => "5: expected 'room NAME BOX...' or a setting and its value"
+  "hallway 2"          => "5: 'hallway' is set twice"
+  "hallway 0"          => "5: expected a whole number from 1 up, but got '0'"
+  "pack -1s"           => "5: expected a time such as 45s or 1h30m, but got '-1s'"
+  "pack 5"             => "5: expected a time such as 45s or 1h30m, but got '5'"
+  "drivers 2"          => "5: there's no setting called 'drivers'"
+}
+
+expect parse([0xff]) fails BadPlan { line: 1, .. }

@@ -1,0 +1,33 @@
+// Reads the words on a line of input.
+import time
+
+// What's wrong with a line, in words for the person who wrote it.
+pub data Mistake { message: Text }
+
+pub type Count = Int where it >= 1
+pub type Span = Duration where it >= 0s
+
+// Splits a line into words, and drops its comment, which runs from a # to the end.
+pub fn split(line: [u8]) -> List<Text> {
+  text = line.utf8() else fail Mistake { message: "the line isn't UTF-8" }
+  text.cut('#').0.words().map(word => copy word)
+}
+
+pub fn count(word: Str) -> Count {
+  if word.to_int() is some(number) and number >= 1 { return number }
+  fail Mistake { message: "expected a whole number from 1 up, but got '{word}'" }
+}
+
+pub fn span(word: Str) -> Span {
+  if time.parse_duration(word) is some(duration) and duration >= 0s { return duration }
+  fail Mistake { message: "expected a time such as 45s or 1h30m, but got '{word}'" }
+}
+
+// Names are printed, and a box is written as ROOM/BOX.
+pub fn name(word: Str) -> Text {
+  if word.chars.any(char => char == '/' or char.is_unsafe_to_print()) {
+    fail Mistake { message: "the name '{word}' has a slash or a control character" }
+  }
+
+  word
+}
