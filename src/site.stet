@@ -1,0 +1,128 @@
+// The state that the workers' tasks share: the ledger, the simulated clock and who's waiting.
+//
+// A worker does everything that takes time by waiting here. Once all of them are waiting, the
+// timekeeper gives one a turn, or moves the clock on if nobody can act yet. That's why a move of
+// hours runs at once, and why its result doesn't depend on how the tasks are scheduled.
+import tasks
+import ./jobs { Job, Role }
+import ./ledger { Ledger }
+import ./whereabouts { BoxId, Place }
+
+// `id` is the worker's position in the whole crew, and `number` counts from 1 within the role.
+pub data Worker { id: Size, role: Role, number: Int }
+
+// What a worker is doing while it waits, which decides what can end the wait early.
+pub type Activity =
+  | idle                     // until there's a job
+  | working(BoxId, Place)    // until the box is no longer in that place
+  | waiting_for_space(BoxId) // until the box can be staged, or is no longer being packed
+
+data Wait { activity: Activity, since: Duration, until: Duration? }
+
+// Unwinds a worker's task when the move is over.
+pub data Dismissed {}
+
+const turn_given = tasks.Notify.new()
+const crew_waiting = tasks.Notify.new()
+
+pub shared port Site = SiteState {
+  now,
+  place,
+  is_finished,
+  snapshot,
+  take_job,
+  move,
+  begin_wait,
+  is_waiting,
+  is_crew_waiting,
+  give_turn,
+  next_deadline,
+  advance,
+}
+
+pub type SiteState {
+  ledger: Ledger,
+  crew: List<Worker>,
+  clock: Duration = 0s,
+  waits: List<Wait?>,  // by the worker's id
+  active_count: Size,  // how many of those are none
+}
+
+pub fn SiteState.new(take ledger: Ledger, take crew: List<Worker>) -> SiteState {
+  size = crew.size
+  SiteState { ledger, crew, waits: List<Wait?>.filled(size, none), active_count: size }
+}
+
+// Returns when the activity ends, or when the clock reaches `until`.
+pub fn Worker.wait(self, activity: Activity, until: Duration? = none) {
+  Site.begin_wait(self, activity, until)
+  if not turn_given.derive(@id).wait_until(() => not Site.is_waiting(self)) { fail Dismissed {} }
+}
+
+// Returns once every worker is waiting, or false if this task is canceled.
+pub fn wait_for_crew() -> Bool {
+  crew_waiting.wait_until(() => Site.is_crew_waiting()) and tasks.may_wait()
+}
+
+fn SiteState.now(self) -> Duration { @clock }
+
+fn SiteState.place(self, box: BoxId) -> Place { @ledger.place(box) }
+
+fn SiteState.is_finished(self) -> Bool { @ledger.is_finished() }
+
+fn SiteState.snapshot(self) -> Ledger { @ledger }
+
+fn SiteState.take_job(edit self, worker: Worker) -> Job? {
+  job = try jobs.next_job(@ledger, worker.role)
+  if not @move(worker, job.box, job.kind.held) { panic("a job that's offered can begin") }
+  job
+}
+
+fn SiteState.move(edit self, _worker: Worker, box: BoxId, to: Place) -> Bool {
+  @ledger.move(box, to)
+}
+
+fn SiteState.begin_wait(edit self, worker: Worker, activity: Activity, until: Duration?) {
+  @waits[worker.id] = Wait { activity, since: @clock, until }
+  @active_count -= 1
+  if @active_count == 0 { crew_waiting.wake_all() }
+}
+
+fn SiteState.is_waiting(self, worker: Worker) -> Bool { @waits[worker.id] is not none }
+
+fn SiteState.is_crew_waiting(self) -> Bool { @active_count == 0 }
+
+fn SiteState.is_over(self, worker: Worker, wait: Wait) -> Bool {
+  if wait.until is some(until) and until <= @clock { return true }
+
+  match wait.activity {
+    :idle => jobs.next_job(@ledger, worker.role) is not none
+    :working(box, held) => @place(box) != held
+    :waiting_for_space(box) => @place(box) != :packing or @ledger.can_move(box, :staged)
+  }
+}
+
+// Wakes the worker who has waited longest of those who can act. Returns false if nobody can.
+fn SiteState.give_turn(edit self) -> Bool {
+  var chosen: Size? = none, chosen_since = forever
+  for id, slot in @waits {
+    if slot is some(wait) and wait.since < chosen_since and @is_over(@crew[id], wait) {
+      chosen = id
+      chosen_since = wait.since
+    }
+  }
+
+  id = chosen else return false
+  @waits[id] = none
+  @active_count += 1
+  turn_given.derive(id).wake_all()
+  true
+}
+
+fn SiteState.next_deadline(self) -> Duration? { @waits.filter_map(wait => wait?.until).min() }
+
+fn SiteState.advance(edit self, to: Duration) {
+  require @clock <= to
+
+  @clock = to
+}
