@@ -6,18 +6,27 @@ import ./words { Mistake }
 pub data Room { name: Text, first: BoxId, end: BoxId } where first <= end
 
 // A box's name is ROOM/BOX.
-pub type House { pub readonly rooms: Map<Text, Room>, boxes: Map<Text, BoxId>, pub readonly box_names: List<Text> }
+pub type House {
+  pub readonly rooms: Map<Text, Room>,
+  boxes: Map<Text, BoxId>,
+  pub readonly box_names: List<Text>,
+}
 
 pub fn House.new() -> House { House { rooms: Map(), boxes: Map(), box_names: [] } }
 
 pub fn House.add_room(edit self, name: Str, boxes: [Text]) {
   room = words.name(name)
-  if @rooms.has(room) { fail Mistake { message: "the room '{room}' is listed twice" } }
+  if @rooms.has(room) {
+    fail Mistake { message: "the room '{room}' is listed twice" }
+  }
 
   first = @box_names.size
   for box in boxes {
     box_name = "{room}/{words.name(box)}"
-    if @boxes.has(box_name) { fail Mistake { message: "the box '{box_name}' is listed twice" } }
+    if @boxes.has(box_name) {
+      fail Mistake { message: "the box '{box_name}' is listed twice" }
+    }
+
     @boxes[box_name] = @box_names.size
     @box_names.push(box_name)
   }

@@ -13,9 +13,9 @@ pub data Worker { id: Size, role: Role, number: Int }
 
 // What a worker is doing while it waits, which decides what can end the wait early.
 pub type Activity =
-  | idle                     // until there's a job
-  | working(BoxId, Place)    // until the box is no longer in that place
-  | waiting_for_space(BoxId) // until the box can be staged, or is no longer being packed
+  | idle                      // until there's a job
+  | working(BoxId, Place)     // until the box is no longer in that place
+  | waiting_for_space(BoxId)  // until the box can be staged, or is no longer being packed
 
 data Wait { activity: Activity, since: Duration, until: Duration? }
 

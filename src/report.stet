@@ -1,0 +1,82 @@
+// Words the outcome of a move for the crew chief.
+import ./house { House, Room }
+import ./route { is_settled, is_stuck }
+import ./simulation { Outcome }
+import ./whereabouts { BoxId, Place }
+
+// Writes a simulated time as H:MM:SS.
+pub fn clock_time(time: Duration) -> Text {
+  seconds = time.seconds()
+  "{seconds / 3600}:{(seconds / 60 % 60).zero_pad(2)}:{(seconds % 60).zero_pad(2)}"
+}
+
+pub table describe(place: Place) -> Str {
+  :unpacked            => "in its room, not packed yet"
+  :packing             => "in its room, with a packer"
+  :staged              => "in the hallway"
+  :carried             => "on the way to the curb"
+  :at_curb             => "at the curb"
+  :loading             => "being loaded"
+  :loaded              => "on the truck"
+  :kept                => "never left its room"
+  :recalled_in_hallway => "in the hallway, waiting to go back"
+  :recalled_in_transit => "on the way to the curb, waiting to turn back"
+  :recalled_at_curb    => "at the curb, waiting to go back"
+  :returning           => "in the hallway, going back"
+  :returned            => "back in its room"
+  :stuck_staging       => "stuck in its room, couldn't be staged"
+  :stuck_carrying      => "stuck at the curb, couldn't be handed over"
+  :stuck_loading       => "stuck at the curb, couldn't be loaded"
+  :stuck_returning     => "stuck at the curb, couldn't be returned"
+}
+
+pub fn text(house: House, outcome: Outcome) -> Text {
+  var report = "{headline(outcome)}\n"
+  for _, room in house.rooms { report.add("\n{room_section(house, room, outcome)}") }
+  report
+}
+
+fn headline(outcome: Outcome) -> Text {
+  places = outcome.ledger.boxes.places
+  counts = [
+    (places.count(place => place == :loaded), loaded_label(outcome)),
+    (places.count(place => place is :kept | :returned), "left at home"),
+    (places.count(is_stuck), "stuck"),
+    (places.count(place => not is_settled(place)), "unfinished"),
+  ]
+
+  ending = if outcome.ending == :finished { "Finished" } else { "Halted" }
+  var line = "{ending} at {clock_time(outcome.time)} with {places.size.with_noun("box", "boxes")}"
+  parts = counts.filter(((count, _)) => count > 0).map(((count, label)) => "{count} {label}")
+  if not parts.is_empty() { line.add(": {parts.join(", ")}") }
+  "{line}."
+}
+
+// The truck leaves for the destination when the move is finished.
+fn loaded_label(outcome: Outcome) -> Text {
+  if outcome.ending == :finished { "delivered" } else { describe(:loaded) }
+}
+
+// Lists each of the room's boxes once, under where it is.
+fn room_section(house: House, room: Room, outcome: Outcome) -> Text {
+  var groups = Map<Text, List<Text>>()
+  for box in room.first..room.end {
+    short_name = house.box_names[box][room.name.size + 1..]
+    groups.get_or_insert(location(outcome, box), []).push(short_name)
+  }
+
+  var section = "{room.name}\n"
+  for label, names in groups { section.add("  {label}: {names.join(" ")}\n") }
+  section
+}
+
+fn location(outcome: Outcome, box: BoxId) -> Text {
+  place = outcome.ledger.place(box)
+  if place == :loaded { loaded_label(outcome) } else { describe(place) }
+}
+
+test clock_time {
+  0s    => "0:00:00"
+  61.9s => "0:01:01"
+  100h  => "100:00:00"
+}
