@@ -38,8 +38,22 @@ fn pack(worker: Worker, plan: Plan, box: BoxId) {
 }
 
 fn carry(worker: Worker, plan: Plan, box: BoxId) {
+  arrival = Site.now() + plan.carry_time
   spend(worker, plan.carry_time, box, :carried)
   _ = Site.move(worker, box, :at_curb)
+  if Site.place(box) == :recalled_in_transit { turn_back(worker, plan, box, arrival) }
+}
+
+// The room was canceled on the way out. The carrier turns back as soon as the hallway has space,
+// but never stands waiting for it, since it may take this carrier to make some. If there's none by
+// the time of `arrival` at the curb, the box is left there to be fetched later.
+fn turn_back(worker: Worker, plan: Plan, box: BoxId, arrival: Duration) {
+  worker.wait(:turning_back(box), until: arrival)
+  if Site.move(worker, box, :returning) {
+    take_back(worker, plan, box)
+  } else if not Site.move(worker, box, :recalled_at_curb) {
+    panic("the curb always has space")
+  }
 }
 
 fn load(worker: Worker, plan: Plan, box: BoxId) {

@@ -33,3 +33,7 @@ pub fn House.add_room(edit self, name: Str, boxes: [Text]) {
 
   @rooms[room] = Room { name: room, first, end: @box_names.size }
 }
+
+pub fn House.room(self, name: Str) -> Room {
+  @rooms.get(name) else fail Mistake { message: "the room '{name}' hasn't been listed" }
+}

@@ -4,7 +4,8 @@ import io
 import system
 import ./plan as plans { Plan }
 import ./report
-import ./simulation
+import ./route { is_stuck }
+import ./simulation { Outcome }
 
 // Simulates a moving crew, and reports where every box ends up.
 data Options { plan: cli.File }
@@ -22,6 +23,13 @@ fn read_plan(file: cli.File) -> Plan {
   }
 }
 
+fn exit_code(outcome: Outcome) -> u8 {
+  match outcome.ending {
+    :finished => if outcome.ledger.boxes.places.any(is_stuck) { 1 } else { 0 }
+    :halted => 3
+  }
+}
+
 fn run(options: Options) -> u8 {
   plan = read_plan(options.plan)
   outcome = simulation.run(plan) catch simulation.TooLong(_) {
@@ -29,7 +37,7 @@ fn run(options: Options) -> u8 {
   }
 
   Console.print(report.text(plan.house, outcome).trim_end())
-  0
+  exit_code(outcome)
 }
 
 fn main() -> u8 {

@@ -58,3 +58,22 @@ test "a missing plan is reported, and there's help" with scenarios {
     expect run_command("--help").stdout.contains("usage")
   })
 }
+
+test "a halted move reports where every box is" with scenarios {
+  expected = """
+    Halted at 0:00:38 with 4 boxes: 1 on the truck, 1 left at home, 2 unfinished.
+
+    den
+      on the truck: tv
+      being loaded: books
+
+    attic
+      in the hallway, going back: trunk
+      never left its room: lamp
+
+    """
+
+  with_plan("{small_move}at 35s cancel attic\nat 38s halt", () => {
+    expect run_command("plan") == CommandResult { exit_code: 3, stdout: expected }
+  })
+}

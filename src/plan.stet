@@ -1,4 +1,5 @@
 // Reads the crew chief's plan. README.md describes the format.
+import ./commands { Event }
 import ./house { House }
 import ./jobs { Role }
 import ./words { Count, Mistake, Span }
@@ -12,6 +13,7 @@ pub data Plan {
   pack_time: Span = 2m,
   carry_time: Span = 1m,
   load_time: Span = 30s,
+  events: List<Event> = [],  // in order of time
 }
 
 // `line` is none if the plan as a whole is at fault.
@@ -43,6 +45,7 @@ pub fn parse(input: [u8]) -> Plan {
     fail BadPlan { line: none, message: "the plan needs a line such as '{missing} 2'" }
   }
 
+  plan.events.sort_by(event => event.at)
   plan
 }
 
@@ -50,11 +53,13 @@ fn Plan.read_line(edit self, line: [Text], edit given: Set<Text>) {
   match line {
     [] => {}
     ["room", name, ..] => @house.add_room(name, line[2..])
+    ["at", time, ..] =>
+      @events.push(Event { at: words.span(time), command: commands.parse(@house, line[2..]) })
     [setting, value] => {
       @set(setting, value)
       if not given.add(setting) { fail Mistake { message: "'{setting}' is set twice" } }
     }
-    else => fail Mistake { message: "expected 'room NAME BOX...' or a setting and its value" }
+    else => fail Mistake { message: "expected 'room NAME BOX...', 'at TIME ...' or a setting" }
   }
 }
 

@@ -1,5 +1,6 @@
 // Runs a move: a task for each worker, and a timekeeper beside them.
 import tasks
+import ./commands { Event }
 import ./crew
 import ./ledger { Ledger }
 import ./plan { Plan }
@@ -18,7 +19,7 @@ pub fn run(plan: Plan) -> Outcome {
   ledger = Ledger.new(plan.house.box_names.size, plan.hallway)
   with Site = SiteState.new(ledger, workers) {
     ending = tasks.cancel_when(
-      keep_time,
+      () => keep_time(plan.events),
       () => tasks.each_index(
         workers.size,
         id => crew.work(workers[id], plan),
@@ -29,15 +30,30 @@ pub fn run(plan: Plan) -> Outcome {
   }
 }
 
-fn keep_time() -> Ending {
+// An event takes effect before anything that the crew does at the same time.
+fn keep_time(events: [Event]) -> Ending {
+  var upcoming = events
   while site.wait_for_crew() {
     if Site.is_finished() { return :finished }
-    if Site.give_turn() { continue }
 
-    next = Site.next_deadline() else panic("the crew is jammed")
-    if next >= forever { fail TooLong {} }
-    Site.advance(next)
+    if upcoming.first() is some(event) and event.at <= Site.now() {
+      upcoming = upcoming[1..]
+      match event.command {
+        :cancel(room) => Site.cancel(room)
+        :halt => return :halted
+      }
+    } else if not Site.give_turn() {
+      Site.advance(next_time(upcoming))
+    }
   }
 
   :halted
+}
+
+// Returns the next time at which anything can happen.
+fn next_time(upcoming: [Event]) -> Duration {
+  deadline = Site.next_deadline() else panic("the crew is jammed")
+  next = if upcoming.first() is some(event) { min(event.at, deadline) } else { deadline }
+  if next >= forever { fail TooLong {} }
+  next
 }

@@ -1,4 +1,5 @@
 import ./plan as plans
+import ./whereabouts { Place }
 
 // Runs a plan whose lines are separated by semicolons.
 fn move(lines: Str) -> Outcome { run(plans.parse(lines.replace(";", "\n"))) }
@@ -37,4 +38,54 @@ test "a crew can be far larger than the move" {
 test "a move that outlasts the clock is refused" {
   crew = "packers 1; carriers 1; loaders 1; hallway 1"
   expect move("{crew}; pack 20000y; room den a b") fails TooLong {}
+}
+
+fn Outcome.places(self) -> List<Place> { @ledger.boxes.places }
+
+// At 45s, this has a box in every place on the way to the truck.
+const pipeline = """
+  packers 1; carriers 1; loaders 1; hallway 1; pack 3s; carry 8s; load 19s
+  room den a b c d e f g h i
+  """
+
+test "a halt leaves every box where it is" {
+  outcome = move("{pipeline}; at 45s halt")
+  expect outcome.ending == :halted and outcome.time == 45s
+  expect outcome.places()
+    == [:loaded, :loading, :at_curb, :at_curb, :at_curb, :carried, :staged, :packing, :unpacked]
+}
+
+test "a cancel sends back everything that has left the room and isn't loaded" {
+  outcome = move("{pipeline}; at 45s cancel den")
+  expect outcome.ending == :finished
+  expect outcome.places() == [Place.loaded] + List.filled(6, Place.returned) + [:kept, :kept]
+}
+
+test "a cancel leaves the other rooms alone, and a second one changes nothing" {
+  outcome =
+    move("{one_each}; hallway 1; room a x; room b x; room c x; at 25s cancel b; at 26s cancel b")
+  expect outcome.places() == [:loaded, :returned, :loaded]
+}
+
+test "a cancel wins a tie with a handoff" {
+  expect move("{one_each}; hallway 1; room den a; at 30s cancel den").places() == [:returned]
+  expect move("{one_each}; hallway 1; room den a; at 31s cancel den").places() == [:loaded]
+  expect move("{one_each}; hallway 1; room den a; at 0s cancel den").places() == [:kept]
+}
+
+test "a carrier turns back at once if the hallway has space" {
+  outcome = move("{one_each}; hallway 1; room den a; at 12s cancel den")
+  expect outcome.places() == [:returned] and outcome.time == 22s
+}
+
+test "the only carrier isn't jammed by a full hallway" {
+  lines = """
+    packers 2; carriers 1; loaders 1; hallway 1; pack 1s; carry 10s; load 1s
+    room den a; room attic b c d; at 5s cancel den
+    """
+
+  // The carrier has left a at the curb, and is making space by taking b out.
+  expect move("{lines}; at 12s halt").places() == [:recalled_at_curb, :carried, :packing, :packing]
+  expect move("{lines}; at 22s halt").places() == [:returning, :loading, :packing, :packing]
+  expect move(lines).places() == [:returned, :loaded, :loaded, :loaded]
 }

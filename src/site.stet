@@ -4,6 +4,7 @@
 // timekeeper gives one a turn, or moves the clock on if nobody can act yet. That's why a move of
 // hours runs at once, and why its result doesn't depend on how the tasks are scheduled.
 import tasks
+import ./house { Room }
 import ./jobs { Job, Role }
 import ./ledger { Ledger }
 import ./whereabouts { BoxId, Place }
@@ -16,6 +17,7 @@ pub type Activity =
   | idle                      // until there's a job
   | working(BoxId, Place)     // until the box is no longer in that place
   | waiting_for_space(BoxId)  // until the box can be staged, or is no longer being packed
+  | turning_back(BoxId)       // until the hallway has space for the box
 
 data Wait { activity: Activity, since: Duration, until: Duration? }
 
@@ -32,6 +34,7 @@ pub shared port Site = SiteState {
   snapshot,
   take_job,
   move,
+  cancel,
   begin_wait,
   is_waiting,
   is_crew_waiting,
@@ -82,6 +85,8 @@ fn SiteState.move(edit self, _worker: Worker, box: BoxId, to: Place) -> Bool {
   @ledger.move(box, to)
 }
 
+fn SiteState.cancel(edit self, room: Room) { @ledger.cancel(room.first, room.end) }
+
 fn SiteState.begin_wait(edit self, worker: Worker, activity: Activity, until: Duration?) {
   @waits[worker.id] = Wait { activity, since: @clock, until }
   @active_count -= 1
@@ -99,6 +104,7 @@ fn SiteState.is_over(self, worker: Worker, wait: Wait) -> Bool {
     :idle => jobs.next_job(@ledger, worker.role) is not none
     :working(box, held) => @place(box) != held
     :waiting_for_space(box) => @place(box) != :packing or @ledger.can_move(box, :staged)
+    :turning_back(box) => @ledger.can_move(box, :returning)
   }
 }
 
