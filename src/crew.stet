@@ -2,6 +2,7 @@
 import ./jobs { Role }
 import ./plan { Plan }
 import ./site { Site, Worker }
+import ./stalls { Handoff }
 import ./whereabouts { BoxId, Place }
 
 // Lists the workers that get a task. A role can never hold more boxes than there are, so any
@@ -33,14 +34,13 @@ pub fn work(worker: Worker, plan: Plan) {
 
 fn pack(worker: Worker, plan: Plan, box: BoxId) {
   spend(worker, plan.pack_time, box, :packing)
-  worker.wait(:waiting_for_space(box))
-  _ = Site.move(worker, box, :staged)
+  hand_off(worker, plan, box, :stage)
 }
 
 fn carry(worker: Worker, plan: Plan, box: BoxId) {
   arrival = Site.now() + plan.carry_time
   spend(worker, plan.carry_time, box, :carried)
-  _ = Site.move(worker, box, :at_curb)
+  hand_off(worker, plan, box, :carry)
   if Site.place(box) == :recalled_in_transit { turn_back(worker, plan, box, arrival) }
 }
 
@@ -49,24 +49,56 @@ fn carry(worker: Worker, plan: Plan, box: BoxId) {
 // the time of `arrival` at the curb, the box is left there to be fetched later.
 fn turn_back(worker: Worker, plan: Plan, box: BoxId, arrival: Duration) {
   worker.wait(:turning_back(box), until: arrival)
-  if Site.move(worker, box, :returning) {
+  if Site.can_move(box, :returning) {
+    Site.move(worker, box, :returning)
     take_back(worker, plan, box)
-  } else if not Site.move(worker, box, :recalled_at_curb) {
-    panic("the curb always has space")
+  } else {
+    Site.move(worker, box, :recalled_at_curb)
   }
 }
 
 fn load(worker: Worker, plan: Plan, box: BoxId) {
   spend(worker, plan.load_time, box, :loading)
-  _ = Site.move(worker, box, :loaded)
+  hand_off(worker, plan, box, :load)
 }
 
 fn take_back(worker: Worker, plan: Plan, box: BoxId) {
   spend(worker, plan.carry_time, box, :returning)
-  _ = Site.move(worker, box, :returned)
+  hand_off(worker, plan, box, :put_back)
 }
 
 // Works on a box for this long, or until a cancel takes it out of the place where it's `held`.
 fn spend(worker: Worker, time: Duration, box: BoxId, held: Place) {
   worker.wait(:working(box, held), until: Site.now() + time)
+}
+
+// Returns once the box is handed off, set aside as stuck, or recalled by a cancel. Waiting for
+// space doesn't use up a try.
+fn hand_off(worker: Worker, plan: Plan, box: BoxId, handoff: Handoff) {
+  var failed_tries = 0
+  while Site.place(box) == handoff.from {
+    if not Site.can_move(box, handoff.to) {
+      worker.wait(:waiting_for_space(box))
+    } else if not is_stalled(box, handoff) {
+      Site.move(worker, box, handoff.to)
+    } else if times_out(worker, plan.timeout, box, handoff) {
+      failed_tries += 1
+      if failed_tries == plan.tries { Site.move(worker, box, handoff.stuck) }
+    }
+  }
+}
+
+fn is_stalled(box: BoxId, handoff: Handoff) -> Bool {
+  Site.place(box) == handoff.from and Site.now() < Site.stall_end(handoff, box)
+}
+
+// Waits for a stall to end, and returns true if the timeout passes first. The stall may be extended
+// meanwhile, which doesn't restart the timeout.
+fn times_out(worker: Worker, timeout: Duration, box: BoxId, handoff: Handoff) -> Bool {
+  deadline = Site.now() + timeout
+  loop {
+    worker.wait(:stalled(box, handoff.from), until: min(deadline, Site.stall_end(handoff, box)))
+    if not is_stalled(box, handoff) { return false }
+    if Site.now() >= deadline { return true }
+  }
 }

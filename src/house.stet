@@ -37,3 +37,7 @@ pub fn House.add_room(edit self, name: Str, boxes: [Text]) {
 pub fn House.room(self, name: Str) -> Room {
   @rooms.get(name) else fail Mistake { message: "the room '{name}' hasn't been listed" }
 }
+
+pub fn House.box(self, name: Str) -> BoxId {
+  @boxes.get(name) else fail Mistake { message: "the box '{name}' hasn't been listed as ROOM/BOX" }
+}

@@ -77,3 +77,12 @@ test "a halted move reports where every box is" with scenarios {
     expect run_command("plan") == CommandResult { exit_code: 3, stdout: expected }
   })
 }
+
+test "a stuck box is reported, and the exit code is 1" with scenarios {
+  with_plan("{small_move}at 0s stall load den/books forever", () => {
+    run = run_command("plan")
+    expect run.exit_code == 1
+    expect run.stdout.starts_with("Finished at 0:02:30 with 4 boxes: 3 delivered, 1 stuck.\n")
+    expect run.stdout.contains("  stuck at the curb, couldn't be loaded: books\n")
+  })
+}

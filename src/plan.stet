@@ -13,6 +13,8 @@ pub data Plan {
   pack_time: Span = 2m,
   carry_time: Span = 1m,
   load_time: Span = 30s,
+  timeout: Span = 30s,  // for each try at a handoff
+  tries: Count = 3,
   events: List<Event> = [],  // in order of time
 }
 
@@ -72,6 +74,8 @@ fn Plan.set(edit self, setting: Str, value: Str) {
     "pack" => @pack_time = words.span(value)
     "carry" => @carry_time = words.span(value)
     "load" => @load_time = words.span(value)
+    "timeout" => @timeout = words.span(value)
+    "tries" => @tries = words.count(value)
     else => fail Mistake { message: "there's no setting called '{setting}'" }
   }
 }

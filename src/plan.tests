@@ -34,19 +34,22 @@ test "events are put in order of time, and ties keep the plan's order" {
 }
 
 test refusal {
-  "room a x\nroom b x" => "accepted"
-  "room a x\nroom a y" => "6: the room 'a' is listed twice"
-  "room a x x"         => "5: the box 'a/x' is listed twice"
-  "room a/b x"         => "5: the name 'a/b' has a slash or a control character"
-  "room a \u{1b}"      => "5: the name '\u{1b}' has a slash or a control character"
-  "room"               => "5: expected 'room NAME BOX...', 'at TIME ...' or a setting"
-  "hallway 2"          => "5: 'hallway' is set twice"
-  "hallway 0"          => "5: expected a whole number from 1 up, but got '0'"
-  "pack -1s"           => "5: expected a time such as 45s or 1h30m, but got '-1s'"
-  "pack 5"             => "5: expected a time such as 45s or 1h30m, but got '5'"
-  "at 1m cancel den"   => "5: the room 'den' hasn't been listed"
-  "at 1m"              => "5: expected 'cancel ROOM' or 'halt'"
-  "drivers 2"          => "5: there's no setting called 'drivers'"
+  "room a x\nroom b x"     => "accepted"
+  "room a x\nroom a y"     => "6: the room 'a' is listed twice"
+  "room a x x"             => "5: the box 'a/x' is listed twice"
+  "room a/b x"             => "5: the name 'a/b' has a slash or a control character"
+  "room a \u{1b}"          => "5: the name '\u{1b}' has a slash or a control character"
+  "room"                   => "5: expected 'room NAME BOX...', 'at TIME ...' or a setting"
+  "hallway 2"              => "5: 'hallway' is set twice"
+  "hallway 0"              => "5: expected a whole number from 1 up, but got '0'"
+  "pack -1s"               => "5: expected a time such as 45s or 1h30m, but got '-1s'"
+  "pack 5"                 => "5: expected a time such as 45s or 1h30m, but got '5'"
+  "at 1m cancel den"       => "5: the room 'den' hasn't been listed"
+  "at 1m"                  => "5: expected 'cancel ROOM', 'stall HANDOFF [ROOM/BOX] TIME' or 'halt'"
+  "at 1m stall lift 1s"    => "5: expected stage, carry, load or return, but got 'lift'"
+  "at 1m stall load tv 1s" => "5: the box 'tv' hasn't been listed as ROOM/BOX"
+  "tries 0"                => "5: expected a whole number from 1 up, but got '0'"
+  "drivers 2"              => "5: there's no setting called 'drivers'"
 }
 
 expect parse([0xff]) fails BadPlan { line: 1, .. }

@@ -40,6 +40,7 @@ fn keep_time(events: [Event]) -> Ending {
       upcoming = upcoming[1..]
       match event.command {
         :cancel(room) => Site.cancel(room)
+        :stall(stall) => Site.stall(stall)
         :halt => return :halted
       }
     } else if not Site.give_turn() {

@@ -89,3 +89,43 @@ test "the only carrier isn't jammed by a full hallway" {
   expect move("{lines}; at 22s halt").places() == [:returning, :loading, :packing, :packing]
   expect move(lines).places() == [:returned, :loaded, :loaded, :loaded]
 }
+
+// Undelayed, the box is staged at 10s, reaches the curb at 20s and is loaded at 30s.
+const one_box = "{one_each}; hallway 1; timeout 5s; tries 3; room den a"
+
+// Returns where the box ends up, and when.
+fn fate(events: Str) -> (Place, Duration) {
+  outcome = move("{one_box}; {events}")
+  (outcome.ledger.place(0), outcome.time)
+}
+
+test fate {
+  // A stall only matters while the handoff is being tried.
+  "at 0s stall load 30s"                          => (:loaded, 30s)
+  "at 0s stall load 32s"                          => (:loaded, 32s)
+  "at 0s stall return forever"                    => (:loaded, 30s)
+  // The last try ends at 45s.
+  "at 30s stall load 15s"                         => (:loaded, 45s)
+  "at 30s stall load 16s"                         => (:stuck_loading, 45s)
+  "at 30s stall load 14s; at 43s stall load 1h"   => (:stuck_loading, 45s)
+  "at 0s stall stage forever"                     => (:stuck_staging, 25s)
+  "at 0s stall carry den/a forever"               => (:stuck_carrying, 35s)
+  "at 0s stall return forever; at 12s cancel den" => (:stuck_returning, 37s)
+  // Each handoff has tries of its own.
+  "at 0s stall stage 24s; at 0s stall carry 48s"  => (:loaded, 58s)
+  // A cancel ends the retries.
+  "at 0s stall stage forever; at 12s cancel den"  => (:kept, 12s)
+  "at 0s stall carry forever; at 22s cancel den"  => (:returned, 32s)
+  "at 0s stall load forever; at 45s cancel den"   => (:returned, 55s)
+}
+
+test "a stuck box doesn't hold up the others, and stays stuck if its room is canceled" {
+  events = "at 0s stall load den/a forever; at 50s cancel den"
+  expect move("{one_box}; room attic b c; {events}").places() == [:stuck_loading, :loaded, :loaded]
+}
+
+test "a box that's stuck on its way back frees the hallway" {
+  events = "at 0s stall return forever; at 12s cancel den"
+  expect move("{one_box}; room attic b c; {events}").places()
+    == [:stuck_returning, :loaded, :loaded]
+}

@@ -7,6 +7,7 @@ import tasks
 import ./house { Room }
 import ./jobs { Job, Role }
 import ./ledger { Ledger }
+import ./stalls { Handoff, Stall, Stalls }
 import ./whereabouts { BoxId, Place }
 
 // `id` is the worker's position in the whole crew, and `number` counts from 1 within the role.
@@ -16,6 +17,7 @@ pub data Worker { id: Size, role: Role, number: Int }
 pub type Activity =
   | idle                      // until there's a job
   | working(BoxId, Place)     // until the box is no longer in that place
+  | stalled(BoxId, Place)     // likewise
   | waiting_for_space(BoxId)  // until the box can be staged, or is no longer being packed
   | turning_back(BoxId)       // until the hallway has space for the box
 
@@ -33,8 +35,11 @@ pub shared port Site = SiteState {
   is_finished,
   snapshot,
   take_job,
+  can_move,
   move,
   cancel,
+  stall,
+  stall_end,
   begin_wait,
   is_waiting,
   is_crew_waiting,
@@ -46,6 +51,7 @@ pub shared port Site = SiteState {
 pub type SiteState {
   ledger: Ledger,
   crew: List<Worker>,
+  stalls: Stalls = Stalls.new(),
   clock: Duration = 0s,
   waits: List<Wait?>,  // by the worker's id
   active_count: Size,  // how many of those are none
@@ -77,15 +83,21 @@ fn SiteState.snapshot(self) -> Ledger { @ledger }
 
 fn SiteState.take_job(edit self, worker: Worker) -> Job? {
   job = try jobs.next_job(@ledger, worker.role)
-  if not @move(worker, job.box, job.kind.held) { panic("a job that's offered can begin") }
+  @move(worker, job.box, job.kind.held)
   job
 }
 
-fn SiteState.move(edit self, _worker: Worker, box: BoxId, to: Place) -> Bool {
-  @ledger.move(box, to)
+fn SiteState.can_move(self, box: BoxId, to: Place) -> Bool { @ledger.can_move(box, to) }
+
+fn SiteState.move(edit self, _worker: Worker, box: BoxId, to: Place) {
+  if not @ledger.move(box, to) { panic("a worker only makes a move that's allowed") }
 }
 
 fn SiteState.cancel(edit self, room: Room) { @ledger.cancel(room.first, room.end) }
+
+fn SiteState.stall(edit self, stall: Stall) { @stalls.begin(stall, @clock) }
+
+fn SiteState.stall_end(self, handoff: Handoff, box: BoxId) -> Duration { @stalls.end(handoff, box) }
 
 fn SiteState.begin_wait(edit self, worker: Worker, activity: Activity, until: Duration?) {
   @waits[worker.id] = Wait { activity, since: @clock, until }
@@ -102,7 +114,7 @@ fn SiteState.is_over(self, worker: Worker, wait: Wait) -> Bool {
 
   match wait.activity {
     :idle => jobs.next_job(@ledger, worker.role) is not none
-    :working(box, held) => @place(box) != held
+    :working(box, held) | :stalled(box, held) => @place(box) != held
     :waiting_for_space(box) => @place(box) != :packing or @ledger.can_move(box, :staged)
     :turning_back(box) => @ledger.can_move(box, :returning)
   }
