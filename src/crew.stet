@@ -1,7 +1,7 @@
 // What each worker does. Every worker is a task of its own, which runs `work`.
-import ./jobs { Role }
+import ./jobs { Role, Worker }
 import ./plan { Plan }
-import ./site { Site, Worker }
+import ./site { Site, wait }
 import ./stalls { Handoff }
 import ./whereabouts { BoxId, Place }
 
@@ -21,7 +21,7 @@ pub fn muster(plan: Plan) -> List<Worker> {
 // Takes one job after another, until the worker is dismissed.
 pub fn work(worker: Worker, plan: Plan) {
   loop {
-    worker.wait(:idle)
+    wait(worker, :idle)
     job = Site.take_job(worker) else continue
     match job.kind {
       :pack => pack(worker, plan, job.box)
@@ -48,7 +48,7 @@ fn carry(worker: Worker, plan: Plan, box: BoxId) {
 // but never stands waiting for it, since it may take this carrier to make some. If there's none by
 // the time of `arrival` at the curb, the box is left there to be fetched later.
 fn turn_back(worker: Worker, plan: Plan, box: BoxId, arrival: Duration) {
-  worker.wait(:turning_back(box), until: arrival)
+  wait(worker, :turning_back(box), until: arrival)
   if Site.can_move(box, :returning) {
     Site.move(worker, box, :returning)
     take_back(worker, plan, box)
@@ -69,7 +69,7 @@ fn take_back(worker: Worker, plan: Plan, box: BoxId) {
 
 // Works on a box for this long, or until a cancel takes it out of the place where it's `held`.
 fn spend(worker: Worker, time: Duration, box: BoxId, held: Place) {
-  worker.wait(:working(box, held), until: Site.now() + time)
+  wait(worker, :working(box, held), until: Site.now() + time)
 }
 
 // Returns once the box is handed off, set aside as stuck, or recalled by a cancel. Waiting for
@@ -78,11 +78,12 @@ fn hand_off(worker: Worker, plan: Plan, box: BoxId, handoff: Handoff) {
   var failed_tries = 0
   while Site.place(box) == handoff.from {
     if not Site.can_move(box, handoff.to) {
-      worker.wait(:waiting_for_space(box))
+      wait(worker, :waiting_for_space(box))
     } else if not is_stalled(box, handoff) {
       Site.move(worker, box, handoff.to)
     } else if times_out(worker, plan.timeout, box, handoff) {
       failed_tries += 1
+      Site.record(:timed_out(worker, box, handoff, failed_tries))
       if failed_tries == plan.tries { Site.move(worker, box, handoff.stuck) }
     }
   }
@@ -97,7 +98,7 @@ fn is_stalled(box: BoxId, handoff: Handoff) -> Bool {
 fn times_out(worker: Worker, timeout: Duration, box: BoxId, handoff: Handoff) -> Bool {
   deadline = Site.now() + timeout
   loop {
-    worker.wait(:stalled(box, handoff.from), until: min(deadline, Site.stall_end(handoff, box)))
+    wait(worker, :stalled(box, handoff.from), until: min(deadline, Site.stall_end(handoff, box)))
     if not is_stalled(box, handoff) { return false }
     if Site.now() >= deadline { return true }
   }

@@ -9,6 +9,9 @@ pub table Role | plural: Str {
   loader       | "loaders"
 }
 
+// `id` is the worker's position in the whole crew, and `number` counts from 1 within the role.
+pub data Worker { id: Size, role: Role, number: Int }
+
 // A job begins when a worker picks a box up `from` a place, and it's then `held`. A worker takes
 // the first job listed that can begin, so returns clear the hallway before more boxes go out.
 pub table JobKind     | role: Role | from: Place          | held: Place {

@@ -8,7 +8,10 @@ import ./route { is_stuck }
 import ./simulation { Outcome }
 
 // Simulates a moving crew, and reports where every box ends up.
-data Options { plan: cli.File }
+data Options {
+  plan: cli.File,
+  log: Bool,  // print each step before the report
+}
 
 Options is cli.Cli { plan as "PLAN" }
 
@@ -32,10 +35,13 @@ fn exit_code(outcome: Outcome) -> u8 {
 
 fn run(options: Options) -> u8 {
   plan = read_plan(options.plan)
-  outcome = simulation.run(plan) catch simulation.TooLong(_) {
+  outcome = simulation.run(plan, entry => {
+    if options.log { Console.print(report.log_line(plan.house, entry)) }
+  }) catch simulation.TooLong(_) {
     fail Refusal { message: "the move would outlast the clock, which runs for 36,000 years" }
   }
 
+  if options.log { Console.print("") }
   Console.print(report.text(plan.house, outcome).trim_end())
   exit_code(outcome)
 }

@@ -86,3 +86,39 @@ test "a stuck box is reported, and the exit code is 1" with scenarios {
     expect run.stdout.contains("  stuck at the curb, couldn't be loaded: books\n")
   })
 }
+
+test "--log tells the story of the move" with scenarios {
+  events = """
+    tries 2
+    timeout 2s
+    at 0s stall stage den/books forever
+    at 22s stall return 1m
+    at 26s cancel attic
+    at 30s halt
+    """
+
+  expected = """
+    0:00:00  stall stage den/books forever
+    0:00:00  den/tv: in its room, with a packer (packer 1)
+    0:00:10  den/tv: in the hallway (packer 1)
+    0:00:10  den/tv: on the way to the curb (carrier 1)
+    0:00:10  den/books: in its room, with a packer (packer 1)
+    0:00:20  den/tv: at the curb (carrier 1)
+    0:00:20  den/tv: being loaded (loader 1)
+    0:00:22  stall return 1m0s
+    0:00:22  den/books: stage timed out on try 1 (packer 1)
+    0:00:24  den/books: stage timed out on try 2 (packer 1)
+    0:00:24  den/books: stuck in its room, couldn't be staged (packer 1)
+    0:00:24  attic/trunk: in its room, with a packer (packer 1)
+    0:00:26  cancel attic
+    0:00:26  attic/trunk: never left its room
+    0:00:26  attic/lamp: never left its room
+    0:00:30  halt
+
+    Halted at 0:00:30
+    """
+
+  with_plan("{small_move}{events}", () => {
+    expect run_command("plan --log").stdout.first_bytes(expected.size) == expected
+  })
+}

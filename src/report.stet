@@ -1,12 +1,16 @@
 // Words the outcome of a move for the crew chief.
+import time
+import ./commands { Command }
 import ./house { House, Room }
+import ./jobs { Worker }
+import ./journal { Entry }
 import ./route { is_settled, is_stuck }
 import ./simulation { Outcome }
 import ./whereabouts { BoxId, Place }
 
 // Writes a simulated time as H:MM:SS.
-pub fn clock_time(time: Duration) -> Text {
-  seconds = time.seconds()
+pub fn clock_time(at: Duration) -> Text {
+  seconds = at.seconds()
   "{seconds / 3600}:{(seconds / 60 % 60).zero_pad(2)}:{(seconds % 60).zero_pad(2)}"
 }
 
@@ -29,6 +33,33 @@ pub table describe(place: Place) -> Str {
   :stuck_loading       => "stuck at the curb, couldn't be loaded"
   :stuck_returning     => "stuck at the curb, couldn't be returned"
 }
+
+pub fn log_line(house: House, entry: Entry) -> Text {
+  names = house.box_names
+  what = match entry.happening {
+    :received(command) => command_text(house, command)
+    :moved(worker, box, place) => "{names[box]}: {describe(place)} ({worker_name(worker)})"
+    :recalled(box, place) => "{names[box]}: {describe(place)}"
+    :timed_out(worker, box, handoff, try_number) =>
+      "{names[box]}: {handoff.word} timed out on try {try_number} ({worker_name(worker)})"
+  }
+
+  "{clock_time(entry.at)}  {what}"
+}
+
+fn command_text(house: House, command: Command) -> Text {
+  match command {
+    :cancel(room) => "cancel {room.name}"
+    :stall(stall) => {
+      target = if stall.box is some(box) { " {house.box_names[box]}" } else { "" }
+      length = if stall.length == forever { "forever" } else { time.format_duration(stall.length) }
+      "stall {stall.handoff.word}{target} {length}"
+    }
+    :halt => "halt"
+  }
+}
+
+fn worker_name(worker: Worker) -> Text { "{worker.role.name} {worker.number}" }
 
 pub fn text(house: House, outcome: Outcome) -> Text {
   var report = "{headline(outcome)}\n"

@@ -2,6 +2,7 @@
 import tasks
 import ./commands { Event }
 import ./crew
+import ./journal { Entry }
 import ./ledger { Ledger }
 import ./plan { Plan }
 import ./site { Dismissed, Site, SiteState }
@@ -13,31 +14,34 @@ pub data Outcome { ending: Ending, time: Duration, ledger: Ledger }
 // The move would outlast the simulated clock, which runs for about 36,000 years.
 pub data TooLong {}
 
-// If this task is canceled, the move is halted.
-pub fn run(plan: Plan) -> Outcome {
+// Passes each entry to `log` as it happens. If this task is canceled, the move is halted.
+pub fn run(plan: Plan, log: fn(Entry)) -> Outcome {
   workers = crew.muster(plan)
   ledger = Ledger.new(plan.house.box_names.size, plan.hallway)
   with Site = SiteState.new(ledger, workers) {
     ending = tasks.cancel_when(
-      () => keep_time(plan.events),
+      () => keep_time(plan.events, log),
       () => tasks.each_index(
         workers.size,
         id => crew.work(workers[id], plan),
       ) catch Dismissed(_) {},
     )
 
+    for entry in Site.take_entries() { log(entry) }
     Outcome { ending, time: Site.now(), ledger: Site.snapshot() }
   }
 }
 
 // An event takes effect before anything that the crew does at the same time.
-fn keep_time(events: [Event]) -> Ending {
+fn keep_time(events: [Event], log: fn(Entry)) -> Ending {
   var upcoming = events
   while site.wait_for_crew() {
+    for entry in Site.take_entries() { log(entry) }
     if Site.is_finished() { return :finished }
 
     if upcoming.first() is some(event) and event.at <= Site.now() {
       upcoming = upcoming[1..]
+      Site.record(:received(event.command))
       match event.command {
         :cancel(room) => Site.cancel(room)
         :stall(stall) => Site.stall(stall)

@@ -5,13 +5,11 @@
 // hours runs at once, and why its result doesn't depend on how the tasks are scheduled.
 import tasks
 import ./house { Room }
-import ./jobs { Job, Role }
+import ./jobs { Job, Worker }
+import ./journal { Entry, Happening }
 import ./ledger { Ledger }
 import ./stalls { Handoff, Stall, Stalls }
 import ./whereabouts { BoxId, Place }
-
-// `id` is the worker's position in the whole crew, and `number` counts from 1 within the role.
-pub data Worker { id: Size, role: Role, number: Int }
 
 // What a worker is doing while it waits, which decides what can end the wait early.
 pub type Activity =
@@ -40,6 +38,8 @@ pub shared port Site = SiteState {
   cancel,
   stall,
   stall_end,
+  record,
+  take_entries,
   begin_wait,
   is_waiting,
   is_crew_waiting,
@@ -52,6 +52,7 @@ pub type SiteState {
   ledger: Ledger,
   crew: List<Worker>,
   stalls: Stalls = Stalls.new(),
+  entries: List<Entry> = [],  // those that nobody has taken yet
   clock: Duration = 0s,
   waits: List<Wait?>,  // by the worker's id
   active_count: Size,  // how many of those are none
@@ -63,9 +64,11 @@ pub fn SiteState.new(take ledger: Ledger, take crew: List<Worker>) -> SiteState 
 }
 
 // Returns when the activity ends, or when the clock reaches `until`.
-pub fn Worker.wait(self, activity: Activity, until: Duration? = none) {
-  Site.begin_wait(self, activity, until)
-  if not turn_given.derive(@id).wait_until(() => not Site.is_waiting(self)) { fail Dismissed {} }
+pub fn wait(worker: Worker, activity: Activity, until: Duration? = none) {
+  Site.begin_wait(worker, activity, until)
+  if not turn_given.derive(worker.id).wait_until(() => not Site.is_waiting(worker)) {
+    fail Dismissed {}
+  }
 }
 
 // Returns once every worker is waiting, or false if this task is canceled.
@@ -89,15 +92,29 @@ fn SiteState.take_job(edit self, worker: Worker) -> Job? {
 
 fn SiteState.can_move(self, box: BoxId, to: Place) -> Bool { @ledger.can_move(box, to) }
 
-fn SiteState.move(edit self, _worker: Worker, box: BoxId, to: Place) {
+fn SiteState.move(edit self, worker: Worker, box: BoxId, to: Place) {
   if not @ledger.move(box, to) { panic("a worker only makes a move that's allowed") }
+  @record(:moved(worker, box, to))
 }
 
-fn SiteState.cancel(edit self, room: Room) { @ledger.cancel(room.first, room.end) }
+fn SiteState.cancel(edit self, room: Room) {
+  before = copy @ledger.boxes.places[room.first..room.end]
+  @ledger.cancel(room.first, room.end)
+  for offset, was in before {
+    box = room.first + offset
+    if @place(box) != was { @record(:recalled(box, @place(box))) }
+  }
+}
 
 fn SiteState.stall(edit self, stall: Stall) { @stalls.begin(stall, @clock) }
 
 fn SiteState.stall_end(self, handoff: Handoff, box: BoxId) -> Duration { @stalls.end(handoff, box) }
+
+fn SiteState.record(edit self, take happening: Happening) {
+  @entries.push(Entry { at: @clock, happening })
+}
+
+fn SiteState.take_entries(edit self) -> List<Entry> { replace(edit @entries, []) }
 
 fn SiteState.begin_wait(edit self, worker: Worker, activity: Activity, until: Duration?) {
   @waits[worker.id] = Wait { activity, since: @clock, until }
