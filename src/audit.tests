@@ -1,0 +1,194 @@
+// Plays the outside world against generated plans, and audits each move's journal. The audit is
+// written from SPEC.md, and uses none of the program's rules.
+import ./commands { Command }
+import ./jobs { Worker }
+import ./journal { Entry }
+import ./plan as plans { Plan }
+import ./simulation { Outcome }
+import ./stalls { Handoff }
+import ./whereabouts { BoxId, Place }
+
+// Everything is small, so that events often tie and the hallway is often full.
+type Few = Int where 1 <= it <= 3
+type Seconds = Int where 0 <= it <= 6
+type Instant = Int where 0 <= it <= 30
+
+type Upset =
+  | cancel(room: Few)
+  | stall_all(Handoff, Instant)
+  | stall_box(Handoff, room: Few, box: Few)
+
+type Upsets = List<(Instant, Upset)> where it.size <= 8
+
+data Sample {
+  crew: (Few, Few, Few),
+  hallway: Few,
+  times: (Seconds, Seconds, Seconds),
+  timeout: Seconds,
+  tries: Few,
+  upsets: Upsets,
+}
+
+fn Sample.plan(self, last_line: Str = "") -> Plan {
+  var text = """
+    packers {@crew.0}\ncarriers {@crew.1}\nloaders {@crew.2}\nhallway {@hallway}
+    pack {@times.0}s\ncarry {@times.1}s\nload {@times.2}s\ntimeout {@timeout}s\ntries {@tries}
+    room 1 1 2 3\nroom 2 1 2 3\nroom 3 1 2 3
+
+    """
+
+  for (at, upset) in @upsets {
+    text.add(match upset {
+      :cancel(room) => "at {at}s cancel {room}\n"
+      :stall_all(handoff, length) => "at {at}s stall {handoff.word} {length}s\n"
+      :stall_box(handoff, room, box) => "at {at}s stall {handoff.word} {room}/{box} forever\n"
+    })
+  }
+
+  plans.parse("{text}{last_line}")
+}
+
+fn run(plan: Plan) -> (Outcome, List<Entry>) {
+  var entries = List<Entry>()
+  outcome = simulation.run(plan, entry => entries.push(entry))
+  (outcome, entries)
+}
+
+// What the journal has said about a box so far.
+data Trace {
+  place: Place = :unpacked,
+  since: Duration = 0s,
+  holder: Worker? = none,
+  timeouts: Int = 0,
+  is_canceled: Bool = false,
+}
+
+fn is_stalled(plan: Plan, handoff: Handoff, box: BoxId, now: Duration) -> Bool {
+  plan.events.any(event => {
+    :stall(stall) = event.command else return false
+    is_active = event.at <= now < event.at + stall.length
+    is_active and stall.handoff == handoff and (stall.box is none or stall.box == box)
+  })
+}
+
+// Returns the handoff that puts a box in this place, and how long its job takes.
+fn handoff_into(plan: Plan, place: Place) -> (Handoff, Duration)? {
+  match place {
+    :staged => (:stage, plan.pack_time)
+    :at_curb => (:carry, plan.carry_time)
+    :loaded => (:load, plan.load_time)
+    :returned => (:put_back, plan.carry_time)
+    else => none
+  }
+}
+
+fn is_given_up(place: Place) -> Bool { place.name.starts_with("stuck") }
+
+fn is_held(place: Place) -> Bool {
+  place is :packing | :carried | :loading | :returning | :recalled_in_transit
+}
+
+fn audit_move(plan: Plan, trace: Trace, worker: Worker, box: BoxId, to: Place, now: Duration) {
+  expect trace.holder is none or trace.holder == worker
+  expect worker.number <= plan.crew_size(worker.role)
+  expect not (trace.is_canceled and to is :packing | :staged | :carried | :loading | :loaded)
+  expect trace.is_canceled or to is not :returning | :returned
+  expect is_given_up(to) == (trace.timeouts == plan.tries)
+  if is_given_up(to) { expect now - trace.since >= plan.timeout * plan.tries }
+  if handoff_into(plan, to) is some((handoff, time)) {
+    expect now - trace.since >= time and not is_stalled(plan, handoff, box, now)
+  }
+}
+
+fn hallway_load(traces: [Trace]) -> Int {
+  traces.count(trace => trace.place is :staged | :recalled_in_hallway | :returning)
+}
+
+// Time only passes once nobody is standing idle beside a box that they could take.
+fn audit_idleness(plan: Plan, traces: [Trace]) {
+  has_space = hallway_load(traces) < plan.hallway
+  for trace in traces {
+    role: jobs.Role = match trace.place {
+      :unpacked => :packer
+      :staged | :recalled_in_hallway => :carrier
+      :recalled_at_curb if has_space => :carrier
+      :at_curb => :loader
+      else => continue
+    }
+
+    expect traces.count(each => each.holder?.role == role) == plan.crew_size(role)
+  }
+}
+
+fn audit(plan: Plan, outcome: Outcome, entries: [Entry]) -> List<Trace> {
+  var traces = List.filled(9, Trace {}), now = 0s
+  for entry in entries {
+    expect entry.at >= now
+    if entry.at > now { audit_idleness(plan, traces) }
+    now = entry.at
+
+    match entry.happening {
+      :received(:cancel(room)) => for box in room.first..room.end { traces[box].is_canceled = true }
+      :received(_) => {}
+      :moved(worker, box, to) => {
+        audit_move(plan, traces[box], worker, box, to, now)
+        holder: Worker? = if is_held(to) { worker } else { none }
+        traces[box] = Trace { ..traces[box], place: to, since: now, holder, timeouts: 0 }
+        expect traces.count(trace => trace.holder == worker) <= 1
+      }
+      :recalled(box, to) => {
+        expect traces[box].is_canceled and traces[box].place != :loaded
+        traces[box].place = to
+        traces[box].timeouts = 0
+        if not is_held(to) { traces[box].holder = none }
+      }
+      :timed_out(_, box, handoff, try_number) => {
+        traces[box].timeouts += 1
+        expect is_stalled(plan, handoff, box, now) and try_number == traces[box].timeouts
+      }
+    }
+
+    expect hallway_load(traces) <= plan.hallway
+  }
+
+  expect traces.map(trace => trace.place) == outcome.ledger.boxes.places
+  expect outcome.time == now
+  traces
+}
+
+test "whatever is canceled or stalls, the move ends with every box accounted for" (sample: Sample) {
+  plan = sample.plan()
+  (outcome, entries) = run(plan)
+  expect outcome.ending == :finished
+  for trace in audit(plan, outcome, entries) {
+    is_home = trace.is_canceled and trace.place is :kept | :returned
+    expect trace.place == :loaded or is_home or is_given_up(trace.place)
+  }
+}
+
+test "a halt at any time reports the move as far as it had got" (sample: Sample, at: Instant) {
+  (whole, all_entries) = run(sample.plan())
+  plan = sample.plan("at {at}s halt")
+  (outcome, entries) = run(plan)
+  _ = audit(plan, outcome, entries)
+
+  expect outcome.time == min(at * 1s, whole.time)
+  if whole.time > at * 1s { expect outcome.ending == :halted }
+  steps = entries.filter(entry => entry.happening != :received(Command.halt))
+  expect steps == all_entries[..steps.size]
+}
+
+test "the order in which tasks run doesn't change the move" {
+  sample = Sample {
+    crew: (3, 2, 2),
+    hallway: 1,
+    times: (1, 2, 4),
+    timeout: 1,
+    tries: 2,
+    upsets: [(4, :cancel(1)), (6, :stall_all(:put_back, 1)), (0, :stall_box(:load, 3, 1))],
+  }
+
+  (_, expected) = run(sample.plan())
+  (_, entries) = simulate(only: [], () => run(sample.plan()))
+  expect entries == expected
+}
