@@ -42,7 +42,7 @@ fn run(options: Options) -> u8 {
   }
 
   if options.log { Console.print("") }
-  Console.print(report.text(plan.house, outcome).trim_end())
+  Console.print(report.text(plan, outcome).trim_end())
   exit_code(outcome)
 }
 

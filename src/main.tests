@@ -23,6 +23,15 @@ test "a finished move reports every box" with scenarios {
   expected = """
     Finished at 0:01:00 with 4 boxes: 4 delivered.
 
+    crew       working  hallway full  stalled  idle
+    1 packer       67%            0%       0%   33%
+    1 carrier      67%            0%       0%   33%
+    1 loader       67%            0%       0%   33%
+
+    No boxes waited in the hallway.
+    No boxes waited at the curb.
+    Bottleneck: the packers.
+
     den
       delivered: tv books
 
@@ -62,6 +71,15 @@ test "a missing plan is reported, and there's help" with scenarios {
 test "a halted move reports where every box is" with scenarios {
   expected = """
     Halted at 0:00:38 with 4 boxes: 1 on the truck, 1 left at home, 2 unfinished.
+
+    crew       working  hallway full  stalled  idle
+    1 packer       92%            0%       0%    8%
+    1 carrier      74%            0%       0%   26%
+    1 loader       47%            0%       0%   53%
+
+    The hallway was full 8% of the time, and held at most 1 of 1.
+    No boxes waited at the curb.
+    Bottleneck: the packers.
 
     den
       on the truck: tv

@@ -1,9 +1,11 @@
 // Words the outcome of a move for the crew chief.
 import time
+import ./bottleneck
 import ./commands { Command }
 import ./house { House, Room }
 import ./jobs { Worker }
 import ./journal { Entry }
+import ./plan { Plan }
 import ./route { is_settled, is_stuck }
 import ./simulation { Outcome }
 import ./whereabouts { BoxId, Place }
@@ -61,9 +63,10 @@ fn command_text(house: House, command: Command) -> Text {
 
 fn worker_name(worker: Worker) -> Text { "{worker.role.name} {worker.number}" }
 
-pub fn text(house: House, outcome: Outcome) -> Text {
+pub fn text(plan: Plan, outcome: Outcome) -> Text {
   var report = "{headline(outcome)}\n"
-  for _, room in house.rooms { report.add("\n{room_section(house, room, outcome)}") }
+  if not outcome.tally.is_empty() { report.add("\n{bottleneck.text(plan, outcome.tally)}") }
+  for _, room in plan.house.rooms { report.add("\n{room_section(plan.house, room, outcome)}") }
   report
 }
 

@@ -6,10 +6,11 @@ import ./journal { Entry }
 import ./ledger { Ledger }
 import ./plan { Plan }
 import ./site { Dismissed, Site, SiteState }
+import ./tally { Tally }
 
 pub type Ending = finished | halted
 
-pub data Outcome { ending: Ending, time: Duration, ledger: Ledger }
+pub data Outcome { ending: Ending, time: Duration, ledger: Ledger, tally: Tally }
 
 // The move would outlast the simulated clock, which runs for about 36,000 years.
 pub data TooLong {}
@@ -28,7 +29,7 @@ pub fn run(plan: Plan, log: fn(Entry)) -> Outcome {
     )
 
     for entry in Site.take_entries() { log(entry) }
-    Outcome { ending, time: Site.now(), ledger: Site.snapshot() }
+    Outcome { ending, time: Site.now(), ledger: Site.snapshot(), tally: Site.time_spent() }
   }
 }
 

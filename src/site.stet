@@ -9,6 +9,7 @@ import ./jobs { Job, Worker }
 import ./journal { Entry, Happening }
 import ./ledger { Ledger }
 import ./stalls { Handoff, Stall, Stalls }
+import ./tally { Tally, Use }
 import ./whereabouts { BoxId, Place }
 
 // What a worker is doing while it waits, which decides what can end the wait early.
@@ -18,6 +19,13 @@ pub type Activity =
   | stalled(BoxId, Place)     // likewise
   | waiting_for_space(BoxId)  // until the box can be staged, or is no longer being packed
   | turning_back(BoxId)       // until the hallway has space for the box
+
+table use_of(activity: Activity) -> Use {
+  :idle                              => :idle
+  :working(_, _) or :turning_back(_) => :working
+  :stalled(_, _)                     => :stalled
+  :waiting_for_space(_)              => :blocked
+}
 
 data Wait { activity: Activity, since: Duration, until: Duration? }
 
@@ -32,6 +40,7 @@ pub shared port Site = SiteState {
   place,
   is_finished,
   snapshot,
+  time_spent,
   take_job,
   can_move,
   move,
@@ -53,6 +62,7 @@ pub type SiteState {
   crew: List<Worker>,
   stalls: Stalls = Stalls.new(),
   entries: List<Entry> = [],  // those that nobody has taken yet
+  tally: Tally = Tally.new(),
   clock: Duration = 0s,
   waits: List<Wait?>,  // by the worker's id
   active_count: Size,  // how many of those are none
@@ -83,6 +93,8 @@ fn SiteState.place(self, box: BoxId) -> Place { @ledger.place(box) }
 fn SiteState.is_finished(self) -> Bool { @ledger.is_finished() }
 
 fn SiteState.snapshot(self) -> Ledger { @ledger }
+
+fn SiteState.time_spent(self) -> Tally { @tally }
 
 fn SiteState.take_job(edit self, worker: Worker) -> Job? {
   job = try jobs.next_job(@ledger, worker.role)
@@ -159,5 +171,11 @@ fn SiteState.next_deadline(self) -> Duration? { @waits.filter_map(wait => wait?.
 fn SiteState.advance(edit self, to: Duration) {
   require @clock <= to
 
+  workers = @crew.map(worker => {
+    wait = @waits[worker.id] else panic("time only passes while the whole crew is waiting")
+    (worker.role, use_of(wait.activity))
+  })
+
+  @tally.add(to - @clock, @ledger, workers)
   @clock = to
 }

@@ -1,0 +1,60 @@
+// The part of the report that says where the move bogged down.
+import unicode
+import ./jobs { Role }
+import ./plan { Plan }
+import ./tally { Tally, Use }
+
+pub fn text(plan: Plan, tally: Tally) -> Text {
+  require not tally.is_empty()
+
+  """
+    {time_table(plan, tally)}
+    {hallway_line(plan, tally)}
+    {curb_line(tally)}
+    {verdict(plan, tally)}
+
+    """
+}
+
+fn hallway_line(plan: Plan, tally: Tally) -> Text {
+  if tally.hallway_peak == 0 { return "No boxes waited in the hallway." }
+
+  full = percent(tally.hallway_full_share())
+  "The hallway was full {full} of the time, and held at most {tally.hallway_peak} of {plan.hallway}."
+}
+
+fn curb_line(tally: Tally) -> Text {
+  if tally.curb_peak == 0 { return "No boxes waited at the curb." }
+
+  "At most {tally.curb_peak.with_noun("box", "boxes")} waited at the curb."
+}
+
+fn time_table(plan: Plan, tally: Tally) -> Text {
+  var rows: List<List<Text>> = [["crew"] + Use.all.map(use => copy use.label)]
+  for role in Role.all {
+    size = plan.crew_size(role)
+    shares = Use.all.map(use => percent(tally.share(role, size, use)))
+    rows.push([size.with_noun(role.name, role.plural)] + shares)
+  }
+
+  unicode.format_table(rows, [:left, :right, :right, :right, :right])
+}
+
+// Blames the role with the least time to spare. Waiting for the hallway doesn't count against the
+// packers, since it's the carriers who hold them up.
+fn verdict(plan: Plan, tally: Tally) -> Text {
+  shares = Role.all.map(role => {
+    size = plan.crew_size(role)
+    (role, tally.share(role, size, :working), tally.share(role, size, :stalled))
+  })
+
+  (role, working, stalled) =
+    shares.max_by(((_, working, stalled)) => working + stalled) else panic("there are roles")
+  cause = if stalled > working { "stalled handoffs among the" } else { "the" }
+  "Bottleneck: {cause} {role.plural}."
+}
+
+fn percent(share: F64) -> Text {
+  whole = (share * 100.0).round().to_int(0, 100) else panic("a share is from 0 to 1")
+  "{whole}%"
+}

@@ -1,0 +1,41 @@
+import ./plan as plans
+import ./simulation
+
+// Runs ten boxes past one worker in each role, with these further lines in the plan.
+fn analysis(lines: Str) -> Text {
+  base = "packers 1; carriers 1; loaders 1; hallway 2; room den a b c d e f g h i j"
+  plan = plans.parse("{base}; {lines}".replace(";", "\n"))
+  text(plan, simulation.run(plan, _ => {}).tally)
+}
+
+test "a slow carrier fills the hallway and holds up the packer" {
+  // The move takes 102s. The hallway is full from 3s to 81s, and the packer waits from 4s to 11s,
+  // and for 9s with each of the last six boxes.
+  expect analysis("pack 1s; carry 10s; load 1s") == """
+    crew       working  hallway full  stalled  idle
+    1 packer       10%           60%       0%   30%
+    1 carrier      98%            0%       0%    2%
+    1 loader       10%            0%       0%   90%
+
+    The hallway was full 76% of the time, and held at most 2 of 2.
+    No boxes waited at the curb.
+    Bottleneck: the carriers.
+
+    """
+}
+
+test "a slow loader leaves a pile at the curb" {
+  expect analysis("pack 1s; carry 1s; load 1m")
+    .ends_with("At most 9 boxes waited at the curb.\nBottleneck: the loaders.\n")
+}
+
+test "a slow packer leaves the hallway empty" {
+  result = analysis("pack 1m; carry 1s; load 1s")
+  expect result.contains("No boxes waited in the hallway")
+    and result.ends_with("Bottleneck: the packers.\n")
+}
+
+test "stalls are blamed when they cost more than the work" {
+  expect analysis("pack 2s; carry 1s; load 1s; at 0s stall load 1m")
+    .ends_with("Bottleneck: stalled handoffs among the loaders.\n")
+}
