@@ -4,6 +4,7 @@ import ./commands { Command }
 import ./jobs { Worker }
 import ./journal { Entry }
 import ./plan as plans { Plan }
+import ./report
 import ./simulation { Outcome }
 import ./stalls { Handoff }
 import ./whereabouts { BoxId, Place }
@@ -153,7 +154,31 @@ fn audit(plan: Plan, outcome: Outcome, entries: [Entry]) -> List<Trace> {
 
   expect traces.map(trace => trace.place) == outcome.ledger.boxes.places
   expect outcome.time == now
+  audit_report(report.text(plan, outcome), traces, outcome)
   traces
+}
+
+// The report ends with a section for each room, which lists each box once, where the journal left
+// it.
+fn audit_report(text: Str, traces: [Trace], outcome: Outcome) {
+  sections = text.split_text("\n\n").list()
+  for room, section in sections.last_items(3) {
+    listed = section.lines()[1..].flat_map(line => {
+      (label, some(names)) = line.trim().cut(':') else panic("a line has a label")
+      names.words().map(name => "{name} {label}")
+    })
+
+    expect section.starts_with("{room + 1}\n")
+    expect listed.sorted()
+      == List.filled_by(3, box => "{box + 1} {expected_label(traces[room * 3 + box], outcome)}")
+  }
+}
+
+fn expected_label(trace: Trace, outcome: Outcome) -> Text {
+  if trace.place == :loaded and outcome.ending == :finished { return "delivered" }
+
+  holder = if trace.holder is some(worker) { " ({worker.role.name} {worker.number})" } else { "" }
+  "{report.describe(trace.place)}{holder}"
 }
 
 test "whatever is canceled or stalls, the move ends with every box accounted for" (sample: Sample) {
@@ -192,3 +217,5 @@ test "the order in which tasks run doesn't change the move" {
   (_, entries) = simulate(only: [], () => run(sample.plan()))
   expect entries == expected
 }
+
+expect Set.of(Place.all.map(place => copy report.describe(place))).size == Place.all.size

@@ -83,10 +83,10 @@ test "a halted move reports where every box is" with scenarios {
 
     den
       on the truck: tv
-      being loaded: books
+      being loaded (loader 1): books
 
     attic
-      in the hallway, going back: trunk
+      in the hallway, going back (carrier 1): trunk
       never left its room: lamp
 
     """
@@ -117,17 +117,17 @@ test "--log tells the story of the move" with scenarios {
 
   expected = """
     0:00:00  stall stage den/books forever
-    0:00:00  den/tv: in its room, with a packer (packer 1)
+    0:00:00  den/tv: being packed (packer 1)
     0:00:10  den/tv: in the hallway (packer 1)
     0:00:10  den/tv: on the way to the curb (carrier 1)
-    0:00:10  den/books: in its room, with a packer (packer 1)
+    0:00:10  den/books: being packed (packer 1)
     0:00:20  den/tv: at the curb (carrier 1)
     0:00:20  den/tv: being loaded (loader 1)
     0:00:22  stall return 1m0s
     0:00:22  den/books: stage timed out on try 1 (packer 1)
     0:00:24  den/books: stage timed out on try 2 (packer 1)
     0:00:24  den/books: stuck in its room, couldn't be staged (packer 1)
-    0:00:24  attic/trunk: in its room, with a packer (packer 1)
+    0:00:24  attic/trunk: being packed (packer 1)
     0:00:26  cancel attic
     0:00:26  attic/trunk: never left its room
     0:00:26  attic/lamp: never left its room

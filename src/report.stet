@@ -6,7 +6,7 @@ import ./house { House, Room }
 import ./jobs { Worker }
 import ./journal { Entry }
 import ./plan { Plan }
-import ./route { is_settled, is_stuck }
+import ./route { is_in_hand, is_settled, is_stuck }
 import ./simulation { Outcome }
 import ./whereabouts { BoxId, Place }
 
@@ -18,7 +18,7 @@ pub fn clock_time(at: Duration) -> Text {
 
 pub table describe(place: Place) -> Str {
   :unpacked            => "in its room, not packed yet"
-  :packing             => "in its room, with a packer"
+  :packing             => "being packed"
   :staged              => "in the hallway"
   :carried             => "on the way to the curb"
   :at_curb             => "at the curb"
@@ -106,7 +106,11 @@ fn room_section(house: House, room: Room, outcome: Outcome) -> Text {
 
 fn location(outcome: Outcome, box: BoxId) -> Text {
   place = outcome.ledger.place(box)
-  if place == :loaded { loaded_label(outcome) } else { describe(place) }
+  if place == :loaded { return loaded_label(outcome) }
+  if not is_in_hand(place) { return describe(place) }
+
+  holder = outcome.handlers.get(box) else panic("somebody picked the box up")
+  "{describe(place)} ({worker_name(holder)})"
 }
 
 test clock_time {

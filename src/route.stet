@@ -27,6 +27,10 @@ pub table after_cancel(place: Place) -> Place {
 
 pub fn is_in_hallway(place: Place) -> Bool { place is :staged | :recalled_in_hallway | :returning }
 
+pub fn is_in_hand(place: Place) -> Bool {
+  place is :packing | :carried | :loading | :recalled_in_transit | :returning
+}
+
 pub fn is_stuck(place: Place) -> Bool {
   place is :stuck_staging | :stuck_carrying | :stuck_loading | :stuck_returning
 }

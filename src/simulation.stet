@@ -2,15 +2,23 @@
 import tasks
 import ./commands { Event }
 import ./crew
+import ./jobs { Worker }
 import ./journal { Entry }
 import ./ledger { Ledger }
 import ./plan { Plan }
 import ./site { Dismissed, Site, SiteState }
 import ./tally { Tally }
+import ./whereabouts { BoxId }
 
 pub type Ending = finished | halted
 
-pub data Outcome { ending: Ending, time: Duration, ledger: Ledger, tally: Tally }
+pub data Outcome {
+  ending: Ending,
+  time: Duration,
+  ledger: Ledger,
+  handlers: Map<BoxId, Worker>,  // who last moved each box
+  tally: Tally,
+}
 
 // The move would outlast the simulated clock, which runs for about 36,000 years.
 pub data TooLong {}
@@ -29,7 +37,13 @@ pub fn run(plan: Plan, log: fn(Entry)) -> Outcome {
     )
 
     for entry in Site.take_entries() { log(entry) }
-    Outcome { ending, time: Site.now(), ledger: Site.snapshot(), tally: Site.time_spent() }
+    Outcome {
+      ending,
+      time: Site.now(),
+      ledger: Site.snapshot(),
+      handlers: Site.last_handlers(),
+      tally: Site.time_spent(),
+    }
   }
 }
 

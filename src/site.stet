@@ -40,6 +40,7 @@ pub shared port Site = SiteState {
   place,
   is_finished,
   snapshot,
+  last_handlers,
   time_spent,
   take_job,
   can_move,
@@ -60,6 +61,7 @@ pub shared port Site = SiteState {
 pub type SiteState {
   ledger: Ledger,
   crew: List<Worker>,
+  handlers: Map<BoxId, Worker> = Map(),  // who last moved each box
   stalls: Stalls = Stalls.new(),
   entries: List<Entry> = [],  // those that nobody has taken yet
   tally: Tally = Tally.new(),
@@ -94,6 +96,8 @@ fn SiteState.is_finished(self) -> Bool { @ledger.is_finished() }
 
 fn SiteState.snapshot(self) -> Ledger { @ledger }
 
+fn SiteState.last_handlers(self) -> Map<BoxId, Worker> { @handlers }
+
 fn SiteState.time_spent(self) -> Tally { @tally }
 
 fn SiteState.take_job(edit self, worker: Worker) -> Job? {
@@ -106,6 +110,7 @@ fn SiteState.can_move(self, box: BoxId, to: Place) -> Bool { @ledger.can_move(bo
 
 fn SiteState.move(edit self, worker: Worker, box: BoxId, to: Place) {
   if not @ledger.move(box, to) { panic("a worker only makes a move that's allowed") }
+  @handlers[box] = worker
   @record(:moved(worker, box, to))
 }
 
