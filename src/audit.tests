@@ -51,7 +51,7 @@ fn Sample.plan(self, last_line: Str = "") -> Plan {
 
 fn run(plan: Plan) -> (Outcome, List<Entry>) {
   var entries = List<Entry>()
-  outcome = simulation.run(plan, entry => entries.push(entry))
+  outcome = simulation.run_at_once(plan, entry => entries.push(entry))
   (outcome, entries)
 }
 

@@ -5,7 +5,7 @@ import ./simulation
 fn analysis(lines: Str) -> Text {
   base = "packers 1; carriers 1; loaders 1; hallway 2; room den a b c d e f g h i j"
   plan = plans.parse("{base}; {lines}".replace(";", "\n"))
-  text(plan, simulation.run(plan, _ => {}).tally)
+  text(plan, simulation.run_at_once(plan, _ => {}).tally)
 }
 
 test "a slow carrier fills the hallway and holds up the packer" {

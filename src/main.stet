@@ -2,18 +2,22 @@
 import cli
 import io
 import system
+import ./journal { Entry }
+import ./live
 import ./plan as plans { Plan }
 import ./report
 import ./route { is_stuck }
 import ./simulation { Outcome }
+import ./words { Count }
 
 // Simulates a moving crew, and reports where every box ends up.
 data Options {
   plan: cli.File,
-  log: Bool,  // print each step before the report
+  log: Bool,     // print each step before the report
+  live: Count?,  // run at N times real time, print each step and read commands from standard input
 }
 
-Options is cli.Cli { plan as "PLAN" }
+Options is cli.Cli { plan as "PLAN", live as "--live N" }
 
 // The plan can't be run. The message is for the user.
 data Refusal { message: Text }
@@ -26,6 +30,16 @@ fn read_plan(file: cli.File) -> Plan {
   }
 }
 
+fn print_step(plan: Plan, entry: Entry) { Console.print(report.log_line(plan.house, entry)) }
+
+fn run_move(plan: Plan, options: Options) -> Outcome {
+  if options.live is some(speed) {
+    return live.run(plan, speed, entry => print_step(plan, entry))
+  }
+
+  simulation.run_at_once(plan, entry => if options.log { print_step(plan, entry) })
+}
+
 fn exit_code(outcome: Outcome) -> u8 {
   match outcome.ending {
     :finished => if outcome.ledger.boxes.places.any(is_stuck) { 1 } else { 0 }
@@ -35,13 +49,11 @@ fn exit_code(outcome: Outcome) -> u8 {
 
 fn run(options: Options) -> u8 {
   plan = read_plan(options.plan)
-  outcome = simulation.run(plan, entry => {
-    if options.log { Console.print(report.log_line(plan.house, entry)) }
-  }) catch simulation.TooLong(_) {
+  outcome = run_move(plan, options) catch simulation.TooLong(_) {
     fail Refusal { message: "the move would outlast the clock, which runs for 36,000 years" }
   }
 
-  if options.log { Console.print("") }
+  if options.log or options.live is not none { Console.print("") }
   Console.print(report.text(plan, outcome).trim_end())
   exit_code(outcome)
 }

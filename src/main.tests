@@ -1,5 +1,7 @@
 // These tests run the real main on a simulated machine.
-import server/scenarios { CommandResult, run_command }
+import sim
+import tasks
+import server/scenarios { CommandResult, run_command, start_command }
 
 const small_move = """
   packers 1
@@ -139,4 +141,51 @@ test "--log tells the story of the move" with scenarios {
   with_plan("{small_move}{events}", () => {
     expect run_command("plan --log").stdout.first_bytes(expected.size) == expected
   })
+}
+
+// Runs a scene in which the test's sleeps are exact.
+fn with_live_move(scene: fn(scenarios.HostProcess)) {
+  sim.set_max_delay(0ms)
+  with_plan(small_move, () => scene(start_command("plan --live 10")))
+}
+
+test "a live move keeps pace with the clock, even after its input ends" with scenarios {
+  with_live_move(process => {
+    process.close_input()
+    _ = tasks.sleep(3.5s)
+    expect process.stdout().contains("0:00:30  den/tv: on the truck")
+    expect not process.stdout().contains("0:00:40")
+    expect process.wait_for_exit(3s) == 0
+    expect process.stdout() == run_command("plan --log").stdout
+  })
+}
+
+test "commands that are typed act like those in a plan" with scenarios {
+  with_live_move(process => {
+    _ = tasks.sleep(2.55s)
+    process.type_text("stall load den/tv forever\n\ncan")
+    _ = tasks.sleep(1s)
+    process.type_text("cel attic\n")
+    _ = tasks.sleep(3s)
+    process.type_text("halt\n")
+    expect process.wait_for_exit(1s) == 3
+
+    events = "at 25.5s stall load den/tv forever\nat 35.5s cancel attic\nat 65.5s halt"
+    scenarios.write_file("scripted", "{small_move}{events}")
+    expect process.stdout() == run_command("scripted --log").stdout
+    expect process.stderr() == ""
+  })
+}
+
+test "a mistyped command is reported, and the move goes on" with scenarios {
+  with_live_move(process => {
+    process.type_text("cancel cellar\ncancel attic\n")
+    expect process.wait_for_exit(1m) == 0
+    expect process.stderr() == "crew: the room 'cellar' hasn't been listed\n"
+    expect process.stdout().contains("4 boxes: 2 delivered, 2 left at home.")
+  })
+}
+
+test "the speed has to be at least 1" with scenarios {
+  with_plan(small_move, () => { expect run_command("plan --live 0").exit_code == 2 })
 }

@@ -1,6 +1,6 @@
 // Runs a move: a task for each worker, and a timekeeper beside them.
 import tasks
-import ./commands { Event }
+import ./commands { Command, Event }
 import ./crew
 import ./jobs { Worker }
 import ./journal { Entry }
@@ -24,12 +24,15 @@ pub data Outcome {
 pub data TooLong {}
 
 // Passes each entry to `log` as it happens. If this task is canceled, the move is halted.
-pub fn run(plan: Plan, log: fn(Entry)) -> Outcome {
+//
+// Before the clock moves on, `pass_time` gets its time and the next one. It may take real time, and
+// may return an event between the two, at which the clock then stops instead.
+pub fn run(plan: Plan, log: fn(Entry), pass_time: fn(Duration, Duration) -> Event?) -> Outcome {
   workers = crew.muster(plan)
   ledger = Ledger.new(plan.house.box_names.size, plan.hallway)
   with Site = SiteState.new(ledger, workers) {
     ending = tasks.cancel_when(
-      () => keep_time(plan.events, log),
+      () => keep_time(plan.events, log, pass_time),
       () => tasks.each_index(
         workers.size,
         id => crew.work(workers[id], plan),
@@ -47,8 +50,15 @@ pub fn run(plan: Plan, log: fn(Entry)) -> Outcome {
   }
 }
 
-// An event takes effect before anything that the crew does at the same time.
-fn keep_time(events: [Event], log: fn(Entry)) -> Ending {
+// Runs the move without waiting for real time to pass.
+pub fn run_at_once(plan: Plan, log: fn(Entry)) -> Outcome { run(plan, log, (_, _) => none) }
+
+// A planned event takes effect before anything that the crew does at the same time.
+fn keep_time(
+  events: [Event],
+  log: fn(Entry),
+  pass_time: fn(Duration, Duration) -> Event?,
+) -> Ending {
   var upcoming = events
   while site.wait_for_crew() {
     for entry in Site.take_entries() { log(entry) }
@@ -56,18 +66,28 @@ fn keep_time(events: [Event], log: fn(Entry)) -> Ending {
 
     if upcoming.first() is some(event) and event.at <= Site.now() {
       upcoming = upcoming[1..]
-      Site.record(:received(event.command))
-      match event.command {
-        :cancel(room) => Site.cancel(room)
-        :stall(stall) => Site.stall(stall)
-        :halt => return :halted
-      }
+      if obey(event.command) is some(ending) { return ending }
     } else if not Site.give_turn() {
-      Site.advance(next_time(upcoming))
+      next = next_time(upcoming)
+      interruption = pass_time(Site.now(), next)
+      Site.advance(interruption?.at else next)
+      if interruption is some(event) and obey(event.command) is some(ending) { return ending }
     }
   }
 
   :halted
+}
+
+// Returns how the move ends, if this command ends it.
+fn obey(command: Command) -> Ending? {
+  Site.record(:received(command))
+  match command {
+    :cancel(room) => Site.cancel(room)
+    :stall(stall) => Site.stall(stall)
+    :halt => return :halted
+  }
+
+  none
 }
 
 // Returns the next time at which anything can happen.

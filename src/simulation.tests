@@ -3,7 +3,7 @@ import ./whereabouts { Place }
 
 // Runs a plan whose lines are separated by semicolons.
 fn move(lines: Str) -> Outcome {
-  run(plans.parse(lines.replace(";", "\n")), _ => {})
+  run_at_once(plans.parse(lines.replace(";", "\n")), _ => {})
 }
 
 const one_each = "packers 1; carriers 1; loaders 1; pack 10s; carry 10s; load 10s"

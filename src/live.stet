@@ -1,0 +1,64 @@
+// Runs a move against the real clock, and takes commands from standard input as it goes.
+import io
+import queue
+import system
+import tasks
+import ./commands { Command, Event }
+import ./house { House }
+import ./journal { Entry }
+import ./plan { Plan }
+import ./simulation { Outcome }
+import ./words { Count }
+
+// While the inbox is full, the listener stops reading.
+const inbox_size = 64
+
+shared port Inbox = queue.Queue<Command> { handle }
+
+fn inbox(take request: queue.Request<Command>) -> queue.Response<Command> { Inbox.handle(request) }
+
+// `speed` simulated seconds pass in each real one.
+pub fn run(plan: Plan, speed: Count, log: fn(Entry)) -> Outcome {
+  start = Clock.monotonic()
+  with Inbox = queue.Queue<Command>.new(inbox_size) {
+    tasks.cancel_when(
+      () => simulation.run(plan, log, (now, next) => pass_time(start, speed, now, next)),
+      () => {
+        listen(plan.house)
+        _ = tasks.sleep(forever)  // The move goes on after its input ends.
+      },
+    )
+  }
+}
+
+// Waits until the real clock has caught up with `next`, unless a command comes first.
+fn pass_time(start: MonotonicTime, speed: Count, now: Duration, next: Duration) -> Event? {
+  remaining = start + next / speed - Clock.monotonic()
+  received = if remaining > 0s {
+    tasks.limit_waits(remaining, () => queue.pop(inbox))
+  } else {
+    queue.try_pop(inbox)
+  }
+
+  :ok(command) = received else return none
+
+  // The real clock is past `next` if the simulation has fallen behind.
+  Event { at: ((Clock.monotonic() - start) * speed).clamp(now, next), command }
+}
+
+// A mistyped line is reported, and the move goes on.
+fn listen(house: House) {
+  io.each_stdin_line(line => {
+    command = read_command(house, line) catch mistake { return complain(mistake.message) }
+    if command is some(valid) { _ = queue.put(inbox, valid) }
+  }) catch e {
+    if not tasks.is_canceled() { complain("no more commands can be read: {e}") }
+  }
+}
+
+fn read_command(house: House, line: [u8]) -> Command? {
+  typed = words.split(line)
+  if typed.is_empty() { none } else { commands.parse(house, typed) }
+}
+
+fn complain(message: Str) { Log.line("crew: {system.unquoted_line(message)}") }
