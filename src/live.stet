@@ -31,7 +31,8 @@ pub fn run(plan: Plan, speed: Count, log: fn(Entry)) -> Outcome {
   }
 }
 
-// Waits until the real clock has caught up with `next`, unless a command comes first.
+// Waits until the real clock has caught up with `next`, unless a command comes first. If this
+// task is canceled, that counts as a halt.
 fn pass_time(start: MonotonicTime, speed: Count, now: Duration, next: Duration) -> Event? {
   remaining = start + next / speed - Clock.monotonic()
   received = if remaining > 0s {
@@ -40,7 +41,11 @@ fn pass_time(start: MonotonicTime, speed: Count, now: Duration, next: Duration) 
     queue.try_pop(inbox)
   }
 
-  :ok(command) = received else return none
+  command: Command = match received {
+    :ok(typed) => typed
+    _ if tasks.is_canceled() => :halt
+    else => return none
+  }
 
   // The real clock is past `next` if the simulation has fallen behind.
   Event { at: ((Clock.monotonic() - start) * speed).clamp(now, next), command }

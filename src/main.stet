@@ -1,6 +1,7 @@
 // The command: reads a plan, runs the move and prints the report.
 import cli
 import io
+import sockets
 import system
 import ./journal { Entry }
 import ./live
@@ -18,6 +19,9 @@ data Options {
 }
 
 Options is cli.Cli { plan as "PLAN", live as "--live N" }
+
+// A signal halts the move. This is how long that may take before the program is killed instead.
+const grace = 5s
 
 // The plan can't be run. The message is for the user.
 data Refusal { message: Text }
@@ -49,12 +53,19 @@ fn exit_code(outcome: Outcome) -> u8 {
 
 fn run(options: Options) -> u8 {
   plan = read_plan(options.plan)
-  outcome = run_move(plan, options) catch simulation.TooLong(_) {
+  (outcome, signal) = sockets.until_signal(
+    [:int, :term, :hup],
+    grace,
+    () => run_move(plan, options),
+  ) catch simulation.TooLong(_) {
     fail Refusal { message: "the move would outlast the clock, which runs for 36,000 years" }
   }
 
   if options.log or options.live is not none { Console.print("") }
   Console.print(report.text(plan, outcome).trim_end())
+
+  // Shells expect a program to end by the signal that it received.
+  if signal is some(received) { Signals.exit_with_signal(received) }
   exit_code(outcome)
 }
 

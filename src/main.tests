@@ -1,6 +1,7 @@
 // These tests run the real main on a simulated machine.
 import sim
 import tasks
+import unix
 import server/scenarios { CommandResult, run_command, start_command }
 
 const small_move = """
@@ -188,4 +189,24 @@ test "a mistyped command is reported, and the move goes on" with scenarios {
 
 test "the speed has to be at least 1" with scenarios {
   with_plan(small_move, () => { expect run_command("plan --live 0").exit_code == 2 })
+}
+
+test "a signal halts the move cleanly" with scenarios {
+  (signal, code) =
+    each((unix.SignalKind.int, 130), (unix.SignalKind.term, 143), (unix.SignalKind.hup, 129))
+  with_live_move(process => {
+    _ = tasks.sleep(2.55s)
+    process.signal(signal)
+    expect process.wait_for_exit(1s) == code
+
+    scenarios.write_file("scripted", "{small_move}at 25.5s halt")
+    expect process.stdout() == run_command("scripted --log").stdout
+  })
+}
+
+test "a reader that goes away ends the command" with scenarios {
+  with_live_move(process => {
+    process.close_output()
+    expect process.wait_for_exit(2s) == 141
+  })
 }

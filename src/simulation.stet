@@ -75,6 +75,7 @@ fn keep_time(
     }
   }
 
+  Site.record(:received(:halt))
   :halted
 }
 
