@@ -81,7 +81,9 @@ fn headline(outcome: Outcome) -> Text {
 
   ending = if outcome.ending == :finished { "Finished" } else { "Halted" }
   var line = "{ending} at {clock_time(outcome.time)} with {places.size.with_noun("box", "boxes")}"
-  parts = counts.filter(((count, _)) => count > 0).map(((count, label)) => "{count} {label}")
+  parts = counts
+    .filter(((count, _)) => count > 0)
+    .map(((count, label)) => "{count.with_commas()} {label}")
   if not parts.is_empty() { line.add(": {parts.join(", ")}") }
   "{line}."
 }
