@@ -15,7 +15,7 @@ pub type Ledger { pub readonly capacity: Capacity, pub readonly boxes: Whereabou
 
 // A loaded box stays loaded, and one that was stopped never heads for the truck again.
 spec fn respects_fate(was: Place, now: Place) -> Bool {
-  if is_settled(was) {
+  if was == :loaded or is_settled(was) {
     now == was
   } else {
     is_outbound(was) or not (is_outbound(now) or now == :loaded)

@@ -72,3 +72,16 @@ pub proof fn cancel_stops_all_but_the_loaded(place: Place) {
   claim not is_outbound(after_cancel(place))
   claim (after_cancel(place) == :loaded) == (place == :loaded)
 }
+
+spec fn is_going_back(place: Place) -> Bool {
+  place is :recalled_in_hallway | :recalled_in_transit | :recalled_at_curb | :returning
+}
+
+// A box that a cancel catches between its room and the truck can only end up back in its room, or
+// stuck on the way there.
+pub proof fn cancel_sends_boxes_back(place: Place, next: Place) {
+  claim if place is :staged | :carried | :at_curb | :loading { is_going_back(after_cancel(place)) }
+  claim if is_going_back(place) and (is_step(place, next) or next == after_cancel(place)) {
+    is_going_back(next) or next is :returned | :stuck_returning
+  }
+}
