@@ -19,3 +19,28 @@
 4. The crew never jams for good: unless it's halted, every move ends, whatever is canceled or stalls.
 5. A box is reported stuck only after every try at its handoff has timed out.
 6. The same plan always gives the same report.
+
+## Other rules
+- Workers take boxes in the plan's order. Carriers take returning boxes before outgoing ones.
+- If several workers can act at the same moment, the one whose job or wait began first goes first.
+- A command in the plan takes effect before anything that the crew does at the same moment. Those
+  with the same time act in the plan's order, and any that come after the move has finished are
+  ignored.
+- A carrier whose box is canceled turns back as soon as the hallway has space. If there's none by the
+  time they reach the curb, they leave the box there for later.
+- A return takes as long as a carry, wherever it starts. Handing a box over, setting it aside and
+  walking back empty-handed take no time of their own.
+- The curb and the truck have no limit. Loaded boxes are "delivered" if the move finishes, and "on
+  the truck" if it's halted.
+- A retry begins as soon as a try times out, and each handoff of each box has its own tries. A stall
+  that ends just as a try would time out lets the box through. A cancel ends the retries of a box
+  that's on its way out.
+- Stalls that overlap last until the later one ends. Canceling a room twice changes nothing.
+- The bottleneck is the role that spent the largest share of its time working or stalled. In a tie
+  it's the earliest of packers, carriers and loaders. A move that takes no time gets no such analysis.
+- A box that's picked up the moment it's put down doesn't count as having waited there.
+- A name can't hold a slash or a control character. A room, a box within a room or a setting that's
+  given twice is refused.
+- With `--live`, a mistyped command is reported on standard error and the move goes on, as it does
+  when the input ends. Without it, no commands are read from standard input.
+- A move that would outlast the simulated clock, about 36,000 years, is refused with exit code 2.
