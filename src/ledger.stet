@@ -78,13 +78,5 @@ pub fn Ledger.cancel(edit self, first: BoxId, end: BoxId) {
     @boxes.places[box] == if first <= box < end { after_cancel(was) } else { was }
   }
 
-  for box in first..end {
-    invariant @boxes.places.size == (old @boxes).places.size
-    invariant @boxes.places.count(is_in_hallway) <= @capacity
-    invariant every other, was in (old @boxes).places {
-      @boxes.places[other] == if first <= other < box { after_cancel(was) } else { was }
-    }
-
-    @boxes.put(box, after_cancel(@boxes.places[box]))
-  }
+  for box in first..end { @boxes.put(box, after_cancel(@boxes.places[box])) }
 }
