@@ -3,57 +3,12 @@
 import ./commands { Command }
 import ./jobs { Worker }
 import ./journal { Entry }
-import ./plan as plans { Plan }
+import ./plan { Plan }
 import ./report
+import ./samples { Instant, Sample, run }
 import ./simulation { Outcome }
 import ./stalls { Handoff }
 import ./whereabouts { BoxId, Place }
-
-// Everything is small, so that events often tie and the hallway is often full.
-type Few = Int where 1 <= it <= 3
-type Seconds = Int where 0 <= it <= 6
-type Instant = Int where 0 <= it <= 30
-
-type Upset =
-  | cancel(room: Few)
-  | stall_all(Handoff, Instant)
-  | stall_box(Handoff, room: Few, box: Few)
-
-type Upsets = List<(Instant, Upset)> where it.size <= 8
-
-data Sample {
-  crew: (Few, Few, Few),
-  hallway: Few,
-  times: (Seconds, Seconds, Seconds),
-  timeout: Seconds,
-  tries: Few,
-  upsets: Upsets,
-}
-
-fn Sample.plan(self, last_line: Str = "") -> Plan {
-  var text = """
-    packers {@crew.0}\ncarriers {@crew.1}\nloaders {@crew.2}\nhallway {@hallway}
-    pack {@times.0}s\ncarry {@times.1}s\nload {@times.2}s\ntimeout {@timeout}s\ntries {@tries}
-    room 1 1 2 3\nroom 2 1 2 3\nroom 3 1 2 3
-
-    """
-
-  for (at, upset) in @upsets {
-    text.add(match upset {
-      :cancel(room) => "at {at}s cancel {room}\n"
-      :stall_all(handoff, length) => "at {at}s stall {handoff.word} {length}s\n"
-      :stall_box(handoff, room, box) => "at {at}s stall {handoff.word} {room}/{box} forever\n"
-    })
-  }
-
-  plans.parse("{text}{last_line}")
-}
-
-fn run(plan: Plan) -> (Outcome, List<Entry>) {
-  var entries = List<Entry>()
-  outcome = simulation.run_at_once(plan, entry => entries.push(entry))
-  (outcome, entries)
-}
 
 // What the journal has said about a box so far.
 data Trace {
@@ -121,8 +76,9 @@ fn audit_idleness(plan: Plan, traces: [Trace]) {
   }
 }
 
-fn audit(plan: Plan, outcome: Outcome, entries: [Entry]) -> List<Trace> {
-  var traces = List.filled(9, Trace {}), now = 0s
+fn audit(sample: Sample, outcome: Outcome, entries: [Entry]) -> List<Trace> {
+  plan = sample.plan()
+  var traces = List.filled(plan.house.box_names.size, Trace {}), now = 0s
   for entry in entries {
     expect entry.at >= now
     if entry.at > now { audit_idleness(plan, traces) }
@@ -154,23 +110,68 @@ fn audit(plan: Plan, outcome: Outcome, entries: [Entry]) -> List<Trace> {
 
   expect traces.map(trace => trace.place) == outcome.ledger.boxes.places
   expect outcome.time == now
-  audit_report(report.text(plan, outcome), traces, outcome)
+  audit_report(report.text(plan, outcome), sample, traces, outcome)
   traces
 }
 
 // The report ends with a section for each room, which lists each box once, where the journal left
 // it.
-fn audit_report(text: Str, traces: [Trace], outcome: Outcome) {
+fn audit_report(text: Str, sample: Sample, traces: [Trace], outcome: Outcome) {
   sections = text.split_text("\n\n").list()
-  for room, section in sections.last_items(3) {
-    listed = section.lines()[1..].flat_map(line => {
+  expect sections[0] == expected_headline(traces, outcome)
+
+  var unlisted = traces
+  for room, size in sample.room_sizes() {
+    lines = sections.last_items(3)[room].lines()
+    listed = lines[1..].flat_map(line => {
       (label, some(names)) = line.trim().cut(':') else panic("a line has a label")
       names.words().map(name => "{name} {label}")
     })
 
-    expect section.starts_with("{room + 1}\n")
+    expect lines[0] == "{room + 1}"
     expect listed.sorted()
-      == List.filled_by(3, box => "{box + 1} {expected_label(traces[room * 3 + box], outcome)}")
+      == List.filled_by(size, box => "{box + 1} {expected_label(unlisted[box], outcome)}")
+    unlisted = unlisted[size..]
+  }
+}
+
+// Returns what the headline counts a box as, and the words that its room lists it under. These
+// repeat the report's words on purpose, so that a change there is noticed.
+table wording(place: Place) -> (Str, Str) {
+  :loaded              => ("on the truck", "on the truck")
+  :kept                => ("left at home", "never left its room")
+  :returned            => ("left at home", "back in its room")
+  :stuck_staging       => ("stuck", "stuck in its room, couldn't be staged")
+  :stuck_carrying      => ("stuck", "stuck at the curb, couldn't be handed over")
+  :stuck_loading       => ("stuck", "stuck at the curb, couldn't be loaded")
+  :stuck_returning     => ("stuck", "stuck at the curb, couldn't be returned")
+  :unpacked            => ("unfinished", "in its room, not packed yet")
+  :packing             => ("unfinished", "being packed")
+  :staged              => ("unfinished", "in the hallway")
+  :carried             => ("unfinished", "on the way to the curb")
+  :at_curb             => ("unfinished", "at the curb")
+  :loading             => ("unfinished", "being loaded")
+  :recalled_in_hallway => ("unfinished", "in the hallway, waiting to go back")
+  :recalled_in_transit => ("unfinished", "on the way to the curb, waiting to turn back")
+  :recalled_at_curb    => ("unfinished", "at the curb, waiting to go back")
+  :returning           => ("unfinished", "in the hallway, going back")
+}
+
+fn expected_headline(traces: [Trace], outcome: Outcome) -> Text {
+  seconds = outcome.time.seconds()
+  time = "0:{(seconds / 60).zero_pad(2)}:{(seconds % 60).zero_pad(2)}"
+  var line = "at {time} with {traces.size} {if traces.size == 1 { "box" } else { "boxes" }}"
+  var separator = ":"
+  for heading in ["on the truck", "left at home", "stuck", "unfinished"] {
+    count = traces.count(trace => wording(trace.place).0 == heading)
+    if count == 0 { continue }
+    line.add("{separator} {count} {heading}")
+    separator = ","
+  }
+
+  match outcome.ending {
+    :finished => "Finished {line.replace("on the truck", "delivered")}."
+    :halted => "Halted {line}."
   }
 }
 
@@ -178,14 +179,13 @@ fn expected_label(trace: Trace, outcome: Outcome) -> Text {
   if trace.place == :loaded and outcome.ending == :finished { return "delivered" }
 
   holder = if trace.holder is some(worker) { " ({worker.role.name} {worker.number})" } else { "" }
-  "{report.describe(trace.place)}{holder}"
+  "{wording(trace.place).1}{holder}"
 }
 
 test "whatever is canceled or stalls, the move ends with every box accounted for" (sample: Sample) {
-  plan = sample.plan()
-  (outcome, entries) = run(plan)
+  (outcome, entries) = run(sample.plan())
   expect outcome.ending == :finished
-  for trace in audit(plan, outcome, entries) {
+  for trace in audit(sample, outcome, entries) {
     is_home = trace.is_canceled and trace.place is :kept | :returned
     expect trace.place == :loaded or is_home or is_given_up(trace.place)
   }
@@ -193,14 +193,25 @@ test "whatever is canceled or stalls, the move ends with every box accounted for
 
 test "a halt at any time reports the move as far as it had got" (sample: Sample, at: Instant) {
   (whole, all_entries) = run(sample.plan())
-  plan = sample.plan("at {at}s halt")
-  (outcome, entries) = run(plan)
-  _ = audit(plan, outcome, entries)
+  (outcome, entries) = run(sample.plan(halt_at: at))
+  _ = audit(sample, outcome, entries)
 
-  expect outcome.time == min(at * 1s, whole.time)
-  if whole.time > at * 1s { expect outcome.ending == :halted }
+  expect outcome.time == min(sample.time(at), whole.time)
+  if whole.time > sample.time(at) { expect outcome.ending == :halted }
   steps = entries.filter(entry => entry.happening != :received(Command.halt))
   expect steps == all_entries[..steps.size]
+}
+
+test "a box is reported rightly in every place" {
+  var seen = Set<Place>()
+  for sample in samples.eventful() {
+    for at in 0..=40 {
+      (outcome, entries) = run(sample.plan(halt_at: at))
+      for trace in audit(sample, outcome, entries) { seen.add(trace.place) }
+    }
+  }
+
+  expect Place.all.filter(place => not seen.has(place)) == []
 }
 
 test "the order in which tasks run doesn't change the move" {

@@ -1,0 +1,105 @@
+// Generated plans, in which the tests play the outside world.
+import ./journal { Entry }
+import ./plan as plans { Plan }
+import ./simulation { Outcome }
+import ./stalls { Handoff }
+
+// Everything is small, so that events often tie and the hallway is often full.
+pub type Few = Int where 1 <= it <= 3
+pub type Ticks = Int where 0 <= it <= 6
+pub type Instant = Int where 0 <= it <= 30
+pub type RoomSize = Int where 0 <= it <= 5
+
+// Every time in a sample is a whole number of these.
+pub table Tick | length: Duration {
+  second       | 1s
+  tenth        | 100ms
+}
+
+// An upset that names a box that isn't there is left out of the plan.
+pub type Upset =
+  | cancel(room: Few)
+  | stall_all(Handoff, Instant)
+  | stall_box(Handoff, room: Few, box: Few)
+  | delay_box(Handoff, room: Few, box: Few, Instant)
+
+pub type Upsets = List<(Instant, Upset)> where it.size <= 8
+
+pub data Sample {
+  crew: (Few, Few, Few),
+  hallway: Few,
+  times: (Ticks, Ticks, Ticks),
+  timeout: Ticks,
+  tries: Few,
+  upsets: Upsets,
+  rooms: [RoomSize; 3]? = none,  // three boxes each, unless this is given
+  tick: Tick = :second,
+}
+
+pub fn Sample.time(self, ticks: Int) -> Duration { @tick.length * ticks }
+
+// The rooms are called 1, 2 and 3, and each numbers its boxes from 1.
+pub fn Sample.room_sizes(self) -> [RoomSize; 3] { @rooms else [3, 3, 3] }
+
+pub fn Sample.text(self, halt_at: Int? = none) -> Text {
+  var text = """
+    packers {@crew.0}\ncarriers {@crew.1}\nloaders {@crew.2}\nhallway {@hallway}
+    pack {@time(@times.0)}\ncarry {@time(@times.1)}\nload {@time(@times.2)}
+    timeout {@time(@timeout)}\ntries {@tries}
+
+    """
+
+  sizes = @room_sizes()
+  for room, size in sizes {
+    text.add("room {room + 1} {List.filled_by(size, box => "{box + 1}").join(" ")}\n")
+  }
+
+  for (at, upset) in @upsets {
+    command = match upset {
+      :cancel(room) => "cancel {room}"
+      :stall_all(handoff, length) => "stall {handoff.word} {@time(length)}"
+      :stall_box(_, room, box) | :delay_box(_, room, box, _) if box > sizes[room - 1] => continue
+      :stall_box(handoff, room, box) => "stall {handoff.word} {room}/{box} forever"
+      :delay_box(handoff, room, box, length) => "stall {handoff.word} {room}/{box} {@time(length)}"
+    }
+
+    text.add("at {@time(at)} {command}\n")
+  }
+
+  if halt_at is some(at) { text.add("at {@time(at)} halt\n") }
+  text
+}
+
+pub fn Sample.plan(self, halt_at: Int? = none) -> Plan { plans.parse(@text(halt_at)) }
+
+pub fn run(plan: Plan) -> (Outcome, List<Entry>) {
+  var entries = List<Entry>()
+  outcome = simulation.run_at_once(plan, entry => entries.push(entry))
+  (outcome, entries)
+}
+
+// Between them, these keep a box waiting in every place, which generated samples may not.
+pub fn eventful() -> List<Sample> {
+  [
+    Sample {
+      crew: (2, 1, 1),
+      hallway: 1,
+      times: (1, 2, 3),
+      timeout: 1,
+      tries: 2,
+      upsets: [
+        (0, :stall_box(:stage, 1, 1)),
+        (0, :stall_box(:carry, 1, 2)),
+        (0, :stall_box(:load, 1, 3)),
+      ],
+    },
+    Sample {
+      crew: (2, 1, 1),
+      hallway: 2,
+      times: (1, 3, 6),
+      timeout: 1,
+      tries: 2,
+      upsets: [(0, :stall_box(:put_back, 2, 1)), (14, :cancel(2)), (14, :cancel(3))],
+    },
+  ]
+}
