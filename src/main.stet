@@ -9,6 +9,7 @@ import ./plan as plans { Plan }
 import ./report
 import ./route { is_stuck }
 import ./simulation { Outcome }
+import ./stalls { is_given_up }
 import ./words { Count }
 
 // Simulates a moving crew, and reports where every box ends up.
@@ -45,6 +46,20 @@ fn run_move(plan: Plan, options: Options) -> Outcome {
 }
 
 fn exit_code(outcome: Outcome) -> u8 {
+  // A script that sees 0 can rely on every box being delivered or at home.
+  claim if result == 0 {
+    every place in outcome.ledger.boxes.places { place is :loaded | :kept | :returned }
+  }
+
+  claim result
+    == if outcome.ending == :halted {
+      3
+    } else if outcome.ledger.boxes.places.any(is_given_up) {
+      1
+    } else {
+      0
+    }
+
   match outcome.ending {
     :finished => if outcome.ledger.boxes.places.any(is_stuck) { 1 } else { 0 }
     :halted => 3

@@ -108,6 +108,29 @@ test "a stuck box is reported, and the exit code is 1" with scenarios {
   })
 }
 
+test "a box counts as stuck whichever handoff was given up" with scenarios {
+  (events, label) = each(
+    ("at 0s stall stage attic/trunk forever", "stuck in its room, couldn't be staged"),
+    ("at 0s stall carry attic/trunk forever", "stuck at the curb, couldn't be handed over"),
+    ("at 0s stall return forever\nat 35s cancel attic", "stuck at the curb, couldn't be returned"),
+  )
+
+  with_plan("{small_move}{events}", () => {
+    run = run_command("plan")
+    expect run.exit_code == 1
+    expect run.stdout.lines()[0].ends_with(", 1 stuck.")
+    expect run.stdout.contains("  {label}: trunk\n")
+  })
+}
+
+test "a halt decides the exit code, even if a box is stuck" with scenarios {
+  with_plan("{small_move}tries 1\nat 0s stall stage den/tv forever\nat 45s halt", () => {
+    run = run_command("plan")
+    expect run.exit_code == 3
+    expect run.stdout.starts_with("Halted at 0:00:45 with 4 boxes: 1 stuck, 3 unfinished.\n")
+  })
+}
+
 test "--log tells the story of the move" with scenarios {
   events = """
     tries 2

@@ -8,6 +8,7 @@ import ./journal { Entry }
 import ./plan { Plan }
 import ./route { is_in_hand, is_settled, is_stuck }
 import ./simulation { Outcome }
+import ./stalls { is_given_up }
 import ./whereabouts { BoxId, Place }
 
 // Writes a simulated time as H:MM:SS.
@@ -70,13 +71,31 @@ pub fn text(plan: Plan, outcome: Outcome) -> Text {
   report
 }
 
+data Totals { loaded: Int, at_home: Int, stuck: Int, unfinished: Int }
+
+fn totals(places: [Place]) -> Totals {
+  // No box is counted twice, or left out.
+  claim result.loaded + result.at_home + result.stuck + result.unfinished == places.size
+  claim result.loaded == places.count(place => place == :loaded)
+  claim result.at_home == places.count(place => place is :kept | :returned)
+  claim result.stuck == places.count(is_given_up)
+
+  Totals {
+    loaded: places.count(place => place == :loaded),
+    at_home: places.count(place => place is :kept | :returned),
+    stuck: places.count(is_stuck),
+    unfinished: places.count(place => not is_settled(place)),
+  }
+}
+
 fn headline(outcome: Outcome) -> Text {
   places = outcome.ledger.boxes.places
+  total = totals(places)
   counts = [
-    (places.count(place => place == :loaded), loaded_label(outcome)),
-    (places.count(place => place is :kept | :returned), "left at home"),
-    (places.count(is_stuck), "stuck"),
-    (places.count(place => not is_settled(place)), "unfinished"),
+    (total.loaded, loaded_label(outcome)),
+    (total.at_home, "left at home"),
+    (total.stuck, "stuck"),
+    (total.unfinished, "unfinished"),
   ]
 
   ending = if outcome.ending == :finished { "Finished" } else { "Halted" }

@@ -18,7 +18,7 @@ pub data Outcome {
   ledger: Ledger,
   handlers: Map<BoxId, Worker>,  // who last moved each box
   tally: Tally,
-}
+} where ending == :halted or ledger.is_finished()
 
 // The move would outlast the simulated clock, which runs for about 36,000 years.
 pub data TooLong {}

@@ -9,6 +9,11 @@ pub table Handoff | word: Str | from: Place | to: Place | stuck: Place {
   put_back        | "return"  | :returning  | :returned | :stuck_returning
 }
 
+// Whether a box that's here was set aside at one of the handoffs.
+pub spec fn is_given_up(place: Place) -> Bool {
+  any handoff: Handoff { handoff.stuck == place }
+}
+
 // A stall with no box holds up that handoff for every box.
 pub data Stall { handoff: Handoff, box: BoxId?, length: Duration }
 
