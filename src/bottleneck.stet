@@ -2,6 +2,7 @@
 import unicode
 import ./jobs { Role }
 import ./plan { Plan }
+import ./share { Share }
 import ./tally { Tally, Use }
 
 pub fn text(plan: Plan, tally: Tally) -> Text {
@@ -40,21 +41,27 @@ fn time_table(plan: Plan, tally: Tally) -> Text {
   unicode.format_table(rows, [:left, :right, :right, :right, :right])
 }
 
-// Blames the role with the least time to spare. Waiting for the hallway doesn't count against the
-// packers, since it's the carriers who hold them up.
 fn verdict(plan: Plan, tally: Tally) -> Text {
-  shares = Role.all.map(role => {
-    size = plan.crew_size(role)
-    (role, tally.share(role, size, :working), tally.share(role, size, :stalled))
-  })
-
-  (role, working, stalled) =
-    shares.max_by(((_, working, stalled)) => working + stalled) else panic("there are roles")
-  cause = if stalled > working { "stalled handoffs among the" } else { "the" }
+  role = busiest(plan, tally)
+  size = plan.crew_size(role)
+  is_mostly_stalled = tally.share(role, size, :stalled).exceeds(tally.share(role, size, :working))
+  cause = if is_mostly_stalled { "stalled handoffs among the" } else { "the" }
   "Bottleneck: {cause} {role.plural}."
 }
 
-fn percent(share: F64) -> Text {
-  whole = (share * 100.0).round().to_int(0, 100) else panic("a share is from 0 to 1")
-  "{whole}%"
+// Blames the role with the least time to spare. Waiting for the hallway doesn't count against the
+// packers, since it's the carriers who hold them up.
+fn busiest(plan: Plan, tally: Tally) -> Role {
+  var chosen = Role.packer
+  for role in Role.all {
+    if busy_share(plan, tally, role).exceeds(busy_share(plan, tally, chosen)) { chosen = role }
+  }
+
+  chosen
 }
+
+fn busy_share(plan: Plan, tally: Tally, role: Role) -> Share {
+  tally.busy_share(role, plan.crew_size(role))
+}
+
+fn percent(share: Share) -> Text { "{share.percent()}%" }

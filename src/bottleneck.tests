@@ -1,11 +1,15 @@
 import ./plan as plans
 import ./simulation
 
+// Runs a plan whose lines are separated by semicolons.
+fn analysis_of(lines: Str) -> Text {
+  plan = plans.parse(lines.replace(";", "\n"))
+  text(plan, simulation.run_at_once(plan, _ => {}).tally)
+}
+
 // Runs ten boxes past one worker in each role, with these further lines in the plan.
 fn analysis(lines: Str) -> Text {
-  base = "packers 1; carriers 1; loaders 1; hallway 2; room den a b c d e f g h i j"
-  plan = plans.parse("{base}; {lines}".replace(";", "\n"))
-  text(plan, simulation.run_at_once(plan, _ => {}).tally)
+  analysis_of("packers 1; carriers 1; loaders 1; hallway 2; room den a b c d e f g h i j; {lines}")
 }
 
 test "a slow carrier fills the hallway and holds up the packer" {
@@ -38,4 +42,17 @@ test "a slow packer leaves the hallway empty" {
 test "stalls are blamed when they cost more than the work" {
   expect analysis("pack 2s; carry 1s; load 1s; at 0s stall load 1m")
     .ends_with("Bottleneck: stalled handoffs among the loaders.\n")
+}
+
+test "a tie goes to the earliest role" {
+  // Each role is busy for 0.7s per worker. Added up in floating point, the carriers came out ahead.
+  crew = "packers 1; carriers 3; loaders 1; hallway 1; pack 0.1s; carry 0.3s; load 0.1s"
+  expect analysis_of("{crew}; room den a b c d e f g").ends_with("Bottleneck: the packers.\n")
+}
+
+test "half a percent is rounded up" {
+  // The packer works for 29s of 200s, which is 14.5%.
+  crew = "packers 1; carriers 1; loaders 1; hallway 1; pack 29s; carry 171s; load 0s"
+  expect analysis_of("{crew}; room den a").lines()[1].words().list()
+    == ["1", "packer", "15%", "0%", "0%", "86%"]
 }

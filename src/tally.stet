@@ -1,6 +1,7 @@
 // Adds up where the time goes, to find where the move bogs down.
 import ./jobs { Role }
 import ./ledger { Ledger }
+import ./share { Share }
 
 // What a worker's time is counted as.
 pub table Use | label: Str {
@@ -13,14 +14,14 @@ pub table Use | label: Str {
 pub type Tally {
   elapsed: Duration,
   // Each total is over a whole role, so it can be more than a Duration holds.
-  worker_seconds: Map<(Role, Use), F64>,
+  worker_micros: Map<(Role, Use), i128>,
   hallway_full_time: Duration,
   pub readonly hallway_peak: Int,
   pub readonly curb_peak: Int,
 }
 
 pub fn Tally.new() -> Tally {
-  Tally { elapsed: 0s, worker_seconds: Map(), hallway_full_time: 0s, hallway_peak: 0, curb_peak: 0 }
+  Tally { elapsed: 0s, worker_micros: Map(), hallway_full_time: 0s, hallway_peak: 0, curb_peak: 0 }
 }
 
 // Counts a stretch of time in which nothing changed. A box that's picked up the moment that it's
@@ -29,9 +30,7 @@ pub fn Tally.add(edit self, time: Duration, ledger: Ledger, workers: [(Role, Use
   if time == 0s { return }
 
   @elapsed += time
-  for key in workers {
-    @worker_seconds.get_or_insert(key, 0.0) += time.float_seconds()
-  }
+  for key in workers { @worker_micros.get_or_insert(key, 0) += time.micros() }
 
   if ledger.hallway_load() == ledger.capacity { @hallway_full_time += time }
   @hallway_peak = max(@hallway_peak, ledger.hallway_load())
@@ -41,21 +40,30 @@ pub fn Tally.add(edit self, time: Duration, ledger: Ledger, workers: [(Role, Use
 
 pub fn Tally.is_empty(self) -> Bool { @elapsed == 0s }
 
-pub fn Tally.hallway_full_share(self) -> F64 {
+pub fn Tally.hallway_full_share(self) -> Share {
   require not @is_empty()
 
-  @hallway_full_time.float_seconds() / @elapsed.float_seconds()
+  Share { part: @hallway_full_time.micros(), whole: @elapsed.micros() }
 }
 
-// Returns the share of a role's time, from 0 to 1, that went on this.
-pub fn Tally.share(self, role: Role, crew_size: Int, use: Use) -> F64 {
+// Returns the share of a role's time that went on this.
+pub fn Tally.share(self, role: Role, crew_size: Int, use: Use) -> Share {
   require not @is_empty()
 
-  available = @elapsed.float_seconds() * F64(crew_size)
-  if use != :idle { return @seconds(role, use) / available }
+  whole = i128(@elapsed.micros()) * crew_size
+  if use != :idle { return Share { part: @micros(role, use), whole } }
 
   // Spare workers have no task to count their time, so idle time is whatever is left.
-  1.0 - Use.all.filter(each => each != :idle).sum(each => @seconds(role, each)) / available
+  counted = Use.all.filter(each => each != :idle).sum(each => @micros(role, each))
+  Share { part: whole - counted, whole }
 }
 
-fn Tally.seconds(self, role: Role, use: Use) -> F64 { @worker_seconds.get((role, use)) else 0.0 }
+// Returns the share of a role's time that it spent working or stalled.
+pub fn Tally.busy_share(self, role: Role, crew_size: Int) -> Share {
+  require not @is_empty()
+
+  working = @share(role, crew_size, :working)
+  Share { ..working, part: working.part + @micros(role, :stalled) }
+}
+
+fn Tally.micros(self, role: Role, use: Use) -> i128 { @worker_micros.get((role, use)) else 0 }
