@@ -56,3 +56,9 @@ test "half a percent is rounded up" {
   expect analysis_of("{crew}; room den a").lines()[1].words().list()
     == ["1", "packer", "15%", "0%", "0%", "86%"]
 }
+
+test "the largest crew and the longest move don't overflow" {
+  crew = "packers {Int.max_value()}; carriers 1; loaders {Int.max_value()}; hallway 1"
+  result = analysis_of("{crew}; pack 35000y; carry 1s; room den a b c")
+  expect result.lines()[1].ends_with(" 100%") and result.ends_with("Bottleneck: the carriers.\n")
+}

@@ -1,6 +1,7 @@
 // What the outside world can do to a move.
 import ./house { House, Room }
 import ./stalls { Handoff, Stall }
+import ./timeline { end_of_time }
 import ./whereabouts { BoxId }
 import ./words { Mistake }
 
@@ -25,5 +26,5 @@ fn parse_stall(word: Str, box: BoxId?, length: Str) -> Stall {
   handoff = Handoff.all.first_where(handoff => handoff.word == word)
     else fail Mistake { message: "expected stage, carry, load or return, but got '{word}'" }
 
-  Stall { handoff, box, length: if length == "forever" { forever } else { words.span(length) } }
+  Stall { handoff, box, length: if length == "forever" { end_of_time } else { words.span(length) } }
 }

@@ -9,6 +9,7 @@ import ./plan { Plan }
 import ./route { is_in_hand, is_settled, is_stuck }
 import ./simulation { Outcome }
 import ./stalls { is_given_up }
+import ./timeline { end_of_time }
 import ./whereabouts { BoxId, Place }
 
 // Writes a simulated time as H:MM:SS.
@@ -55,7 +56,12 @@ fn command_text(house: House, command: Command) -> Text {
     :cancel(room) => "cancel {room.name}"
     :stall(stall) => {
       target = if stall.box is some(box) { " {house.box_names[box]}" } else { "" }
-      length = if stall.length == forever { "forever" } else { time.format_duration(stall.length) }
+      length = if stall.length == end_of_time {
+        "forever"
+      } else {
+        time.format_duration(stall.length)
+      }
+
       "stall {stall.handoff.word}{target} {length}"
     }
     :halt => "halt"

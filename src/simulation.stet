@@ -8,6 +8,7 @@ import ./ledger { Ledger }
 import ./plan { Plan }
 import ./site { Dismissed, Site, SiteState }
 import ./tally { Tally }
+import ./timeline { end_of_time }
 import ./whereabouts { BoxId }
 
 pub type Ending = finished | halted
@@ -95,6 +96,6 @@ fn obey(command: Command) -> Ending? {
 fn next_time(upcoming: [Event]) -> Duration {
   deadline = Site.next_deadline() else panic("the crew is jammed")
   next = if upcoming.first() is some(event) { min(event.at, deadline) } else { deadline }
-  if next >= forever { fail TooLong {} }
+  if next >= end_of_time { fail TooLong {} }
   next
 }

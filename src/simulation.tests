@@ -42,6 +42,13 @@ test "a move that outlasts the clock is refused" {
   expect move("{crew}; pack 20000y; room den a b") fails TooLong {}
 }
 
+test "the clock runs for 36,000 years, and a stall forever outlasts it" {
+  crew = "packers 1; carriers 1; loaders 1; hallway 1"
+  outcome = move("{crew}; pack 18000y; room den a b; at 0s stall load den/b forever")
+  expect outcome.ledger.boxes.places == [:loaded, :stuck_loading]
+  expect outcome.time == 24h * 365 * 36_000 + 3m
+}
+
 fn Outcome.places(self) -> List<Place> { @ledger.boxes.places }
 
 // At 45s, this has a box in every place on the way to the truck.

@@ -10,6 +10,7 @@ import ./journal { Entry, Happening }
 import ./ledger { Ledger }
 import ./stalls { Handoff, Stall, Stalls }
 import ./tally { Tally, Use }
+import ./timeline { end_of_time }
 import ./whereabouts { BoxId, Place }
 
 // What a worker is doing while it waits, which decides what can end the wait early.
@@ -156,7 +157,7 @@ fn SiteState.is_over(self, worker: Worker, wait: Wait) -> Bool {
 
 // Wakes the worker who has waited longest of those who can act. Returns false if nobody can.
 fn SiteState.give_turn(edit self) -> Bool {
-  var chosen: Size? = none, chosen_since = forever
+  var chosen: Size? = none, chosen_since = end_of_time
   for id, slot in @waits {
     if slot is some(wait) and wait.since < chosen_since and @is_over(@crew[id], wait) {
       chosen = id
