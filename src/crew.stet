@@ -5,12 +5,13 @@ import ./site { Site, wait }
 import ./stalls { Handoff }
 import ./whereabouts { BoxId, Place }
 
-// Lists the workers that get a task. A role can never hold more boxes than there are, so any
-// workers beyond that would only stand idle.
+// Lists the workers that get a task. A box gives a role one job, or the carriers two if it comes
+// back, so any workers beyond that would never get a turn.
 pub fn muster(plan: Plan) -> List<Worker> {
   var crew = List<Worker>()
   for role in Role.all {
-    for number in 1..=min(plan.crew_size(role), max(plan.house.box_names.size, 1)) {
+    most_jobs = plan.house.box_names.size * if role == :carrier { 2 } else { 1 }
+    for number in 1..=min(plan.crew_size(role), max(most_jobs, 1)) {
       crew.push(Worker { id: crew.size, role, number })
     }
   }
@@ -94,11 +95,13 @@ fn is_stalled(box: BoxId, handoff: Handoff) -> Bool {
 }
 
 // Waits for a stall to end, and returns true if the timeout passes first. The stall may be extended
-// meanwhile, which doesn't restart the timeout.
+// meanwhile, which doesn't restart the timeout or cost the worker's place in line.
 fn times_out(worker: Worker, timeout: Duration, box: BoxId, handoff: Handoff) -> Bool {
-  deadline = Site.now() + timeout
+  since = Site.now()
+  deadline = since + timeout
   loop {
-    wait(worker, :stalled(box, handoff.from), until: min(deadline, Site.stall_end(handoff, box)))
+    until = min(deadline, Site.stall_end(handoff, box))
+    wait(worker, :stalled(box, handoff.from), until, since)
     if not is_stalled(box, handoff) { return false }
     if Site.now() >= deadline { return true }
   }

@@ -76,9 +76,10 @@ pub fn SiteState.new(take ledger: Ledger, take crew: List<Worker>) -> SiteState 
   SiteState { ledger, crew, waits: List<Wait?>.filled(size, none), active_count: size }
 }
 
-// Returns when the activity ends, or when the clock reaches `until`.
-pub fn wait(worker: Worker, activity: Activity, until: Duration? = none) {
-  Site.begin_wait(worker, activity, until)
+// Returns when the activity ends, or when the clock reaches `until`. To resume an earlier wait
+// without losing its place in line, pass the time that it began as `since`.
+pub fn wait(worker: Worker, activity: Activity, until: Duration? = none, since: Duration? = none) {
+  Site.begin_wait(worker, activity, until, since)
   if not turn_given.derive(worker.id).wait_until(() => not Site.is_waiting(worker)) {
     fail Dismissed {}
   }
@@ -134,8 +135,14 @@ fn SiteState.record(edit self, take happening: Happening) {
 
 fn SiteState.take_entries(edit self) -> List<Entry> { replace(edit @entries, []) }
 
-fn SiteState.begin_wait(edit self, worker: Worker, activity: Activity, until: Duration?) {
-  @waits[worker.id] = Wait { activity, since: @clock, until }
+fn SiteState.begin_wait(
+  edit self,
+  worker: Worker,
+  activity: Activity,
+  until: Duration?,
+  since: Duration?,
+) {
+  @waits[worker.id] = Wait { activity, since: since else @clock, until }
   @active_count -= 1
   if @active_count == 0 { crew_waiting.wake_all() }
 }

@@ -1,0 +1,226 @@
+// A slow, plain model of a move, written from SPEC.md and NOTES.md. It has no tasks, counts the
+// boxes afresh each time, and goes through time a tick at a time. It shares only types with the
+// program, so that a slip in one of the program's rules or tables shows up as a difference.
+import ./commands { Command }
+import ./jobs { Role, Worker }
+import ./journal { Entry, Happening }
+import ./plan { Plan }
+import ./report
+import ./samples { Instant, Sample }
+import ./simulation { Ending }
+import ./stalls { Handoff }
+import ./whereabouts { BoxId, Place }
+
+type Phase = idle | working | blocked | trying(deadline: Duration) | turning_back
+
+// Unless the worker is idle, `box` was picked up into `held`, and the work on it ends at `due`.
+data Hand {
+  worker: Worker,
+  phase: Phase = :idle,
+  since: Duration = 0s,
+  box: BoxId = 0,
+  held: Place = :packing,
+  due: Duration = 0s,
+  timeouts: Int = 0,
+}
+
+type Model {
+  plan: Plan,
+  places: List<Place>,
+  hands: List<Hand>,
+  now: Duration = 0s,
+  obeyed: Size = 0,  // how many of the plan's events have taken effect
+  entries: List<Entry> = [],
+}
+
+fn Model.new(plan: Plan) -> Model {
+  var hands = List<Hand>()
+  for (role, size) in [
+    (Role.packer, plan.packers),
+    (Role.carrier, plan.carriers),
+    (Role.loader, plan.loaders),
+  ] {
+    for number in 1..=size {
+      hands.push(Hand { worker: Worker { id: hands.size, role, number } })
+    }
+  }
+
+  Model { plan, places: List.filled(plan.house.box_names.size, Place.unpacked), hands }
+}
+
+fn Model.run(edit self, tick: Duration) -> Ending {
+  while not @places.all(is_done) {
+    if @plan.events.get(@obeyed) is some(event) and event.at <= @now {
+      command = copy event.command
+      @obeyed += 1
+      @obey(command)
+      if command == :halt { return :halted }
+    } else if not @give_turn() {
+      @now += tick
+    }
+  }
+
+  :finished
+}
+
+fn is_done(place: Place) -> Bool {
+  place is :loaded | :kept | :returned or place.name.starts_with("stuck")
+}
+
+fn Model.obey(edit self, command: Command) {
+  @record(:received(command))
+  :cancel(room) = command else return
+  for box in room.first..room.end {
+    @places[box] = match @places[box] {
+      :unpacked | :packing => :kept
+      :staged => :recalled_in_hallway
+      :carried => :recalled_in_transit
+      :at_curb | :loading => :recalled_at_curb
+      else => continue
+    }
+
+    @record(:recalled(box, @places[box]))
+  }
+}
+
+fn Model.give_turn(edit self) -> Bool {
+  for hand in @hands.sorted_by(hand => hand.since) {
+    next = @act(hand) else continue
+    @hands[hand.worker.id] = Hand { ..next, since: @now }
+    return true
+  }
+
+  false
+}
+
+// Returns what the worker does next, or none if they have to go on as they are.
+fn Model.act(edit self, hand: Hand) -> Hand? {
+  if hand.phase is :working | :blocked | :trying(_) and @places[hand.box] != hand.held {
+    return Hand { ..hand, phase: if hand.held == :carried { :turning_back } else { :idle } }
+  }
+
+  match hand.phase {
+    :idle => {
+      (box, held) = try @find_job(hand.worker.role)
+      @pick_up(hand.worker, box, held)
+    }
+    :working if @now >= hand.due => @hand_off(hand)
+    :blocked if @can_stage() => @hand_off(hand)
+    :trying(_) if not @is_stalled(hand) => @hand_off(hand)
+    :trying(deadline) if @now >= deadline => @time_out(hand)
+    :turning_back if @free_space() > 0 => @pick_up(hand.worker, hand.box, :returning)
+    :turning_back if @now >= hand.due => @put_down(hand, :recalled_at_curb)
+    else => none
+  }
+}
+
+fn Model.find_job(self, role: Role) -> (BoxId, Place)? {
+  match role {
+    :packer => (try @places.find(:unpacked), :packing)
+    :loader => (try @places.find(:at_curb), :loading)
+    :carrier => {
+      if @places.find(:recalled_in_hallway) is some(box) { return (box, :returning) }
+      if @places.find(:recalled_at_curb) is some(box) and @free_space() > 0 {
+        return (box, :returning)
+      }
+
+      (try @places.find(:staged), :carried)
+    }
+  }
+}
+
+fn Model.pick_up(edit self, worker: Worker, box: BoxId, held: Place) -> Hand {
+  @move(worker, box, held)
+  time = match held {
+    :packing => @plan.pack_time
+    :loading => @plan.load_time
+    else => @plan.carry_time
+  }
+
+  Hand { worker, phase: :working, box, held, due: @now + time }
+}
+
+fn Model.put_down(edit self, hand: Hand, place: Place) -> Hand {
+  @move(hand.worker, hand.box, place)
+  Hand { worker: hand.worker }
+}
+
+// Returns the handoff that ends a job, and where the box goes if that succeeds or is given up.
+table end_of_job(held: Place) -> (Handoff, Place, Place) {
+  :packing => (:stage, :staged, :stuck_staging)
+  :carried => (:carry, :at_curb, :stuck_carrying)
+  :loading => (:load, :loaded, :stuck_loading)
+  _        => (:put_back, :returned, :stuck_returning)
+}
+
+fn Model.hand_off(edit self, hand: Hand) -> Hand {
+  if hand.held == :packing and not @can_stage() { return Hand { ..hand, phase: :blocked } }
+  if @is_stalled(hand) { return Hand { ..hand, phase: :trying(@now + @plan.timeout) } }
+  @put_down(hand, end_of_job(hand.held).1)
+}
+
+fn Model.time_out(edit self, hand: Hand) -> Hand {
+  (handoff, _, stuck) = end_of_job(hand.held)
+  timeouts = hand.timeouts + 1
+  @record(:timed_out(hand.worker, hand.box, handoff, timeouts))
+  if timeouts < @plan.tries { @hand_off(Hand { ..hand, timeouts }) } else { @put_down(hand, stuck) }
+}
+
+fn Model.is_stalled(self, hand: Hand) -> Bool {
+  @plan.events[..@obeyed].any(event => {
+    :stall(stall) = event.command else return false
+    stall.handoff == end_of_job(hand.held).0
+      and (stall.box is none or stall.box == hand.box)
+      and @now - event.at < stall.length
+  })
+}
+
+fn Model.free_space(self) -> Int {
+  @plan.hallway - @places.count(place => place is :staged | :recalled_in_hallway | :returning)
+}
+
+fn Model.can_stage(self) -> Bool {
+  is_return_waiting = @places.has(:recalled_in_transit) or @places.has(:recalled_at_curb)
+  @free_space() > if is_return_waiting { 1 } else { 0 }
+}
+
+fn Model.move(edit self, worker: Worker, box: BoxId, to: Place) {
+  @places[box] = to
+  @record(:moved(worker, box, to))
+}
+
+fn Model.record(edit self, happening: Happening) { @entries.push(Entry { at: @now, happening }) }
+
+// The journals are compared as lines of text, which leave out a worker's id.
+fn compare(sample: Sample, halt_at: Int? = none) {
+  plan = sample.plan(halt_at)
+  var model = Model(plan)
+  ending = model.run(sample.tick.length)
+  (outcome, entries) = samples.run(plan)
+  expect entries.map(entry => story(plan, entry)) == model.entries.map(entry => story(plan, entry))
+  expect (outcome.ending, outcome.time) == (ending, model.now)
+  expect outcome.ledger.boxes.places == model.places
+}
+
+fn story(plan: Plan, entry: Entry) -> Text { "{entry.at} {report.log_line(plan.house, entry)}" }
+
+test "a move takes the model's steps, at the model's times" (sample: Sample, halt_at: Instant?) {
+  compare(sample, halt_at)
+}
+
+test "so does an eventful one, halted at any time" {
+  for sample in samples.eventful() {
+    for at in 0..=40 { compare(sample, at) }
+  }
+}
+
+test "a worker keeps their place in line when a stall is extended" {
+  upsets: samples.Upsets = [(0, :stall_all(:carry, 16)), (16, :stall_all(:carry, 4))]
+  compare(Sample { crew: (1, 2, 1), hallway: 1, times: (5, 0, 0), timeout: 5, tries: 1, upsets })
+}
+
+test "a carrier who has waited longer fetches the only box back" {
+  upsets: samples.Upsets = [(2, :cancel(1))]
+  sample = Sample { crew: (1, 2, 1), hallway: 1, times: (0, 1, 1), timeout: 0, tries: 1, upsets }
+  compare(Sample { ..sample, rooms: [1, 0, 0] })
+}
