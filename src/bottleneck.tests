@@ -62,3 +62,10 @@ test "the largest crew and the longest move don't overflow" {
   result = analysis_of("{crew}; pack 35000y; carry 1s; room den a b c")
   expect result.lines()[1].ends_with(" 100%") and result.ends_with("Bottleneck: the carriers.\n")
 }
+
+test "boxes that are waiting to go back count toward the pile at the curb" {
+  // Nobody waits for a loader, but the hallway only takes one of the three back at a time.
+  crew = "packers 3; carriers 3; loaders 3; hallway 1; pack 1s; carry 1s; load 1m"
+  expect analysis_of("{crew}; room den a b c; at 30s cancel den")
+    .contains("At most 2 boxes waited at the curb.")
+}

@@ -24,6 +24,9 @@ data Hand {
   timeouts: Int = 0,
 }
 
+// How things stood for one tick.
+data Snapshot { places: List<Place>, hands: List<Hand> }
+
 type Model {
   plan: Plan,
   places: List<Place>,
@@ -31,6 +34,7 @@ type Model {
   now: Duration = 0s,
   obeyed: Size = 0,  // how many of the plan's events have taken effect
   entries: List<Entry> = [],
+  ticks: List<Snapshot> = [],
 }
 
 fn Model.new(plan: Plan) -> Model {
@@ -56,6 +60,7 @@ fn Model.run(edit self, tick: Duration) -> Ending {
       @obey(command)
       if command == :halt { return :halted }
     } else if not @give_turn() {
+      @ticks.push(Snapshot { places: @places, hands: @hands })
       @now += tick
     }
   }
@@ -175,8 +180,10 @@ fn Model.is_stalled(self, hand: Hand) -> Bool {
   })
 }
 
-fn Model.free_space(self) -> Int {
-  @plan.hallway - @places.count(place => place is :staged | :recalled_in_hallway | :returning)
+fn Model.free_space(self) -> Int { @plan.hallway - in_hallway(@places) }
+
+fn in_hallway(places: [Place]) -> Int {
+  places.count(place => place is :staged | :recalled_in_hallway | :returning)
 }
 
 fn Model.can_stage(self) -> Bool {
@@ -191,6 +198,76 @@ fn Model.move(edit self, worker: Worker, box: BoxId, to: Place) {
 
 fn Model.record(edit self, happening: Happening) { @entries.push(Entry { at: @now, happening }) }
 
+table column(phase: Phase) -> Str {
+  :working or :turning_back => "working"
+  :blocked                  => "hallway full"
+  :trying(_)                => "stalled"
+  :idle                     => "idle"
+}
+
+// Adds up the ticks that a role's workers spent in one column of the report.
+fn Model.spent(self, role: Role, heading: Str) -> Int {
+  @ticks.sum(tick => tick.hands.count(hand => {
+    hand.worker.role == role and column(hand.phase) == heading
+  }))
+}
+
+fn Model.crew_size(self, role: Role) -> Int { @hands.count(hand => hand.worker.role == role) }
+
+fn percent(part: Int, whole: Int) -> Text { "{(200 * part + whole) / (2 * whole)}%" }
+
+// Returns the report's lines on where the time went, with one space between columns.
+fn Model.analysis(self) -> List<Text> {
+  if @ticks.is_empty() { return [] }
+
+  var lines: List<Text> = ["crew working hallway full stalled idle"]
+  for role in [Role.packer, Role.carrier, Role.loader] {
+    size = @crew_size(role)
+    var line = "{size} {role.name}{if size == 1 { "" } else { "s" }}"
+    for heading in ["working", "hallway full", "stalled", "idle"] {
+      line.add(" {percent(@spent(role, heading), size * @ticks.size)}")
+    }
+
+    lines.push(line)
+  }
+
+  lines + [@hallway_line(), @curb_line(), @verdict()]
+}
+
+fn Model.hallway_line(self) -> Text {
+  loads = @ticks.map(tick => in_hallway(tick.places))
+  peak = loads.max() else 0
+  if peak == 0 { return "No boxes waited in the hallway." }
+
+  full = percent(loads.count(load => load == @plan.hallway), loads.size)
+  "The hallway was full {full} of the time, and held at most {peak} of {@plan.hallway}."
+}
+
+fn Model.curb_line(self) -> Text {
+  loads = @ticks.map(tick => tick.places.count(place => place is :at_curb | :recalled_at_curb))
+  match loads.max() else 0 {
+    0 => "No boxes waited at the curb."
+    1 => "At most 1 box waited at the curb."
+    peak => "At most {peak} boxes waited at the curb."
+  }
+}
+
+fn Model.verdict(self) -> Text {
+  // Every crew size divides 6, so this is exact. The sort is stable.
+  role = [Role.packer, Role.carrier, Role.loader].sorted_by(role => {
+    -(@spent(role, "working") + @spent(role, "stalled")) * 6 / @crew_size(role)
+  })[0]
+
+  is_stalled = @spent(role, "stalled") > @spent(role, "working")
+  "Bottleneck: {if is_stalled { "stalled handoffs among " } else { "" }}the {role.name}s."
+}
+
+// The analysis is whatever comes between the headline and the first room.
+fn reported_analysis(text: Str) -> List<Text> {
+  lines = text.cut_text("\n\n1\n").0.lines()[1..].filter(line => not line.is_empty())
+  lines.map(line => line.words().list().join(" "))
+}
+
 // The journals are compared as lines of text, which leave out a worker's id.
 fn compare(sample: Sample, halt_at: Int? = none) {
   plan = sample.plan(halt_at)
@@ -200,11 +277,12 @@ fn compare(sample: Sample, halt_at: Int? = none) {
   expect entries.map(entry => story(plan, entry)) == model.entries.map(entry => story(plan, entry))
   expect (outcome.ending, outcome.time) == (ending, model.now)
   expect outcome.ledger.boxes.places == model.places
+  expect reported_analysis(report.text(plan, outcome)) == model.analysis()
 }
 
 fn story(plan: Plan, entry: Entry) -> Text { "{entry.at} {report.log_line(plan.house, entry)}" }
 
-test "a move takes the model's steps, at the model's times" (sample: Sample, halt_at: Instant?) {
+test "a move has the model's steps, times and bottleneck" (sample: Sample, halt_at: Instant?) {
   compare(sample, halt_at)
 }
 
