@@ -16,6 +16,8 @@ data Trace {
   since: Duration = 0s,
   holder: Worker? = none,
   timeouts: Int = 0,
+  last_timeout: Duration = 0s,
+  tried_for: Duration = 0s,  // since the last timeout, while the box had space to go to
   is_canceled: Bool = false,
 }
 
@@ -76,13 +78,55 @@ fn audit_idleness(plan: Plan, traces: [Trace]) {
   }
 }
 
+// Returns the handoff that a box in this place is heading for, and how long its job takes.
+fn handoff_from(plan: Plan, place: Place) -> (Handoff, Duration)? {
+  match place {
+    :packing => handoff_into(plan, :staged)
+    :carried | :recalled_in_transit => handoff_into(plan, :at_curb)
+    :loading => handoff_into(plan, :loaded)
+    :returning => handoff_into(plan, :returned)
+    else => none
+  }
+}
+
+// No job or try runs over its time. Whoever holds a box through the tick that begins `now` is still
+// working on it, or is kept from putting it down by the hallway or by a stall.
+fn audit_lateness(plan: Plan, edit traces: [Trace], now: Duration, tick: Duration) {
+  space = plan.hallway - hallway_load(traces)
+  is_return_waiting = traces.any(trace => trace.place is :recalled_in_transit | :recalled_at_curb)
+  for box, edit trace in traces {
+    (handoff, time) = handoff_from(plan, trace.place) else continue
+    is_working = now < trace.since + time
+    if trace.place == :recalled_in_transit {
+      expect is_working and space == 0
+    } else if is_working or (handoff == :stage and space <= if is_return_waiting { 1 } else { 0 }) {
+      trace.tried_for = 0s
+    } else {
+      trace.tried_for += tick
+      expect is_stalled(plan, handoff, box, now) and trace.tried_for <= plan.timeout
+    }
+  }
+}
+
+// A try gets its whole time, which begins once the job is done and the last try is over.
+fn audit_timeout(plan: Plan, trace: Trace, handoff: Handoff, now: Duration) {
+  (expected, time) = handoff_from(plan, trace.place) else panic("only a held box times out")
+  expect handoff == expected
+  expect now >= max(trace.since + time, trace.last_timeout) + plan.timeout
+}
+
 fn audit(sample: Sample, outcome: Outcome, entries: [Entry]) -> List<Trace> {
   plan = sample.plan()
   var traces = List.filled(plan.house.box_names.size, Trace {}), now = 0s
   for entry in entries {
     expect entry.at >= now
     if entry.at > now { audit_idleness(plan, traces) }
-    now = entry.at
+    while now < entry.at {
+      audit_lateness(plan, edit traces, now, sample.tick.length)
+      now += sample.tick.length
+    }
+
+    expect now == entry.at
 
     match entry.happening {
       :received(:cancel(room)) => for box in room.first..room.end { traces[box].is_canceled = true }
@@ -90,7 +134,15 @@ fn audit(sample: Sample, outcome: Outcome, entries: [Entry]) -> List<Trace> {
       :moved(worker, box, to) => {
         audit_move(plan, traces[box], worker, box, to, now)
         holder: Worker? = if is_held(to) { worker } else { none }
-        traces[box] = Trace { ..traces[box], place: to, since: now, holder, timeouts: 0 }
+        traces[box] = Trace {
+          ..traces[box],
+          place: to,
+          since: now,
+          holder,
+          timeouts: 0,
+          tried_for: 0s,
+        }
+
         expect traces.count(trace => trace.holder == worker) <= 1
       }
       :recalled(box, to) => {
@@ -100,7 +152,10 @@ fn audit(sample: Sample, outcome: Outcome, entries: [Entry]) -> List<Trace> {
         if not is_held(to) { traces[box].holder = none }
       }
       :timed_out(_, box, handoff, try_number) => {
+        audit_timeout(plan, traces[box], handoff, now)
         traces[box].timeouts += 1
+        traces[box].last_timeout = now
+        traces[box].tried_for = 0s
         expect is_stalled(plan, handoff, box, now) and try_number == traces[box].timeouts
       }
     }
