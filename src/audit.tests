@@ -1,5 +1,6 @@
 // Plays the outside world against generated plans, and audits each move's journal. The audit is
 // written from SPEC.md, and uses none of the program's rules.
+import tasks
 import ./commands { Command }
 import ./jobs { Worker }
 import ./journal { Entry }
@@ -282,6 +283,42 @@ test "the order in which tasks run doesn't change the move" {
   (_, expected) = run(sample.plan())
   (_, entries) = simulate(only: [], () => run(sample.plan()))
   expect entries == expected
+}
+
+test "nor does it change a generated move, or its report" (sample: Sample) {
+  plan = sample.plan()
+  (expected_outcome, expected) = run(plan)
+  (outcome, entries) = simulate(only: [], () => run(plan))
+  expect entries == expected
+  expect report.text(plan, outcome) == report.text(plan, expected_outcome)
+}
+
+const interrupt = tasks.Notify.new()
+
+// Cancels the move's task, as a signal does, once it has logged this many steps.
+fn run_interrupted(plan: Plan, step_count: Int) -> (Outcome, List<Entry>) {
+  var entries = List<Entry>()
+  outcome = tasks.cancel_when(
+    () => simulation.run_at_once(plan, entry => {
+      entries.push(entry)
+      if entries.size == step_count { interrupt.wake_all() }
+    }),
+    () => { _ = interrupt.wait(forever) },
+  )
+
+  (outcome, entries)
+}
+
+test "a signal between any two steps halts the move, and nothing moves afterward" {
+  sample = samples.eventful()[1]
+  (_, all_entries) = run(sample.plan())
+  step_count = each(1..40)
+  (outcome, entries) = simulate(only: [], () => run_interrupted(sample.plan(), step_count))
+  _ = audit(sample, outcome, entries)
+
+  expect outcome.ending == :halted
+  expect entries.last()?.happening == :received(Command.halt)
+  expect entries[..entries.size - 1] == all_entries[..entries.size - 1]
 }
 
 expect Set.of(Place.all.map(place => copy report.describe(place))).size == Place.all.size
