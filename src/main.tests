@@ -3,6 +3,7 @@ import sim
 import tasks
 import unix
 import server/scenarios { CommandResult, run_command, start_command }
+import ./samples { Instant, Sample }
 
 const small_move = """
   packers 1
@@ -207,6 +208,32 @@ test "a mistyped command is reported, and the move goes on" with scenarios {
     expect process.wait_for_exit(1m) == 0
     expect process.stderr() == "crew: the room 'cellar' hasn't been listed\n"
     expect process.stdout().contains("4 boxes: 2 delivered, 2 left at home.")
+  })
+}
+
+test "no typed command is lost, even if more arrive at once than the inbox holds" with scenarios {
+  with_live_move(process => {
+    process.type_text("{"stall return 1s\n".repeat(200)}cancel attic\n")
+    expect process.wait_for_exit(1m) == 0
+    expect process.stdout().count("stall return 1s\n") == 200
+    expect process.stdout().contains("4 boxes: 2 delivered, 2 left at home.")
+  })
+}
+
+test "the speed never changes a move" (sample: Sample, halt_at: Instant?) with scenarios {
+  // At the last of these, the simulation is always behind the real clock.
+  speed = each(1, 7, Int.max_value())
+  with_plan(sample.text(halt_at), () => {
+    expect run_command("plan --live {speed}") == run_command("plan --log")
+  })
+}
+
+test "the exit code agrees with the report" (sample: Sample, halt_at: Instant?) with scenarios {
+  with_plan(sample.text(halt_at), () => {
+    run = run_command("plan")
+    has_stuck_box = run.stdout.contains("\n  stuck ")
+    expect run.exit_code
+      == if run.stdout.starts_with("Halted") { 3 } else if has_stuck_box { 1 } else { 0 }
   })
 }
 
