@@ -1,7 +1,7 @@
 // Who does what next.
 import ./ledger { Ledger }
 import ./route { is_settled }
-import ./whereabouts { BoxId, Place }
+import ./whereabouts { BoxId, Place, is_first }
 
 pub table Role | plural: Str {
   packer       | "packers"
@@ -36,6 +36,14 @@ pub fn next_job(ledger: Ledger, role: Role) -> Job? {
   }
 
   claim (result is none) == every kind: JobKind { kind.role != role or not can_begin(ledger, kind) }
+
+  // Boxes are taken in the plan's order, and none goes out while one could be taken back instead.
+  claim if result is some(job) { is_first(ledger.boxes.places, job.box, job.kind.from) }
+  claim if result is some(job) and job.kind == :carry {
+    every box in 0..ledger.boxes.places.size {
+      ledger.place(box) == :recalled_in_transit or not ledger.can_move(box, :returning)
+    }
+  }
 
   kind = try JobKind.all.first_where(kind => kind.role == role and can_begin(ledger, kind))
   Job { kind, box: ledger.boxes.first(kind.from) else panic("a job that can begin has a box") }

@@ -7,6 +7,7 @@ pub type Capacity = Int where it >= 1
 pub type Ledger { pub readonly capacity: Capacity, pub readonly boxes: Whereabouts }
   // The hallway never holds more than fits.
   claim @boxes.places.count(is_in_hallway) <= @capacity
+  claim every method { @capacity == (old self).capacity }
   // No box appears or vanishes.
   claim every method { @boxes.places.size == (old self).boxes.places.size }
   claim every method {
@@ -14,7 +15,7 @@ pub type Ledger { pub readonly capacity: Capacity, pub readonly boxes: Whereabou
   }
 
 // A loaded box stays loaded, and one that was stopped never heads for the truck again.
-spec fn respects_fate(was: Place, now: Place) -> Bool {
+pub spec fn respects_fate(was: Place, now: Place) -> Bool {
   if was == :loaded or is_settled(was) {
     now == was
   } else {
@@ -24,6 +25,7 @@ spec fn respects_fate(was: Place, now: Place) -> Bool {
 
 pub fn Ledger.new(box_count: Size, capacity: Capacity) -> Ledger {
   claim result.capacity == capacity and result.boxes.places.size == box_count
+  claim every place in result.boxes.places { place == :unpacked }
 
   Ledger { capacity, boxes: Whereabouts.new(box_count) }
 }
@@ -45,6 +47,14 @@ pub fn Ledger.is_finished(self) -> Bool {
 // Whether the hallway has space for a box to take this step. Packers leave the last space to any
 // box that's waiting to come back in, or they could keep it out until all the packing was done.
 pub fn Ledger.has_space(self, from: Place, to: Place) -> Bool {
+  spec free = @capacity - @boxes.places.count(is_in_hallway)
+  spec is_owed = @boxes.places.has(:recalled_in_transit) or @boxes.places.has(:recalled_at_curb)
+  claim if from == :packing and to == :staged {
+    result == (free > 1 or (free == 1 and not is_owed))
+  }
+
+  claim if to == :returning { result == (is_in_hallway(from) or free > 0) }
+
   if is_in_hallway(from) or not is_in_hallway(to) { return true }
 
   is_return_waiting = @boxes.count(:recalled_in_transit) + @boxes.count(:recalled_at_curb) > 0
