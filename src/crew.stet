@@ -2,7 +2,7 @@
 import ./jobs { Role, Worker }
 import ./plan { Plan }
 import ./site { Site, wait }
-import ./stalls { Handoff }
+import ./stalls { Handoff, is_given_up }
 import ./whereabouts { BoxId, Place }
 
 // Lists the workers that get a task. A box gives a role one job, or the carriers two if it comes
@@ -21,6 +21,12 @@ pub fn muster(plan: Plan) -> List<Worker> {
 
 // Takes one job after another, until the worker is dismissed.
 pub fn work(worker: Worker, plan: Plan) {
+  // No worker gives a box up, except at a handoff that has just timed out. `take_job` has a
+  // claim of its own.
+  claim before Site.move(_, _, to) {
+    if is_given_up(to) { last times_out returned true }
+  } except [Site.take_job]
+
   loop {
     wait(worker, :idle)
     job = Site.take_job(worker) else continue
@@ -73,9 +79,15 @@ fn spend(worker: Worker, time: Duration, box: BoxId, held: Place) {
   wait(worker, :working(box, held), until: Site.now() + time)
 }
 
+spec fn timeout_count() -> Int { times_out.calls.count(call => call.result == true) }
+
 // Returns once the box is handed off, set aside as stuck, or recalled by a cancel. Waiting for
 // space doesn't use up a try.
 fn hand_off(worker: Worker, plan: Plan, box: BoxId, handoff: Handoff) {
+  // A box is set aside only once all of its tries have timed out.
+  claim before Site.move(_, _, to) { to == handoff.to or timeout_count() == plan.tries }
+  claim before Site.move(_, moved, _) { moved == box }
+
   var failed_tries = 0
   while Site.place(box) == handoff.from {
     if not Site.can_move(box, handoff.to) {

@@ -5,10 +5,11 @@
 // hours runs at once, and why its result doesn't depend on how the tasks are scheduled.
 import tasks
 import ./house { Room }
-import ./jobs { Job, Worker }
+import ./jobs { Job, JobKind, Role, Worker }
 import ./journal { Entry, Happening }
-import ./ledger { Ledger }
-import ./stalls { Handoff, Stall, Stalls }
+import ./ledger { Ledger, respects_fate }
+import ./route { is_outbound }
+import ./stalls { Handoff, Stall, Stalls, is_given_up }
 import ./tally { Tally, Use }
 import ./timeline { end_of_time }
 import ./whereabouts { BoxId, Place }
@@ -70,6 +71,18 @@ pub type SiteState {
   waits: List<Wait?>,  // by the worker's id
   active_count: Size,  // how many of those are none
 }
+  claim @waits.size == @crew.size
+  // The ledger's rules hold for the whole move, since nothing here swaps it for another.
+  claim every method { @ledger.capacity == (old self).ledger.capacity }
+  claim every method {
+    @ledger.boxes.places.size == (old self).ledger.boxes.places.size
+  }
+  claim every method {
+    every box, was in (old self).ledger.boxes.places { respects_fate(was, @ledger.place(box)) }
+  }
+
+  // The clock never runs backward.
+  claim every method { @clock >= (old self).clock }
 
 pub fn SiteState.new(take ledger: Ledger, take crew: List<Worker>) -> SiteState {
   size = crew.size
@@ -104,6 +117,10 @@ fn SiteState.last_handlers(self) -> Map<BoxId, Worker> { @handlers }
 fn SiteState.time_spent(self) -> Tally { @tally }
 
 fn SiteState.take_job(edit self, worker: Worker) -> Job? {
+  claim every box, was in (old @ledger).boxes.places {
+    @place(box) == was or not is_given_up(@place(box))
+  }
+
   job = try jobs.next_job(@ledger, worker.role)
   @move(worker, job.box, job.kind.held)
   job
@@ -118,6 +135,11 @@ fn SiteState.move(edit self, worker: Worker, box: BoxId, to: Place) {
 }
 
 fn SiteState.cancel(edit self, room: Room) {
+  // None of the room's boxes is still heading for the truck, and no other box is touched.
+  claim every box, was in (old @ledger).boxes.places {
+    if room.first <= box < room.end { not is_outbound(@place(box)) } else { @place(box) == was }
+  }
+
   before = copy @ledger.boxes.places[room.first..room.end]
   @ledger.cancel(room.first, room.end)
   for offset, was in before {
@@ -152,7 +174,21 @@ fn SiteState.is_waiting(self, worker: Worker) -> Bool { @waits[worker.id] is not
 
 fn SiteState.is_crew_waiting(self) -> Bool { @active_count == 0 }
 
+spec fn SiteState.can_act(self, role: Role, wait: Wait) -> Bool {
+  places = @ledger.boxes.places
+  (wait.until is some(until) and until <= @clock) or match wait.activity {
+    :idle => any kind: JobKind {
+      kind.role == role and places.has(kind.from) and @ledger.has_space(kind.from, kind.held)
+    }
+    :working(box, held) | :stalled(box, held) => places.get(box) != held
+    :waiting_for_space(box) => places.get(box) != :packing or @ledger.has_space(:packing, :staged)
+    :turning_back(box) => box < places.size and @ledger.can_move(box, :returning)
+  }
+}
+
 fn SiteState.is_over(self, worker: Worker, wait: Wait) -> Bool {
+  claim result == @can_act(worker.role, wait)
+
   if wait.until is some(until) and until <= @clock { return true }
 
   match wait.activity {
@@ -163,10 +199,37 @@ fn SiteState.is_over(self, worker: Worker, wait: Wait) -> Bool {
   }
 }
 
+// When this worker's wait began, if they can act now. Otherwise it's the end of time.
+spec fn SiteState.ready_since(self, id: Int) -> Duration {
+  if 0 <= id < @waits.size and @waits[id] is some(wait) and @can_act(@crew[id].role, wait) {
+    wait.since
+  } else {
+    end_of_time
+  }
+}
+
 // Wakes the worker who has waited longest of those who can act. Returns false if nobody can.
 fn SiteState.give_turn(edit self) -> Bool {
+  // Nobody who can act is passed over for a worker who began to wait later.
+  claim every id in 0..@waits.size {
+    if (old self).waits[id] is not none and @waits[id] is none {
+      (old self).ready_since(id) < end_of_time and every other in 0..@waits.size {
+        (old self).ready_since(id) <= (old self).ready_since(other)
+      }
+    }
+  }
+
+  claim result or every id in 0..@waits.size { (old self).ready_since(id) == end_of_time }
+
   var chosen: Size? = none, chosen_since = end_of_time
   for id, slot in @waits {
+    invariant every other in 0..id { chosen_since <= @ready_since(other) }
+    invariant if chosen is some(best) {
+      chosen_since == @ready_since(best) and chosen_since < end_of_time
+    } else {
+      chosen_since == end_of_time
+    }
+
     if slot is some(wait) and wait.since < chosen_since and @is_over(@crew[id], wait) {
       chosen = id
       chosen_since = wait.since

@@ -23,6 +23,15 @@ pub fn Stalls.new() -> Stalls { Stalls { ends: Map() } }
 
 // A short stall doesn't cut a longer one short.
 pub fn Stalls.begin(edit self, stall: Stall, now: Duration) {
+  require now >= 0s and stall.length >= 0s
+
+  // It holds up the handoffs that it names for its whole length, and no others.
+  claim every handoff: Handoff, box: BoxId {
+    was = (old self).end(handoff, box)
+    is_named = handoff == stall.handoff and (stall.box is none or stall.box == box)
+    @end(handoff, box) == if is_named { max(was, now + stall.length) } else { was }
+  }
+
   edit end = @ends.get_or_insert((stall.handoff, stall.box), now)
   end = max(end, now + stall.length)
 }
