@@ -2,7 +2,7 @@
 import unicode
 import ./jobs { Role }
 import ./plan { Plan }
-import ./share { Share }
+import ./share { Share, is_larger }
 import ./tally { Tally, Use }
 
 pub fn text(plan: Plan, tally: Tally) -> Text {
@@ -52,6 +52,13 @@ fn verdict(plan: Plan, tally: Tally) -> Text {
 // Blames the role with the least time to spare. Waiting for the hallway doesn't count against the
 // packers, since it's the carriers who hold them up.
 fn busiest(plan: Plan, tally: Tally) -> Role {
+  // No role is busier, and any that's as busy comes later.
+  claim every role: Role {
+    not is_larger(busy_share(plan, tally, role), busy_share(plan, tally, result))
+      and (Int(role) >= Int(result)
+        or is_larger(busy_share(plan, tally, result), busy_share(plan, tally, role)))
+  }
+
   var chosen = Role.packer
   for role in Role.all {
     if busy_share(plan, tally, role).exceeds(busy_share(plan, tally, chosen)) { chosen = role }

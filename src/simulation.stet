@@ -52,7 +52,13 @@ pub fn run(plan: Plan, log: fn(Entry), pass_time: fn(Duration, Duration) -> Even
 }
 
 // Runs the move without waiting for real time to pass.
-pub fn run_at_once(plan: Plan, log: fn(Entry)) -> Outcome { run(plan, log, (_, _) => none) }
+pub fn run_at_once(plan: Plan, log: fn(Entry)) -> Outcome {
+  // Neither the real time nor chance has any say in the move.
+  claim never uses Clock except [log]
+  claim never uses Random except [log]
+
+  run(plan, log, (_, _) => none)
+}
 
 // A planned event takes effect before anything that the crew does at the same time.
 fn keep_time(

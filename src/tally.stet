@@ -1,6 +1,7 @@
 // Adds up where the time goes, to find where the move bogs down.
 import ./jobs { Role }
 import ./ledger { Ledger }
+import ./route { is_in_hallway }
 import ./share { Share }
 
 // What a worker's time is counted as.
@@ -27,6 +28,22 @@ pub fn Tally.new() -> Tally {
 // Counts a stretch of time in which nothing changed. A box that's picked up the moment that it's
 // put down never waited, so it doesn't add to a peak.
 pub fn Tally.add(edit self, time: Duration, ledger: Ledger, workers: [(Role, Use)]) {
+  spec places = ledger.boxes.places
+  spec in_hallway = places.count(is_in_hallway)
+  spec at_curb = places.count(place => place is :at_curb | :recalled_at_curb)
+  claim if time != 0s {
+    @hallway_peak == max(old @hallway_peak, in_hallway)
+      and @curb_peak == max(old @curb_peak, at_curb)
+  } else {
+    identical(self, old self)
+  }
+
+  // Each worker's time is counted once, under what they were doing.
+  claim every role: Role, use: Use {
+    @micros(role, use)
+      == (old self).micros(role, use) + time.micros() * workers.count(key => key == (role, use))
+  }
+
   if time == 0s { return }
 
   @elapsed += time
