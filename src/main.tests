@@ -168,6 +168,13 @@ test "--log tells the story of the move" with scenarios {
   })
 }
 
+test "--log calls a handoff by the plan's word for it" with scenarios {
+  with_plan("{small_move}at 0s stall return forever\nat 15s cancel den", () => {
+    expect run_command("plan --log").stdout
+      .contains("0:00:55  den/tv: return timed out on try 1 (carrier 1)\n")
+  })
+}
+
 // Runs a scene in which the test's sleeps are exact.
 fn with_live_move(scene: fn(scenarios.HostProcess)) {
   sim.set_max_delay(0ms)

@@ -36,6 +36,8 @@ test "events are put in order of time, and ties keep the plan's order" {
 test refusal {
   "room a x\nroom b x"     => "accepted"
   "room a x\nroom a y"     => "6: the room 'a' is listed twice"
+  "room a x\nroom a"       => "6: the room 'a' is listed twice"
+  "room a x # x # x"       => "accepted"
   "room a x x"             => "5: the box 'a/x' is listed twice"
   "room a/b x"             => "5: the name 'a/b' has a slash or a control character"
   "room a \u{1b}"          => "5: the name '\u{1b}' has a slash or a control character"

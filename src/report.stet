@@ -144,4 +144,5 @@ test clock_time {
   0s    => "0:00:00"
   61.9s => "0:01:01"
   100h  => "100:00:00"
+  3723s => "1:02:03"
 }

@@ -49,6 +49,12 @@ test "the clock runs for 36,000 years, and a stall forever outlasts it" {
   expect outcome.time == 24h * 365 * 36_000 + 3m
 }
 
+test "a move that would outlast the clock can still be halted" {
+  crew = "packers 1; carriers 1; loaders 1; hallway 1"
+  outcome = move("{crew}; pack 20000y; room den a b; at 30000y halt")
+  expect outcome.ledger.boxes.places == [:loaded, :packing]
+}
+
 fn Outcome.places(self) -> List<Place> { @ledger.boxes.places }
 
 // At 45s, this has a box in every place on the way to the truck.
