@@ -40,6 +40,9 @@ pub fn run(plan: Plan, log: fn(Entry), pass_time: fn(Duration, Duration) -> Even
       ) catch Dismissed(_) {},
     )
 
+    // A worker who was given a turn just before a signal still takes it, so the halt is only
+    // recorded once the whole crew has stopped.
+    if ending == :halted { Site.record(:received(:halt)) }
     for entry in Site.take_entries() { log(entry) }
     Outcome {
       ending,
@@ -82,13 +85,12 @@ fn keep_time(
     }
   }
 
-  Site.record(:received(:halt))
   :halted
 }
 
 // Returns how the move ends, if this command ends it.
 fn obey(command: Command) -> Ending? {
-  Site.record(:received(command))
+  if command != :halt { Site.record(:received(command)) }
   match command {
     :cancel(room) => Site.cancel(room)
     :stall(stall) => Site.stall(stall)

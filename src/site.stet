@@ -93,10 +93,9 @@ pub fn SiteState.new(take ledger: Ledger, take crew: List<Worker>) -> SiteState 
 // without losing its place in line, pass the time that it began as `since`.
 pub fn wait(worker: Worker, activity: Activity, until: Duration? = none, since: Duration? = none) {
   Site.begin_wait(worker, activity, until, since)
-  has_turn = turn_given.derive(worker.id).wait_until(() => not Site.is_waiting(worker))
-
-  // A signal can halt the move just after this worker was given a turn.
-  if not has_turn or tasks.is_canceled() { fail Dismissed {} }
+  if not turn_given.derive(worker.id).wait_until(() => not Site.is_waiting(worker)) {
+    fail Dismissed {}
+  }
 }
 
 // Returns once every worker is waiting, or false if this task is canceled.

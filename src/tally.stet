@@ -12,17 +12,26 @@ pub table Use | label: Str {
   idle        | "idle"
 }
 
+const role_count = Role.all.size
+const use_count = Use.all.size
+
 pub type Tally {
   elapsed: Duration,
   // Each total is over a whole role, so it can be more than a Duration holds.
-  worker_micros: Map<(Role, Use), i128>,
+  worker_micros: [[i128; use_count]; role_count],
   hallway_full_time: Duration,
   pub readonly hallway_peak: Int,
   pub readonly curb_peak: Int,
 }
 
 pub fn Tally.new() -> Tally {
-  Tally { elapsed: 0s, worker_micros: Map(), hallway_full_time: 0s, hallway_peak: 0, curb_peak: 0 }
+  Tally {
+    elapsed: 0s,
+    worker_micros: [[0; use_count]; role_count],
+    hallway_full_time: 0s,
+    hallway_peak: 0,
+    curb_peak: 0,
+  }
 }
 
 // Counts a stretch of time in which nothing changed. A box that's picked up the moment that it's
@@ -47,7 +56,7 @@ pub fn Tally.add(edit self, time: Duration, ledger: Ledger, workers: [(Role, Use
   if time == 0s { return }
 
   @elapsed += time
-  for key in workers { @worker_micros.get_or_insert(key, 0) += time.micros() }
+  for (role, use) in workers { @worker_micros[Int(role)][Int(use)] += time.micros() }
 
   if ledger.hallway_load() == ledger.capacity { @hallway_full_time += time }
   @hallway_peak = max(@hallway_peak, ledger.hallway_load())
@@ -83,4 +92,4 @@ pub fn Tally.busy_share(self, role: Role, crew_size: Int) -> Share {
   Share { ..working, part: working.part + @micros(role, :stalled) }
 }
 
-fn Tally.micros(self, role: Role, use: Use) -> i128 { @worker_micros.get((role, use)) else 0 }
+fn Tally.micros(self, role: Role, use: Use) -> i128 { @worker_micros[Int(role)][Int(use)] }
