@@ -42,7 +42,7 @@ fn time_table(plan: Plan, tally: Tally) -> Text {
 }
 
 fn verdict(plan: Plan, tally: Tally) -> Text {
-  role = busiest(plan, tally)
+  role = busiest(Role.all.map(role => tally.busy_share(role, plan.crew_size(role))))
   size = plan.crew_size(role)
   is_mostly_stalled = tally.share(role, size, :stalled).exceeds(tally.share(role, size, :working))
   cause = if is_mostly_stalled { "stalled handoffs among the" } else { "the" }
@@ -51,24 +51,16 @@ fn verdict(plan: Plan, tally: Tally) -> Text {
 
 // Blames the role with the least time to spare. Waiting for the hallway doesn't count against the
 // packers, since it's the carriers who hold them up.
-fn busiest(plan: Plan, tally: Tally) -> Role {
+fn busiest(shares: [Share]) -> Role {
+  require shares.size == Role.all.size
+
   // No role is busier, and any that's as busy comes later.
-  claim every role: Role {
-    not is_larger(busy_share(plan, tally, role), busy_share(plan, tally, result))
-      and (Int(role) >= Int(result)
-        or is_larger(busy_share(plan, tally, result), busy_share(plan, tally, role)))
-  }
+  claim every share in shares { not is_larger(share, shares[Int(result)]) }
+  claim every earlier in 0..Int(result) { is_larger(shares[Int(result)], shares[earlier]) }
 
-  var chosen = Role.packer
-  for role in Role.all {
-    if busy_share(plan, tally, role).exceeds(busy_share(plan, tally, chosen)) { chosen = role }
-  }
-
-  chosen
-}
-
-fn busy_share(plan: Plan, tally: Tally, role: Role) -> Share {
-  tally.busy_share(role, plan.crew_size(role))
+  (packers, carriers, loaders) = (shares[0], shares[1], shares[2])
+  if loaders.exceeds(packers) and loaders.exceeds(carriers) { return :loader }
+  if carriers.exceeds(packers) { :carrier } else { :packer }
 }
 
 fn percent(share: Share) -> Text { "{share.percent()}%" }

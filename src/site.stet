@@ -218,6 +218,8 @@ fn SiteState.give_turn(edit self) -> Bool {
     }
   }
 
+  claim result
+    == any id in 0..@waits.size { (old self).waits[id] is not none and @waits[id] is none }
   claim result or every id in 0..@waits.size { (old self).ready_since(id) == end_of_time }
 
   var chosen: Size? = none, chosen_since = end_of_time
