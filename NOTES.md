@@ -21,8 +21,11 @@
 6. The same plan always gives the same report.
 
 ## Other rules
-- Workers take boxes in the plan's order. Carriers take returning boxes before outgoing ones.
+- Workers take boxes in the plan's order. Carriers take returning boxes before outgoing ones, and
+  those in the hallway before those at the curb.
 - If several workers can act at the same moment, the one whose job or wait began first goes first.
+  Each try is a new wait, but a stall that's extended doesn't begin one. In a tie it's packers, then
+  carriers, then loaders, each by number.
 - A command in the plan takes effect before anything that the crew does at the same moment. Those
   with the same time act in the plan's order, and any that come after the move has finished are
   ignored.
@@ -32,12 +35,14 @@
   walking back empty-handed take no time of their own.
 - The curb and the truck have no limit. Loaded boxes are "delivered" if the move finishes, and "on
   the truck" if it's halted.
-- A retry begins as soon as a try times out, and each handoff of each box has its own tries. A stall
-  that ends just as a try would time out lets the box through. A cancel ends the retries of a box
-  that's on its way out.
+- A retry begins as soon as a try times out, or for a packer, once the hallway has space again. Each
+  handoff of each box has its own tries. A stall that ends just as a try would time out lets the box
+  through. A cancel ends the retries of a box that's on its way out.
 - Stalls that overlap last until the later one ends. Canceling a room twice changes nothing.
 - The bottleneck is the role that spent the largest share of its time working or stalled. In a tie
   it's the earliest of packers, carriers and loaders. A move that takes no time gets no such analysis.
+- Each percentage is rounded by itself, with a half going up, so a row may not add up to 100%. A
+  carrier who goes on with a canceled box, until there's space to turn back, counts as working.
 - A box that's picked up the moment it's put down doesn't count as having waited there.
 - A name can't hold a slash or a control character. A room, a box within a room or a setting that's
   given twice is refused.

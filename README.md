@@ -68,19 +68,49 @@ waiting for space with a box in hand, and packers leave the last space to a box 
 
 ## What's proved, and what's tested
 Proved of the ledger and the choice of jobs, for any order of steps:
-- The hallway never holds more boxes than its capacity.
-- Each box has exactly one place, none appears or vanishes, and the count for each place is right.
-- A loaded box stays loaded. A canceled box that isn't loaded never will be, and if it's between its
-  room and the truck, it can only end up back in its room or stuck on the way.
+- The hallway never holds more boxes than its capacity, which never changes. A box is only kept out
+  if it's full, or if a packer would take the last space from a box that's coming back.
+- Each box has exactly one place and one room, none appears or vanishes, and the count for each
+  place is right.
+- A cancel stops that room's boxes and no others. A loaded box stays loaded. A canceled box that
+  isn't loaded never will be, and if it's between its room and the truck, it can only end up back in
+  its room or stuck on the way.
 - No box goes round in circles. Carriers and loaders always have space to put down what they hold,
   and once they have, somebody has a step to take until every box is settled.
+- A job takes the first box, in the plan's order, of those that wait in its place. No box is carried
+  out while one could be fetched back instead.
+
+Proved of turns, stalls and retries:
+- A turn goes to the longest wait of those that can end, and one is given whenever a wait can end.
+  The clock never runs backward. That the timekeeper offers every turn before it moves the clock on
+  is only tested.
+- A stall is recorded for its whole length, against just the handoffs that it names.
+- A worker only gives a box up after the plan's number of tries have timed out. That each try lasts
+  as long as it should, and only times out under a stall, is only tested.
+
+Proved of the numbers in the report:
+- The headline's four counts are right for the ledger, and add up to the number of boxes.
+- The exit code chosen for a move is 3 after a halt, else 1 if any box is stuck, else 0. It's only 0
+  if every box is delivered or at home. Exit code 2, and ending by a signal, are only tested.
+- Each stretch of time is added once for each worker, and the peaks cover every box in the hallway
+  or waiting at the curb. Shares are rounded and compared exactly, and the bottleneck is the first
+  of the roles with the largest busy share. What a worker's time counts as, working the shares out
+  from the totals, and how long the hallway was full are only tested.
+
+These proofs stop at the values: putting them into words, and printing them, is only tested. They
+cover calls that return, so they don't rule out a panic. The compiler also checks that without
+`--live`, the simulation reads neither the real clock nor random numbers.
+
+Checked at run time, where a failure would stop the program: that the crew isn't jammed, that each
+move a worker makes is allowed, and that a finished move has no unsettled box.
 
 Only tested:
-- That the workers' tasks take those steps, so that every move ends. A jam is also checked for at
-  run time, where it would stop the program rather than hang it.
-- Timeouts and retries, the times and percentages, reading the plan (including which boxes belong to
-  a canceled room), typed commands, signals, and that the report lists each box once, where it is.
-- That the order in which the tasks run doesn't change the result.
+- That the workers' tasks take the right steps at the right times, so that every move ends.
+- Reading the plan, typed commands, signals, and that the report lists each box once, where it is.
+- That neither the order in which the tasks run nor the speed of `--live` changes the result.
 
-src/audit.tests plays the outside world against generated plans, and checks each step against the
-spec. The scripts in test/ run the built program, with real signals and with 100,000 boxes.
+The tests play the outside world against generated plans of up to 15 boxes (src/samples.tests).
+src/audit.tests checks each step against the spec, and the report's headline and lists against those
+steps. src/model.tests compares the steps, their times, the percentages, the peaks and the
+bottleneck with a plain model's. The scripts in test/ run the built program, with real signals and
+with 100,000 boxes.
