@@ -295,30 +295,38 @@ test "nor does it change a generated move, or its report" (sample: Sample) {
 
 const interrupt = tasks.Notify.new()
 
-// Cancels the move's task, as a signal does, once it has logged this many steps.
-fn run_interrupted(plan: Plan, step_count: Int) -> (Outcome, List<Entry>) {
-  var entries = List<Entry>()
+// Asks another task to cancel the move, as a signal does, once it has logged this many steps.
+// Returns whether it was halted, since a simulation may put that task off until the move is over.
+fn audit_interrupted(sample: Sample, step_count: Int) -> Bool {
+  plan = sample.plan()
+  (_, all_entries) = run(plan)
+  var entries = List<Entry>(), canceled_at: Int? = none
   outcome = tasks.cancel_when(
     () => simulation.run_at_once(plan, entry => {
       entries.push(entry)
+      if tasks.is_canceled() { canceled_at = canceled_at else entries.size }
       if entries.size == step_count { interrupt.wake_all() }
     }),
     () => { _ = interrupt.wait(forever) },
   )
 
-  (outcome, entries)
+  _ = audit(sample, outcome, entries)
+  is_halted = outcome.ending == :halted
+
+  // A cancel that comes just as the last step is logged may find the move finished.
+  if canceled_at != all_entries.size { expect is_halted == (canceled_at is not none) }
+  halt = Entry { at: outcome.time, happening: :received(:halt) }
+  expect entries == if is_halted { all_entries[..entries.size - 1] + [halt] } else { all_entries }
+  is_halted
 }
 
 test "a signal between any two steps halts the move, and nothing moves afterward" {
-  sample = samples.eventful()[1]
-  (_, all_entries) = run(sample.plan())
-  step_count = each(1..40)
-  (outcome, entries) = simulate(only: [], () => run_interrupted(sample.plan(), step_count))
-  _ = audit(sample, outcome, entries)
+  expect audit_interrupted(samples.eventful()[1], each(1..40))
+}
 
-  expect outcome.ending == :halted
-  expect entries.last()?.happening == :received(Command.halt)
-  expect entries[..entries.size - 1] == all_entries[..entries.size - 1]
+test "so it does in any order of tasks" {
+  step_count = each(1..40)
+  _ = simulate(only: [], () => audit_interrupted(samples.eventful()[1], step_count))
 }
 
 expect Set.of(Place.all.map(place => copy report.describe(place))).size == Place.all.size
