@@ -55,3 +55,9 @@ test refusal {
 }
 
 expect parse([0xff]) fails BadPlan { line: 1, .. }
+
+test "a # in a name doesn't hide the rest of its line" {
+  line = each("room den box#1 box#2", "room den #1 #2", "room bed#1 a b", "at 1m cancel bed#2")
+  expect refusal("room bed\n{line}")
+    == "6: a name can't hold a #, and to begin a comment here it needs a space on each side"
+}
