@@ -61,3 +61,54 @@ test "a # in a name doesn't hide the rest of its line" {
   expect refusal("room bed\n{line}")
     == "6: a name can't hold a #, and to begin a comment here it needs a space on each side"
 }
+
+// The ways that a chief might write a room's or a box's name around its number.
+table Spelling | before: Str | after: Str | must_be_accepted: Bool {
+  plain        | "box"       | ""         | true
+  accented     | "boîte-"    | ""         | true
+  numbered     | "box#"      | ""         | false
+  number_only  | "#"         | ""         | false
+  marked       | "box"       | "#"        | false
+}
+
+table Gap | text: Str {
+  space   | " "
+  tab     | "\t"
+}
+
+table LineEnd | text: Str | must_be_accepted: Bool {
+  unix        | "\n"      | true
+  windows     | "\r\n"    | true
+}
+
+data WrittenRoom { name: Spelling, boxes: List<(Gap, Spelling)>, has_comment: Bool, end: LineEnd }
+type WrittenRooms = List<WrittenRoom> where it.size <= 3
+
+fn Spelling.of(self, number: Int) -> Text { "{@before}{number}{@after}" }
+
+test "a plan is read with just the boxes that were written, or refused" (rooms: WrittenRooms) {
+  var text = copy crew, written = List<Text>()
+  for room_number, room in rooms {
+    text.add("room {room.name.of(room_number)}")
+    for box_number, (gap, box) in room.boxes {
+      text.add("{gap.text}{box.of(box_number)}")
+      written.push("{room.name.of(room_number)}/{box.of(box_number)}")
+    }
+
+    if room.has_comment { text.add(" # box#1 is heavy") }
+    text.add(room.end.text)
+  }
+
+  plan = parse(text) catch _ {
+    expect not rooms.all(room => {
+      room.name.must_be_accepted
+        and room.end.must_be_accepted
+        and room.boxes.all(((_, box)) => box.must_be_accepted)
+    })
+
+    return
+  }
+
+  expect plan.house.box_names == written
+  expect plan.house.rooms.size == rooms.size
+}
