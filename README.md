@@ -38,7 +38,8 @@ option is wrong, and 3 if it was halted. Ctrl-C, SIGTERM or SIGHUP also halts it
 then prints the report and ends by that signal.
 
 ## The plan
-A plan has one item on each line, and `#` begins a comment. A time is written as `45s` or `1h30m`.
+A plan has one item on each line. `#` begins a comment, so a name can't hold one. A time is written
+as `45s` or `1h30m`.
 
 | Line | Meaning | Default |
 |-|-|-|

@@ -38,6 +38,9 @@ test refusal {
   "room a x\nroom a y"     => "6: the room 'a' is listed twice"
   "room a x\nroom a"       => "6: the room 'a' is listed twice"
   "room a x # x # x"       => "accepted"
+  "room a x #heavy"        => "accepted"
+  "room a x #"             => "accepted"
+  " #1 is room#2"          => "accepted"
   "room a x x"             => "5: the box 'a/x' is listed twice"
   "room a/b x"             => "5: the name 'a/b' has a slash or a control character"
   "room a \u{1b}"          => "5: the name '\u{1b}' has a slash or a control character"

@@ -10,7 +10,23 @@ pub type Span = Duration where it >= 0s
 // Splits a line into words, and drops its comment, which runs from a # to the end.
 pub fn split(line: [u8]) -> List<Text> {
   text = line.utf8() else fail Mistake { message: "the line isn't UTF-8" }
-  text.cut('#').0.words().map(word => copy word)
+  (item, comment) = text.cut('#')
+  if comment is some(rest) and is_hash_in_name(item, rest) {
+    fail Mistake {
+      message: "a name can't hold a #, and to begin a comment here it needs a space on each side",
+    }
+  }
+
+  item.words().map(word => copy word)
+}
+
+// Whether a # between these two texts looks like part of a name, such as box#2 or #2. Taking that
+// for a comment would lose the rest of the line's boxes.
+fn is_hash_in_name(before: Str, after: Str) -> Bool {
+  if before.is_blank() { return false }
+
+  is_joined = before.bytes.last() is some(last) and not last.is_space()
+  is_joined or (after.get(0) is some(first) and first.is_digit())
 }
 
 pub fn count(word: Str) -> Count {
