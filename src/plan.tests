@@ -115,3 +115,13 @@ test "a plan is read with just the boxes that were written, or refused" (rooms: 
   expect plan.house.box_names == written
   expect plan.house.rooms.size == rooms.size
 }
+
+test "any space separates two boxes" {
+  space = each("\u{a0}", "\u{3000}")
+  expect parse("{crew}room den tv{space}books {space}").house.box_names == ["den/tv", "den/books"]
+}
+
+test "a line break of another kind doesn't join two lines" {
+  (first, line_break) = (each("room den tv", "# Upstairs"), each("\r", "\u{2028}"))
+  expect refusal("{first}{line_break}room attic trunk") == "5: a line has to end with LF or CR LF"
+}
