@@ -74,17 +74,25 @@ table Spelling | before: Str | after: Str | must_be_accepted: Bool {
   marked       | "box"       | "#"        | false
 }
 
-table Gap | text: Str {
-  space   | " "
-  tab     | "\t"
+table Gap  | text: Str {
+  space    | " "
+  tab      | "\t"
+  no_break | "\u{a0}"
+  thin     | "\u{2009}"
+  wide     | "\u{3000}"
 }
 
-table LineEnd | text: Str | must_be_accepted: Bool {
-  unix        | "\n"      | true
-  windows     | "\r\n"    | true
+table LineEnd  | text: Str  | must_be_accepted: Bool {
+  unix         | "\n"       | true
+  windows      | "\r\n"     | true
+  old_mac      | "\r"       | false
+  vertical_tab | "\u{b}"    | false
+  next_line    | "\u{85}"   | false
+  separator    | "\u{2028}" | false
+  paragraph    | "\u{2029}" | false
 }
 
-data WrittenRoom { name: Spelling, boxes: List<(Gap, Spelling)>, has_comment: Bool, end: LineEnd }
+data WrittenRoom { name: Spelling, boxes: List<(Gap, Spelling)>, comment_after: Gap?, end: LineEnd }
 type WrittenRooms = List<WrittenRoom> where it.size <= 3
 
 fn Spelling.of(self, number: Int) -> Text { "{@before}{number}{@after}" }
@@ -98,7 +106,7 @@ test "a plan is read with just the boxes that were written, or refused" (rooms: 
       written.push("{room.name.of(room_number)}/{box.of(box_number)}")
     }
 
-    if room.has_comment { text.add(" # box#1 is heavy") }
+    if room.comment_after is some(gap) { text.add("{gap.text}# box#1 is heavy") }
     text.add(room.end.text)
   }
 
