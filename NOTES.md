@@ -46,6 +46,8 @@
 - A box that's picked up the moment it's put down doesn't count as having waited there.
 - A name can't hold a slash or a control character. A room, a box within a room or a setting that's
   given twice is refused.
+- Any space separates words, even a no-break one. Lines end with LF or CR LF, and a line with another
+  kind of line break inside it is refused.
 - A line is refused if its first `#` looks like part of a name, as in `box#2` or `room den #2`. Any
   other `#` begins a comment, so `room den tv #A2` has one box.
 - With `--live`, a mistyped command is reported on standard error and the move goes on, as it does

@@ -1,5 +1,6 @@
 // Reads the words on a line of input.
 import time
+import unicode
 
 // What's wrong with a line, in words for the person who wrote it.
 pub data Mistake { message: Text }
@@ -10,6 +11,10 @@ pub type Span = Duration where it >= 0s
 // Splits a line into words, and drops its comment, which runs from a # to the end.
 pub fn split(line: [u8]) -> List<Text> {
   text = line.utf8() else fail Mistake { message: "the line isn't UTF-8" }
+  if unicode.trim(text).chars.any(is_line_break) {
+    fail Mistake { message: "a line has to end with LF or CR LF" }
+  }
+
   (item, comment) = text.cut('#')
   if comment is some(rest) and is_hash_in_name(item, rest) {
     fail Mistake {
@@ -17,15 +22,18 @@ pub fn split(line: [u8]) -> List<Text> {
     }
   }
 
-  item.words().map(word => copy word)
+  unicode.words(item).map(word => copy word)
 }
+
+// An editor may show a new line at any of these, where we'd read on as if it were the same one.
+fn is_line_break(char: Char) -> Bool { char is '\r' | '\u{b}' | '\u{85}' | '\u{2028}' | '\u{2029}' }
 
 // Whether a # between these two texts looks like part of a name, such as box#2 or #2. Taking that
 // for a comment would lose the rest of the line's boxes.
 fn is_hash_in_name(before: Str, after: Str) -> Bool {
   if before.is_blank() { return false }
 
-  is_joined = before.bytes.last() is some(last) and not last.is_space()
+  is_joined = before.char_list().last() is some(last) and not last.is_space()
   is_joined or (after.get(0) is some(first) and first.is_digit())
 }
 
