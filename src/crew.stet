@@ -27,6 +27,9 @@ pub fn work(worker: Worker, plan: Plan) {
     if is_given_up(to) { last times_out returned true }
   } except [Site.take_job]
 
+  // One timeout isn't enough, so every try is made by `hand_off`, which counts them.
+  claim never uses times_out except [hand_off]
+
   loop {
     wait(worker, :idle)
     job = Site.take_job(worker) else continue
