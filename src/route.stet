@@ -73,6 +73,13 @@ pub proof fn cancel_stops_all_but_the_loaded(place: Place) {
   claim (after_cancel(place) == :loaded) == (place == :loaded)
 }
 
+// The crew never leaves a box at home, or sends it back, unless its room was canceled.
+pub proof fn only_a_cancel_stops_a_box(from: Place, to: Place) {
+  claim if is_outbound(from) and is_step(from, to) {
+    is_outbound(to) or to == :loaded or is_stuck(to)
+  }
+}
+
 spec fn is_going_back(place: Place) -> Bool {
   place is :recalled_in_hallway | :recalled_in_transit | :recalled_at_curb | :returning
 }
