@@ -49,6 +49,38 @@ test "a finished move reports every box" with scenarios {
   })
 }
 
+const flat_plan: [u8] = embed "../examples/flat.plan"
+
+test "the example prints what README.md shows" with scenarios {
+  expected = """
+    Finished at 0:17:15 with 11 boxes: 6 delivered, 4 left at home, 1 stuck.
+
+    crew       working  hallway full  stalled  idle
+    3 packers      43%           28%       0%   30%
+    1 carrier      81%            0%       4%   14%
+    1 loader       22%            0%       9%   70%
+
+    The hallway was full 68% of the time, and held at most 2 of 2.
+    At most 3 boxes waited at the curb.
+    Bottleneck: the carriers.
+
+    kitchen
+      delivered: plates pots pans
+      stuck at the curb, couldn't be loaded: glasses
+
+    study
+      back in its room: desk books files lamp
+
+    bedroom
+      delivered: linen coats mirror
+
+    """
+
+  with_plan(flat_plan.utf8_lossy(), () => {
+    expect run_command("plan") == CommandResult { exit_code: 1, stdout: expected }
+  })
+}
+
 test "a plan that can't be run is refused" with scenarios {
   (text, message) = each(
     ("{small_move}room den x", "line 10: the room 'den' is listed twice"),
