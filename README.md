@@ -75,7 +75,7 @@ Proved of the ledger and the choice of jobs, for any order of steps:
   place is right.
 - A cancel stops that room's boxes and no others. A loaded box stays loaded. A canceled box that
   isn't loaded never will be, and if it's between its room and the truck, it can only end up back in
-  its room or stuck on the way.
+  its room or stuck. Nothing but a cancel keeps a box at home or sends it back.
 - No box goes round in circles. Carriers and loaders always have space to put down what they hold,
   and once they have, somebody has a step to take until every box is settled.
 - A job takes the first box, in the plan's order, of those that wait in its place. No box is carried
@@ -83,8 +83,7 @@ Proved of the ledger and the choice of jobs, for any order of steps:
 
 Proved of turns, stalls and retries:
 - A turn goes to the longest wait of those that can end, and one is given whenever a wait can end.
-  The clock never runs backward. That the timekeeper offers every turn before it moves the clock on
-  is only tested.
+  That the timekeeper offers every turn before it moves the clock on is only tested.
 - A stall is recorded for its whole length, against just the handoffs that it names.
 - A worker only gives a box up after the plan's number of tries have timed out. That each try lasts
   as long as it should, and only times out under a stall, is only tested.
@@ -103,10 +102,13 @@ cover calls that return, so they don't rule out a panic. The compiler also check
 `--live`, the simulation reads neither the real clock nor random numbers.
 
 Checked at run time, where a failure would stop the program: that the crew isn't jammed, that each
-move a worker makes is allowed, and that a finished move has no unsettled box.
+move a worker makes is allowed, that the clock never runs backward, and that a finished move has no
+unsettled box.
 
 Only tested:
 - That the workers' tasks take the right steps at the right times, so that every move ends.
+- That the ledger is set up with the plan's boxes and hallway size, and that each cancel or stall is
+  carried out on time, on the room or box that it names. The proofs above begin from there.
 - Reading the plan, typed commands, signals, and that the report lists each box once, where it is.
 - That neither the order in which the tasks run nor the speed of `--live` changes the result.
 
