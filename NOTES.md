@@ -1,15 +1,23 @@
 # Notes
 
 ## Open questions
+- **Should the hallway itself be named as the bottleneck?** We always name the busiest role, even
+  when more of it wouldn't help. If ten boxes have to come back through a hallway of 1, the report
+  blames the carriers or the packers, though only a wider hallway is quicker. Spare workers also
+  lower a role's share: with one box, ten packers who take an hour lose to a carrier who takes ten
+  minutes. We could instead rerun the move with more of each, and name what saves the most time.
 - **Is waiting for a full hallway a stalled handoff?** We say no. A packer waits for space for as
   long as it takes, and only a delay from outside makes a handoff time out. Otherwise a slow but
   healthy move would report stuck boxes.
 - **What happens to a canceled room's box at the curb, or in a loader's hands?** It isn't loaded
   yet, so it goes back.
 - **Where does a stuck box go?** It's set aside, in its room or at the curb, and stays there even if
-  its room is canceled later. Left in the hallway, it could block the crew for good.
+  its room is canceled later. Left in the hallway, it could block the crew for good. So a box that
+  can't be returned ends up at the curb, even if it had never left the hallway.
 - **What counts against the hallway's capacity?** Staged boxes, and boxes that are being carried
   back in. A box on its way out frees its space when a carrier picks it up.
+- **Do crews of many thousands matter?** We say no. Each step looks at the whole crew, so 100,000
+  boxes take 3 seconds with 1,000 workers in each role, but 6 minutes with a million carriers.
 
 ## Rules that must always hold
 1. The hallway never holds more boxes than fit.
@@ -43,6 +51,8 @@
   it's the earliest of packers, carriers and loaders. A move that takes no time gets no such analysis.
 - Each percentage is rounded by itself, with a half going up, so a row may not add up to 100%. A
   carrier who goes on with a canceled box, until there's space to turn back, counts as working.
+- A packer who leaves the last space to a returning box counts under "hallway full", even if the
+  hallway is empty.
 - A box that's picked up the moment it's put down doesn't count as having waited there.
 - A name can't hold a slash or a control character. A room, a box within a room or a setting that's
   given twice is refused.
@@ -52,4 +62,7 @@
   other `#` begins a comment, so `room den tv #A2` has one box.
 - With `--live`, a mistyped command is reported on standard error and the move goes on, as it does
   when the input ends. Without it, no commands are read from standard input.
+- No report is printed if a signal comes while the plan is being read, or if the output is still
+  blocked 5 seconds after one, as under a paused pager. If the output can't be written, the exit code
+  is 101, or 141 for a closed pipe.
 - A move that would outlast the simulated clock, about 36,000 years, is refused with exit code 2.
