@@ -299,3 +299,79 @@ test "a reader that goes away ends the command" with scenarios {
     expect process.wait_for_exit(2s) == 141
   })
 }
+
+test "the hallway is the bottleneck when only a wider one is quicker" with scenarios {
+  plan = """
+    packers 2
+    carriers 10
+    loaders 1
+    hallway 1
+    pack 10s
+    carry 3m
+    load 1h
+    room den a b c d e f g h i j
+    at 7m cancel den
+    """
+
+  expected = """
+    Finished at 0:37:00 with 10 boxes: 10 left at home.
+
+    crew         working  hallway full  stalled  idle
+    2 packers         2%            0%       0%   98%
+    10 carriers      16%            0%       0%   84%
+    1 loader         10%            0%       0%   90%
+
+    The hallway was full 81% of the time, and held at most 1 of 1.
+    At most 9 boxes waited at the curb.
+    One more packer: same time.
+    One more carrier: same time.
+    One more loader: same time.
+    One more hallway space: 0:15:00 sooner.
+    Bottleneck: the hallway.
+
+    den
+      back in its room: a b c d e f g h i j
+
+    """
+
+  with_plan(plan, () => {
+    expect run_command("plan") == CommandResult { stdout: expected }
+  })
+}
+
+test "spare packers don't put the blame on the carrier" with scenarios {
+  plan = """
+    packers 10
+    carriers 1
+    loaders 1
+    hallway 1
+    pack 1h
+    carry 10m
+    room den piano
+    """
+
+  expected = """
+    Finished at 1:10:30 with 1 box: 1 delivered.
+
+    crew        working  hallway full  stalled  idle
+    10 packers       9%            0%       0%   91%
+    1 carrier       14%            0%       0%   86%
+    1 loader         1%            0%       0%   99%
+
+    No boxes waited in the hallway.
+    No boxes waited at the curb.
+    One more packer: same time.
+    One more carrier: same time.
+    One more loader: same time.
+    One more hallway space: same time.
+    Bottleneck: none that one change would ease.
+
+    den
+      delivered: piano
+
+    """
+
+  with_plan(plan, () => {
+    expect run_command("plan") == CommandResult { stdout: expected }
+  })
+}
