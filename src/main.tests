@@ -3,6 +3,7 @@ import sim
 import tasks
 import unix
 import server/scenarios { CommandResult, run_command, start_command }
+import ./plan as plans
 import ./samples { Instant, Sample }
 
 const small_move = """
@@ -373,5 +374,47 @@ test "spare packers don't put the blame on the carrier" with scenarios {
 
   with_plan(plan, () => {
     expect run_command("plan") == CommandResult { stdout: expected }
+  })
+}
+
+// Returns when a plan's move finishes, and how many boxes it leaves stuck.
+fn finish_of(text: Str) -> (Duration, Int) {
+  (outcome, _) = samples.run(plans.parse(text))
+  (outcome.time, outcome.ledger.boxes.places.count(place => place.name.starts_with("stuck")))
+}
+
+fn with_one_more(text: Str, setting: Str, count: Int) -> Text {
+  text.replace("{setting} {count}\n", "{setting} {count + 1}\n")
+}
+
+// Plays a chief who edits the plan in each way that the report could advise, and runs it again.
+fn best_advice(sample: Sample) -> Text {
+  text = sample.text()
+  edits: List<(Text, Text)> = [
+    ("the packers", with_one_more(text, "packers", sample.crew.0)),
+    ("the carriers", with_one_more(text, "carriers", sample.crew.1)),
+    ("the loaders", with_one_more(text, "loaders", sample.crew.2)),
+    ("the hallway", with_one_more(text, "hallway", sample.hallway)),
+    ("stalled handoffs", text.lines().filter(line => not line.contains(" stall ")).join("\n")),
+  ]
+
+  (real_time, real_stuck) = finish_of(text)
+  var best = "none that one change would ease", best_time = real_time
+  for (advice, edited) in edits {
+    (time, stuck) = finish_of(edited)
+    if time < best_time and stuck <= real_stuck {
+      best = advice
+      best_time = time
+    }
+  }
+
+  best
+}
+
+test "following the report's advice saves the most time" (sample: Sample) with scenarios {
+  with_plan(sample.text(), () => {
+    advice = run_command("plan").stdout.lines().filter(line => line.starts_with("Bottleneck"))
+    takes_time = finish_of(sample.text()).0 > 0s
+    expect advice.join("\n") == if takes_time { "Bottleneck: {best_advice(sample)}." } else { "" }
   })
 }
