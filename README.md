@@ -21,6 +21,11 @@ The first of those prints:
 
     The hallway was full 68% of the time, and held at most 2 of 2.
     At most 3 boxes waited at the curb.
+    One more packer: same time.
+    One more carrier: 0:06:45 sooner.
+    One more loader: 0:01:00 sooner.
+    One more hallway space: same time.
+    No stalls: 0:02:45 sooner, 1 fewer stuck.
     Bottleneck: the carriers.
 
     kitchen

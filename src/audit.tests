@@ -166,7 +166,7 @@ fn audit(sample: Sample, outcome: Outcome, entries: [Entry]) -> List<Trace> {
 
   expect traces.map(trace => trace.place) == outcome.ledger.boxes.places
   expect outcome.time == now
-  audit_report(report.text(plan, outcome), sample, traces, outcome)
+  audit_report(samples.report_on(plan, outcome), sample, traces, outcome)
   traces
 }
 
@@ -290,7 +290,8 @@ test "nor does it change a generated move, or its report" (sample: Sample) {
   (expected_outcome, expected) = run(plan)
   (outcome, entries) = simulate(only: [], () => run(plan))
   expect entries == expected
-  expect report.text(plan, outcome) == report.text(plan, expected_outcome)
+  expect simulate(only: [], () => samples.report_on(plan, outcome))
+    == samples.report_on(plan, expected_outcome)
 }
 
 const interrupt = tasks.Notify.new()

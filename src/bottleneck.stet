@@ -3,18 +3,24 @@ import unicode
 import ./jobs { Role }
 import ./plan { Plan }
 import ./share { Share, is_larger }
+import ./simulation { Outcome }
 import ./tally { Tally, Use }
+import ./timeline { clock_time }
+import ./trials { Trial, best_change }
 
-pub fn text(plan: Plan, tally: Tally) -> Text {
-  require not tally.is_empty()
+// A finished move has no trials if a signal cut them short.
+pub fn text(plan: Plan, outcome: Outcome, tried: [Trial]) -> Text {
+  require not outcome.tally.is_empty()
 
-  """
-    {time_table(plan, tally)}
-    {hallway_line(plan, tally)}
-    {curb_line(tally)}
-    {verdict(plan, tally)}
+  tally = outcome.tally
+  var lines: List<Text> = [time_table(plan, tally), hallway_line(plan, tally), curb_line(tally)]
+  if outcome.ending == :halted {
+    lines.push(busiest_line(plan, tally))
+  } else if not tried.is_empty() {
+    lines += tried.map(trial_line) + [bottleneck_line(tried)]
+  }
 
-    """
+  "{lines.join("\n")}\n"
 }
 
 fn hallway_line(plan: Plan, tally: Tally) -> Text {
@@ -41,7 +47,27 @@ fn time_table(plan: Plan, tally: Tally) -> Text {
   unicode.format_table(rows, [:left, :right, :right, :right, :right])
 }
 
-fn verdict(plan: Plan, tally: Tally) -> Text {
+fn trial_line(trial: Trial) -> Text {
+  effect = trial.effect else return "{trial.change.label}: can't be simulated."
+  "{trial.change.label}: {time_difference(effect.time_saved)}{stuck_difference(effect.more_stuck)}."
+}
+
+fn time_difference(saved: Duration) -> Text {
+  if saved == 0s { return "same time" }
+  if saved > 0s { "{clock_time(saved)} sooner" } else { "{clock_time(0s - saved)} later" }
+}
+
+fn stuck_difference(more: Int) -> Text {
+  if more == 0 { return "" }
+  ", {more.abs().with_commas()} {if more > 0 { "more" } else { "fewer" }} stuck"
+}
+
+fn bottleneck_line(tried: [Trial]) -> Text {
+  change = best_change(tried) else return "Bottleneck: none that one change would ease."
+  "Bottleneck: {change.bottleneck}."
+}
+
+fn busiest_line(plan: Plan, tally: Tally) -> Text {
   role = busiest(Role.all.map(role => tally.busy_share(role, plan.crew_size(role))))
   size = plan.crew_size(role)
   is_mostly_stalled = tally.share(role, size, :stalled).exceeds(tally.share(role, size, :working))

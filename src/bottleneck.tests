@@ -1,16 +1,22 @@
 import ./plan as plans
-import ./simulation
 
 // Runs a plan whose lines are separated by semicolons.
 fn analysis_of(lines: Str) -> Text {
   plan = plans.parse(lines.replace(";", "\n"))
-  text(plan, simulation.run_at_once(plan, _ => {}).tally)
+  outcome = simulation.run_at_once(plan, _ => {})
+  text(plan, outcome, trials.run(plan, outcome))
 }
 
-// Runs ten boxes past one worker in each role, with these further lines in the plan.
-fn analysis(lines: Str) -> Text {
-  analysis_of("packers 1; carriers 1; loaders 1; hallway 2; room den a b c d e f g h i j; {lines}")
+// Returns what a halt would say of the busiest role, if it came at the very end of the move.
+fn busiest_in(lines: Str) -> Text {
+  plan = plans.parse(lines.replace(";", "\n"))
+  busiest_line(plan, simulation.run_at_once(plan, _ => {}).tally)
 }
+
+const ten_boxes = "packers 1; carriers 1; loaders 1; hallway 2; room den a b c d e f g h i j"
+
+// Runs ten boxes past one worker in each role, with these further lines in the plan.
+fn analysis(lines: Str) -> Text { analysis_of("{ten_boxes}; {lines}") }
 
 test "a slow carrier fills the hallway and holds up the packer" {
   // The move takes 102s. The hallway is full from 3s to 81s, and the packer waits from 4s to 11s,
@@ -23,14 +29,19 @@ test "a slow carrier fills the hallway and holds up the packer" {
 
     The hallway was full 76% of the time, and held at most 2 of 2.
     No boxes waited at the curb.
+    One more packer: same time.
+    One more carrier: 0:00:49 sooner.
+    One more loader: same time.
+    One more hallway space: same time.
     Bottleneck: the carriers.
 
     """
 }
 
 test "a slow loader leaves a pile at the curb" {
-  expect analysis("pack 1s; carry 1s; load 1m")
-    .ends_with("At most 9 boxes waited at the curb.\nBottleneck: the loaders.\n")
+  result = analysis("pack 1s; carry 1s; load 1m")
+  expect result.contains("At most 9 boxes waited at the curb.\n")
+    and result.ends_with("Bottleneck: the loaders.\n")
 }
 
 test "a slow packer leaves the hallway empty" {
@@ -40,14 +51,15 @@ test "a slow packer leaves the hallway empty" {
 }
 
 test "stalls are blamed when they cost more than the work" {
-  expect analysis("pack 2s; carry 1s; load 1s; at 0s stall load 1m")
-    .ends_with("Bottleneck: stalled handoffs among the loaders.\n")
+  lines = "pack 2s; carry 1s; load 1s; at 0s stall load 1m"
+  expect analysis(lines).ends_with("Bottleneck: stalled handoffs.\n")
+  expect busiest_in("{ten_boxes}; {lines}") == "Bottleneck: stalled handoffs among the loaders."
 }
 
-test "a tie goes to the earliest role" {
+test "a tie for the busiest goes to the earliest role" {
   // Each role is busy for 0.7s per worker. Added up in floating point, the carriers came out ahead.
   crew = "packers 1; carriers 3; loaders 1; hallway 1; pack 0.1s; carry 0.3s; load 0.1s"
-  expect analysis_of("{crew}; room den a b c d e f g").ends_with("Bottleneck: the packers.\n")
+  expect busiest_in("{crew}; room den a b c d e f g") == "Bottleneck: the packers."
 }
 
 test "half a percent is rounded up" {
@@ -59,8 +71,9 @@ test "half a percent is rounded up" {
 
 test "the largest crew and the longest move don't overflow" {
   crew = "packers {Int.max_value()}; carriers 1; loaders {Int.max_value()}; hallway 1"
-  result = analysis_of("{crew}; pack 35000y; carry 1s; room den a b c")
-  expect result.lines()[1].ends_with(" 100%") and result.ends_with("Bottleneck: the carriers.\n")
+  lines = "{crew}; pack 35000y; carry 1s; room den a b c"
+  expect analysis_of(lines).lines()[1].ends_with(" 100%")
+  expect busiest_in(lines) == "Bottleneck: the carriers."
 }
 
 test "boxes that are waiting to go back count toward the pile at the curb" {

@@ -10,6 +10,7 @@ import ./report
 import ./route { is_stuck }
 import ./simulation { Outcome }
 import ./stalls { is_given_up }
+import ./trials
 import ./words { Count }
 
 // Simulates a moving crew, and reports where every box ends up.
@@ -21,7 +22,8 @@ data Options {
 
 Options is cli.Cli { plan as "PLAN", live as "--live N" }
 
-// A signal halts the move. This is how long that may take before the program is killed instead.
+// A signal halts the move, or ends its trials. This is how long that may take before the program is
+// killed instead.
 const grace = 5s
 
 // The plan can't be run. The message is for the user.
@@ -68,16 +70,15 @@ fn exit_code(outcome: Outcome) -> u8 {
 
 fn run(options: Options) -> u8 {
   plan = read_plan(options.plan)
-  (outcome, signal) = sockets.until_signal(
-    [:int, :term, :hup],
-    grace,
-    () => run_move(plan, options),
-  ) catch simulation.TooLong(_) {
+  ((outcome, tried), signal) = sockets.until_signal([:int, :term, :hup], grace, () => {
+    real = run_move(plan, options)
+    (real, trials.run(plan, real))
+  }) catch simulation.TooLong(_) {
     fail Refusal { message: "the move would outlast the clock, which runs for 36,000 years" }
   }
 
   if options.log or options.live is not none { Console.print("") }
-  Console.print(report.text(plan, outcome).trim_end())
+  Console.print(report.text(plan, outcome, tried).trim_end())
 
   // Shells expect a program to end by the signal that it received.
   if signal is some(received) { Signals.exit_with_signal(received) }

@@ -35,7 +35,11 @@ test "a finished move reports every box" with scenarios {
 
     No boxes waited in the hallway.
     No boxes waited at the curb.
-    Bottleneck: the packers.
+    One more packer: same time.
+    One more carrier: same time.
+    One more loader: same time.
+    One more hallway space: same time.
+    Bottleneck: none that one change would ease.
 
     den
       delivered: tv books
@@ -63,6 +67,11 @@ test "the example prints what README.md shows" with scenarios {
 
     The hallway was full 68% of the time, and held at most 2 of 2.
     At most 3 boxes waited at the curb.
+    One more packer: same time.
+    One more carrier: 0:06:45 sooner.
+    One more loader: 0:01:00 sooner.
+    One more hallway space: same time.
+    No stalls: 0:02:45 sooner, 1 fewer stuck.
     Bottleneck: the carriers.
 
     kitchen

@@ -217,7 +217,7 @@ fn Model.crew_size(self, role: Role) -> Int { @hands.count(hand => hand.worker.r
 fn percent(part: Int, whole: Int) -> Text { "{(200 * part + whole) / (2 * whole)}%" }
 
 // Returns the report's lines on where the time went, with one space between columns.
-fn Model.analysis(self) -> List<Text> {
+fn Model.analysis(self, ending: Ending, tick: Duration) -> List<Text> {
   if @ticks.is_empty() { return [] }
 
   var lines: List<Text> = ["crew working hallway full stalled idle"]
@@ -231,7 +231,8 @@ fn Model.analysis(self) -> List<Text> {
     lines.push(line)
   }
 
-  lines + [@hallway_line(), @curb_line(), @verdict()]
+  lines += [@hallway_line(), @curb_line()]
+  if ending == :halted { lines + [@busiest_line()] } else { lines + @trial_lines(tick) }
 }
 
 fn Model.hallway_line(self) -> Text {
@@ -252,7 +253,7 @@ fn Model.curb_line(self) -> Text {
   }
 }
 
-fn Model.verdict(self) -> Text {
+fn Model.busiest_line(self) -> Text {
   // Every crew size divides 6, so this is exact. The sort is stable.
   role = [Role.packer, Role.carrier, Role.loader].sorted_by(role => {
     -(@spent(role, "working") + @spent(role, "stalled")) * 6 / @crew_size(role)
@@ -260,6 +261,50 @@ fn Model.verdict(self) -> Text {
 
   is_stalled = @spent(role, "stalled") > @spent(role, "working")
   "Bottleneck: {if is_stalled { "stalled handoffs among " } else { "" }}the {role.name}s."
+}
+
+fn Model.stuck_count(self) -> Int { @places.count(place => place.name.starts_with("stuck")) }
+
+// Returns each trial's label, what it's called as a bottleneck, and its plan.
+fn changed_plans(real: Plan) -> List<(Text, Text, Plan)> {
+  plan = Plan { ..real, events: real.events.filter(event => event.command != :halt) }
+  var changes: List<(Text, Text, Plan)> = [
+    ("One more packer", "the packers", Plan { ..plan, packers: plan.packers + 1 }),
+    ("One more carrier", "the carriers", Plan { ..plan, carriers: plan.carriers + 1 }),
+    ("One more loader", "the loaders", Plan { ..plan, loaders: plan.loaders + 1 }),
+    ("One more hallway space", "the hallway", Plan { ..plan, hallway: plan.hallway + 1 }),
+  ]
+
+  cancels = plan.events.filter(event => event.command is :cancel(_))
+  if cancels != plan.events {
+    changes.push(("No stalls", "stalled handoffs", Plan { ..plan, events: cancels }))
+  }
+
+  changes
+}
+
+fn Model.trial_lines(self, tick: Duration) -> List<Text> {
+  var lines = List<Text>(), helpful = List<(Duration, Text)>()
+  for (label, name, plan) in changed_plans(@plan) {
+    var trial = Model(plan)
+    _ = trial.run(tick)
+    seconds = (max(trial.now, @now) - min(trial.now, @now)).seconds()
+    gap = "0:{(seconds / 60).zero_pad(2)}:{(seconds % 60).zero_pad(2)}"
+    var line = "{label}: "
+    if trial.now < @now { line.add("{gap} sooner") }
+    if trial.now == @now { line.add("same time") }
+    if trial.now > @now { line.add("{gap} later") }
+
+    (stuck, real_stuck) = (trial.stuck_count(), @stuck_count())
+    if stuck > real_stuck { line.add(", {stuck - real_stuck} more stuck") }
+    if stuck < real_stuck { line.add(", {real_stuck - stuck} fewer stuck") }
+    lines.push("{line}.")
+    if trial.now < @now and stuck <= real_stuck { helpful.push((trial.now, name)) }
+  }
+
+  // The sort is stable.
+  best = helpful.sorted_by(each => each.0).first()?.1 else "none that one change would ease"
+  lines + ["Bottleneck: {best}."]
 }
 
 // The analysis is whatever comes between the headline and the first room.
@@ -277,7 +322,8 @@ fn compare(sample: Sample, halt_at: Int? = none) {
   expect entries.map(entry => story(plan, entry)) == model.entries.map(entry => story(plan, entry))
   expect (outcome.ending, outcome.time) == (ending, model.now)
   expect outcome.ledger.boxes.places == model.places
-  expect reported_analysis(report.text(plan, outcome)) == model.analysis()
+  expect reported_analysis(samples.report_on(plan, outcome))
+    == model.analysis(ending, sample.tick.length)
 }
 
 fn story(plan: Plan, entry: Entry) -> Text { "{entry.at} {report.log_line(plan.house, entry)}" }

@@ -9,14 +9,9 @@ import ./plan { Plan }
 import ./route { is_in_hand, is_settled, is_stuck }
 import ./simulation { Outcome }
 import ./stalls { is_given_up }
-import ./timeline { end_of_time }
+import ./timeline { clock_time, end_of_time }
+import ./trials { Trial }
 import ./whereabouts { BoxId, Place }
-
-// Writes a simulated time as H:MM:SS.
-pub fn clock_time(at: Duration) -> Text {
-  seconds = at.seconds()
-  "{seconds / 3600}:{(seconds / 60 % 60).zero_pad(2)}:{(seconds % 60).zero_pad(2)}"
-}
 
 pub table describe(place: Place) -> Str {
   :unpacked            => "in its room, not packed yet"
@@ -70,9 +65,9 @@ fn command_text(house: House, command: Command) -> Text {
 
 fn worker_name(worker: Worker) -> Text { "{worker.role.name} {worker.number}" }
 
-pub fn text(plan: Plan, outcome: Outcome) -> Text {
+pub fn text(plan: Plan, outcome: Outcome, tried: [Trial]) -> Text {
   var report = "{headline(outcome)}\n"
-  if not outcome.tally.is_empty() { report.add("\n{bottleneck.text(plan, outcome.tally)}") }
+  if not outcome.tally.is_empty() { report.add("\n{bottleneck.text(plan, outcome, tried)}") }
   for _, room in plan.house.rooms { report.add("\n{room_section(plan.house, room, outcome)}") }
   report
 }
@@ -138,11 +133,4 @@ fn location(outcome: Outcome, box: BoxId) -> Text {
 
   holder = outcome.handlers.get(box) else panic("somebody picked the box up")
   "{describe(place)} ({worker_name(holder)})"
-}
-
-test clock_time {
-  0s    => "0:00:00"
-  61.9s => "0:01:01"
-  100h  => "100:00:00"
-  3723s => "1:02:03"
 }

@@ -1,8 +1,10 @@
 // Generated plans, in which the tests play the outside world.
 import ./journal { Entry }
 import ./plan as plans { Plan }
+import ./report
 import ./simulation { Outcome }
 import ./stalls { Handoff }
+import ./trials
 
 // Everything is small, so that events often tie and the hallway is often full.
 pub type Few = Int where 1 <= it <= 3
@@ -76,6 +78,10 @@ pub fn run(plan: Plan) -> (Outcome, List<Entry>) {
   var entries = List<Entry>()
   outcome = simulation.run_at_once(plan, entry => entries.push(entry))
   (outcome, entries)
+}
+
+pub fn report_on(plan: Plan, outcome: Outcome) -> Text {
+  report.text(plan, outcome, trials.run(plan, outcome))
 }
 
 // Between them, these keep a box waiting in every place, which generated samples may not.

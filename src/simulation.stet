@@ -6,6 +6,7 @@ import ./jobs { Worker }
 import ./journal { Entry }
 import ./ledger { Ledger }
 import ./plan { Plan }
+import ./route { is_stuck }
 import ./site { Dismissed, Site, SiteState }
 import ./tally { Tally }
 import ./timeline { end_of_time }
@@ -20,6 +21,8 @@ pub data Outcome {
   handlers: Map<BoxId, Worker>,  // who last moved each box
   tally: Tally,
 } where ending == :halted or ledger.is_finished()
+
+pub fn Outcome.stuck_count(self) -> Int { @ledger.boxes.places.count(is_stuck) }
 
 // The move would outlast the simulated clock, which runs for about 36,000 years.
 pub data TooLong {}

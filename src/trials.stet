@@ -1,0 +1,75 @@
+// Tries a finished move again with one change at a time, to find which would help the most.
+import ./plan { Plan }
+import ./simulation { Outcome, TooLong }
+
+// These are in the report's order, which also settles ties.
+pub table Change | label: Str               | bottleneck: Str {
+  packer         | "One more packer"        | "the packers"
+  carrier        | "One more carrier"       | "the carriers"
+  loader         | "One more loader"        | "the loaders"
+  hallway        | "One more hallway space" | "the hallway"
+  no_stalls      | "No stalls"              | "stalled handoffs"
+}
+
+// How a trial compares with the real move. Either number may be negative.
+pub data Effect { time_saved: Duration, more_stuck: Int }
+
+// There's no effect if the trial is too large or too long to run.
+pub data Trial { change: Change, effect: Effect? }
+
+// Returns no trials for a move that was halted or took no time, or if this task is canceled.
+pub fn run(plan: Plan, real: Outcome) -> List<Trial> {
+  if real.ending == :halted or real.time == 0s { return [] }
+
+  has_stall = plan.events.any(event => event.command is :stall(_))
+  var trials = List<Trial>()
+  for change in Change.all {
+    if change == :no_stalls and not has_stall { continue }
+
+    outcome = rerun(plan, change)
+
+    // A trial's plan has no halts, so only a signal can have halted it.
+    if outcome?.ending == :halted { return [] }
+    trials.push(Trial { change, effect: outcome.map(tried => compare(tried, real)) })
+  }
+
+  trials
+}
+
+fn rerun(plan: Plan, change: Change) -> Outcome? {
+  simulation.run_at_once(try changed(plan, change), _ => {}) catch TooLong(_) { none }
+}
+
+// Returns the plan with this change and no halts, or none if a number can't go any higher.
+fn changed(take plan: Plan, change: Change) -> Plan? {
+  plan.events.retain(event => event.command != :halt)
+  match change {
+    :packer => plan.packers = try plan.packers.checked_add(1)
+    :carrier => plan.carriers = try plan.carriers.checked_add(1)
+    :loader => plan.loaders = try plan.loaders.checked_add(1)
+    :hallway => plan.hallway = try plan.hallway.checked_add(1)
+    :no_stalls => plan.events.retain(event => event.command is not :stall(_))
+  }
+
+  plan
+}
+
+fn compare(tried: Outcome, real: Outcome) -> Effect {
+  Effect {
+    time_saved: real.time - tried.time,
+    more_stuck: tried.stuck_count() - real.stuck_count(),
+  }
+}
+
+// Returns the change that saves the most time without leaving more boxes stuck, if any saves time.
+pub fn best_change(trials: [Trial]) -> Change? {
+  var best: Change? = none, most_saved = 0s
+  for trial in trials {
+    if trial.effect is some(effect) and effect.more_stuck <= 0 and effect.time_saved > most_saved {
+      best = trial.change
+      most_saved = effect.time_saved
+    }
+  }
+
+  best
+}
