@@ -71,11 +71,10 @@ fn busiest_line(plan: Plan, tally: Tally) -> Text {
   role = busiest(Role.all.map(role => tally.busy_share(role, plan.crew_size(role))))
   size = plan.crew_size(role)
   is_mostly_stalled = tally.share(role, size, :stalled).exceeds(tally.share(role, size, :working))
-  cause = if is_mostly_stalled { "stalled handoffs among the" } else { "the" }
-  "Bottleneck: {cause} {role.plural}."
+  "Busiest so far: the {role.plural}{if is_mostly_stalled { ", mostly stalled" } else { "" }}."
 }
 
-// Blames the role with the least time to spare. Waiting for the hallway doesn't count against the
+// Returns the role with the least time to spare. Waiting for the hallway doesn't count against the
 // packers, since it's the carriers who hold them up.
 fn busiest(shares: [Share]) -> Role {
   require shares.size == Role.all.size

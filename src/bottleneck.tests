@@ -53,13 +53,13 @@ test "a slow packer leaves the hallway empty" {
 test "stalls are blamed when they cost more than the work" {
   lines = "pack 2s; carry 1s; load 1s; at 0s stall load 1m"
   expect analysis(lines).ends_with("Bottleneck: stalled handoffs.\n")
-  expect busiest_in("{ten_boxes}; {lines}") == "Bottleneck: stalled handoffs among the loaders."
+  expect busiest_in("{ten_boxes}; {lines}") == "Busiest so far: the loaders, mostly stalled."
 }
 
 test "a tie for the busiest goes to the earliest role" {
   // Each role is busy for 0.7s per worker. Added up in floating point, the carriers came out ahead.
   crew = "packers 1; carriers 3; loaders 1; hallway 1; pack 0.1s; carry 0.3s; load 0.1s"
-  expect busiest_in("{crew}; room den a b c d e f g") == "Bottleneck: the packers."
+  expect busiest_in("{crew}; room den a b c d e f g") == "Busiest so far: the packers."
 }
 
 test "half a percent is rounded up" {
@@ -73,7 +73,7 @@ test "the largest crew and the longest move don't overflow" {
   crew = "packers {Int.max_value()}; carriers 1; loaders {Int.max_value()}; hallway 1"
   lines = "{crew}; pack 35000y; carry 1s; room den a b c"
   expect analysis_of(lines).lines()[1].ends_with(" 100%")
-  expect busiest_in(lines) == "Bottleneck: the carriers."
+  expect busiest_in(lines) == "Busiest so far: the carriers."
 }
 
 test "boxes that are waiting to go back count toward the pile at the curb" {

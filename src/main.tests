@@ -125,7 +125,7 @@ test "a halted move reports where every box is" with scenarios {
 
     The hallway was full 8% of the time, and held at most 1 of 1.
     No boxes waited at the curb.
-    Bottleneck: the packers.
+    Busiest so far: the packers.
 
     den
       on the truck: tv
@@ -138,6 +138,44 @@ test "a halted move reports where every box is" with scenarios {
     """
 
   with_plan("{small_move}at 35s cancel attic\nat 38s halt", () => {
+    expect run_command("plan") == CommandResult { exit_code: 3, stdout: expected }
+  })
+}
+
+test "a halted move gets no trials, and names the busiest role" with scenarios {
+  plan = """
+    packers 1
+    carriers 1
+    loaders 1
+    hallway 1
+    pack 10s
+    carry 10s
+    timeout 5m
+    room den a b c
+    at 0s stall carry forever
+    at 2m halt
+    """
+
+  expected = """
+    Halted at 0:02:00 with 3 boxes: 3 unfinished.
+
+    crew       working  hallway full  stalled  idle
+    1 packer       25%           75%       0%    0%
+    1 carrier       8%            0%      83%    8%
+    1 loader        0%            0%       0%  100%
+
+    The hallway was full 83% of the time, and held at most 1 of 1.
+    No boxes waited at the curb.
+    Busiest so far: the carriers, mostly stalled.
+
+    den
+      on the way to the curb (carrier 1): a
+      in the hallway: b
+      being packed (packer 1): c
+
+    """
+
+  with_plan(plan, () => {
     expect run_command("plan") == CommandResult { exit_code: 3, stdout: expected }
   })
 }

@@ -260,7 +260,7 @@ fn Model.busiest_line(self) -> Text {
   })[0]
 
   is_stalled = @spent(role, "stalled") > @spent(role, "working")
-  "Bottleneck: {if is_stalled { "stalled handoffs among " } else { "" }}the {role.name}s."
+  "Busiest so far: the {role.name}s{if is_stalled { ", mostly stalled." } else { "." }}"
 }
 
 fn Model.stuck_count(self) -> Int { @places.count(place => place.name.starts_with("stuck")) }
