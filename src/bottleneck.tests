@@ -1,4 +1,5 @@
 import ./plan as plans
+import ./trials { Effect }
 
 // Runs a plan whose lines are separated by semicolons.
 fn analysis_of(lines: Str) -> Text {
@@ -81,4 +82,59 @@ test "boxes that are waiting to go back count toward the pile at the curb" {
   crew = "packers 3; carriers 3; loaders 3; hallway 1; pack 1s; carry 1s; load 1m"
   expect analysis_of("{crew}; room den a b c; at 30s cancel den")
     .contains("At most 2 boxes waited at the curb.")
+}
+
+const one_each = "packers 1; carriers 1; loaders 1; hallway 1"
+
+test "a saving of less than a second counts, though the clock doesn't show it" {
+  expect analysis_of("{one_each}; pack 0s; carry 0s; load 1us; room den a b").ends_with("""
+    One more loader: 0:00:00 sooner.
+    One more hallway space: same time.
+    Bottleneck: the loaders.
+
+    """)
+}
+
+test "a change that frees boxes but saves no time isn't the bottleneck" {
+  result = analysis_of("{one_each}; timeout 0s; room den a; at 0s stall load forever")
+  expect result.ends_with(
+    "same time, 1 fewer stuck.\nBottleneck: none that one change would ease.\n"
+  )
+}
+
+test "a trial gets the commands that came too late for the real move" {
+  // With a second packer, the return ends at 0:02:00 and not at 0:01:10.
+  times = "pack 1m; carry 10s; load 0s; timeout 1h"
+  events = "at 65s cancel attic; at 71s stall return 49s"
+  result = analysis_of("{one_each}; {times}; room den a; room attic b; {events}")
+  expect result.contains("One more packer: 0:00:50 later.\n")
+    and result.contains("No stalls: same time.\n")
+}
+
+test "a number that can't go any higher can't be simulated" {
+  most = Int.max_value()
+  crew = "packers {most}; carriers {most}; loaders {most}; hallway {most}"
+  expect analysis_of("{crew}; room den a b").ends_with("""
+    One more packer: can't be simulated.
+    One more carrier: can't be simulated.
+    One more loader: can't be simulated.
+    One more hallway space: can't be simulated.
+    Bottleneck: none that one change would ease.
+
+    """)
+}
+
+test "nor can a trial that would outlast the clock, and the others still run" {
+  // Only a second packer gets the attic's box out in time for it to have to come back.
+  times = "pack 1m; carry 10s; load 10s; timeout 20000y"
+  events = "at 0s stall return forever; at 65s cancel attic"
+  expect analysis_of("{one_each}; {times}; room den a; room attic b; {events}")
+    .contains("One more packer: can't be simulated.\nOne more carrier: same time.\n")
+}
+
+test trial_line {
+  Trial { change: :loader, effect: Effect { time_saved: -100h, more_stuck: 1234 } }     =>
+    "One more loader: 100:00:00 later, 1,234 more stuck."
+  Trial { change: :no_stalls, effect: Effect { time_saved: -1.9s, more_stuck: -1000 } } =>
+    "No stalls: 0:00:01 later, 1,000 fewer stuck."
 }

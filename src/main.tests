@@ -424,6 +424,169 @@ test "spare packers don't put the blame on the carrier" with scenarios {
   })
 }
 
+test "a change that leaves more boxes stuck isn't the bottleneck" with scenarios {
+  plan = """
+    packers 3
+    carriers 3
+    loaders 1
+    hallway 3
+    pack 10s
+    carry 10s
+    load 1m
+    timeout 30s
+    tries 1
+    room den a b c
+    at 0s stall load 2m
+    """
+
+  expected = """
+    Finished at 0:03:50 with 3 boxes: 2 delivered, 1 stuck.
+
+    crew        working  hallway full  stalled  idle
+    3 packers        4%            0%       0%   96%
+    3 carriers       4%            0%       0%   96%
+    1 loader        78%            0%      13%    9%
+
+    No boxes waited in the hallway.
+    At most 2 boxes waited at the curb.
+    One more packer: same time.
+    One more carrier: same time.
+    One more loader: 0:01:00 sooner, 1 more stuck.
+    One more hallway space: same time.
+    No stalls: 0:00:30 sooner, 1 fewer stuck.
+    Bottleneck: stalled handoffs.
+
+    den
+      stuck at the curb, couldn't be loaded: a
+      delivered: b c
+
+    """
+
+  with_plan(plan, () => {
+    expect run_command("plan") == CommandResult { exit_code: 1, stdout: expected }
+  })
+}
+
+test "stalls are the bottleneck when they cost the most time" with scenarios {
+  plan = """
+    packers 1
+    carriers 1
+    loaders 1
+    hallway 1
+    pack 1m
+    carry 1m
+    load 10s
+    timeout 5m
+    room den a b
+    at 0s stall carry 6m
+    """
+
+  expected = """
+    Finished at 0:07:10 with 2 boxes: 2 delivered.
+
+    crew       working  hallway full  stalled  idle
+    1 packer       28%            0%       0%   72%
+    1 carrier      28%            0%      56%   16%
+    1 loader        5%            0%       0%   95%
+
+    The hallway was full 56% of the time, and held at most 1 of 1.
+    No boxes waited at the curb.
+    One more packer: same time.
+    One more carrier: 0:00:50 sooner.
+    One more loader: same time.
+    One more hallway space: same time.
+    No stalls: 0:04:00 sooner.
+    Bottleneck: stalled handoffs.
+
+    den
+      delivered: a b
+
+    """
+
+  with_plan(plan, () => {
+    expect run_command("plan") == CommandResult { stdout: expected }
+  })
+}
+
+test "of two changes that save as much, the earlier line is the bottleneck" with scenarios {
+  plan = """
+    packers 1
+    carriers 3
+    loaders 2
+    hallway 3
+    pack 1m
+    carry 1m
+    load 3m
+    room den a b c d
+    """
+
+  expected = """
+    Finished at 0:09:00 with 4 boxes: 4 delivered.
+
+    crew        working  hallway full  stalled  idle
+    1 packer        44%            0%       0%   56%
+    3 carriers      15%            0%       0%   85%
+    2 loaders       67%            0%       0%   33%
+
+    No boxes waited in the hallway.
+    At most 1 box waited at the curb.
+    One more packer: 0:01:00 sooner.
+    One more carrier: same time.
+    One more loader: 0:01:00 sooner.
+    One more hallway space: same time.
+    Bottleneck: the packers.
+
+    den
+      delivered: a b c d
+
+    """
+
+  with_plan(plan, () => {
+    expect run_command("plan") == CommandResult { stdout: expected }
+  })
+}
+
+test "a trial runs past the plan's halt, and may finish later" with scenarios {
+  plan = """
+    packers 3
+    carriers 1
+    loaders 2
+    hallway 3
+    pack 3m
+    carry 2m
+    load 1m
+    room den a b c d
+    at 6m cancel den
+    at 750s halt
+    """
+
+  expected = """
+    Finished at 0:12:00 with 4 boxes: 4 left at home.
+
+    crew       working  hallway full  stalled  idle
+    3 packers      33%            0%       0%   67%
+    1 carrier      75%            0%       0%   25%
+    2 loaders       4%            0%       0%   96%
+
+    The hallway was full 0% of the time, and held at most 2 of 3.
+    At most 1 box waited at the curb.
+    One more packer: 0:02:00 later.
+    One more carrier: 0:02:00 sooner.
+    One more loader: same time.
+    One more hallway space: same time.
+    Bottleneck: the carriers.
+
+    den
+      back in its room: a b c
+      never left its room: d
+
+    """
+
+  with_plan(plan, () => {
+    expect run_command("plan") == CommandResult { stdout: expected }
+  })
+}
+
 // Returns when a plan's move finishes, and how many boxes it leaves stuck.
 fn finish_of(text: Str) -> (Duration, Int) {
   (outcome, _) = samples.run(plans.parse(text))
