@@ -7,8 +7,9 @@ import ./words { Mistake }
 
 pub type Command = cancel(Room) | stall(Stall) | halt
 
-// A command, and the simulated time at which it arrives.
-pub data Event { at: Duration, command: Command }
+// A command, and the simulated time at which it arrives. It takes effect before anything that the
+// crew does at that time, unless it was typed after they had taken their turns.
+pub data Event { at: Duration, command: Command, is_after_crew: Bool = false }
 
 pub fn parse(house: House, line: [Text]) -> Command {
   match line {

@@ -289,6 +289,34 @@ test "commands that are typed act like those in a plan" with scenarios {
   })
 }
 
+test "the trials get the typed commands, and take no real time" with scenarios {
+  with_live_move(process => {
+    _ = tasks.sleep(0.55s)
+    process.type_text("stall load den/tv forever\n")
+    _ = tasks.sleep(3s)
+    process.type_text("cancel attic\n")
+    expect process.wait_for_exit(9.6s) == 1  // The move itself ends after 13s.
+
+    events = "at 5.5s stall load den/tv forever\nat 35.5s cancel attic"
+    scenarios.write_file("scripted", "{small_move}{events}")
+    expect process.stdout() == run_command("scripted --log").stdout
+    expect process.stdout().contains("No stalls: 0:01:24 sooner, 1 fewer stuck.\n")
+  })
+}
+
+test "a command that's typed just after a step gives no trial a head start" with scenarios {
+  // Had the cancel come before the handoff at 10s, the box would have stayed in its room.
+  sim.set_max_delay(0ms)
+  with_plan("packers 1\ncarriers 1\nloaders 1\nhallway 1\npack 10s\nroom den tv", () => {
+    process = start_command("plan --live 10")
+    _ = tasks.sleep(1s)
+    process.type_text("cancel den\n")
+    expect process.wait_for_exit(1m) == 0
+    expect process.stdout().contains("(carrier 1)\n0:00:10  cancel den\n")
+    expect process.stdout().contains("Bottleneck: none that one change would ease.\n")
+  })
+}
+
 test "a mistyped command is reported, and the move goes on" with scenarios {
   with_live_move(process => {
     process.type_text("cancel cellar\ncancel attic\n")

@@ -20,6 +20,7 @@ pub data Outcome {
   ledger: Ledger,
   handlers: Map<BoxId, Worker>,  // who last moved each box
   tally: Tally,
+  typed: List<Event>,  // the commands that took effect and weren't in the plan
 } where ending == :halted or ledger.is_finished()
 
 pub fn Outcome.stuck_count(self) -> Int { @ledger.boxes.places.count(is_stuck) }
@@ -35,8 +36,9 @@ pub fn run(plan: Plan, log: fn(Entry), pass_time: fn(Duration, Duration) -> Even
   workers = crew.muster(plan)
   ledger = Ledger.new(plan.house.box_names.size, plan.hallway)
   with Site = SiteState.new(ledger, workers) {
+    var typed = List<Event>()
     ending = tasks.cancel_when(
-      () => keep_time(plan.events, log, pass_time),
+      () => keep_time(plan.events, edit typed, log, pass_time),
       () => tasks.each_index(
         workers.size,
         id => crew.work(workers[id], plan),
@@ -53,6 +55,7 @@ pub fn run(plan: Plan, log: fn(Entry), pass_time: fn(Duration, Duration) -> Even
       ledger: Site.snapshot(),
       handlers: Site.last_handlers(),
       tally: Site.time_spent(),
+      typed,
     }
   }
 }
@@ -66,9 +69,10 @@ pub fn run_at_once(plan: Plan, log: fn(Entry)) -> Outcome {
   run(plan, log, (_, _) => none)
 }
 
-// A planned event takes effect before anything that the crew does at the same time.
+// Adds each event that `pass_time` returns to `typed`.
 fn keep_time(
   events: [Event],
+  edit typed: List<Event>,
   log: fn(Entry),
   pass_time: fn(Duration, Duration) -> Event?,
 ) -> Ending {
@@ -78,13 +82,16 @@ fn keep_time(
     if Site.is_finished() { return :finished }
 
     if upcoming.first() is some(event) and event.at <= Site.now() {
+      if event.is_after_crew and Site.give_turn() { continue }
       upcoming = upcoming[1..]
       if obey(event.command) is some(ending) { return ending }
     } else if not Site.give_turn() {
-      next = next_time(upcoming)
-      interruption = pass_time(Site.now(), next)
+      (now, next) = (Site.now(), next_time(upcoming))
+      interruption = pass_time(now, next)
       Site.advance(interruption?.at else next)
-      if interruption is some(event) and obey(event.command) is some(ending) { return ending }
+      event = interruption else continue
+      typed.push(Event { ..event, is_after_crew: event.at == now })
+      if obey(event.command) is some(ending) { return ending }
     }
   }
 

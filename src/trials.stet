@@ -1,4 +1,5 @@
 // Tries a finished move again with one change at a time, to find which would help the most.
+import ./commands { Event }
 import ./plan { Plan }
 import ./simulation { Outcome, TooLong }
 
@@ -21,12 +22,13 @@ pub data Trial { change: Change, effect: Effect? }
 pub fn run(plan: Plan, real: Outcome) -> List<Trial> {
   if real.ending == :halted or real.time == 0s { return [] }
 
-  has_stall = plan.events.any(event => event.command is :stall(_))
+  replay = with_typed(plan, real.typed)
+  has_stall = replay.events.any(event => event.command is :stall(_))
   var trials = List<Trial>()
   for change in Change.all {
     if change == :no_stalls and not has_stall { continue }
 
-    outcome = rerun(plan, change)
+    outcome = rerun(replay, change)
 
     // A trial's plan has no halts, so only a signal can have halted it.
     if outcome?.ending == :halted { return [] }
@@ -34,6 +36,13 @@ pub fn run(plan: Plan, real: Outcome) -> List<Trial> {
   }
 
   trials
+}
+
+// Returns a plan that repeats a live move step for step. A command that was typed in time for a
+// moment went ahead of the plan's own.
+fn with_typed(take plan: Plan, typed: [Event]) -> Plan {
+  plan.events = (copy typed + plan.events).sorted_by(event => (event.at, event.is_after_crew))
+  plan
 }
 
 fn rerun(plan: Plan, change: Change) -> Outcome? {
