@@ -20,25 +20,32 @@ pub data Outcome {
   ledger: Ledger,
   handlers: Map<BoxId, Worker>,  // who last moved each box
   tally: Tally,
+  timeout_count: Int,
   typed: List<Event>,  // the commands that took effect and weren't in the plan
 } where ending == :halted or ledger.is_finished()
 
 pub fn Outcome.stuck_count(self) -> Int { @ledger.boxes.places.count(is_stuck) }
 
-// The move would outlast the simulated clock, which runs for about 36,000 years.
+// The move would outlast the simulated clock, which runs for about 36,000 years, or more tries
+// timed out than `max_timeouts`.
 pub data TooLong {}
 
 // Passes each entry to `log` as it happens. If this task is canceled, the move is halted.
 //
 // Before the clock moves on, `pass_time` gets its time and the next one. It may take real time, and
 // may return an event between the two, at which the clock then stops instead.
-pub fn run(plan: Plan, log: fn(Entry), pass_time: fn(Duration, Duration) -> Event?) -> Outcome {
+pub fn run(
+  plan: Plan,
+  log: fn(Entry),
+  pass_time: fn(Duration, Duration) -> Event?,
+  max_timeouts: Int? = none,
+) -> Outcome {
   workers = crew.muster(plan)
   ledger = Ledger.new(plan.house.box_names.size, plan.hallway)
   with Site = SiteState.new(ledger, workers) {
     var typed = List<Event>()
     ending = tasks.cancel_when(
-      () => keep_time(plan.events, edit typed, log, pass_time),
+      () => keep_time(plan.events, edit typed, log, pass_time, max_timeouts),
       () => tasks.each_index(
         workers.size,
         id => crew.work(workers[id], plan),
@@ -55,18 +62,19 @@ pub fn run(plan: Plan, log: fn(Entry), pass_time: fn(Duration, Duration) -> Even
       ledger: Site.snapshot(),
       handlers: Site.last_handlers(),
       tally: Site.time_spent(),
+      timeout_count: Site.timeouts_so_far(),
       typed,
     }
   }
 }
 
 // Runs the move without waiting for real time to pass.
-pub fn run_at_once(plan: Plan, log: fn(Entry)) -> Outcome {
+pub fn run_at_once(plan: Plan, log: fn(Entry), max_timeouts: Int? = none) -> Outcome {
   // Neither the real time nor chance has any say in the move.
   claim never uses Clock except [log]
   claim never uses Random except [log]
 
-  run(plan, log, (_, _) => none)
+  run(plan, log, (_, _) => none, max_timeouts)
 }
 
 // Adds each event that `pass_time` returns to `typed`.
@@ -75,11 +83,13 @@ fn keep_time(
   edit typed: List<Event>,
   log: fn(Entry),
   pass_time: fn(Duration, Duration) -> Event?,
+  max_timeouts: Int?,
 ) -> Ending {
   var upcoming = events
   while site.wait_for_crew() {
     for entry in Site.take_entries() { log(entry) }
     if Site.is_finished() { return :finished }
+    if max_timeouts is some(most) and Site.timeouts_so_far() > most { fail TooLong {} }
 
     if upcoming.first() is some(event) and event.at <= Site.now() {
       if event.is_after_crew and Site.give_turn() { continue }

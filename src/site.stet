@@ -44,6 +44,7 @@ pub shared port Site = SiteState {
   snapshot,
   last_handlers,
   time_spent,
+  timeouts_so_far,
   take_job,
   can_move,
   move,
@@ -67,6 +68,7 @@ pub type SiteState {
   stalls: Stalls = Stalls.new(),
   entries: List<Entry> = [],  // those that nobody has taken yet
   tally: Tally = Tally.new(),
+  timeout_count: Int = 0,
   clock: Duration = 0s,
   waits: List<Wait?>,  // by the worker's id
   active_count: Size,  // how many of those are none
@@ -115,6 +117,8 @@ fn SiteState.last_handlers(self) -> Map<BoxId, Worker> { @handlers }
 
 fn SiteState.time_spent(self) -> Tally { @tally }
 
+fn SiteState.timeouts_so_far(self) -> Int { @timeout_count }
+
 fn SiteState.take_job(edit self, worker: Worker) -> Job? {
   claim every box, was in (old @ledger).boxes.places {
     @place(box) == was or not is_given_up(@place(box))
@@ -152,6 +156,7 @@ fn SiteState.stall(edit self, stall: Stall) { @stalls.begin(stall, @clock) }
 fn SiteState.stall_end(self, handoff: Handoff, box: BoxId) -> Duration { @stalls.end(handoff, box) }
 
 fn SiteState.record(edit self, take happening: Happening) {
+  if happening is :timed_out(_, _, _, _) { @timeout_count += 1 }
   @entries.push(Entry { at: @clock, happening })
 }
 

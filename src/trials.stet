@@ -18,17 +18,24 @@ pub data Effect { time_saved: Duration, more_stuck: Int }
 // There's no effect if the trial is too large or too long to run.
 pub data Trial { change: Change, effect: Effect? }
 
+// Retries are the only steps that the number of boxes doesn't bound, and a trial may meet a stall
+// that the real move missed. This many more take about a third of a second with a small crew.
+const spare_timeouts = 1_000_000
+
 // Returns no trials for a move that was halted or took no time, or if this task is canceled.
-pub fn run(plan: Plan, real: Outcome) -> List<Trial> {
+pub fn run(plan: Plan, real: Outcome, spare: Int = spare_timeouts) -> List<Trial> {
   if real.ending == :halted or real.time == 0s { return [] }
 
   replay = with_typed(plan, real.typed)
   has_stall = replay.events.any(event => event.command is :stall(_))
+
+  // One more worker can double the number who are retrying at once.
+  max_timeouts = 2 * real.timeout_count + spare
   var trials = List<Trial>()
   for change in Change.all {
     if change == :no_stalls and not has_stall { continue }
 
-    outcome = rerun(replay, change)
+    outcome = rerun(replay, change, max_timeouts)
 
     // A trial's plan has no halts, so only a signal can have halted it.
     if outcome?.ending == :halted { return [] }
@@ -45,8 +52,8 @@ fn with_typed(take plan: Plan, typed: [Event]) -> Plan {
   plan
 }
 
-fn rerun(plan: Plan, change: Change) -> Outcome? {
-  simulation.run_at_once(try changed(plan, change), _ => {}) catch TooLong(_) { none }
+fn rerun(plan: Plan, change: Change, max_timeouts: Int) -> Outcome? {
+  simulation.run_at_once(try changed(plan, change), _ => {}, max_timeouts) catch TooLong(_) { none }
 }
 
 // Returns the plan with this change and no halts, or none if a number can't go any higher.

@@ -1,4 +1,5 @@
 import ./journal { Entry }
+import ./plan as plans
 import ./samples { Sample }
 
 // Runs a plan while these events are typed, each either in time for its moment or just too late.
@@ -26,4 +27,35 @@ test "a live move is replayed step for step" (
   plan = sample.plan()
   (outcome, entries) = run_typing(plan, Sample { ..sample, upsets }.plan().events, is_late)
   expect samples.run(with_typed(plan, outcome.typed)).1 == entries
+}
+
+// Tries a plan whose lines are separated by semicolons.
+fn trials_of(lines: Str, spare: Int) -> List<Trial> {
+  plan = plans.parse(lines.replace(";", "\n"))
+  run(plan, samples.run(plan).0, spare)
+}
+
+const one_each = "packers 1; carriers 1; loaders 1; hallway 1"
+
+// Only a second packer gets the attic's box out in time for it to have to come back.
+const missed_stall = """
+  {one_each}; pack 1m; carry 10s; load 10s; room den a; room attic b
+  at 0s stall return forever; at 65s cancel attic
+  """
+
+test "a trial that would retry for days is given up, and the others still run" {
+  timeout = each("0s", "1s")
+  tried = trials_of("{missed_stall}; timeout {timeout}; tries 1000000000000", spare: 100)
+  expect tried.map(trial => trial.effect is none) == [true, false, false, false, false]
+}
+
+test "a trial may use all of its spare timeouts" {
+  expect trials_of("{missed_stall}; timeout 1s; tries 100", spare: 100)[0].effect
+    == Effect { time_saved: -100s, more_stuck: 1 }
+}
+
+test "a trial needs no spare timeouts to retry twice as much as the real move" {
+  times = "pack 0s; carry 0s; load 0s; timeout 1s; tries 1000"
+  tried = trials_of("{one_each}; {times}; room den a b; at 0s stall load 100s", spare: 0)
+  expect tried.all(trial => trial.effect is not none)
 }
