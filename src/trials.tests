@@ -1,3 +1,4 @@
+import tasks
 import ./journal { Entry }
 import ./plan as plans
 import ./samples { Sample }
@@ -58,4 +59,16 @@ test "a trial needs no spare timeouts to retry twice as much as the real move" {
   times = "pack 0s; carry 0s; load 0s; timeout 1s; tries 1000"
   tried = trials_of("{one_each}; {times}; room den a b; at 0s stall load 100s", spare: 0)
   expect tried.all(trial => trial.effect is not none)
+}
+
+test "a signal at any point in the trials leaves none of them" {
+  plan = samples.eventful()[1].plan()
+  (real, _) = samples.run(plan)
+  yield_count = each(0, 1, 10, 100, 300, 500)
+  tried = tasks.cancel_when(
+    () => run(plan, real),
+    () => for _ in 0..yield_count { _ = tasks.yield_now() },
+  )
+
+  expect tried == []
 }
