@@ -8,6 +8,7 @@ import ./ledger { Ledger }
 import ./plan { Plan }
 import ./route { is_stuck }
 import ./site { Dismissed, Site, SiteState }
+import ./stalls { is_given_up }
 import ./tally { Tally }
 import ./timeline { end_of_time }
 import ./whereabouts { BoxId }
@@ -24,7 +25,11 @@ pub data Outcome {
   typed: List<Event>,  // the commands that took effect and weren't in the plan
 } where ending == :halted or ledger.is_finished()
 
-pub fn Outcome.stuck_count(self) -> Int { @ledger.boxes.places.count(is_stuck) }
+pub fn Outcome.stuck_count(self) -> Int {
+  claim result == @ledger.boxes.places.count(is_given_up)
+
+  @ledger.boxes.places.count(is_stuck)
+}
 
 // The move would outlast the simulated clock, which runs for about 36,000 years, or more tries
 // timed out than `max_timeouts`.

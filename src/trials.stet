@@ -1,7 +1,8 @@
 // Tries a finished move again with one change at a time, to find which would help the most.
-import ./commands { Event }
+import ./commands { Command, Event }
 import ./plan { Plan }
 import ./simulation { Outcome, TooLong }
+import ./stalls { is_given_up }
 
 // These are in the report's order, which also settles ties.
 pub table Change | label: Str               | bottleneck: Str {
@@ -24,6 +25,10 @@ const spare_timeouts = 1_000_000
 
 // Returns no trials for a move that was halted or took no time, or if this task is canceled.
 pub fn run(plan: Plan, real: Outcome, spare: Int = spare_timeouts) -> List<Trial> {
+  // Trials neither wait for real time nor print.
+  claim never uses Clock
+  claim never uses Console
+
   if real.ending == :halted or real.time == 0s { return [] }
 
   replay = with_typed(plan, real.typed)
@@ -57,30 +62,95 @@ fn rerun(plan: Plan, change: Change, max_timeouts: Int) -> Outcome? {
 }
 
 // Returns the plan with this change and no halts, or none if a number can't go any higher.
-fn changed(take plan: Plan, change: Change) -> Plan? {
-  plan.events.retain(event => event.command != :halt)
-  match change {
-    :packer => plan.packers = try plan.packers.checked_add(1)
-    :carrier => plan.carriers = try plan.carriers.checked_add(1)
-    :loader => plan.loaders = try plan.loaders.checked_add(1)
-    :hallway => plan.hallway = try plan.hallway.checked_add(1)
-    :no_stalls => plan.events.retain(event => event.command is not :stall(_))
+fn changed(plan: Plan, change: Change) -> Plan? {
+  spec packers = plan.packers + if change == :packer { 1 } else { 0 }
+  spec carriers = plan.carriers + if change == :carrier { 1 } else { 0 }
+  spec loaders = plan.loaders + if change == :loader { 1 } else { 0 }
+  spec hallway = plan.hallway + if change == :hallway { 1 } else { 0 }
+  claim (result is none) == (max(max(packers, carriers), max(loaders, hallway)) > Int.max_value())
+
+  // Nothing else differs, and every other command keeps its time.
+  claim if result is some(tried) {
+    identical(tried, Plan { ..plan, packers, carriers, loaders, hallway, events: tried.events })
+      and tried.events == plan.events.filter(event => {
+        event.command is :cancel(_) or (event.command is :stall(_) and change != :no_stalls)
+      })
   }
 
-  plan
+  var tried = plan
+  tried.events.retain(event => is_kept(event.command, change))
+  match change {
+    :packer => tried.packers = try plan.packers.checked_add(1)
+    :carrier => tried.carriers = try plan.carriers.checked_add(1)
+    :loader => tried.loaders = try plan.loaders.checked_add(1)
+    :hallway => tried.hallway = try plan.hallway.checked_add(1)
+    :no_stalls => {}
+  }
+
+  tried
+}
+
+table is_kept(command: Command, change: Change) -> Bool {
+  :halt     | _          => false
+  :stall(_) | :no_stalls => false
+  _         | _          => true
 }
 
 fn compare(tried: Outcome, real: Outcome) -> Effect {
+  claim if real.time >= 0s and tried.time >= 0s {
+    result.time_saved.micros() == real.time.micros() - tried.time.micros()
+  }
+
+  claim result.more_stuck
+    == tried.ledger.boxes.places.count(is_given_up) - real.ledger.boxes.places.count(is_given_up)
+
   Effect {
     time_saved: real.time - tried.time,
     more_stuck: tried.stuck_count() - real.stuck_count(),
   }
 }
 
+// The time that a trial saves, if it could be run and leaves no more boxes stuck.
+spec fn safe_saving(trial: Trial) -> Duration {
+  if trial.effect is some(effect) and effect.more_stuck <= 0 { effect.time_saved } else { 0s }
+}
+
 // Returns the change that saves the most time without leaving more boxes stuck, if any saves time.
 pub fn best_change(trials: [Trial]) -> Change? {
+  // A chief is never sent after a change that wasn't run, saves no time or gets more boxes stuck.
+  claim if result is some(change) {
+    any trial in trials {
+      trial.change == change
+        and trial.effect is some(effect)
+        and effect.time_saved > 0s
+        and effect.more_stuck <= 0
+    }
+  }
+
+  // No other change would save more, and any that saves as much comes later.
+  claim if result is some(change) {
+    any at, chosen in trials {
+      chosen.change == change
+        and every trial in trials { safe_saving(trial) <= safe_saving(chosen) }
+        and every earlier in 0..at { safe_saving(trials[earlier]) < safe_saving(chosen) }
+    }
+  } else {
+    every trial in trials { safe_saving(trial) <= 0s }
+  }
+
   var best: Change? = none, most_saved = 0s
-  for trial in trials {
+  for index, trial in trials {
+    invariant every other in 0..index { safe_saving(trials[other]) <= most_saved }
+    invariant if best is some(change) {
+      most_saved > 0s and any at in 0..index {
+        trials[at].change == change
+          and safe_saving(trials[at]) == most_saved
+          and every earlier in 0..at { safe_saving(trials[earlier]) < most_saved }
+      }
+    } else {
+      most_saved == 0s
+    }
+
     if trial.effect is some(effect) and effect.more_stuck <= 0 and effect.time_saved > most_saved {
       best = trial.change
       most_saved = effect.time_saved
