@@ -1,23 +1,12 @@
 # Notes
 
 ## Open questions
-- **Should the hallway itself be named as the bottleneck?** We always name the busiest role, even
-  when more of it wouldn't help. If ten boxes have to come back through a hallway of 1, the report
-  blames the carriers or the packers, though only a wider hallway is quicker. Spare workers also
-  lower a role's share: with one box, ten packers who take an hour lose to a carrier who takes ten
-  minutes. We could instead rerun the move with more of each, and name what saves the most time.
-- **Is waiting for a full hallway a stalled handoff?** We say no. A packer waits for space for as
-  long as it takes, and only a delay from outside makes a handoff time out. Otherwise a slow but
-  healthy move would report stuck boxes.
-- **What happens to a canceled room's box at the curb, or in a loader's hands?** It isn't loaded
-  yet, so it goes back.
-- **Where does a stuck box go?** It's set aside, in its room or at the curb, and stays there even if
-  its room is canceled later. Left in the hallway, it could block the crew for good. So a box that
-  can't be returned ends up at the curb, even if it had never left the hallway.
-- **What counts against the hallway's capacity?** Staged boxes, and boxes that are being carried
-  back in. A box on its way out frees its space when a carrier picks it up.
-- **Do crews of many thousands matter?** We say no. Each step looks at the whole crew, so 100,000
-  boxes take 3 seconds with 1,000 workers in each role, but 6 minutes with a million carriers.
+- **When is a trial too long to run?** A trial can meet a stall that the real move missed, and with
+  billions of tries it would hold the report up for days. We give it up, as `can't be simulated`,
+  once more tries have timed out than twice the real move's, plus a million. A million take about a
+  third of a second with a small crew. So a very quick run can still take more than six times as
+  long as its move alone, and a trial that needs a few million more tries goes unanswered, though
+  you could run it yourself. The number is `spare_timeouts` in src/trials.stet.
 
 ## Rules that must always hold
 1. The hallway never holds more boxes than fit.
@@ -27,8 +16,20 @@
 4. The crew never jams for good: unless it's halted, every move ends, whatever is canceled or stalls.
 5. A box is reported stuck only after every try at its handoff has timed out.
 6. The same plan always gives the same report.
+7. Each trial's line is what you'd find by making that change to the plan, removing its halts and
+   running it yourself.
+8. The bottleneck never names a change that saves no time, or that leaves more boxes stuck.
+9. Trials change nothing in the real move: its log, its exit code or the rest of its report.
 
 ## Other rules
+- Waiting for a full hallway isn't a stall. A packer waits for space for as long as it takes, and
+  only a delay from outside makes a handoff time out.
+- A canceled room's box that's at the curb, or in a loader's hands, isn't loaded yet, so it goes back.
+- A stuck box is set aside, in its room or at the curb, and stays there even if its room is canceled
+  later. One that can't be returned ends up at the curb, even if it had never left the hallway.
+- The hallway's capacity counts staged boxes, and boxes that are being carried back in. A box on its
+  way out frees its space when a carrier picks it up.
+- Crews of many thousands may be slow, since each step looks at the whole crew.
 - Workers take boxes in the plan's order. Carriers take returning boxes before outgoing ones, and
   those in the hallway before those at the curb.
 - If several workers can act at the same moment, the one whose job or wait began first goes first.
@@ -47,8 +48,19 @@
   handoff of each box has its own tries. A stall that ends just as a try would time out lets the box
   through. A cancel ends the retries of a box that's on its way out.
 - Stalls that overlap last until the later one ends. Canceling a room twice changes nothing.
-- The bottleneck is the role that spent the largest share of its time working or stalled. In a tie
-  it's the earliest of packers, carriers and loaders. A move that takes no time gets no such analysis.
+- A trial gets every command but `halt`: the plan's, even those that came too late for the real move,
+  and those that were typed in time to take effect. One that was typed just after the crew had acted
+  at some moment comes after them in the trial too. "No stalls" is only tried if one of those
+  commands is a stall.
+- Finishing times are compared exactly, and the difference is rounded down to a second as the clock
+  is, so `0:00:00 sooner` is a saving. Of changes that save as much, the earlier line is the bottleneck.
+- A trial can't be simulated if its number would pass 9,223,372,036,854,775,807, if it would outlast
+  the clock, or if it retries too often (see the open question). It's then never the bottleneck.
+- With its trials, a run may take about six times as long as the move alone.
+- A halted move's busiest role is the one that spent the largest share of its time working or
+  stalled. In a tie it's the earliest of packers, carriers and loaders. It's "mostly stalled" if it
+  spent longer stalled than working.
+- A move that takes no time gets no analysis, and no trials.
 - Each percentage is rounded by itself, with a half going up, so a row may not add up to 100%. A
   carrier who goes on with a canceled box, until there's space to turn back, counts as working.
 - A packer who leaves the last space to a returning box counts under "hallway full", even if the
@@ -62,6 +74,7 @@
   other `#` begins a comment, so `room den tv #A2` has one box.
 - With `--live`, a mistyped command is reported on standard error and the move goes on, as it does
   when the input ends. Without it, no commands are read from standard input.
+- With `timeout 0s`, a typed command isn't heard until the retries end. A signal still halts the move.
 - No report is printed if a signal comes while the plan is being read, or if the output is still
   blocked 5 seconds after one, as under a paused pager. If the output can't be written, the exit code
   is 101, or 141 for a closed pipe.

@@ -42,6 +42,19 @@ The exit code is 0 if the move finished, 1 if it finished with a box stuck, 2 if
 option is wrong, and 3 if it was halted. Ctrl-C, SIGTERM or SIGHUP also halts it, and the program
 then prints the report and ends by that signal.
 
+## The bottleneck
+After a move finishes, it's tried again from the start with each of the changes above. Each trial
+gets the same commands, planned or typed, except for `halt`. Its line says how much sooner or later
+it finished, and how many more or fewer boxes got stuck, or that it's too large or too long and
+`can't be simulated`. The bottleneck is the change that saves the most time without leaving more
+boxes stuck, if there is one.
+
+Only one change is tried at a time, so two roles that keep pace with each other may each show little
+gain, even if more of both would help a lot.
+
+A halted move gets no trials, and names the role that was `Busiest so far`. A signal during the
+trials ends them, and the finished move is reported without their lines or a bottleneck.
+
 ## The plan
 A plan has one item on each line. `#` begins a comment, so a name can't hold one. A time is written
 as `45s` or `1h30m`.
@@ -67,7 +80,8 @@ These are the commands. With `--live`, you can also type them as the move runs.
 
 ## How it works
 Each worker is a task (src/crew.stet), and they share a ledger of boxes (src/ledger.stet). Time is
-simulated: a timekeeper moves the clock on once every worker is waiting (src/site.stet).
+simulated: a timekeeper moves the clock on once every worker is waiting (src/site.stet). A trial is
+the same simulation, run on a changed plan (src/trials.stet).
 
 Returning boxes need hallway space too. They can't jam the crew, because a carrier never stands
 waiting for space with a box in hand, and packers leave the last space to a box that's coming back.
@@ -98,13 +112,22 @@ Proved of the numbers in the report:
 - The exit code chosen for a move is 3 after a halt, else 1 if any box is stuck, else 0. It's only 0
   if every box is delivered or at home. Exit code 2, and ending by a signal, are only tested.
 - Each stretch of time is added once for each worker, and the peaks cover every box in the hallway
-  or waiting at the curb. Shares are rounded and compared exactly, and the bottleneck is the first
-  of the roles with the largest busy share. What a worker's time counts as, working the shares out
+  or waiting at the curb. Shares are rounded and compared exactly, and the busiest role is the first
+  of those with the largest busy share. What a worker's time counts as, working the shares out
   from the totals, and how long the hallway was full are only tested.
+
+Proved of the trials:
+- A trial's plan has its one change and no halts, and is otherwise the plan that it was made from.
+- The time saved and the difference in stuck boxes are exact for the two moves that are compared.
+- Going by those numbers, the bottleneck saves time and leaves no more boxes stuck. No other such
+  change saves more, or as much on an earlier line, and one is named whenever there is one.
+- Which trials are run, adding the typed commands to their plans, comparing each with the real move
+  and no other, and giving one up as too long are only tested.
 
 These proofs stop at the values: putting them into words, and printing them, is only tested. They
 cover calls that return, so they don't rule out a panic. The compiler also checks that without
-`--live`, the simulation reads neither the real clock nor random numbers.
+`--live`, the simulation reads neither the real clock nor random numbers, and that trials neither
+read that clock nor print to the console.
 
 Checked at run time, where a failure would stop the program: that the crew isn't jammed, that each
 move a worker makes is allowed, that the clock never runs backward, and that a finished move has no
@@ -119,6 +142,7 @@ Only tested:
 
 The tests play the outside world against generated plans of up to 15 boxes (src/samples.tests).
 src/audit.tests checks each step against the spec, and the report's headline and lists against those
-steps. src/model.tests compares the steps, their times, the percentages, the peaks and the
-bottleneck with a plain model's. The scripts in test/ run the built program, with real signals and
-with 100,000 boxes.
+steps. src/model.tests compares the steps, their times, the percentages, the peaks, the trials and
+the bottleneck with a plain model's. src/main.tests follows the report's advice, by editing the plan
+and running it again. The scripts in test/ run the built program, with real signals and with 100,000
+boxes.

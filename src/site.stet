@@ -120,6 +120,7 @@ fn SiteState.time_spent(self) -> Tally { @tally }
 fn SiteState.timeouts_so_far(self) -> Int { @timeout_count }
 
 fn SiteState.take_job(edit self, worker: Worker) -> Job? {
+  // It sets nothing stuck. The owner allows its exception in `crew.work` only while this stays.
   claim every box, was in (old @ledger).boxes.places {
     @place(box) == was or not is_given_up(@place(box))
   }
