@@ -1,25 +1,27 @@
 # Notes
 
 ## Open questions
-- **When is a trial too long to run?** A trial can meet a stall that the real move missed, and with
-  billions of tries it would hold the report up for days. We give it up, as `can't be simulated`,
-  once more tries have timed out than twice the real move's, plus a million. A million take about a
-  third of a second with a small crew. So a very quick run can still take more than six times as
-  long as its move alone, and a trial that needs a few million more tries goes unanswered, though
-  you could run it yourself. The number is `spare_timeouts` in src/trials.stet.
+- **Does a team rank as its lowest number before it has picked its box up?** We say no. Until then
+  its members are idle carriers, and the job begins on the turn of the one who's been free longest.
+  Say that carrier 3 has been idle for as long as carrier 2 has been carrying, and that carriers 1
+  and 2 reach the curb together. Carrier 2 then puts their box down before carriers 1+3 pick theirs
+  up. The other reading would swap those two steps.
 
 ## Rules that must always hold
-1. The hallway never holds more boxes than fit.
+1. The boxes in the hallway never take more spaces than it has.
 2. Every box is in exactly one place, and the report says where, however the move ends.
 3. Once a room is canceled, none of its boxes is loaded. Those that are staged or being carried go
    back, and those that are already loaded go on to the destination.
-4. The crew never jams for good: unless it's halted, every move ends, whatever is canceled or stalls.
+4. The crew never jams for good: unless it's halted, every plan that's accepted ends, whatever its
+   sizes and teams, and whatever is canceled or stalls.
 5. A box is reported stuck only after every try at its handoff has timed out.
 6. The same plan always gives the same report.
 7. Each trial's line is what you'd find by making that change to the plan, removing its halts and
    running it yourself.
 8. The bottleneck never names a change that saves no time, or that leaves more boxes stuck.
 9. Trials change nothing in the real move: its log, its exit code or the rest of its report.
+10. A box is only ever carried by exactly as many carriers as it needs, and no carrier has two boxes
+    at once.
 
 ## Other rules
 - Waiting for a full hallway isn't a stall. A packer waits for space for as long as it takes, and
@@ -27,47 +29,67 @@
 - A canceled room's box that's at the curb, or in a loader's hands, isn't loaded yet, so it goes back.
 - A stuck box is set aside, in its room or at the curb, and stays there even if its room is canceled
   later. One that can't be returned ends up at the curb, even if it had never left the hallway.
-- The hallway's capacity counts staged boxes, and boxes that are being carried back in. A box on its
-  way out frees its space when a carrier picks it up.
+- A box takes all of its spaces while it's staged or being carried back in, and only enters or turns
+  back once it fits. A box on its way out frees them when it's picked up.
+- No packer stages a box while another waits for space with a bigger one. A packer who's still
+  packing, or is in the middle of a stalled try, isn't waiting for space.
+- Packers leave enough free for the biggest box that's waiting to turn back or to come in from the
+  curb.
+- "Held at most" counts spaces, and the hallway "was full" when none was free. Every other count in
+  the report is of boxes.
 - Crews of many thousands may be slow, since each step looks at the whole crew.
 - Workers take boxes in the plan's order. Carriers take returning boxes before outgoing ones, and
-  those in the hallway before those at the curb.
+  those in the hallway before those at the curb. At the curb only the first is considered, and until
+  it fits they go on carrying boxes out.
+- The carriers' next job begins only when enough of them are free at once. Until then they stay idle
+  and take no other, and the box stays put. The choice is made afresh whenever anything changes.
+- A team is the carriers who've been free longest, then by number. It acts as one carrier, and ranks
+  in ties as its lowest number. It stays together through stalls and turning back, and shares one set
+  of tries. All are free as soon as it puts the box down, and each member's time counts in the table.
 - If several workers can act at the same moment, the one whose job or wait began first goes first.
   Each try is a new wait, but a stall that's extended doesn't begin one. In a tie it's packers, then
   carriers, then loaders, each by number.
 - A command in the plan takes effect before anything that the crew does at the same moment. Those
   with the same time act in the plan's order, and any that come after the move has finished are
   ignored.
-- A carrier whose box is canceled turns back as soon as the hallway has space. If there's none by the
+- A carrier whose box is canceled turns back as soon as it fits in the hallway. If it doesn't by the
   time they reach the curb, they leave the box there for later.
-- A return takes as long as a carry, wherever it starts. Handing a box over, setting it aside and
-  walking back empty-handed take no time of their own.
+- A return takes the box's own carry time and a full team, wherever it starts. Handing a box over,
+  setting it aside and walking back empty-handed take no time of their own.
 - The curb and the truck have no limit. Loaded boxes are "delivered" if the move finishes, and "on
   the truck" if it's halted.
 - A retry begins as soon as a try times out, or for a packer, once the hallway has space again. Each
   handoff of each box has its own tries. A stall that ends just as a try would time out lets the box
   through. A cancel ends the retries of a box that's on its way out.
 - Stalls that overlap last until the later one ends. Canceling a room twice changes nothing.
-- A trial gets every command but `halt`: the plan's, even those that came too late for the real move,
-  and those that were typed in time to take effect. One that was typed just after the crew had acted
-  at some moment comes after them in the trial too. "No stalls" is only tried if one of those
-  commands is a stall.
+- A trial keeps every `for` line, and gets every command but `halt`: the plan's, even those that came
+  too late for the real move, and those that were typed in time to take effect. One that was typed
+  just after the crew had acted at some moment comes after them in the trial too. "No stalls" is only
+  tried if one of those commands is a stall.
 - Finishing times are compared exactly, and the difference is rounded down to a second as the clock
   is, so `0:00:00 sooner` is a saving. Of changes that save as much, the earlier line is the bottleneck.
 - A trial can't be simulated if its number would pass 9,223,372,036,854,775,807, if it would outlast
-  the clock, or if it retries too often (see the open question). It's then never the bottleneck.
-- With its trials, a run may take about six times as long as the move alone.
+  the clock, or once more tries have timed out than twice the real move's, plus a million. It's then
+  never the bottleneck.
+- With its trials, a run may take about six times as long as the move alone, or longer if a trial
+  uses its spare million timeouts.
 - A halted move's busiest role is the one that spent the largest share of its time working or
   stalled. In a tie it's the earliest of packers, carriers and loaders. It's "mostly stalled" if it
   spent longer stalled than working.
 - A move that takes no time gets no analysis, and no trials.
 - Each percentage is rounded by itself, with a half going up, so a row may not add up to 100%. A
   carrier who goes on with a canceled box, until there's space to turn back, counts as working.
-- A packer who leaves the last space to a returning box counts under "hallway full", even if the
-  hallway is empty.
+- A packer who leaves space for a returning box, or waits behind a bigger one, counts under "hallway
+  full", even if the hallway is empty.
 - A box that's picked up the moment it's put down doesn't count as having waited there.
 - A name can't hold a slash or a control character. A room, a box within a room or a setting that's
   given twice is refused.
+- In `chair*3`, the count is plain digits and there has to be a name before the `*`, so a slip such
+  as `chair *3` is refused. A `*` in a room's name is just part of it, and `stall` takes only one box.
+- `for den/chair*2` needs chair1 and chair2 to be listed, however they were written, and leaves any
+  chair3 alone.
+- A `for` line that asks for too much space or too many carriers is refused even if no box ends up
+  with that value. That's checked last, so any other mistake in the plan is reported first.
 - Any space separates words, even a no-break one. Lines end with LF or CR LF, and a line with another
   kind of line break inside it is refused.
 - A line is refused if its first `#` looks like part of a name, as in `box#2` or `room den #2`. Any
