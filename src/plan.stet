@@ -54,7 +54,7 @@ pub fn parse(input: [u8]) -> Plan {
 fn Plan.read_line(edit self, line: [Text], edit given: Set<Text>) {
   match line {
     [] => {}
-    ["room", name, ..] => @house.add_room(name, line[2..])
+    ["room", name, ..] => @house.add_room(name, line[2..].flat_map(words.box_names))
     ["at", time, ..] =>
       @events.push(Event { at: words.span(time), command: commands.parse(@house, line[2..]) })
     [setting, value] => {

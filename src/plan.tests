@@ -133,3 +133,27 @@ test "a line break of another kind doesn't join two lines" {
   (first, line_break) = (each("room den tv", "# Upstairs"), each("\r", "\u{2028}"))
   expect refusal("{first}{line_break}room attic trunk") == "5: a line has to end with LF or CR LF"
 }
+
+test "a count after a box's name stands for that many, numbered from 1" {
+  expect parse("{crew}room den tv chair*3 chair box1*1").house.box_names
+    == ["den/tv", "den/chair1", "den/chair2", "den/chair3", "den/chair", "den/box11"]
+  expect parse("{crew}room den box*10000").house.box("den/box10000") == 9999
+}
+
+test "any other * in a box's name is refused" {
+  word =
+    each("a*0", "a*10001", "a*{"9".repeat(30)}", "a*-1", "a*+1", "a*", "*", "*3", "a*2b", "a*2*2")
+  expect refusal("room den {word}")
+    == "5: expected NAME*COUNT with a count from 1 to 10,000, but got '{word}'"
+}
+
+test "a name can't come out twice" {
+  boxes = each("a*11 a11", "a11 a*11", "a*11 a1*1")
+  expect refusal("room den {boxes}") == "5: the box 'den/a11' is listed twice"
+}
+
+test "a * counts nothing in a room's name or a stall" {
+  expect parse("{crew}room den*2 a*2").house.box_names == ["den*2/a1", "den*2/a2"]
+  expect refusal("room den a*2\nat 0s stall load den/a*2 1s")
+    == "6: the box 'den/a*2' hasn't been listed as ROOM/BOX"
+}

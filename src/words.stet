@@ -55,3 +55,17 @@ pub fn name(word: Str) -> Text {
 
   word
 }
+
+const max_run = 10_000
+
+// Returns the names that a box's word stands for, so chair*2 gives chair1 and chair2.
+pub fn box_names(word: Str) -> List<Text> {
+  (stem, some(digits)) = word.cut('*') else return [word]
+  if not stem.is_empty() and digits.parse_digits(10) is some(size) and 1 <= size <= max_run {
+    return List.filled_by(Int(size), index => "{stem}{index + 1}")
+  }
+
+  fail Mistake {
+    message: "expected NAME*COUNT with a count from 1 to {max_run.with_commas()}, but got '{word}'",
+  }
+}
