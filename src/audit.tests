@@ -9,6 +9,7 @@ import ./report
 import ./samples { Instant, Sample, run }
 import ./simulation { Outcome }
 import ./stalls { Handoff }
+import ./survey { Needs }
 import ./whereabouts { BoxId, Place }
 
 // What the journal has said about a box so far.
@@ -31,12 +32,12 @@ fn is_stalled(plan: Plan, handoff: Handoff, box: BoxId, now: Duration) -> Bool {
 }
 
 // Returns the handoff that puts a box in this place, and how long its job takes.
-fn handoff_into(plan: Plan, place: Place) -> (Handoff, Duration)? {
+fn handoff_into(needs: Needs, place: Place) -> (Handoff, Duration)? {
   match place {
-    :staged => (:stage, plan.pack_time)
-    :at_curb => (:carry, plan.carry_time)
-    :loaded => (:load, plan.load_time)
-    :returned => (:put_back, plan.carry_time)
+    :staged => (:stage, needs.pack_time)
+    :at_curb => (:carry, needs.carry_time)
+    :loaded => (:load, needs.load_time)
+    :returned => (:put_back, needs.carry_time)
     else => none
   }
 }
@@ -54,7 +55,7 @@ fn audit_move(plan: Plan, trace: Trace, worker: Worker, box: BoxId, to: Place, n
   expect trace.is_canceled or to is not :returning | :returned
   expect is_given_up(to) == (trace.timeouts == plan.tries)
   if is_given_up(to) { expect now - trace.since >= plan.timeout * plan.tries }
-  if handoff_into(plan, to) is some((handoff, time)) {
+  if handoff_into(plan.needs[box], to) is some((handoff, time)) {
     expect now - trace.since >= time and not is_stalled(plan, handoff, box, now)
   }
 }
@@ -80,12 +81,12 @@ fn audit_idleness(plan: Plan, traces: [Trace]) {
 }
 
 // Returns the handoff that a box in this place is heading for, and how long its job takes.
-fn handoff_from(plan: Plan, place: Place) -> (Handoff, Duration)? {
+fn handoff_from(needs: Needs, place: Place) -> (Handoff, Duration)? {
   match place {
-    :packing => handoff_into(plan, :staged)
-    :carried | :recalled_in_transit => handoff_into(plan, :at_curb)
-    :loading => handoff_into(plan, :loaded)
-    :returning => handoff_into(plan, :returned)
+    :packing => handoff_into(needs, :staged)
+    :carried | :recalled_in_transit => handoff_into(needs, :at_curb)
+    :loading => handoff_into(needs, :loaded)
+    :returning => handoff_into(needs, :returned)
     else => none
   }
 }
@@ -96,7 +97,7 @@ fn audit_lateness(plan: Plan, edit traces: [Trace], now: Duration, tick: Duratio
   space = plan.hallway - hallway_load(traces)
   is_return_waiting = traces.any(trace => trace.place is :recalled_in_transit | :recalled_at_curb)
   for box, edit trace in traces {
-    (handoff, time) = handoff_from(plan, trace.place) else continue
+    (handoff, time) = handoff_from(plan.needs[box], trace.place) else continue
     is_working = now < trace.since + time
     if trace.place == :recalled_in_transit {
       expect is_working and space == 0
@@ -110,8 +111,9 @@ fn audit_lateness(plan: Plan, edit traces: [Trace], now: Duration, tick: Duratio
 }
 
 // A try gets its whole time, which begins once the job is done and the last try is over.
-fn audit_timeout(plan: Plan, trace: Trace, handoff: Handoff, now: Duration) {
-  (expected, time) = handoff_from(plan, trace.place) else panic("only a held box times out")
+fn audit_timeout(plan: Plan, trace: Trace, box: BoxId, handoff: Handoff, now: Duration) {
+  (expected, time) =
+    handoff_from(plan.needs[box], trace.place) else panic("only a held box times out")
   expect handoff == expected
   expect now >= max(trace.since + time, trace.last_timeout) + plan.timeout
 }
@@ -153,7 +155,7 @@ fn audit(sample: Sample, outcome: Outcome, entries: [Entry]) -> List<Trace> {
         if not is_held(to) { traces[box].holder = none }
       }
       :timed_out(_, box, handoff, try_number) => {
-        audit_timeout(plan, traces[box], handoff, now)
+        audit_timeout(plan, traces[box], box, handoff, now)
         traces[box].timeouts += 1
         traces[box].last_timeout = now
         traces[box].tried_for = 0s

@@ -43,13 +43,13 @@ pub fn work(worker: Worker, plan: Plan) {
 }
 
 fn pack(worker: Worker, plan: Plan, box: BoxId) {
-  spend(worker, plan.pack_time, box, :packing)
+  spend(worker, plan.needs[box].pack_time, box, :packing)
   hand_off(worker, plan, box, :stage)
 }
 
 fn carry(worker: Worker, plan: Plan, box: BoxId) {
-  arrival = Site.now() + plan.carry_time
-  spend(worker, plan.carry_time, box, :carried)
+  arrival = Site.now() + plan.needs[box].carry_time
+  spend(worker, plan.needs[box].carry_time, box, :carried)
   hand_off(worker, plan, box, :carry)
   if Site.place(box) == :recalled_in_transit { turn_back(worker, plan, box, arrival) }
 }
@@ -68,12 +68,12 @@ fn turn_back(worker: Worker, plan: Plan, box: BoxId, arrival: Duration) {
 }
 
 fn load(worker: Worker, plan: Plan, box: BoxId) {
-  spend(worker, plan.load_time, box, :loading)
+  spend(worker, plan.needs[box].load_time, box, :loading)
   hand_off(worker, plan, box, :load)
 }
 
 fn take_back(worker: Worker, plan: Plan, box: BoxId) {
-  spend(worker, plan.carry_time, box, :returning)
+  spend(worker, plan.needs[box].carry_time, box, :returning)
   hand_off(worker, plan, box, :put_back)
 }
 

@@ -137,9 +137,9 @@ fn Model.find_job(self, role: Role) -> (BoxId, Place)? {
 fn Model.pick_up(edit self, worker: Worker, box: BoxId, held: Place) -> Hand {
   @move(worker, box, held)
   time = match held {
-    :packing => @plan.pack_time
-    :loading => @plan.load_time
-    else => @plan.carry_time
+    :packing => @plan.needs[box].pack_time
+    :loading => @plan.needs[box].load_time
+    else => @plan.needs[box].carry_time
   }
 
   Hand { worker, phase: :working, box, held, due: @now + time }

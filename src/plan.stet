@@ -2,6 +2,7 @@
 import ./commands { Event }
 import ./house { House }
 import ./jobs { Role }
+import ./survey { Needs, Survey }
 import ./words { Count, Mistake, Span }
 
 pub data Plan {
@@ -10,12 +11,14 @@ pub data Plan {
   carriers: Count,
   loaders: Count,
   hallway: Count,
+  // A box takes these three times unless a `for` line gives it others.
   pack_time: Span = 2m,
   carry_time: Span = 1m,
   load_time: Span = 30s,
   timeout: Span = 30s,  // for each try at a handoff
   tries: Count = 3,
   events: List<Event> = [],  // in order of time
+  needs: List<Needs> = [],   // by box
 }
 
 // `line` is none if the plan as a whole is at fault.
@@ -35,10 +38,10 @@ pub fn Plan.crew_size(self, role: Role) -> Count {
 pub fn parse(input: [u8]) -> Plan {
   // These four numbers never survive, since the plan has to give each of them.
   var plan = Plan { house: House.new(), packers: 1, carriers: 1, loaders: 1, hallway: 1 }
-  var given = Set<Text>()
+  var given = Set<Text>(), survey = Survey.new()
   text = input.strip_prefix(byte_order_mark) else input
   for index, line in text.split('\n').list() {
-    plan.read_line(words.split(line), edit given) catch mistake {
+    plan.read_line(words.split(line), edit given, edit survey) catch mistake {
       fail BadPlan { line: index + 1, message: mistake.message }
     }
   }
@@ -47,14 +50,22 @@ pub fn parse(input: [u8]) -> Plan {
     fail BadPlan { line: none, message: "the plan needs a line such as '{missing} 2'" }
   }
 
+  usual = Needs {
+    pack_time: plan.pack_time,
+    carry_time: plan.carry_time,
+    load_time: plan.load_time,
+  }
+
+  plan.needs = survey.needs(plan.house, usual)
   plan.events.sort_by(event => event.at)
   plan
 }
 
-fn Plan.read_line(edit self, line: [Text], edit given: Set<Text>) {
+fn Plan.read_line(edit self, line: [Text], edit given: Set<Text>, edit survey: Survey) {
   match line {
     [] => {}
     ["room", name, ..] => @house.add_room(name, line[2..].flat_map(words.box_names))
+    ["for", ..] => survey.read_line(@house, line[1..])
     ["at", time, ..] =>
       @events.push(Event { at: words.span(time), command: commands.parse(@house, line[2..]) })
     [setting, value] => {

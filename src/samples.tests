@@ -27,6 +27,12 @@ pub type Upset =
 
 pub type Upsets = List<(Instant, Upset)> where it.size <= 8
 
+// A `for` line. It's left out of the plan if its box isn't there, or if an earlier one is for the
+// same room or box.
+pub data Furniture { room: Few, box: Few?, times: (Ticks, Ticks, Ticks) }
+
+pub type Furnishings = List<Furniture> where it.size <= 8
+
 pub data Sample {
   crew: (Few, Few, Few),
   hallway: Few,
@@ -36,6 +42,7 @@ pub data Sample {
   upsets: Upsets,
   rooms: [RoomSize; 3]? = none,  // three boxes each, unless this is given
   tick: Tick = :second,
+  furniture: Furnishings = [],
 }
 
 pub fn Sample.time(self, ticks: Int) -> Duration { @tick.length * ticks }
@@ -56,6 +63,13 @@ pub fn Sample.text(self, halt_at: Int? = none) -> Text {
     text.add("room {room + 1} {List.filled_by(size, box => "{box + 1}").join(" ")}\n")
   }
 
+  var surveyed = Set<Text>()
+  for piece in @furniture {
+    if piece.box is some(box) and box > sizes[piece.room - 1] { continue }
+    target = if piece.box is some(box) { "{piece.room}/{box}" } else { "{piece.room}" }
+    if surveyed.add(target) { text.add("for {target} {@settings(piece)}\n") }
+  }
+
   for (at, upset) in @upsets {
     command = match upset {
       :cancel(room) => "cancel {room}"
@@ -70,6 +84,11 @@ pub fn Sample.text(self, halt_at: Int? = none) -> Text {
 
   if halt_at is some(at) { text.add("at {@time(at)} halt\n") }
   text
+}
+
+fn Sample.settings(self, piece: Furniture) -> Text {
+  (pack, carry, load) = piece.times
+  "pack {@time(pack)} carry {@time(carry)} load {@time(load)}"
 }
 
 pub fn Sample.plan(self, halt_at: Int? = none) -> Plan { plans.parse(@text(halt_at)) }

@@ -144,3 +144,9 @@ test "a box that's stuck on its way back frees the hallway" {
   expect move("{one_box}; room attic b c; {events}").places()
     == [:stuck_returning, :loaded, :loaded]
 }
+
+test "a box takes its own times, and its own carry time to go back" {
+  lines = "{one_each}; hallway 1; room den a; for den/a pack 1s carry 1m load 1h"
+  expect move(lines).time == 1h + 1m + 1s
+  expect move("{lines}; at 30m cancel den").time == 31m
+}

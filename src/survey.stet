@@ -1,0 +1,71 @@
+// The plan's `for` lines, which say how a room or a box differs from the usual.
+import ./house { House }
+import ./whereabouts { BoxId }
+import ./words { Mistake, Span }
+
+// What it takes to move one box.
+pub data Needs { pack_time: Span, carry_time: Span, load_time: Span }
+
+// What has been given for one room, or for one box.
+data Settings { pack_time: Span? = none, carry_time: Span? = none, load_time: Span? = none }
+
+pub type Survey { rooms: Map<Text, Settings>, boxes: Map<BoxId, Settings> }
+
+pub fn Survey.new() -> Survey { Survey { rooms: Map(), boxes: Map() } }
+
+// Reads the words that follow `for`.
+pub fn Survey.read_line(edit self, house: House, line: [Text]) {
+  if line.size < 3 or line.size % 2 == 0 {
+    fail Mistake {
+      message: "expected 'for ROOM' or 'for ROOM/BOX', then settings and their values",
+    }
+  }
+
+  (room_name, boxes) = line[0].cut('/')
+  room = house.room(room_name)
+  if boxes is some(word) {
+    for short_name in words.box_names(word) {
+      name = "{room.name}/{short_name}"
+      @boxes.get_or_insert(house.box(name), Settings {}).add(name, line[1..])
+    }
+  } else {
+    @rooms.get_or_insert(room.name, Settings {}).add(room.name, line[1..])
+  }
+}
+
+// `pairs` has each setting and then its value. `owner` is the name of the room or the box.
+fn Settings.add(edit self, owner: Str, pairs: [Text]) {
+  for at in 0..pairs.size by 2 {
+    (setting, value) = (pairs[at], pairs[at + 1])
+    is_new = match setting {
+      "pack" => replace(edit @pack_time, words.span(value)) is none
+      "carry" => replace(edit @carry_time, words.span(value)) is none
+      "load" => replace(edit @load_time, words.span(value)) is none
+      else => fail Mistake { message: "expected pack, carry or load, but got '{setting}'" }
+    }
+
+    if not is_new {
+      fail Mistake { message: "'{setting}' is set twice for '{owner}'" }
+    }
+  }
+}
+
+// Returns each box's needs. Its own settings beat its room's, and those beat the usual ones.
+pub fn Survey.needs(self, house: House, usual: Needs) -> List<Needs> {
+  var needs = List.filled(house.box_names.size, usual)
+  for name, room in house.rooms {
+    settings = @rooms.get(name) else continue
+    for box in room.first..room.end { needs[box] = settings.over(usual) }
+  }
+
+  for box, settings in @boxes { needs[box] = settings.over(needs[box]) }
+  needs
+}
+
+fn Settings.over(self, usual: Needs) -> Needs {
+  Needs {
+    pack_time: @pack_time else usual.pack_time,
+    carry_time: @carry_time else usual.carry_time,
+    load_time: @load_time else usual.load_time,
+  }
+}

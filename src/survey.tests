@@ -1,0 +1,49 @@
+import ./plan as plans
+
+const crew = "packers 1; carriers 9; loaders 1; hallway 4"
+
+// Reads a plan whose lines are separated by semicolons, and begin with the crew's four.
+fn needs_in(lines: Str) -> List<Needs> { plans.parse("{crew};{lines}".replace(";", "\n")).needs }
+
+fn refusal(lines: Str) -> Text {
+  _ = needs_in("room den a b*2; {lines}") catch bad { return "{bad.line else 0}: {bad.message}" }
+  "accepted"
+}
+
+test "a box's own value beats its room's, and that beats the plan's, in any order of lines" {
+  lines = ["for den/a pack 1s", "for den carry 2s pack 3s", "pack 4s; carry 5s; load 6s"]
+  (first, step) = (each(0..3), each(1, 2))
+  shuffled = List.filled_by(3, at => copy lines[(first + at * step) % 3]).join(";")
+  expect needs_in("room den a b; room hall c; {shuffled}") == [
+    Needs { pack_time: 1s, carry_time: 2s, load_time: 6s },
+    Needs { pack_time: 3s, carry_time: 2s, load_time: 6s },
+    Needs { pack_time: 4s, carry_time: 5s, load_time: 6s },
+  ]
+}
+
+test "a count picks out that many boxes, however they were listed" {
+  needs = needs_in("room den a2 a3 a1; for den/a*2 load 0s")
+  expect needs.map(box => box.load_time) == [0s, 30s, 0s]
+}
+
+test refusal {
+  "for den pack 1s; for den/a pack 1s"        => "accepted"
+  "for den pack 1s; for den load 1s"          => "accepted"
+  "room hall; for hall pack 1s"               => "accepted"
+  "for den pack 1s; for den pack 1s"          => "7: 'pack' is set twice for 'den'"
+  "for den/a load 1s carry 1s load 2s"        => "6: 'load' is set twice for 'den/a'"
+  "for den/b2 carry 1s; for den/b*2 carry 1s" => "7: 'carry' is set twice for 'den/b2'"
+  "for hall pack 1s; room hall"               => "6: the room 'hall' hasn't been listed"
+  "for den/b*3 pack 1s"                       => "6: the box 'den/b3' hasn't been listed as ROOM/BOX"
+  "for den/ pack 1s"                          => "6: the box 'den/' hasn't been listed as ROOM/BOX"
+  "for den tries 2"                           => "6: expected pack, carry or load, but got 'tries'"
+  "for den pack 5"                            => "6: expected a time such as 45s or 1h30m, but got '5'"
+}
+
+expect refusal("for den/b* pack 1s")
+  == "6: expected NAME*COUNT with a count from 1 to 10,000, but got 'b*'"
+
+test "a line needs a setting, and a value for each" {
+  expect refusal(each("for", "for den", "for den pack", "for den pack 1s load"))
+    == "6: expected 'for ROOM' or 'for ROOM/BOX', then settings and their values"
+}
