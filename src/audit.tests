@@ -60,13 +60,24 @@ fn audit_move(plan: Plan, trace: Trace, worker: Worker, box: BoxId, to: Place, n
   }
 }
 
-fn hallway_load(traces: [Trace]) -> Int {
-  traces.count(trace => trace.place is :staged | :recalled_in_hallway | :returning)
+fn free_space(plan: Plan, traces: [Trace]) -> Int {
+  plan.hallway - spaces_in(plan, traces, [:staged, :recalled_in_hallway, :returning]).sum()
+}
+
+// Returns the space that each of the boxes in these places needs, in the plan's order.
+fn spaces_in(plan: Plan, traces: [Trace], places: [Place]) -> List<Int> {
+  var spaces = List<Int>()
+  for box, trace in traces {
+    if places.has(trace.place) { spaces.push(plan.needs[box].space) }
+  }
+
+  spaces
 }
 
 // Time only passes once nobody is standing idle beside a box that they could take.
 fn audit_idleness(plan: Plan, traces: [Trace]) {
-  has_space = hallway_load(traces) < plan.hallway
+  has_space = spaces_in(plan, traces, [:recalled_at_curb]).first() is some(space)
+    and space <= free_space(plan, traces)
   for trace in traces {
     role: jobs.Role = match trace.place {
       :unpacked => :packer
@@ -94,14 +105,15 @@ fn handoff_from(needs: Needs, place: Place) -> (Handoff, Duration)? {
 // No job or try runs over its time. Whoever holds a box through the tick that begins `now` is still
 // working on it, or is kept from putting it down by the hallway or by a stall.
 fn audit_lateness(plan: Plan, edit traces: [Trace], now: Duration, tick: Duration) {
-  space = plan.hallway - hallway_load(traces)
-  is_return_waiting = traces.any(trace => trace.place is :recalled_in_transit | :recalled_at_curb)
+  free = free_space(plan, traces)
+  reserved = spaces_in(plan, traces, [:recalled_in_transit, :recalled_at_curb]).max() else 0
   for box, edit trace in traces {
     (handoff, time) = handoff_from(plan.needs[box], trace.place) else continue
+    space = plan.needs[box].space
     is_working = now < trace.since + time
     if trace.place == :recalled_in_transit {
-      expect is_working and space == 0
-    } else if is_working or (handoff == :stage and space <= if is_return_waiting { 1 } else { 0 }) {
+      expect is_working and space > free
+    } else if is_working or (handoff == :stage and space + reserved > free) {
       trace.tried_for = 0s
     } else {
       trace.tried_for += tick
@@ -163,7 +175,7 @@ fn audit(sample: Sample, outcome: Outcome, entries: [Entry]) -> List<Trace> {
       }
     }
 
-    expect hallway_load(traces) <= plan.hallway
+    expect free_space(plan, traces) >= 0
   }
 
   expect traces.map(trace => trace.place) == outcome.ledger.boxes.places

@@ -37,11 +37,12 @@ pub fn next_job(ledger: Ledger, role: Role) -> Job? {
 
   claim (result is none) == every kind: JobKind { kind.role != role or not can_begin(ledger, kind) }
 
-  // Boxes are taken in the plan's order, and none goes out while one could be taken back instead.
+  // Boxes are taken in the plan's order, and none goes out while the next to go back could.
   claim if result is some(job) { is_first(ledger.boxes.places, job.box, job.kind.from) }
   claim if result is some(job) and job.kind == :carry {
-    every box in 0..ledger.boxes.places.size {
-      ledger.place(box) == :recalled_in_transit or not ledger.can_move(box, :returning)
+    not ledger.boxes.places.has(:recalled_in_hallway) and every box in 0..ledger.boxes.places.size {
+      not (is_first(ledger.boxes.places, box, :recalled_at_curb)
+        and ledger.can_move(box, :returning))
     }
   }
 
@@ -49,8 +50,9 @@ pub fn next_job(ledger: Ledger, role: Role) -> Job? {
   Job { kind, box: ledger.boxes.first(kind.from) else panic("a job that can begin has a box") }
 }
 
+// Only the first box in a place is considered, even if a later one would fit where it doesn't.
 fn can_begin(ledger: Ledger, kind: JobKind) -> Bool {
-  ledger.boxes.count(kind.from) > 0 and ledger.has_space(kind.from, kind.held)
+  ledger.boxes.first(kind.from) is some(box) and ledger.has_space(box, kind.held)
 }
 
 // Carriers and loaders can always put down what they hold, however full the hallway is.
@@ -77,7 +79,9 @@ pub proof fn never_jams(ledger: Ledger, box: BoxId) {
   claim next_job(ledger, :carrier) is not none
     or next_job(ledger, :loader) is not none
     or if ledger.boxes.places.has(:packing) {
-      ledger.has_space(:packing, :staged)
+      any packed, place in ledger.boxes.places {
+        place == :packing and ledger.can_move(packed, :staged)
+      }
     } else {
       next_job(ledger, :packer) is not none
     }

@@ -1,7 +1,11 @@
 // Makes a ledger with a box in each of these places on the way to the truck. The hallway has to
 // have space for each box as it passes through.
 fn ledger_with(places: [Place], capacity: Capacity) -> Ledger {
-  var ledger = Ledger.new(places.size, capacity)
+  ledger_with_spaces(places, List<Count>.filled(places.size, 1), capacity)
+}
+
+fn ledger_with_spaces(places: [Place], spaces: [Count], capacity: Capacity) -> Ledger {
+  var ledger = Ledger.new(spaces, capacity)
   for box, place in places {
     for step in [Place.packing, :staged, :carried, :at_curb, :loading, :loaded] {
       if ledger.place(box) != place { expect ledger.move(box, step) }
@@ -51,4 +55,21 @@ test "a returning box needs space, and gets it before a packer does" {
   expect not ledger.move(2, :staged)
   expect ledger.move(0, :returned)
   expect ledger.move(2, :staged)
+}
+
+test "a box takes all of its spaces, and only enters once it fits" {
+  var ledger = ledger_with_spaces([:staged, :packing, :packing], [2, 2, 1], 3)
+  expect not ledger.move(1, :staged)
+  expect ledger.move(2, :staged) and ledger.hallway_load == 3
+  expect ledger.move(0, :carried) and ledger.hallway_load == 1
+  expect ledger.move(1, :staged)
+}
+
+test "packers leave enough for the biggest returning box, and not for all of them" {
+  var ledger = ledger_with_spaces([:at_curb, :carried, :packing, :packing], [2, 3, 1, 1], 4)
+  ledger.cancel(0, 2)
+  expect ledger.move(2, :staged)
+  expect not ledger.move(3, :staged)
+  expect ledger.move(1, :returning) and ledger.move(1, :returned)
+  expect ledger.move(3, :staged)
 }

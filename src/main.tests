@@ -656,3 +656,11 @@ test "following the report's advice saves the most time" (sample: Sample) with s
     expect advice.join("\n") == if takes_time { "Bottleneck: {best_advice(sample)}." } else { "" }
   })
 }
+
+test "a box that's too big is refused by its line, even if the hallway comes later" with scenarios {
+  plan = "packers 1\ncarriers 2\nloaders 1\nroom den lamp sofa\nfor den/sofa space 3\nhallway 2\n"
+  stderr = "crew: line 5: it needs 3 spaces, but the hallway has 2\n"
+  with_plan(plan, () => {
+    expect run_command("plan") == CommandResult { exit_code: 2, stderr }
+  })
+}

@@ -110,10 +110,10 @@ fn Model.act(edit self, hand: Hand) -> Hand? {
       @pick_up(hand.worker, box, held)
     }
     :working if @now >= hand.due => @hand_off(hand)
-    :blocked if @can_stage() => @hand_off(hand)
+    :blocked if @can_stage(hand.box) => @hand_off(hand)
     :trying(_) if not @is_stalled(hand) => @hand_off(hand)
     :trying(deadline) if @now >= deadline => @time_out(hand)
-    :turning_back if @free_space() > 0 => @pick_up(hand.worker, hand.box, :returning)
+    :turning_back if @fits(hand.box) => @pick_up(hand.worker, hand.box, :returning)
     :turning_back if @now >= hand.due => @put_down(hand, :recalled_at_curb)
     else => none
   }
@@ -125,9 +125,7 @@ fn Model.find_job(self, role: Role) -> (BoxId, Place)? {
     :loader => (try @places.find(:at_curb), :loading)
     :carrier => {
       if @places.find(:recalled_in_hallway) is some(box) { return (box, :returning) }
-      if @places.find(:recalled_at_curb) is some(box) and @free_space() > 0 {
-        return (box, :returning)
-      }
+      if @places.find(:recalled_at_curb) is some(box) and @fits(box) { return (box, :returning) }
 
       (try @places.find(:staged), :carried)
     }
@@ -159,7 +157,7 @@ table end_of_job(held: Place) -> (Handoff, Place, Place) {
 }
 
 fn Model.hand_off(edit self, hand: Hand) -> Hand {
-  if hand.held == :packing and not @can_stage() { return Hand { ..hand, phase: :blocked } }
+  if hand.held == :packing and not @can_stage(hand.box) { return Hand { ..hand, phase: :blocked } }
   if @is_stalled(hand) { return Hand { ..hand, phase: :trying(@now + @plan.timeout) } }
   @put_down(hand, end_of_job(hand.held).1)
 }
@@ -180,15 +178,26 @@ fn Model.is_stalled(self, hand: Hand) -> Bool {
   })
 }
 
-fn Model.free_space(self) -> Int { @plan.hallway - in_hallway(@places) }
+fn Model.space(self, box: BoxId) -> Int { @plan.needs[box].space }
 
-fn in_hallway(places: [Place]) -> Int {
-  places.count(place => place is :staged | :recalled_in_hallway | :returning)
+fn Model.spaces_taken(self, places: [Place]) -> Int {
+  var taken = 0
+  for box, place in places {
+    if place is :staged | :recalled_in_hallway | :returning { taken += @space(box) }
+  }
+
+  taken
 }
 
-fn Model.can_stage(self) -> Bool {
-  is_return_waiting = @places.has(:recalled_in_transit) or @places.has(:recalled_at_curb)
-  @free_space() > if is_return_waiting { 1 } else { 0 }
+fn Model.fits(self, box: BoxId) -> Bool { @spaces_taken(@places) + @space(box) <= @plan.hallway }
+
+fn Model.can_stage(self, box: BoxId) -> Bool {
+  left = @plan.hallway - @spaces_taken(@places) - @space(box)
+  for other, place in @places {
+    if place is :recalled_in_transit | :recalled_at_curb and @space(other) > left { return false }
+  }
+
+  @fits(box)
 }
 
 fn Model.move(edit self, worker: Worker, box: BoxId, to: Place) {
@@ -236,7 +245,7 @@ fn Model.analysis(self, ending: Ending, tick: Duration) -> List<Text> {
 }
 
 fn Model.hallway_line(self) -> Text {
-  loads = @ticks.map(tick => in_hallway(tick.places))
+  loads = @ticks.map(tick => @spaces_taken(tick.places))
   peak = loads.max() else 0
   if peak == 0 { return "No boxes waited in the hallway." }
 

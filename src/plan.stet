@@ -41,13 +41,17 @@ pub fn parse(input: [u8]) -> Plan {
   var given = Set<Text>(), survey = Survey.new()
   text = input.strip_prefix(byte_order_mark) else input
   for index, line in text.split('\n').list() {
-    plan.read_line(words.split(line), edit given, edit survey) catch mistake {
+    plan.read_line(index + 1, words.split(line), edit given, edit survey) catch mistake {
       fail BadPlan { line: index + 1, message: mistake.message }
     }
   }
 
   if required_settings.first_where(setting => not given.has(setting)) is some(missing) {
     fail BadPlan { line: none, message: "the plan needs a line such as '{missing} 2'" }
+  }
+
+  if survey.first_excess(plan.hallway) is some((line, mistake)) {
+    fail BadPlan { line, message: mistake.message }
   }
 
   usual = Needs {
@@ -61,11 +65,17 @@ pub fn parse(input: [u8]) -> Plan {
   plan
 }
 
-fn Plan.read_line(edit self, line: [Text], edit given: Set<Text>, edit survey: Survey) {
+fn Plan.read_line(
+  edit self,
+  number: Int,
+  line: [Text],
+  edit given: Set<Text>,
+  edit survey: Survey,
+) {
   match line {
     [] => {}
     ["room", name, ..] => @house.add_room(name, line[2..].flat_map(words.box_names))
-    ["for", ..] => survey.read_line(@house, line[1..])
+    ["for", ..] => survey.read_line(@house, number, line[1..])
     ["at", time, ..] =>
       @events.push(Event { at: words.span(time), command: commands.parse(@house, line[2..]) })
     [setting, value] => {

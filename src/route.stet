@@ -27,6 +27,9 @@ pub table after_cancel(place: Place) -> Place {
 
 pub fn is_in_hallway(place: Place) -> Bool { place is :staged | :recalled_in_hallway | :returning }
 
+// Whether a box that's here is waiting to turn back, or to come in from the curb.
+pub fn is_owed_space(place: Place) -> Bool { place is :recalled_in_transit | :recalled_at_curb }
+
 pub fn is_in_hand(place: Place) -> Bool {
   place is :packing | :carried | :loading | :recalled_in_transit | :returning
 }

@@ -46,7 +46,7 @@ pub fn run(
   max_timeouts: Int? = none,
 ) -> Outcome {
   workers = crew.muster(plan)
-  ledger = Ledger.new(plan.house.box_names.size, plan.hallway)
+  ledger = Ledger.new(plan.needs.map(needs => needs.space), plan.hallway)
   with Site = SiteState.new(ledger, workers) {
     var typed = List<Event>()
     ending = tasks.cancel_when(

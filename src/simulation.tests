@@ -150,3 +150,10 @@ test "a box takes its own times, and its own carry time to go back" {
   expect move(lines).time == 1h + 1m + 1s
   expect move("{lines}; at 30m cancel den").time == 31m
 }
+
+test "the largest spaces don't overflow" {
+  most = Int.max_value()
+  lines = "{one_each}; hallway {most}; room den a; room attic b c; at 25s cancel den"
+  outcome = move("{lines}; for den space {most}; for attic space {most - 1}")
+  expect outcome.places() == [:returned, :loaded, :loaded] and outcome.tally.hallway_peak == most
+}

@@ -75,7 +75,9 @@ pub type SiteState {
 }
   claim @waits.size == @crew.size
   // The ledger's rules hold for the whole move, since nothing here swaps it for another.
-  claim every method { @ledger.capacity == (old self).ledger.capacity }
+  claim every method {
+    @ledger.capacity == (old self).ledger.capacity and @ledger.spaces == (old self).ledger.spaces
+  }
   claim every method {
     @ledger.boxes.places.size == (old self).ledger.boxes.places.size
   }
@@ -183,10 +185,12 @@ spec fn SiteState.can_act(self, role: Role, wait: Wait) -> Bool {
   places = @ledger.boxes.places
   (wait.until is some(until) and until <= @clock) or match wait.activity {
     :idle => any kind: JobKind {
-      kind.role == role and places.has(kind.from) and @ledger.has_space(kind.from, kind.held)
+      kind.role == role
+        and @ledger.boxes.first(kind.from) is some(box)
+        and @ledger.has_space(box, kind.held)
     }
     :working(box, held) | :stalled(box, held) => places.get(box) != held
-    :waiting_for_space(box) => places.get(box) != :packing or @ledger.has_space(:packing, :staged)
+    :waiting_for_space(box) => places.get(box) != :packing or @ledger.has_space(box, :staged)
     :turning_back(box) => box < places.size and @ledger.can_move(box, :returning)
   }
 }

@@ -1,20 +1,29 @@
 // The plan's `for` lines, which say how a room or a box differs from the usual.
 import ./house { House }
 import ./whereabouts { BoxId }
-import ./words { Mistake, Span }
+import ./words { Count, Mistake, Span }
 
 // What it takes to move one box.
-pub data Needs { pack_time: Span, carry_time: Span, load_time: Span }
+pub data Needs { space: Count = 1, pack_time: Span, carry_time: Span, load_time: Span }
 
 // What has been given for one room, or for one box.
-data Settings { pack_time: Span? = none, carry_time: Span? = none, load_time: Span? = none }
+data Settings {
+  space: Count? = none,
+  pack_time: Span? = none,
+  carry_time: Span? = none,
+  load_time: Span? = none,
+}
 
-pub type Survey { rooms: Map<Text, Settings>, boxes: Map<BoxId, Settings> }
+pub type Survey {
+  rooms: Map<Text, Settings>,
+  boxes: Map<BoxId, Settings>,
+  lines: List<(Int, Settings)>,  // what each line gave, with its number
+}
 
-pub fn Survey.new() -> Survey { Survey { rooms: Map(), boxes: Map() } }
+pub fn Survey.new() -> Survey { Survey { rooms: Map(), boxes: Map(), lines: [] } }
 
 // Reads the words that follow `for`.
-pub fn Survey.read_line(edit self, house: House, line: [Text]) {
+pub fn Survey.read_line(edit self, house: House, number: Int, line: [Text]) {
   if line.size < 3 or line.size % 2 == 0 {
     fail Mistake {
       message: "expected 'for ROOM' or 'for ROOM/BOX', then settings and their values",
@@ -31,6 +40,22 @@ pub fn Survey.read_line(edit self, house: House, line: [Text]) {
   } else {
     @rooms.get_or_insert(room.name, Settings {}).add(room.name, line[1..])
   }
+
+  var given = Settings {}
+  given.add(line[0], line[1..])
+  @lines.push((number, given))
+}
+
+// Returns the first line that asks for more than there is, by its number. This has to wait for the
+// end of the plan, since the hallway may be given after the line.
+pub fn Survey.first_excess(self, hallway: Count) -> (Int, Mistake)? {
+  for (number, given) in @lines {
+    if given.space is some(space) and space > hallway {
+      return (number, Mistake { message: "it needs {space} spaces, but the hallway has {hallway}" })
+    }
+  }
+
+  none
 }
 
 // `pairs` has each setting and then its value. `owner` is the name of the room or the box.
@@ -38,10 +63,11 @@ fn Settings.add(edit self, owner: Str, pairs: [Text]) {
   for at in 0..pairs.size by 2 {
     (setting, value) = (pairs[at], pairs[at + 1])
     is_new = match setting {
+      "space" => replace(edit @space, words.count(value)) is none
       "pack" => replace(edit @pack_time, words.span(value)) is none
       "carry" => replace(edit @carry_time, words.span(value)) is none
       "load" => replace(edit @load_time, words.span(value)) is none
-      else => fail Mistake { message: "expected pack, carry or load, but got '{setting}'" }
+      else => fail Mistake { message: "expected space, pack, carry or load, but got '{setting}'" }
     }
 
     if not is_new {
@@ -64,6 +90,7 @@ pub fn Survey.needs(self, house: House, usual: Needs) -> List<Needs> {
 
 fn Settings.over(self, usual: Needs) -> Needs {
   Needs {
+    space: @space else usual.space,
     pack_time: @pack_time else usual.pack_time,
     carry_time: @carry_time else usual.carry_time,
     load_time: @load_time else usual.load_time,

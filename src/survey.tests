@@ -21,6 +21,11 @@ test "a box's own value beats its room's, and that beats the plan's, in any orde
   ]
 }
 
+test "so it does for space, which is otherwise 1" {
+  needs = needs_in("room den a b; room hall c; for den/a space 2; for den space 3")
+  expect needs.map(box => box.space) == [2, 3, 1]
+}
+
 test "a count picks out that many boxes, however they were listed" {
   needs = needs_in("room den a2 a3 a1; for den/a*2 load 0s")
   expect needs.map(box => box.load_time) == [0s, 30s, 0s]
@@ -36,7 +41,12 @@ test refusal {
   "for hall pack 1s; room hall"               => "6: the room 'hall' hasn't been listed"
   "for den/b*3 pack 1s"                       => "6: the box 'den/b3' hasn't been listed as ROOM/BOX"
   "for den/ pack 1s"                          => "6: the box 'den/' hasn't been listed as ROOM/BOX"
-  "for den tries 2"                           => "6: expected pack, carry or load, but got 'tries'"
+  "for den tries 2"                           => "6: expected space, pack, carry or load, but got 'tries'"
+  "for den space 0"                           => "6: expected a whole number from 1 up, but got '0'"
+  "for den space 4"                           => "accepted"
+  "for den space 1 space 1"                   => "6: 'space' is set twice for 'den'"
+  "for den/a space 5; for den space 6"        => "6: it needs 5 spaces, but the hallway has 4"
+  "room hall; for hall space 5"               => "7: it needs 5 spaces, but the hallway has 4"
   "for den pack 5"                            => "6: expected a time such as 45s or 1h30m, but got '5'"
 }
 

@@ -1,7 +1,6 @@
 // Adds up where the time goes, to find where the move bogs down.
 import ./jobs { Role }
-import ./ledger { Ledger }
-import ./route { is_in_hallway }
+import ./ledger { Ledger, spaces_taken }
 import ./share { Share }
 
 // What a worker's time is counted as.
@@ -20,8 +19,8 @@ pub type Tally {
   // Each total is over a whole role, so it can be more than a Duration holds.
   worker_micros: [[i128; use_count]; role_count],
   hallway_full_time: Duration,
-  pub readonly hallway_peak: Int,
-  pub readonly curb_peak: Int,
+  pub readonly hallway_peak: Int,  // in spaces
+  pub readonly curb_peak: Int,     // in boxes
 }
 
 pub fn Tally.new() -> Tally {
@@ -38,7 +37,7 @@ pub fn Tally.new() -> Tally {
 // put down never waited, so it doesn't add to a peak.
 pub fn Tally.add(edit self, time: Duration, ledger: Ledger, workers: [(Role, Use)]) {
   spec places = ledger.boxes.places
-  spec in_hallway = places.count(is_in_hallway)
+  spec in_hallway = spaces_taken(places, ledger.spaces)
   spec at_curb = places.count(place => place is :at_curb | :recalled_at_curb)
   claim if time != 0s {
     @hallway_peak == max(old @hallway_peak, in_hallway)
@@ -58,8 +57,8 @@ pub fn Tally.add(edit self, time: Duration, ledger: Ledger, workers: [(Role, Use
   @elapsed += time
   for (role, use) in workers { @worker_micros[Int(role)][Int(use)] += time.micros() }
 
-  if ledger.hallway_load() == ledger.capacity { @hallway_full_time += time }
-  @hallway_peak = max(@hallway_peak, ledger.hallway_load())
+  if ledger.hallway_load == ledger.capacity { @hallway_full_time += time }
+  @hallway_peak = max(@hallway_peak, ledger.hallway_load)
   curb_load = ledger.boxes.count(:at_curb) + ledger.boxes.count(:recalled_at_curb)
   @curb_peak = max(@curb_peak, curb_load)
 }

@@ -1,0 +1,31 @@
+// Boxes that are waiting for the hallway. It answers how big the biggest is without a search.
+import sorted { SortedMap }
+import ./whereabouts { BoxId }
+import ./words { Count }
+
+pub type Lineup {
+  boxes: SortedMap<(Int, Int), ()>,  // by space, and then by id
+  pub readonly biggest: Int,         // 0 if there are none
+}
+
+pub fn Lineup.new() -> Lineup { Lineup { boxes: SortedMap.new(), biggest: 0 } }
+
+pub fn Lineup.add(edit self, box: BoxId, space: Count) {
+  _ = @boxes.put((space, box), ())
+  @biggest = max(@biggest, space)
+}
+
+// Does nothing if the box isn't there.
+pub fn Lineup.remove(edit self, box: BoxId, space: Count) {
+  _ = @boxes.remove((space, box))
+  @biggest = if @boxes.last() is some(entry) { entry.key.0 } else { 0 }
+}
+
+test "the biggest box is known as boxes come and go" {
+  var lineup = Lineup.new()
+  for box, space in [2, 5, 1, 5] { lineup.add(box, space) }
+  for (box, space, biggest) in [(1, 5, 5), (1, 5, 5), (3, 5, 2), (0, 2, 1), (2, 1, 0)] {
+    lineup.remove(box, space)
+    expect lineup.biggest == biggest
+  }
+}
