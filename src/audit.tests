@@ -102,18 +102,35 @@ fn handoff_from(needs: Needs, place: Place) -> (Handoff, Duration)? {
   }
 }
 
+// Returns the space of the biggest box that's packed and still in its packer's hands, or 0.
+fn biggest_packed_box(plan: Plan, traces: [Trace], now: Duration) -> Int {
+  var biggest = 0
+  for box, trace in traces {
+    if trace.place == :packing and now >= trace.since + plan.needs[box].pack_time {
+      biggest = max(biggest, plan.needs[box].space)
+    }
+  }
+
+  biggest
+}
+
 // No job or try runs over its time. Whoever holds a box through the tick that begins `now` is still
 // working on it, or is kept from putting it down by the hallway or by a stall.
 fn audit_lateness(plan: Plan, edit traces: [Trace], now: Duration, tick: Duration) {
   free = free_space(plan, traces)
   reserved = spaces_in(plan, traces, [:recalled_in_transit, :recalled_at_curb]).max() else 0
+  biggest_packed = biggest_packed_box(plan, traces, now)
   for box, edit trace in traces {
     (handoff, time) = handoff_from(plan.needs[box], trace.place) else continue
     space = plan.needs[box].space
+    is_kept_out = handoff == :stage and space + reserved > free
+
+    // The journal doesn't show whether that packer is waiting for space, or in a stalled try.
+    may_be_kept_out = handoff == :stage and space < biggest_packed
     is_working = now < trace.since + time
     if trace.place == :recalled_in_transit {
       expect is_working and space > free
-    } else if is_working or (handoff == :stage and space + reserved > free) {
+    } else if is_working or is_kept_out or may_be_kept_out {
       trace.tried_for = 0s
     } else {
       trace.tried_for += tick

@@ -94,7 +94,7 @@ fn hand_off(worker: Worker, plan: Plan, box: BoxId, handoff: Handoff) {
   var failed_tries = 0
   while Site.place(box) == handoff.from {
     if not Site.can_move(box, handoff.to) {
-      wait(worker, :waiting_for_space(box))
+      wait_for_space(worker, box)
     } else if not is_stalled(box, handoff) {
       Site.move(worker, box, handoff.to)
     } else if times_out(worker, plan.timeout, box, handoff) {
@@ -103,6 +103,13 @@ fn hand_off(worker: Worker, plan: Plan, box: BoxId, handoff: Handoff) {
       if failed_tries == plan.tries { Site.move(worker, box, handoff.stuck) }
     }
   }
+}
+
+// Meanwhile, no other packer stages a smaller box.
+fn wait_for_space(worker: Worker, box: BoxId) {
+  Site.set_blocked(box, true)
+  wait(worker, :waiting_for_space(box))
+  Site.set_blocked(box, false)
 }
 
 fn is_stalled(box: BoxId, handoff: Handoff) -> Bool {

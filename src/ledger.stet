@@ -12,6 +12,7 @@ pub type Ledger {
   pub readonly boxes: Whereabouts,
   pub readonly hallway_load: Int,  // in spaces
   owed: Lineup,                    // the boxes that are waiting to come back in
+  blocked: Lineup,                 // those whose packers are waiting for space
 }
   claim @spaces.size == @boxes.places.size
   // The boxes in the hallway never take more spaces than it has.
@@ -51,6 +52,7 @@ pub fn Ledger.new(spaces: [Count], capacity: Capacity) -> Ledger {
     boxes: Whereabouts.new(spaces.size),
     hallway_load: 0,
     owed: Lineup.new(),
+    blocked: Lineup.new(),
   }
 }
 
@@ -64,6 +66,7 @@ pub fn Ledger.is_finished(self) -> Bool {
 
 // Whether the hallway has space for a box to take this step. Packers leave enough for the biggest
 // box that's waiting to come back in, or they could keep it out until all the packing was done.
+// They also let a bigger box that's waiting go first, or it might never find enough free at once.
 pub fn Ledger.has_space(self, box: BoxId, to: Place) -> Bool {
   require box < @spaces.size
   spec left = @capacity - spaces_taken(@boxes.places, @spaces) - @spaces[box]
@@ -78,8 +81,15 @@ pub fn Ledger.has_space(self, box: BoxId, to: Place) -> Bool {
 
   if is_in_hallway(@place(box)) or not is_in_hallway(to) { return true }
 
-  reserved = if to == :staged { @owed.biggest } else { 0 }
-  @spaces[box] <= @capacity - @hallway_load - reserved
+  (space, free) = (@spaces[box], @capacity - @hallway_load)
+  if to == :staged { @blocked.biggest <= space <= free - @owed.biggest } else { space <= free }
+}
+
+// Records whether a box's packer is waiting for space. A cancel ends that wait too.
+pub fn Ledger.set_blocked(edit self, box: BoxId, is_blocked: Bool) {
+  require box < @spaces.size and (@place(box) == :packing or not is_blocked)
+
+  if is_blocked { @blocked.add(box, @spaces[box]) } else { @blocked.remove(box, @spaces[box]) }
 }
 
 pub fn Ledger.can_move(self, box: BoxId, to: Place) -> Bool {
@@ -117,5 +127,6 @@ fn Ledger.put(edit self, box: BoxId, to: Place) {
   if is_in_hallway(to) { @hallway_load += space }
   if is_owed_space(from) { @owed.remove(box, space) }
   if is_owed_space(to) { @owed.add(box, space) }
+  if from == :packing { @blocked.remove(box, space) }
   @boxes.put(box, to)
 }

@@ -73,3 +73,14 @@ test "packers leave enough for the biggest returning box, and not for all of the
   expect ledger.move(1, :returning) and ledger.move(1, :returned)
   expect ledger.move(3, :staged)
 }
+
+test "a waiting packer holds up smaller boxes, but not bigger or equal ones, or returns" {
+  var ledger = ledger_with_spaces([:at_curb] + [Place.packing; 4], [1, 2, 1, 2, 3], 4)
+  ledger.cancel(0, 1)
+  ledger.set_blocked(1, true)
+  expect [1, 2, 3, 4].map(box => ledger.can_move(box, :staged)) == [true, false, true, true]
+  expect ledger.can_move(0, :returning)
+
+  if each(true, false) { ledger.set_blocked(1, false) } else { ledger.cancel(1, 2) }
+  expect ledger.can_move(2, :staged)
+}

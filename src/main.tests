@@ -664,3 +664,66 @@ test "a box that's too big is refused by its line, even if the hallway comes lat
     expect run_command("plan") == CommandResult { exit_code: 2, stderr }
   })
 }
+
+test "a small box waits behind a bigger one" with scenarios {
+  plan = """
+    packers 2
+    carriers 1
+    loaders 1
+    hallway 2
+    pack 1m
+    carry 3m
+    room den box*2 desk lamp
+    for den/desk space 2
+    """
+
+  expected = """
+    0:00:00  den/box1: being packed (packer 1)
+    0:00:00  den/box2: being packed (packer 2)
+    0:01:00  den/box1: in the hallway (packer 1)
+    0:01:00  den/box2: in the hallway (packer 2)
+    0:01:00  den/box1: on the way to the curb (carrier 1)
+    0:01:00  den/desk: being packed (packer 1)
+    0:01:00  den/lamp: being packed (packer 2)
+    0:04:00  den/box1: at the curb (carrier 1)
+    0:04:00  den/box1: being loaded (loader 1)
+    0:04:00  den/box2: on the way to the curb (carrier 1)
+    0:04:00  den/desk: in the hallway (packer 1)
+    0:04:30  den/box1: on the truck (loader 1)
+    0:07:00  den/box2: at the curb (carrier 1)
+    0:07:00  den/box2: being loaded (loader 1)
+    0:07:00  den/desk: on the way to the curb (carrier 1)
+    0:07:00  den/lamp: in the hallway (packer 2)
+    0:07:30  den/box2: on the truck (loader 1)
+    0:10:00  den/desk: at the curb (carrier 1)
+    0:10:00  den/desk: being loaded (loader 1)
+    0:10:00  den/lamp: on the way to the curb (carrier 1)
+    0:10:30  den/desk: on the truck (loader 1)
+    0:13:00  den/lamp: at the curb (carrier 1)
+    0:13:00  den/lamp: being loaded (loader 1)
+    0:13:30  den/lamp: on the truck (loader 1)
+
+    Finished at 0:13:30 with 4 boxes: 4 delivered.
+
+    crew       working  hallway full  stalled  idle
+    2 packers      15%           26%       0%   59%
+    1 carrier      89%            0%       0%   11%
+    1 loader       15%            0%       0%   85%
+
+    The hallway was full 22% of the time, and held at most 2 of 2.
+    No boxes waited at the curb.
+    One more packer: same time.
+    One more carrier: 0:05:30 sooner.
+    One more loader: same time.
+    One more hallway space: same time.
+    Bottleneck: the carriers.
+
+    den
+      delivered: box1 box2 desk lamp
+
+    """
+
+  with_plan(plan, () => {
+    expect run_command("plan --log") == CommandResult { stdout: expected }
+  })
+}

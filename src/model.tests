@@ -197,7 +197,9 @@ fn Model.can_stage(self, box: BoxId) -> Bool {
     if place is :recalled_in_transit | :recalled_at_curb and @space(other) > left { return false }
   }
 
-  @fits(box)
+  @fits(box) and not @hands.any(hand => {
+    hand.phase == :blocked and @places[hand.box] == :packing and @space(hand.box) > @space(box)
+  })
 }
 
 fn Model.move(edit self, worker: Worker, box: BoxId, to: Place) {

@@ -157,3 +157,23 @@ test "the largest spaces don't overflow" {
   outcome = move("{lines}; for den space {most}; for attic space {most - 1}")
   expect outcome.places() == [:returned, :loaded, :loaded] and outcome.tally.hallway_peak == most
 }
+
+// From 2s, b is in the hallway until 101s. The desk waits from 3s, and the lamp is packed at 4s.
+const desk_and_lamp = """
+  packers 4; carriers 1; loaders 1; hallway 2; pack 1s; carry 100s; timeout 1h
+  room hall a b; room den desk; room attic lamp
+  for hall/b pack 2s; for den space 2 pack 3s; for attic pack 4s
+  """
+
+// Returns where the desk and the lamp are just after this many seconds.
+fn desk_and_lamp_at(seconds: Int, events: Str) -> List<Place> {
+  move("{desk_and_lamp}; {events}; at {seconds}.5s halt").places()[2..]
+}
+
+test desk_and_lamp_at {
+  4, ""                                     => [:packing, :packing]
+  101, ""                                   => [:staged, :packing]
+  // The lamp goes as soon as the desk is no longer waiting for space.
+  50, "at 50s cancel den"                   => [:kept, :staged]
+  101, "at 0s stall stage den/desk forever" => [:packing, :staged]
+}

@@ -47,6 +47,7 @@ pub shared port Site = SiteState {
   timeouts_so_far,
   take_job,
   can_move,
+  set_blocked,
   move,
   cancel,
   stall,
@@ -133,6 +134,10 @@ fn SiteState.take_job(edit self, worker: Worker) -> Job? {
 }
 
 fn SiteState.can_move(self, box: BoxId, to: Place) -> Bool { @ledger.can_move(box, to) }
+
+fn SiteState.set_blocked(edit self, box: BoxId, is_blocked: Bool) {
+  @ledger.set_blocked(box, is_blocked)
+}
 
 fn SiteState.move(edit self, worker: Worker, box: BoxId, to: Place) {
   if not @ledger.move(box, to) { panic("a worker only makes a move that's allowed") }
