@@ -1,0 +1,26 @@
+fn roster_of(count: Size, team_sizes: [TeamSize]) -> Roster {
+  Roster.new(List.filled_by(count, id => Worker { id, role: :carrier, number: id + 1 }), team_sizes)
+}
+
+fn Roster.numbers(self, box: BoxId) -> List<Int> { @team(box).map(worker => worker.number) }
+
+test "a box waits until enough carriers are free at once" {
+  var roster = roster_of(3, [2, 2, 1])
+  roster.pick_up(0)
+  expect not roster.can_pick_up(1) and roster.can_pick_up(2)
+
+  roster.put_down(0, 1s)
+  expect roster.can_pick_up(1) and roster.team(0).is_empty()
+}
+
+test "a team is those who've been free longest, then by number, and is listed by number" {
+  var roster = roster_of(4, [1, 2, 2])
+  roster.pick_up(0)
+  roster.pick_up(1)
+  expect roster.numbers(0) == [1] and roster.numbers(1) == [2, 3]
+
+  roster.put_down(1, 1s)
+  roster.put_down(0, 2s)
+  roster.pick_up(2)
+  expect roster.numbers(2) == [2, 4]
+}
