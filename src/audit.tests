@@ -16,7 +16,7 @@ import ./whereabouts { BoxId, Place }
 data Trace {
   place: Place = :unpacked,
   since: Duration = 0s,
-  holder: Worker? = none,
+  holders: List<Worker> = [],
   timeouts: Int = 0,
   last_timeout: Duration = 0s,
   tried_for: Duration = 0s,  // since the last timeout, while the box had space to go to
@@ -48,9 +48,12 @@ fn is_held(place: Place) -> Bool {
   place is :packing | :carried | :loading | :returning | :recalled_in_transit
 }
 
-fn audit_move(plan: Plan, trace: Trace, worker: Worker, box: BoxId, to: Place, now: Duration) {
-  expect trace.holder is none or trace.holder == worker
-  expect worker.number <= plan.crew_size(worker.role)
+fn audit_move(plan: Plan, trace: Trace, team: [Worker], box: BoxId, to: Place, now: Duration) {
+  role = team[0].role
+  expect team.size == if role == :carrier { plan.needs[box].carriers } else { 1 }
+  expect trace.holders.is_empty() or trace.holders == team
+  expect team.all(worker => worker.role == role and worker.number <= plan.crew_size(role))
+  for at in 1..team.size { expect team[at - 1].number < team[at].number }
   expect not (trace.is_canceled and to is :packing | :staged | :carried | :loading | :loaded)
   expect trace.is_canceled or to is not :returning | :returned
   expect is_given_up(to) == (trace.timeouts == plan.tries)
@@ -74,21 +77,23 @@ fn spaces_in(plan: Plan, traces: [Trace], places: [Place]) -> List<Int> {
   spaces
 }
 
-// Time only passes once nobody is standing idle beside a box that they could take.
+// Time only passes once nobody is standing idle beside a box that they could take, unless they're
+// too few for the carriers' next one.
 fn audit_idleness(plan: Plan, traces: [Trace]) {
-  has_space = spaces_in(plan, traces, [:recalled_at_curb]).first() is some(space)
-    and space <= free_space(plan, traces)
-  for trace in traces {
-    role: jobs.Role = match trace.place {
-      :unpacked => :packer
-      :staged | :recalled_in_hallway => :carrier
-      :recalled_at_curb if has_space => :carrier
-      :at_curb => :loader
-      else => continue
-    }
+  places = traces.map(trace => trace.place)
+  if places.has(:unpacked) { expect idle_count(plan, traces, :packer) == 0 }
+  if places.has(:at_curb) { expect idle_count(plan, traces, :loader) == 0 }
 
-    expect traces.count(each => each.holder?.role == role) == plan.crew_size(role)
+  for place in [Place.recalled_in_hallway, :recalled_at_curb, :staged] {
+    needs = plan.needs[places.find(place) else continue]
+    if place == :recalled_at_curb and needs.space > free_space(plan, traces) { continue }
+    expect idle_count(plan, traces, :carrier) < needs.carriers
+    return
   }
+}
+
+fn idle_count(plan: Plan, traces: [Trace], role: jobs.Role) -> Int {
+  plan.crew_size(role) - traces.sum(trace => trace.holders.count(worker => worker.role == role))
 }
 
 // Returns the handoff that a box in this place is heading for, and how long its job takes.
@@ -163,27 +168,27 @@ fn audit(sample: Sample, outcome: Outcome, entries: [Entry]) -> List<Trace> {
     match entry.happening {
       :received(:cancel(room)) => for box in room.first..room.end { traces[box].is_canceled = true }
       :received(_) => {}
-      :moved(worker, box, to) => {
-        audit_move(plan, traces[box], worker, box, to, now)
-        holder: Worker? = if is_held(to) { worker } else { none }
+      :moved(team, box, to) => {
+        audit_move(plan, traces[box], team, box, to, now)
         traces[box] = Trace {
           ..traces[box],
           place: to,
           since: now,
-          holder,
+          holders: if is_held(to) { team } else { [] },
           timeouts: 0,
           tried_for: 0s,
         }
 
-        expect traces.count(trace => trace.holder == worker) <= 1
+        for worker in team { expect traces.count(trace => trace.holders.has(worker)) <= 1 }
       }
       :recalled(box, to) => {
         expect traces[box].is_canceled and traces[box].place != :loaded
         traces[box].place = to
         traces[box].timeouts = 0
-        if not is_held(to) { traces[box].holder = none }
+        if not is_held(to) { traces[box].holders = [] }
       }
-      :timed_out(_, box, handoff, try_number) => {
+      :timed_out(team, box, handoff, try_number) => {
+        expect team == traces[box].holders
         audit_timeout(plan, traces[box], box, handoff, now)
         traces[box].timeouts += 1
         traces[box].last_timeout = now
@@ -265,7 +270,12 @@ fn expected_headline(traces: [Trace], outcome: Outcome) -> Text {
 fn expected_label(trace: Trace, outcome: Outcome) -> Text {
   if trace.place == :loaded and outcome.ending == :finished { return "delivered" }
 
-  holder = if trace.holder is some(worker) { " ({worker.role.name} {worker.number})" } else { "" }
+  holder = match trace.holders {
+    [] => ""
+    [worker] => " ({worker.role.name} {worker.number})"
+    else => " (carriers {trace.holders.map(worker => "{worker.number}").join("+")})"
+  }
+
   "{wording(trace.place).1}{holder}"
 }
 

@@ -1,16 +1,17 @@
-// What each worker does. Every worker is a task of its own, which runs `work`.
+// What each worker does. Every worker is a task of its own, which runs `work`. One
+// carrier's task acts for a whole team.
 import ./jobs { Role, Worker }
 import ./plan { Plan }
 import ./site { Site, wait }
 import ./stalls { Handoff, is_given_up }
 import ./whereabouts { BoxId, Place }
 
-// Lists the workers that get a task. A box gives a role one job, or the carriers two if it comes
-// back, so any workers beyond that would never get a turn.
+// Lists the workers that get a task. A box needs one packer, one loader and a team of carriers, or
+// two teams if it comes back, so any workers beyond that would never get a turn.
 pub fn muster(plan: Plan) -> List<Worker> {
   var crew = List<Worker>()
   for role in Role.all {
-    most_jobs = plan.house.box_names.size * if role == :carrier { 2 } else { 1 }
+    most_jobs = plan.needs.sum(needs => if role == :carrier { 2 * needs.carriers } else { 1 })
     for number in 1..=min(plan.crew_size(role), max(most_jobs, 1)) {
       crew.push(Worker { id: crew.size, role, number })
     }
@@ -99,7 +100,7 @@ fn hand_off(worker: Worker, plan: Plan, box: BoxId, handoff: Handoff) {
       Site.move(worker, box, handoff.to)
     } else if times_out(worker, plan.timeout, box, handoff) {
       failed_tries += 1
-      Site.record(:timed_out(worker, box, handoff, failed_tries))
+      Site.record(:timed_out(Site.holders(box), box, handoff, failed_tries))
       if failed_tries == plan.tries { Site.move(worker, box, handoff.stuck) }
     }
   }

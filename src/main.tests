@@ -727,3 +727,60 @@ test "a small box waits behind a bigger one" with scenarios {
     expect run_command("plan --log") == CommandResult { stdout: expected }
   })
 }
+
+test "a team's job waits for enough carriers, who take no other meanwhile" with scenarios {
+  plan = """
+    packers 3
+    carriers 2
+    loaders 1
+    hallway 4
+    pack 1m
+    room den lamp sofa books
+    for den/lamp carry 3m
+    for den/sofa space 2 carriers 2
+    """
+
+  expected = """
+    0:00:00  den/lamp: being packed (packer 1)
+    0:00:00  den/sofa: being packed (packer 2)
+    0:00:00  den/books: being packed (packer 3)
+    0:01:00  den/lamp: in the hallway (packer 1)
+    0:01:00  den/sofa: in the hallway (packer 2)
+    0:01:00  den/books: in the hallway (packer 3)
+    0:01:00  den/lamp: on the way to the curb (carrier 1)
+    0:04:00  den/lamp: at the curb (carrier 1)
+    0:04:00  den/sofa: on the way to the curb (carriers 1+2)
+    0:04:00  den/lamp: being loaded (loader 1)
+    0:04:30  den/lamp: on the truck (loader 1)
+    0:05:00  den/sofa: at the curb (carriers 1+2)
+    0:05:00  den/sofa: being loaded (loader 1)
+    0:05:00  den/books: on the way to the curb (carrier 1)
+    0:05:30  den/sofa: on the truck (loader 1)
+    0:06:00  den/books: at the curb (carrier 1)
+    0:06:00  den/books: being loaded (loader 1)
+    0:06:30  den/books: on the truck (loader 1)
+
+    Finished at 0:06:30 with 3 boxes: 3 delivered.
+
+    crew        working  hallway full  stalled  idle
+    3 packers       15%            0%       0%   85%
+    2 carriers      46%            0%       0%   54%
+    1 loader        23%            0%       0%   77%
+
+    The hallway was full 0% of the time, and held at most 3 of 4.
+    No boxes waited at the curb.
+    One more packer: same time.
+    One more carrier: 0:02:00 sooner.
+    One more loader: same time.
+    One more hallway space: same time.
+    Bottleneck: the carriers.
+
+    den
+      delivered: lamp sofa books
+
+    """
+
+  with_plan(plan, () => {
+    expect run_command("plan --log") == CommandResult { stdout: expected }
+  })
+}

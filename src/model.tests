@@ -14,8 +14,10 @@ import ./whereabouts { BoxId, Place }
 type Phase = idle | working | blocked | trying(deadline: Duration) | turning_back
 
 // Unless the worker is idle, `box` was picked up into `held`, and the work on it ends at `due`.
+// Each member of a team has the same Hand, apart from `worker`.
 data Hand {
   worker: Worker,
+  team: List<Worker> = [],
   phase: Phase = :idle,
   since: Duration = 0s,
   box: BoxId = 0,
@@ -91,7 +93,7 @@ fn Model.obey(edit self, command: Command) {
 fn Model.give_turn(edit self) -> Bool {
   for hand in @hands.sorted_by(hand => hand.since) {
     next = @act(hand) else continue
-    @hands[hand.worker.id] = Hand { ..next, since: @now }
+    for worker in next.team { @hands[worker.id] = Hand { ..next, worker, since: @now } }
     return true
   }
 
@@ -107,13 +109,13 @@ fn Model.act(edit self, hand: Hand) -> Hand? {
   match hand.phase {
     :idle => {
       (box, held) = try @find_job(hand.worker.role)
-      @pick_up(hand.worker, box, held)
+      @pick_up(Hand { ..hand, team: try @find_team(hand.worker.role, box) }, box, held)
     }
     :working if @now >= hand.due => @hand_off(hand)
     :blocked if @can_stage(hand.box) => @hand_off(hand)
     :trying(_) if not @is_stalled(hand) => @hand_off(hand)
     :trying(deadline) if @now >= deadline => @time_out(hand)
-    :turning_back if @fits(hand.box) => @pick_up(hand.worker, hand.box, :returning)
+    :turning_back if @fits(hand.box) => @pick_up(hand, hand.box, :returning)
     :turning_back if @now >= hand.due => @put_down(hand, :recalled_at_curb)
     else => none
   }
@@ -132,20 +134,29 @@ fn Model.find_job(self, role: Role) -> (BoxId, Place)? {
   }
 }
 
-fn Model.pick_up(edit self, worker: Worker, box: BoxId, held: Place) -> Hand {
-  @move(worker, box, held)
+fn Model.find_team(self, role: Role, box: BoxId) -> List<Worker>? {
+  size = if role == :carrier { @plan.needs[box].carriers } else { 1 }
+  free = @hands.filter(hand => hand.worker.role == role and hand.phase == :idle)
+  if free.size < size { return none }
+
+  chosen = free.sorted_by(hand => (hand.since, hand.worker.number))[..size].map(hand => hand.worker)
+  chosen.sorted_by(worker => worker.number)
+}
+
+fn Model.pick_up(edit self, hand: Hand, box: BoxId, held: Place) -> Hand {
+  @move(hand.team, box, held)
   time = match held {
     :packing => @plan.needs[box].pack_time
     :loading => @plan.needs[box].load_time
     else => @plan.needs[box].carry_time
   }
 
-  Hand { worker, phase: :working, box, held, due: @now + time }
+  Hand { worker: hand.worker, team: hand.team, phase: :working, box, held, due: @now + time }
 }
 
 fn Model.put_down(edit self, hand: Hand, place: Place) -> Hand {
-  @move(hand.worker, hand.box, place)
-  Hand { worker: hand.worker }
+  @move(hand.team, hand.box, place)
+  Hand { ..hand, phase: :idle }
 }
 
 // Returns the handoff that ends a job, and where the box goes if that succeeds or is given up.
@@ -165,7 +176,7 @@ fn Model.hand_off(edit self, hand: Hand) -> Hand {
 fn Model.time_out(edit self, hand: Hand) -> Hand {
   (handoff, _, stuck) = end_of_job(hand.held)
   timeouts = hand.timeouts + 1
-  @record(:timed_out(hand.worker, hand.box, handoff, timeouts))
+  @record(:timed_out(hand.team, hand.box, handoff, timeouts))
   if timeouts < @plan.tries { @hand_off(Hand { ..hand, timeouts }) } else { @put_down(hand, stuck) }
 }
 
@@ -202,9 +213,9 @@ fn Model.can_stage(self, box: BoxId) -> Bool {
   })
 }
 
-fn Model.move(edit self, worker: Worker, box: BoxId, to: Place) {
+fn Model.move(edit self, team: [Worker], box: BoxId, to: Place) {
   @places[box] = to
-  @record(:moved(worker, box, to))
+  @record(:moved(team, box, to))
 }
 
 fn Model.record(edit self, happening: Happening) { @entries.push(Entry { at: @now, happening }) }

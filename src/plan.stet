@@ -50,7 +50,7 @@ pub fn parse(input: [u8]) -> Plan {
     fail BadPlan { line: none, message: "the plan needs a line such as '{missing} 2'" }
   }
 
-  if survey.first_excess(plan.hallway) is some((line, mistake)) {
+  if survey.first_excess(plan.hallway, plan.carriers) is some((line, mistake)) {
     fail BadPlan { line, message: mistake.message }
   }
 

@@ -3,9 +3,9 @@ import time
 import ./bottleneck
 import ./commands { Command }
 import ./house { House, Room }
-import ./jobs { Worker }
 import ./journal { Entry }
 import ./plan { Plan }
+import ./roster { Team }
 import ./route { is_in_hand, is_settled, is_stuck }
 import ./simulation { Outcome }
 import ./stalls { is_given_up }
@@ -37,10 +37,10 @@ pub fn log_line(house: House, entry: Entry) -> Text {
   names = house.box_names
   what = match entry.happening {
     :received(command) => command_text(house, command)
-    :moved(worker, box, place) => "{names[box]}: {describe(place)} ({worker_name(worker)})"
+    :moved(team, box, place) => "{names[box]}: {describe(place)} ({team_name(team)})"
     :recalled(box, place) => "{names[box]}: {describe(place)}"
-    :timed_out(worker, box, handoff, try_number) =>
-      "{names[box]}: {handoff.word} timed out on try {try_number} ({worker_name(worker)})"
+    :timed_out(team, box, handoff, try_number) =>
+      "{names[box]}: {handoff.word} timed out on try {try_number} ({team_name(team)})"
   }
 
   "{clock_time(entry.at)}  {what}"
@@ -63,7 +63,11 @@ fn command_text(house: House, command: Command) -> Text {
   }
 }
 
-fn worker_name(worker: Worker) -> Text { "{worker.role.name} {worker.number}" }
+fn team_name(team: Team) -> Text {
+  role = team[0].role
+  numbers = team.map(worker => "{worker.number}").join("+")
+  "{if team.size == 1 { role.name } else { role.plural }} {numbers}"
+}
 
 pub fn text(plan: Plan, outcome: Outcome, tried: [Trial]) -> Text {
   var report = "{headline(outcome)}\n"
@@ -132,5 +136,5 @@ fn location(outcome: Outcome, box: BoxId) -> Text {
   if not is_in_hand(place) { return describe(place) }
 
   holder = outcome.handlers.get(box) else panic("somebody picked the box up")
-  "{describe(place)} ({worker_name(holder)})"
+  "{describe(place)} ({team_name(holder)})"
 }

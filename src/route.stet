@@ -34,6 +34,9 @@ pub fn is_in_hand(place: Place) -> Bool {
   place is :packing | :carried | :loading | :recalled_in_transit | :returning
 }
 
+// Whether a box that's here is in the carriers' hands.
+pub fn is_carried(place: Place) -> Bool { place is :carried | :recalled_in_transit | :returning }
+
 pub fn is_stuck(place: Place) -> Bool {
   place is :stuck_staging | :stuck_carrying | :stuck_loading | :stuck_returning
 }

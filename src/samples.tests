@@ -29,7 +29,7 @@ pub type Upsets = List<(Instant, Upset)> where it.size <= 8
 
 // A `for` line. It's left out of the plan if its box isn't there, or if an earlier one is for the
 // same room or box. It asks for no more than there is.
-pub data Furniture { room: Few, box: Few?, space: Few, times: (Ticks, Ticks, Ticks) }
+pub data Furniture { room: Few, box: Few?, space: Few, carriers: Few, times: (Ticks, Ticks, Ticks) }
 
 pub type Furnishings = List<Furniture> where it.size <= 8
 
@@ -88,8 +88,8 @@ pub fn Sample.text(self, halt_at: Int? = none) -> Text {
 
 fn Sample.settings(self, piece: Furniture) -> Text {
   (pack, carry, load) = piece.times
-  space = min(piece.space, @hallway)
-  "space {space} pack {@time(pack)} carry {@time(carry)} load {@time(load)}"
+  (space, carriers) = (min(piece.space, @hallway), min(piece.carriers, @crew.1))
+  "space {space} carriers {carriers} pack {@time(pack)} carry {@time(carry)} load {@time(load)}"
 }
 
 pub fn Sample.plan(self, halt_at: Int? = none) -> Plan { plans.parse(@text(halt_at)) }

@@ -2,10 +2,10 @@
 import tasks
 import ./commands { Command, Event }
 import ./crew
-import ./jobs { Worker }
 import ./journal { Entry }
 import ./ledger { Ledger }
 import ./plan { Plan }
+import ./roster { Team }
 import ./route { is_stuck }
 import ./site { Dismissed, Site, SiteState }
 import ./stalls { is_given_up }
@@ -19,7 +19,7 @@ pub data Outcome {
   ending: Ending,
   time: Duration,
   ledger: Ledger,
-  handlers: Map<BoxId, Worker>,  // who last moved each box
+  handlers: Map<BoxId, Team>,  // who last moved each box
   tally: Tally,
   timeout_count: Int,
   typed: List<Event>,  // the commands that took effect and weren't in the plan
@@ -47,7 +47,7 @@ pub fn run(
 ) -> Outcome {
   workers = crew.muster(plan)
   ledger = Ledger.new(plan.needs.map(needs => needs.space), plan.hallway)
-  with Site = SiteState.new(ledger, workers) {
+  with Site = SiteState.new(ledger, workers, plan.needs.map(needs => needs.carriers)) {
     var typed = List<Event>()
     ending = tasks.cancel_when(
       () => keep_time(plan.events, edit typed, log, pass_time, max_timeouts),

@@ -5,10 +5,11 @@
 // hours runs at once, and why its result doesn't depend on how the tasks are scheduled.
 import tasks
 import ./house { Room }
-import ./jobs { Job, JobKind, Role, Worker }
+import ./jobs { Job, Role, Worker }
 import ./journal { Entry, Happening }
 import ./ledger { Ledger, respects_fate }
-import ./route { is_outbound }
+import ./roster { Roster, Team, TeamSize }
+import ./route { is_carried, is_outbound }
 import ./stalls { Handoff, Stall, Stalls, is_given_up }
 import ./tally { Tally, Use }
 import ./timeline { end_of_time }
@@ -42,6 +43,7 @@ pub shared port Site = SiteState {
   place,
   is_finished,
   snapshot,
+  holders,
   last_handlers,
   time_spent,
   timeouts_so_far,
@@ -65,7 +67,11 @@ pub shared port Site = SiteState {
 pub type SiteState {
   ledger: Ledger,
   crew: List<Worker>,
-  handlers: Map<BoxId, Worker> = Map(),  // who last moved each box
+  roster: Roster,
+  // By the worker's id, whose task acts for them. It's their own, unless they've joined another's
+  // team. They then share its waits, and their own is put aside until the box is put down.
+  leaders: List<Size>,
+  handlers: Map<BoxId, Team> = Map(),  // who last moved each box
   stalls: Stalls = Stalls.new(),
   entries: List<Entry> = [],  // those that nobody has taken yet
   tally: Tally = Tally.new(),
@@ -89,9 +95,22 @@ pub type SiteState {
   // The clock never runs backward.
   claim every method { @clock >= (old self).clock }
 
-pub fn SiteState.new(take ledger: Ledger, take crew: List<Worker>) -> SiteState {
+pub fn SiteState.new(
+  take ledger: Ledger,
+  take crew: List<Worker>,
+  team_sizes: [TeamSize],
+) -> SiteState {
   size = crew.size
-  SiteState { ledger, crew, waits: List<Wait?>.filled(size, none), active_count: size }
+  roster = Roster.new(crew.filter(worker => worker.role == :carrier), team_sizes)
+  leaders = List<Size>.filled_by(size, id => id)
+  SiteState {
+    ledger,
+    crew,
+    roster,
+    leaders,
+    waits: List<Wait?>.filled(size, none),
+    active_count: size,
+  }
 }
 
 // Returns when the activity ends, or when the clock reaches `until`. To resume an earlier wait
@@ -116,11 +135,21 @@ fn SiteState.is_finished(self) -> Bool { @ledger.is_finished() }
 
 fn SiteState.snapshot(self) -> Ledger { @ledger }
 
-fn SiteState.last_handlers(self) -> Map<BoxId, Worker> { @handlers }
+fn SiteState.holders(self, box: BoxId) -> Team {
+  @handlers.get(box) else panic("somebody picked the box up")
+}
+
+fn SiteState.last_handlers(self) -> Map<BoxId, Team> { @handlers }
 
 fn SiteState.time_spent(self) -> Tally { @tally }
 
 fn SiteState.timeouts_so_far(self) -> Int { @timeout_count }
+
+// While the carriers' next job waits for its team, they take no other.
+fn SiteState.ready_job(self, role: Role) -> Job? {
+  job = try jobs.next_job(@ledger, role)
+  if role != :carrier or @roster.can_pick_up(job.box) { job } else { none }
+}
 
 fn SiteState.take_job(edit self, worker: Worker) -> Job? {
   // It sets nothing stuck. The owner allows its exception in `crew.work` only while this stays.
@@ -128,7 +157,7 @@ fn SiteState.take_job(edit self, worker: Worker) -> Job? {
     @place(box) == was or not is_given_up(@place(box))
   }
 
-  job = try jobs.next_job(@ledger, worker.role)
+  job = try @ready_job(worker.role)
   @move(worker, job.box, job.kind.held)
   job
 }
@@ -140,9 +169,27 @@ fn SiteState.set_blocked(edit self, box: BoxId, is_blocked: Bool) {
 }
 
 fn SiteState.move(edit self, worker: Worker, box: BoxId, to: Place) {
+  from = @place(box)
   if not @ledger.move(box, to) { panic("a worker only makes a move that's allowed") }
-  @handlers[box] = worker
-  @record(:moved(worker, box, to))
+  if is_carried(to) and not is_carried(from) { @roster.pick_up(box) }
+  team: Team = if is_carried(from) or is_carried(to) { @roster.team(box) } else { [worker] }
+  if is_carried(from) and not is_carried(to) { @roster.put_down(box, @clock) }
+
+  if not team.has(worker) { panic("a carrier only acts for their own team") }
+  for member in team {
+    if member != worker {
+      @set_leader(member, if is_carried(to) { worker } else { member })
+    }
+  }
+
+  @handlers[box] = team
+  @record(:moved(team, box, to))
+}
+
+// A carrier who's their own leader again is idle from now on.
+fn SiteState.set_leader(edit self, member: Worker, leader: Worker) {
+  @leaders[member.id] = leader.id
+  @waits[member.id] = Wait { activity: :idle, since: @clock, until: none }
 }
 
 fn SiteState.cancel(edit self, room: Room) {
@@ -189,11 +236,8 @@ fn SiteState.is_crew_waiting(self) -> Bool { @active_count == 0 }
 spec fn SiteState.can_act(self, role: Role, wait: Wait) -> Bool {
   places = @ledger.boxes.places
   (wait.until is some(until) and until <= @clock) or match wait.activity {
-    :idle => any kind: JobKind {
-      kind.role == role
-        and @ledger.boxes.first(kind.from) is some(box)
-        and @ledger.has_space(box, kind.held)
-    }
+    :idle => jobs.next_job(@ledger, role) is some(job)
+      and (role != :carrier or @roster.can_pick_up(job.box))
     :working(box, held) | :stalled(box, held) => places.get(box) != held
     :waiting_for_space(box) => places.get(box) != :packing or @ledger.has_space(box, :staged)
     :turning_back(box) => box < places.size and @ledger.can_move(box, :returning)
@@ -206,7 +250,7 @@ fn SiteState.is_over(self, worker: Worker, wait: Wait) -> Bool {
   if wait.until is some(until) and until <= @clock { return true }
 
   match wait.activity {
-    :idle => jobs.next_job(@ledger, worker.role) is not none
+    :idle => @ready_job(worker.role) is not none
     :working(box, held) | :stalled(box, held) => @place(box) != held
     :waiting_for_space(box) => @place(box) != :packing or @ledger.can_move(box, :staged)
     :turning_back(box) => @ledger.can_move(box, :returning)
@@ -222,7 +266,8 @@ spec fn SiteState.ready_since(self, id: Int) -> Duration {
   }
 }
 
-// Wakes the worker who has waited longest of those who can act. Returns false if nobody can.
+// Wakes the worker who has waited longest of those who can act. Returns false if nobody can. A team
+// is met first at its lowest number, so that's its rank in a tie.
 fn SiteState.give_turn(edit self) -> Bool {
   // Nobody who can act is passed over for a worker who began to wait later.
   claim every id in 0..@waits.size {
@@ -238,21 +283,23 @@ fn SiteState.give_turn(edit self) -> Bool {
   claim result or every id in 0..@waits.size { (old self).ready_since(id) == end_of_time }
 
   var chosen: Size? = none, chosen_since = end_of_time
-  for id, slot in @waits {
-    invariant every other in 0..id { chosen_since <= @ready_since(other) }
+  for id, leader in @leaders {
+    invariant every other in 0..id { chosen_since <= @ready_since(@leaders[other]) }
     invariant if chosen is some(best) {
-      chosen_since == @ready_since(best) and chosen_since < end_of_time
+      best < id and chosen_since == @ready_since(@leaders[best]) and chosen_since < end_of_time
     } else {
       chosen_since == end_of_time
     }
 
-    if slot is some(wait) and wait.since < chosen_since and @is_over(@crew[id], wait) {
+    if @waits[leader] is some(wait)
+        and wait.since < chosen_since
+        and @is_over(@crew[leader], wait) {
       chosen = id
       chosen_since = wait.since
     }
   }
 
-  id = chosen else return false
+  id = @leaders[chosen else return false]
   @waits[id] = none
   @active_count += 1
   turn_given.derive(id).wake_all()
@@ -265,7 +312,8 @@ fn SiteState.advance(edit self, to: Duration) {
   require @clock <= to
 
   workers = @crew.map(worker => {
-    wait = @waits[worker.id] else panic("time only passes while the whole crew is waiting")
+    wait =
+      @waits[@leaders[worker.id]] else panic("time only passes while the whole crew is waiting")
     (worker.role, use_of(wait.activity))
   })
 

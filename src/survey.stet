@@ -1,14 +1,22 @@
 // The plan's `for` lines, which say how a room or a box differs from the usual.
 import ./house { House }
+import ./roster { TeamSize, max_team_size }
 import ./whereabouts { BoxId }
 import ./words { Count, Mistake, Span }
 
 // What it takes to move one box.
-pub data Needs { space: Count = 1, pack_time: Span, carry_time: Span, load_time: Span }
+pub data Needs {
+  space: Count = 1,
+  carriers: TeamSize = 1,
+  pack_time: Span,
+  carry_time: Span,
+  load_time: Span,
+}
 
 // What has been given for one room, or for one box.
 data Settings {
   space: Count? = none,
+  carriers: TeamSize? = none,
   pack_time: Span? = none,
   carry_time: Span? = none,
   load_time: Span? = none,
@@ -47,11 +55,15 @@ pub fn Survey.read_line(edit self, house: House, number: Int, line: [Text]) {
 }
 
 // Returns the first line that asks for more than there is, by its number. This has to wait for the
-// end of the plan, since the hallway may be given after the line.
-pub fn Survey.first_excess(self, hallway: Count) -> (Int, Mistake)? {
+// end of the plan, since the hallway and the crew may be given after the line.
+pub fn Survey.first_excess(self, hallway: Count, crew: Count) -> (Int, Mistake)? {
   for (number, given) in @lines {
     if given.space is some(space) and space > hallway {
       return (number, Mistake { message: "it needs {space} spaces, but the hallway has {hallway}" })
+    }
+
+    if given.carriers is some(team) and team > crew {
+      return (number, Mistake { message: "it needs {team} carriers, but the crew has {crew}" })
     }
   }
 
@@ -64,16 +76,24 @@ fn Settings.add(edit self, owner: Str, pairs: [Text]) {
     (setting, value) = (pairs[at], pairs[at + 1])
     is_new = match setting {
       "space" => replace(edit @space, words.count(value)) is none
+      "carriers" => replace(edit @carriers, team_size(value)) is none
       "pack" => replace(edit @pack_time, words.span(value)) is none
       "carry" => replace(edit @carry_time, words.span(value)) is none
       "load" => replace(edit @load_time, words.span(value)) is none
-      else => fail Mistake { message: "expected space, pack, carry or load, but got '{setting}'" }
+      else => fail Mistake {
+        message: "expected space, carriers, pack, carry or load, but got '{setting}'",
+      }
     }
 
     if not is_new {
       fail Mistake { message: "'{setting}' is set twice for '{owner}'" }
     }
   }
+}
+
+fn team_size(word: Str) -> TeamSize {
+  if word.to_int() is some(number) and TeamSize.of(number) is some(size) { return size }
+  fail Mistake { message: "expected 1 to {max_team_size} carriers, but got '{word}'" }
 }
 
 // Returns each box's needs. Its own settings beat its room's, and those beat the usual ones.
@@ -91,6 +111,7 @@ pub fn Survey.needs(self, house: House, usual: Needs) -> List<Needs> {
 fn Settings.over(self, usual: Needs) -> Needs {
   Needs {
     space: @space else usual.space,
+    carriers: @carriers else usual.carriers,
     pack_time: @pack_time else usual.pack_time,
     carry_time: @carry_time else usual.carry_time,
     load_time: @load_time else usual.load_time,

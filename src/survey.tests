@@ -21,9 +21,11 @@ test "a box's own value beats its room's, and that beats the plan's, in any orde
   ]
 }
 
-test "so it does for space, which is otherwise 1" {
-  needs = needs_in("room den a b; room hall c; for den/a space 2; for den space 3")
-  expect needs.map(box => box.space) == [2, 3, 1]
+test "so it does for space and carriers, which are otherwise 1" {
+  needs = needs_in(
+    "room den a b; room hall c; for den/a space 2; for den space 3 carriers 4; for den/b carriers 1"
+  )
+  expect needs.map(box => (box.space, box.carriers)) == [(2, 4), (3, 1), (1, 1)]
 }
 
 test "a count picks out that many boxes, however they were listed" {
@@ -41,12 +43,16 @@ test refusal {
   "for hall pack 1s; room hall"               => "6: the room 'hall' hasn't been listed"
   "for den/b*3 pack 1s"                       => "6: the box 'den/b3' hasn't been listed as ROOM/BOX"
   "for den/ pack 1s"                          => "6: the box 'den/' hasn't been listed as ROOM/BOX"
-  "for den tries 2"                           => "6: expected space, pack, carry or load, but got 'tries'"
+  "for den tries 2"                           => "6: expected space, carriers, pack, carry or load, but got 'tries'"
   "for den space 0"                           => "6: expected a whole number from 1 up, but got '0'"
   "for den space 4"                           => "accepted"
   "for den space 1 space 1"                   => "6: 'space' is set twice for 'den'"
   "for den/a space 5; for den space 6"        => "6: it needs 5 spaces, but the hallway has 4"
   "room hall; for hall space 5"               => "7: it needs 5 spaces, but the hallway has 4"
+  "for den carriers 9"                        => "accepted"
+  "for den carriers 0"                        => "6: expected 1 to 9 carriers, but got '0'"
+  "for den carriers 10"                       => "6: expected 1 to 9 carriers, but got '10'"
+  "for den carriers 1; for den carriers 2"    => "7: 'carriers' is set twice for 'den'"
   "for den pack 5"                            => "6: expected a time such as 45s or 1h30m, but got '5'"
 }
 
