@@ -6,7 +6,7 @@ import ./jobs { Worker }
 import ./journal { Entry }
 import ./plan { Plan }
 import ./report
-import ./samples { Instant, Sample, run }
+import ./samples { Furnished, Instant, Sample, run }
 import ./simulation { Outcome }
 import ./stalls { Handoff }
 import ./survey { Needs }
@@ -279,13 +279,21 @@ fn expected_label(trace: Trace, outcome: Outcome) -> Text {
   "{wording(trace.place).1}{holder}"
 }
 
-test "whatever is canceled or stalls, the move ends with every box accounted for" (sample: Sample) {
+fn audit_to_the_end(sample: Sample) {
   (outcome, entries) = run(sample.plan())
   expect outcome.ending == :finished
   for trace in audit(sample, outcome, entries) {
     is_home = trace.is_canceled and trace.place is :kept | :returned
     expect trace.place == :loaded or is_home or is_given_up(trace.place)
   }
+}
+
+test "whatever is canceled or stalls, the move ends with every box accounted for" (sample: Sample) {
+  audit_to_the_end(sample)
+}
+
+test "so it does whatever its sizes and teams" (house: Furnished) {
+  audit_to_the_end(house.build())
 }
 
 test "a halt at any time reports the move as far as it had got" (sample: Sample, at: Instant) {
@@ -326,14 +334,19 @@ test "the order in which tasks run doesn't change the move" {
   expect entries == expected
 }
 
-test "nor does it change a generated move, or its report" (sample: Sample) {
-  plan = sample.plan()
+fn audit_any_order(plan: Plan) {
   (expected_outcome, expected) = run(plan)
   (outcome, entries) = simulate(only: [], () => run(plan))
   expect entries == expected
   expect simulate(only: [], () => samples.report_on(plan, outcome))
     == samples.report_on(plan, expected_outcome)
 }
+
+test "nor does it change a generated move, or its report" (sample: Sample) {
+  audit_any_order(sample.plan())
+}
+
+test "nor one with teams" (house: Furnished) { audit_any_order(house.build().plan()) }
 
 const interrupt = tasks.Notify.new()
 

@@ -6,7 +6,7 @@ import ./jobs { Role, Worker }
 import ./journal { Entry, Happening }
 import ./plan { Plan }
 import ./report
-import ./samples { Instant, Sample }
+import ./samples { Furnished, Instant, Sample }
 import ./simulation { Ending }
 import ./stalls { Handoff }
 import ./whereabouts { BoxId, Place }
@@ -352,6 +352,10 @@ fn story(plan: Plan, entry: Entry) -> Text { "{entry.at} {report.log_line(plan.h
 
 test "a move has the model's steps, times and bottleneck" (sample: Sample, halt_at: Instant?) {
   compare(sample, halt_at)
+}
+
+test "so does a house full of furniture" (house: Furnished, halt_at: Instant?) {
+  compare(house.build(), halt_at)
 }
 
 test "so does an eventful one, halted at any time" {

@@ -104,6 +104,18 @@ pub fn report_on(plan: Plan, outcome: Outcome) -> Text {
   report.text(plan, outcome, trials.run(plan, outcome))
 }
 
+// A sample in which every box has a `for` line of its own, and a room is canceled. Few plain
+// samples have enough furniture for its sizes and teams to get in each other's way.
+pub data Furnished { sample: Sample, pieces: [Furniture; 8], cancel: (Instant, Few) }
+
+pub fn Furnished.build(self) -> Sample {
+  furniture =
+    List.filled_by(8, at => Furniture { ..@pieces[at], room: at / 3 + 1, box: at % 3 + 1 })
+  upsets = copy @sample.upsets.first_items(7) + [(@cancel.0, Upset.cancel(@cancel.1))]
+  crew = (3, max(@sample.crew.1, 2), @sample.crew.2)
+  Sample { ..@sample, crew, hallway: 3, rooms: none, upsets, furniture }
+}
+
 // Between them, these keep a box waiting in every place, which generated samples may not.
 pub fn eventful() -> List<Sample> {
   [

@@ -1,4 +1,6 @@
 import ./plan as plans
+import ./report
+import ./samples
 import ./whereabouts { Place }
 
 // Runs a plan whose lines are separated by semicolons.
@@ -176,4 +178,47 @@ test desk_and_lamp_at {
   // The lamp goes as soon as the desk is no longer waiting for space.
   50, "at 50s cancel den"                   => [:kept, :staged]
   101, "at 0s stall stage den/desk forever" => [:packing, :staged]
+}
+
+// Returns the carriers' steps at this time.
+fn carrying_at(at: Duration, lines: Str) -> List<Text> {
+  plan = plans.parse(lines.replace(";", "\n"))
+  steps = samples.run(plan).1.filter(entry => entry.at == at)
+  steps.map(entry => report.log_line(plan.house, entry)).filter(line => line.contains("(carrier"))
+}
+
+const three_carriers = "packers 3; carriers 3; loaders 1; hallway 3; pack 0s; carry 1m"
+
+test "a team ranks as its lowest number, even if a higher one was free first" {
+  // Carriers 1+3 and carrier 2 both set out at 1m.
+  lines = "{three_carriers}; room den a b sofa c; for den/sofa carriers 2"
+  expect carrying_at(2m, lines)
+    == ["0:02:00  den/sofa: at the curb (carriers 1+3)", "0:02:00  den/c: at the curb (carrier 2)"]
+}
+
+test "a team's job begins on the turn of whoever has been free longest" {
+  lines = "{three_carriers}; room den a b sofa; for den/sofa carriers 2"
+  expect carrying_at(1m, lines) == [
+    "0:01:00  den/a: at the curb (carrier 1)",
+    "0:01:00  den/b: at the curb (carrier 2)",
+    "0:01:00  den/sofa: on the way to the curb (carriers 1+3)",
+  ]
+}
+
+test "a team turns back together, though another carrier has been free longer" {
+  lines = "{three_carriers}; room den sofa; for den carriers 2; at 10s cancel den"
+  expect carrying_at(10s, lines) == ["0:00:10  den/sofa: in the hallway, going back (carriers 1+2)"]
+}
+
+test "a cancel changes the job that the carriers are waiting for" {
+  // The piano would need all three, but the lamp that's now going back needs only one.
+  rooms = "room den a piano; room attic lamp; for den/piano carriers 3"
+  expect carrying_at(10s, "{three_carriers}; {rooms}; at 10s cancel attic")
+    == ["0:00:10  attic/lamp: in the hallway, going back (carrier 2)"]
+}
+
+test "the only box of a huge crew goes out and back with two fresh teams" {
+  crew = "packers 1; carriers 9000000000; loaders 1; hallway 1; pack 0s; load 1h"
+  expect carrying_at(3m, "{crew}; room den piano; for den carriers 9; at 2m cancel den")
+    == ["0:03:00  den/piano: back in its room (carriers 10+11+12+13+14+15+16+17+18)"]
 }
