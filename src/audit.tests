@@ -168,7 +168,8 @@ fn audit(sample: Sample, outcome: Outcome, entries: [Entry]) -> List<Trace> {
     match entry.happening {
       :received(:cancel(room)) => for box in room.first..room.end { traces[box].is_canceled = true }
       :received(_) => {}
-      :moved(team, box, to) => {
+      :moved(movers, box, to) => {
+        team = movers.members()
         audit_move(plan, traces[box], team, box, to, now)
         traces[box] = Trace {
           ..traces[box],
@@ -188,7 +189,7 @@ fn audit(sample: Sample, outcome: Outcome, entries: [Entry]) -> List<Trace> {
         if not is_held(to) { traces[box].holders = [] }
       }
       :timed_out(team, box, handoff, try_number) => {
-        expect team == traces[box].holders
+        expect team.members() == traces[box].holders
         audit_timeout(plan, traces[box], box, handoff, now)
         traces[box].timeouts += 1
         traces[box].last_timeout = now

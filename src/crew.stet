@@ -100,7 +100,7 @@ fn hand_off(worker: Worker, plan: Plan, box: BoxId, handoff: Handoff) {
       Site.move(worker, box, handoff.to)
     } else if times_out(worker, plan.timeout, box, handoff) {
       failed_tries += 1
-      Site.record(:timed_out(Site.holders(box), box, handoff, failed_tries))
+      Site.record(:timed_out(Site.holder(box), box, handoff, failed_tries))
       if failed_tries == plan.tries { Site.move(worker, box, handoff.stuck) }
     }
   }

@@ -6,6 +6,7 @@ import ./jobs { Role, Worker }
 import ./journal { Entry, Happening }
 import ./plan { Plan }
 import ./report
+import ./roster { Team }
 import ./samples { Furnished, Instant, Sample }
 import ./simulation { Ending }
 import ./stalls { Handoff }
@@ -176,7 +177,7 @@ fn Model.hand_off(edit self, hand: Hand) -> Hand {
 fn Model.time_out(edit self, hand: Hand) -> Hand {
   (handoff, _, stuck) = end_of_job(hand.held)
   timeouts = hand.timeouts + 1
-  @record(:timed_out(hand.team, hand.box, handoff, timeouts))
+  @record(:timed_out(as_team(hand.team), hand.box, handoff, timeouts))
   if timeouts < @plan.tries { @hand_off(Hand { ..hand, timeouts }) } else { @put_down(hand, stuck) }
 }
 
@@ -215,8 +216,10 @@ fn Model.can_stage(self, box: BoxId) -> Bool {
 
 fn Model.move(edit self, team: [Worker], box: BoxId, to: Place) {
   @places[box] = to
-  @record(:moved(team, box, to))
+  @record(:moved(as_team(team), box, to))
 }
+
+fn as_team(workers: [Worker]) -> Team { Team { first: workers[0], others: workers[1..] } }
 
 fn Model.record(edit self, happening: Happening) { @entries.push(Entry { at: @now, happening }) }
 

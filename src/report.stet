@@ -64,9 +64,9 @@ fn command_text(house: House, command: Command) -> Text {
 }
 
 fn team_name(team: Team) -> Text {
-  role = team[0].role
-  numbers = team.map(worker => "{worker.number}").join("+")
-  "{if team.size == 1 { role.name } else { role.plural }} {numbers}"
+  role = team.first.role
+  if team.others.is_empty() { return "{role.name} {team.first.number}" }
+  "{role.plural} {team.members().map(worker => "{worker.number}").join("+")}"
 }
 
 pub fn text(plan: Plan, outcome: Outcome, tried: [Trial]) -> Text {
@@ -135,6 +135,6 @@ fn location(outcome: Outcome, box: BoxId) -> Text {
   if place == :loaded { return loaded_label(outcome) }
   if not is_in_hand(place) { return describe(place) }
 
-  holder = outcome.handlers.get(box) else panic("somebody picked the box up")
+  holder = outcome.holders.get(box) else panic("somebody picked the box up")
   "{describe(place)} ({team_name(holder)})"
 }

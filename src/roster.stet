@@ -6,8 +6,10 @@ pub const max_team_size = 9
 
 pub type TeamSize = Int where 1 <= it <= max_team_size
 
-// Those who move a box together, by number. Only carriers ever number more than one.
-pub type Team = List<Worker>
+// Those who move a box together, by number. Most teams are one worker, who then needs no list.
+pub data Team { first: Worker, others: List<Worker> = [] }
+
+pub fn Team.members(self) -> List<Worker> { [@first] + @others }
 
 pub data Carrier { worker: Worker, box: BoxId? = none, free_since: Duration = 0s }
 
@@ -49,7 +51,13 @@ fn longest_free(carriers: [Carrier]) -> Size {
 }
 
 pub fn Roster.team(self, box: BoxId) -> Team {
-  @carriers.filter(carrier => carrier.box == box).map(carrier => carrier.worker)
+  at = @carriers.find_where(carrier => carrier.box == box) else panic("the box is being carried")
+  var team = Team { first: @carriers[at].worker }
+  for other in @carriers[at + 1..] {
+    if other.box == box { team.others.push(other.worker) }
+  }
+
+  team
 }
 
 // Frees the box's whole team at once.

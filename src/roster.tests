@@ -2,7 +2,9 @@ fn roster_of(count: Size, team_sizes: [TeamSize]) -> Roster {
   Roster.new(List.filled_by(count, id => Worker { id, role: :carrier, number: id + 1 }), team_sizes)
 }
 
-fn Roster.numbers(self, box: BoxId) -> List<Int> { @team(box).map(worker => worker.number) }
+fn Roster.numbers(self, box: BoxId) -> List<Int> {
+  @team(box).members().map(worker => worker.number)
+}
 
 test "a box waits until enough carriers are free at once" {
   var roster = roster_of(3, [2, 2, 1])
@@ -10,7 +12,7 @@ test "a box waits until enough carriers are free at once" {
   expect not roster.can_pick_up(1) and roster.can_pick_up(2)
 
   roster.put_down(0, 1s)
-  expect roster.can_pick_up(1) and roster.team(0).is_empty()
+  expect roster.can_pick_up(1) and roster.carriers.all(carrier => carrier.box is none)
 }
 
 test "a team is those who've been free longest, then by number, and is listed by number" {

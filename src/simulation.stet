@@ -19,7 +19,7 @@ pub data Outcome {
   ending: Ending,
   time: Duration,
   ledger: Ledger,
-  handlers: Map<BoxId, Team>,  // who last moved each box
+  holders: Map<BoxId, Team>,  // who has each box that's in hand
   tally: Tally,
   timeout_count: Int,
   typed: List<Event>,  // the commands that took effect and weren't in the plan
@@ -65,7 +65,7 @@ pub fn run(
       ending,
       time: Site.now(),
       ledger: Site.snapshot(),
-      handlers: Site.last_handlers(),
+      holders: Site.all_holders(),
       tally: Site.time_spent(),
       timeout_count: Site.timeouts_so_far(),
       typed,

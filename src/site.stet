@@ -3,13 +3,14 @@
 // A worker does everything that takes time by waiting here. Once all of them are waiting, the
 // timekeeper gives one a turn, or moves the clock on if nobody can act yet. That's why a move of
 // hours runs at once, and why its result doesn't depend on how the tasks are scheduled.
+import arrays
 import tasks
 import ./house { Room }
 import ./jobs { Job, Role, Worker }
 import ./journal { Entry, Happening }
 import ./ledger { Ledger, respects_fate }
 import ./roster { Roster, Team, TeamSize }
-import ./route { is_carried, is_outbound }
+import ./route { is_carried, is_in_hand, is_outbound }
 import ./stalls { Handoff, Stall, Stalls, is_given_up }
 import ./tally { Tally, Use }
 import ./timeline { end_of_time }
@@ -22,12 +23,13 @@ pub type Activity =
   | stalled(BoxId, Place)     // likewise
   | waiting_for_space(BoxId)  // until the box can be staged, or is no longer being packed
   | turning_back(BoxId)       // until the hallway has space for the box
+  | helping(leader: Size)     // a team-mate, whose task acts for both until the box is put down
 
 table use_of(activity: Activity) -> Use {
-  :idle                              => :idle
-  :working(_, _) or :turning_back(_) => :working
-  :stalled(_, _)                     => :stalled
-  :waiting_for_space(_)              => :blocked
+  :idle                 => :idle
+  :working(_, _) or :turning_back(_) or :helping(_) => :working
+  :stalled(_, _)        => :stalled
+  :waiting_for_space(_) => :blocked
 }
 
 data Wait { activity: Activity, since: Duration, until: Duration? }
@@ -35,6 +37,7 @@ data Wait { activity: Activity, since: Duration, until: Duration? }
 // Unwinds a worker's task when the move is over.
 pub data Dismissed {}
 
+const role_count = Role.all.size
 const turn_given = tasks.Notify.new()
 const crew_waiting = tasks.Notify.new()
 
@@ -43,8 +46,8 @@ pub shared port Site = SiteState {
   place,
   is_finished,
   snapshot,
-  holders,
-  last_handlers,
+  holder,
+  all_holders,
   time_spent,
   timeouts_so_far,
   take_job,
@@ -68,16 +71,14 @@ pub type SiteState {
   ledger: Ledger,
   crew: List<Worker>,
   roster: Roster,
-  // By the worker's id, whose task acts for them. It's their own, unless they've joined another's
-  // team. They then share its waits, and their own is put aside until the box is put down.
-  leaders: List<Size>,
-  handlers: Map<BoxId, Team> = Map(),  // who last moved each box
+  holders: Map<BoxId, Team> = Map(),  // who last picked up each box, until they put it down
   stalls: Stalls = Stalls.new(),
   entries: List<Entry> = [],  // those that nobody has taken yet
   tally: Tally = Tally.new(),
   timeout_count: Int = 0,
   clock: Duration = 0s,
   waits: List<Wait?>,  // by the worker's id
+  ranks: List<Size>,   // for ties: the worker's own id, or the lowest in the team that they lead
   active_count: Size,  // how many of those are none
 }
   claim @waits.size == @crew.size
@@ -102,12 +103,12 @@ pub fn SiteState.new(
 ) -> SiteState {
   size = crew.size
   roster = Roster.new(crew.filter(worker => worker.role == :carrier), team_sizes)
-  leaders = List<Size>.filled_by(size, id => id)
+  ranks = List<Size>.filled_by(size, id => id)
   SiteState {
     ledger,
     crew,
     roster,
-    leaders,
+    ranks,
     waits: List<Wait?>.filled(size, none),
     active_count: size,
   }
@@ -135,11 +136,11 @@ fn SiteState.is_finished(self) -> Bool { @ledger.is_finished() }
 
 fn SiteState.snapshot(self) -> Ledger { @ledger }
 
-fn SiteState.holders(self, box: BoxId) -> Team {
-  @handlers.get(box) else panic("somebody picked the box up")
+fn SiteState.holder(self, box: BoxId) -> Team {
+  @holders.get(box) else panic("somebody picked the box up")
 }
 
-fn SiteState.last_handlers(self) -> Map<BoxId, Team> { @handlers }
+fn SiteState.all_holders(self) -> Map<BoxId, Team> { @holders }
 
 fn SiteState.time_spent(self) -> Tally { @tally }
 
@@ -172,24 +173,27 @@ fn SiteState.move(edit self, worker: Worker, box: BoxId, to: Place) {
   from = @place(box)
   if not @ledger.move(box, to) { panic("a worker only makes a move that's allowed") }
   if is_carried(to) and not is_carried(from) { @roster.pick_up(box) }
-  team: Team = if is_carried(from) or is_carried(to) { @roster.team(box) } else { [worker] }
+  team = if is_carried(from) or is_carried(to) { @roster.team(box) } else { Team { first: worker } }
   if is_carried(from) and not is_carried(to) { @roster.put_down(box, @clock) }
 
-  if not team.has(worker) { panic("a carrier only acts for their own team") }
-  for member in team {
-    if member != worker {
-      @set_leader(member, if is_carried(to) { worker } else { member })
-    }
+  if team.first != worker and not team.others.has(worker) {
+    panic("a worker acts for their own team")
   }
 
-  @handlers[box] = team
+  if not team.others.is_empty() { @set_leader(team, worker, is_together: is_carried(to)) }
+  if is_in_hand(to) { @holders[box] = team } else { _ = @holders.swap_remove(box) }
   @record(:moved(team, box, to))
 }
 
-// A carrier who's their own leader again is idle from now on.
-fn SiteState.set_leader(edit self, member: Worker, leader: Worker) {
-  @leaders[member.id] = leader.id
-  @waits[member.id] = Wait { activity: :idle, since: @clock, until: none }
+// Has the leader's task act for the whole team, or else leaves the others idle from now on.
+fn SiteState.set_leader(edit self, team: Team, leader: Worker, is_together: Bool) {
+  @ranks[leader.id] = if is_together { team.first.id } else { leader.id }
+  activity: Activity = if is_together { :helping(leader.id) } else { :idle }
+  for member in team.members() {
+    if member != leader {
+      @waits[member.id] = Wait { activity, since: @clock, until: none }
+    }
+  }
 }
 
 fn SiteState.cancel(edit self, room: Room) {
@@ -241,19 +245,21 @@ spec fn SiteState.can_act(self, role: Role, wait: Wait) -> Bool {
     :working(box, held) | :stalled(box, held) => places.get(box) != held
     :waiting_for_space(box) => places.get(box) != :packing or @ledger.has_space(box, :staged)
     :turning_back(box) => box < places.size and @ledger.can_move(box, :returning)
+    :helping(_) => false
   }
 }
 
-fn SiteState.is_over(self, worker: Worker, wait: Wait) -> Bool {
+fn SiteState.is_over(self, worker: Worker, wait: Wait, has_job: [Bool; role_count]) -> Bool {
   claim result == @can_act(worker.role, wait)
 
   if wait.until is some(until) and until <= @clock { return true }
 
   match wait.activity {
-    :idle => @ready_job(worker.role) is not none
+    :idle => has_job[Int(worker.role)]
     :working(box, held) | :stalled(box, held) => @place(box) != held
-    :waiting_for_space(box) => @place(box) != :packing or @ledger.can_move(box, :staged)
+    :waiting_for_space(box) => @place(box) != :packing or @ledger.has_space(box, :staged)
     :turning_back(box) => @ledger.can_move(box, :returning)
+    :helping(_) => false
   }
 }
 
@@ -266,8 +272,7 @@ spec fn SiteState.ready_since(self, id: Int) -> Duration {
   }
 }
 
-// Wakes the worker who has waited longest of those who can act. Returns false if nobody can. A team
-// is met first at its lowest number, so that's its rank in a tie.
+// Wakes the worker who has waited longest of those who can act. Returns false if nobody can.
 fn SiteState.give_turn(edit self) -> Bool {
   // Nobody who can act is passed over for a worker who began to wait later.
   claim every id in 0..@waits.size {
@@ -282,24 +287,28 @@ fn SiteState.give_turn(edit self) -> Bool {
     == any id in 0..@waits.size { (old self).waits[id] is not none and @waits[id] is none }
   claim result or every id in 0..@waits.size { (old self).ready_since(id) == end_of_time }
 
-  var chosen: Size? = none, chosen_since = end_of_time
-  for id, leader in @leaders {
-    invariant every other in 0..id { chosen_since <= @ready_since(@leaders[other]) }
+  // This is worked out once, and not for each of a large crew.
+  has_job = arrays.map(Role.all, role => @ready_job(role) is not none)
+  var chosen: Size? = none, chosen_since = end_of_time, chosen_rank: Size = 0
+  for id, slot in @waits {
+    invariant every other in 0..id { chosen_since <= @ready_since(other) }
     invariant if chosen is some(best) {
-      best < id and chosen_since == @ready_since(@leaders[best]) and chosen_since < end_of_time
+      chosen_since == @ready_since(best) and chosen_since < end_of_time
     } else {
       chosen_since == end_of_time
     }
 
-    if @waits[leader] is some(wait)
-        and wait.since < chosen_since
-        and @is_over(@crew[leader], wait) {
+    wait = slot else continue
+    is_ahead =
+      wait.since < chosen_since or (wait.since == chosen_since and @ranks[id] < chosen_rank)
+    if is_ahead and @is_over(@crew[id], wait, has_job) {
       chosen = id
       chosen_since = wait.since
+      chosen_rank = @ranks[id]
     }
   }
 
-  id = @leaders[chosen else return false]
+  id = chosen else return false
   @waits[id] = none
   @active_count += 1
   turn_given.derive(id).wake_all()
@@ -312,11 +321,14 @@ fn SiteState.advance(edit self, to: Duration) {
   require @clock <= to
 
   workers = @crew.map(worker => {
-    wait =
-      @waits[@leaders[worker.id]] else panic("time only passes while the whole crew is waiting")
-    (worker.role, use_of(wait.activity))
+    activity = @activity(worker.id)
+    (worker.role, use_of(if activity is :helping(leader) { @activity(leader) } else { activity }))
   })
 
   @tally.add(to - @clock, @ledger, workers)
   @clock = to
+}
+
+fn SiteState.activity(self, id: Size) -> Activity {
+  @waits[id]?.activity else panic("time only passes while the whole crew is waiting")
 }
