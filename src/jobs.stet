@@ -1,6 +1,6 @@
 // Who does what next.
-import ./ledger { Ledger }
-import ./route { is_settled }
+import ./ledger { Ledger, a_clear_hallway_admits_a_box }
+import ./route { is_in_hallway, is_settled }
 import ./whereabouts { BoxId, Place, is_first }
 
 pub table Role | plural: Str {
@@ -46,6 +46,10 @@ pub fn next_job(ledger: Ledger, role: Role) -> Job? {
     }
   }
 
+  claim if result is some(job) and job.kind == :return_from_curb {
+    not ledger.boxes.places.has(:recalled_in_hallway)
+  }
+
   kind = try JobKind.all.first_where(kind => kind.role == role and can_begin(ledger, kind))
   Job { kind, box: ledger.boxes.first(kind.from) else panic("a job that can begin has a box") }
 }
@@ -85,4 +89,6 @@ pub proof fn never_jams(ledger: Ledger, box: BoxId) {
     } else {
       next_job(ledger, :packer) is not none
     }
+
+  if not ledger.boxes.places.any(is_in_hallway) { a_clear_hallway_admits_a_box(ledger) }
 }

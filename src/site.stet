@@ -9,7 +9,7 @@ import ./house { Room }
 import ./jobs { Job, Role, Worker }
 import ./journal { Entry, Happening }
 import ./ledger { Ledger, respects_fate }
-import ./roster { Roster, Team, TeamSize }
+import ./roster { Roster, Team, TeamSize, free_carriers_are_enough }
 import ./route { is_carried, is_in_hand, is_outbound }
 import ./stalls { Handoff, Stall, Stalls, is_given_up }
 import ./tally { Tally, Use }
@@ -81,7 +81,13 @@ pub type SiteState {
   ranks: List<Size>,   // for ties: the worker's own id, or the lowest in the team that they lead
   active_count: Size,  // how many of those are none
 }
-  claim @waits.size == @crew.size
+  claim @waits.size == @crew.size and @ranks.size == @crew.size
+  // A box that's being carried has exactly the carriers that it needs, and any other box has none.
+  claim @roster.team_sizes.size == @ledger.spaces.size
+  claim every box, place in @ledger.boxes.places {
+    @roster.carrying(box) == if is_carried(place) { @roster.team_sizes[box] } else { 0 }
+  }
+  claim every method { @roster.team_sizes == (old self).roster.team_sizes }
   // The ledger's rules hold for the whole move, since nothing here swaps it for another.
   claim every method {
     @ledger.capacity == (old self).ledger.capacity and @ledger.spaces == (old self).ledger.spaces
@@ -101,6 +107,9 @@ pub fn SiteState.new(
   take crew: List<Worker>,
   team_sizes: [TeamSize],
 ) -> SiteState {
+  proved require team_sizes.size == ledger.spaces.size
+  proved require every place in ledger.boxes.places { place == :unpacked }
+
   size = crew.size
   roster = Roster.new(crew.filter(worker => worker.role == :carrier), team_sizes)
   ranks = List<Size>.filled_by(size, id => id)
@@ -148,7 +157,14 @@ fn SiteState.timeouts_so_far(self) -> Int { @timeout_count }
 
 // While the carriers' next job waits for its team, they take no other.
 fn SiteState.ready_job(self, role: Role) -> Job? {
+  // Waiting for a team can't jam the crew, since the wait is over once no box is being carried.
+  claim if not @ledger.boxes.places.any(is_carried) { result == jobs.next_job(@ledger, role) }
+
   job = try jobs.next_job(@ledger, role)
+  prove if not @ledger.boxes.places.any(is_carried) { @roster.can_pick_up(job.box) } by {
+    free_carriers_are_enough(@roster, job.box)
+  }
+
   if role != :carrier or @roster.can_pick_up(job.box) { job } else { none }
 }
 
@@ -237,11 +253,14 @@ fn SiteState.is_waiting(self, worker: Worker) -> Bool { @waits[worker.id] is not
 
 fn SiteState.is_crew_waiting(self) -> Bool { @active_count == 0 }
 
+spec fn SiteState.has_ready_job(self, role: Role) -> Bool {
+  jobs.next_job(@ledger, role) is some(job) and (role != :carrier or @roster.can_pick_up(job.box))
+}
+
 spec fn SiteState.can_act(self, role: Role, wait: Wait) -> Bool {
   places = @ledger.boxes.places
   (wait.until is some(until) and until <= @clock) or match wait.activity {
-    :idle => jobs.next_job(@ledger, role) is some(job)
-      and (role != :carrier or @roster.can_pick_up(job.box))
+    :idle => @has_ready_job(role)
     :working(box, held) | :stalled(box, held) => places.get(box) != held
     :waiting_for_space(box) => places.get(box) != :packing or @ledger.has_space(box, :staged)
     :turning_back(box) => box < places.size and @ledger.can_move(box, :returning)
@@ -250,6 +269,7 @@ spec fn SiteState.can_act(self, role: Role, wait: Wait) -> Bool {
 }
 
 fn SiteState.is_over(self, worker: Worker, wait: Wait, has_job: [Bool; role_count]) -> Bool {
+  proved require has_job[Int(worker.role)] == @has_ready_job(worker.role)
   claim result == @can_act(worker.role, wait)
 
   if wait.until is some(until) and until <= @clock { return true }
@@ -274,11 +294,12 @@ spec fn SiteState.ready_since(self, id: Int) -> Duration {
 
 // Wakes the worker who has waited longest of those who can act. Returns false if nobody can.
 fn SiteState.give_turn(edit self) -> Bool {
-  // Nobody who can act is passed over for a worker who began to wait later.
+  // Nobody who can act is passed over for a worker who began to wait later, or who began at the
+  // same time and ranks behind them.
   claim every id in 0..@waits.size {
     if (old self).waits[id] is not none and @waits[id] is none {
       (old self).ready_since(id) < end_of_time and every other in 0..@waits.size {
-        (old self).ready_since(id) <= (old self).ready_since(other)
+        ((old self).ready_since(id), @ranks[id]) <= ((old self).ready_since(other), @ranks[other])
       }
     }
   }
@@ -291,11 +312,16 @@ fn SiteState.give_turn(edit self) -> Bool {
   has_job = arrays.map(Role.all, role => @ready_job(role) is not none)
   var chosen: Size? = none, chosen_since = end_of_time, chosen_rank: Size = 0
   for id, slot in @waits {
-    invariant every other in 0..id { chosen_since <= @ready_since(other) }
+    invariant every other in 0..id {
+      (chosen_since, chosen_rank) <= (@ready_since(other), @ranks[other])
+    }
+
     invariant if chosen is some(best) {
-      chosen_since == @ready_since(best) and chosen_since < end_of_time
+      best < id
+        and (chosen_since, chosen_rank) == (@ready_since(best), @ranks[best])
+        and chosen_since < end_of_time
     } else {
-      chosen_since == end_of_time
+      chosen_since == end_of_time and chosen_rank == 0
     }
 
     wait = slot else continue
