@@ -118,29 +118,11 @@ pub fn Ledger.has_space(self, box: BoxId, to: Place) -> Bool {
 
   if is_in_hallway(@place(box)) or not is_in_hallway(to) { return true }
 
-  spec biggest_blocked = @blocked.biggest_box()
-  spec biggest_owed = @owed.biggest_box()
-  prove @blocked.biggest == 0 or @blocked.has(biggest_blocked, @blocked.biggest)
-  prove @owed.biggest == 0 or @owed.has(biggest_owed, @owed.biggest)
-  prove @blocked.biggest == 0
-    or (0 <= biggest_blocked < @spaces.size
-      and @boxes.places[biggest_blocked] == :packing
-      and @is_blocked(biggest_blocked)
-      and @spaces[biggest_blocked] == @blocked.biggest)
-  prove @owed.biggest == 0
-    or (0 <= biggest_owed < @spaces.size
-      and is_owed_space(@boxes.places[biggest_owed])
-      and @spaces[biggest_owed] == @owed.biggest)
+  // Each lineup's `biggest` is the size of a box that's really there.
+  prove @blocked.biggest == 0 or @blocked.has(@blocked.biggest_box(), @blocked.biggest)
+  prove @owed.biggest == 0 or @owed.has(@owed.biggest_box(), @owed.biggest)
   prove every other, place in @boxes.places {
     if is_owed_space(place) { @owed.has(other, @spaces[other]) }
-  }
-
-  prove every other, place in @boxes.places {
-    if is_owed_space(place) { @spaces[other] <= @owed.biggest }
-  }
-
-  prove every other in 0..@spaces.size {
-    if @is_blocked(other) { @spaces[other] <= @blocked.biggest }
   }
 
   (space, free) = (@spaces[box], @capacity - @hallway_load)
