@@ -7,7 +7,7 @@ import ./journal { Entry, Happening }
 import ./plan { Plan }
 import ./report
 import ./roster { Team }
-import ./samples { Furnished, Instant, Sample }
+import ./samples { Few, Furnished, Instant, Sample, Tick }
 import ./simulation { Ending }
 import ./stalls { Handoff }
 import ./whereabouts { BoxId, Place }
@@ -279,9 +279,9 @@ fn Model.curb_line(self) -> Text {
 }
 
 fn Model.busiest_line(self) -> Text {
-  // Every crew size divides 6, so this is exact. The sort is stable.
+  // Every crew size divides 60, so this is exact. The sort is stable.
   role = [Role.packer, Role.carrier, Role.loader].sorted_by(role => {
-    -(@spent(role, "working") + @spent(role, "stalled")) * 6 / @crew_size(role)
+    -(@spent(role, "working") + @spent(role, "stalled")) * 60 / @crew_size(role)
   })[0]
 
   is_stalled = @spent(role, "stalled") > @spent(role, "working")
@@ -339,16 +339,16 @@ fn reported_analysis(text: Str) -> List<Text> {
 }
 
 // The journals are compared as lines of text, which leave out a worker's id.
-fn compare(sample: Sample, halt_at: Int? = none) {
-  plan = sample.plan(halt_at)
+fn compare(sample: Sample, halt_at: Int? = none) { compare_plan(sample.plan(halt_at), sample.tick) }
+
+fn compare_plan(plan: Plan, tick: Tick) {
   var model = Model(plan)
-  ending = model.run(sample.tick.length)
+  ending = model.run(tick.length)
   (outcome, entries) = samples.run(plan)
   expect entries.map(entry => story(plan, entry)) == model.entries.map(entry => story(plan, entry))
   expect (outcome.ending, outcome.time) == (ending, model.now)
   expect outcome.ledger.boxes.places == model.places
-  expect reported_analysis(samples.report_on(plan, outcome))
-    == model.analysis(ending, sample.tick.length)
+  expect reported_analysis(samples.report_on(plan, outcome)) == model.analysis(ending, tick.length)
 }
 
 fn story(plan: Plan, entry: Entry) -> Text { "{entry.at} {report.log_line(plan.house, entry)}" }
@@ -359,6 +359,12 @@ test "a move has the model's steps, times and bottleneck" (sample: Sample, halt_
 
 test "so does a house full of furniture" (house: Furnished, halt_at: Instant?) {
   compare(house.build(), halt_at)
+}
+
+test "so does one with several teams out at once" (house: Furnished, more: (Few, Few)) {
+  plan = house.build().plan()
+  larger = Plan { ..plan, carriers: plan.carriers + more.0, hallway: plan.hallway + more.1 }
+  compare_plan(larger, house.sample.tick)
 }
 
 test "so does an eventful one, halted at any time" {
