@@ -62,8 +62,9 @@ as `45s` or `1h30m`.
 | Line | Meaning | Default |
 |-|-|-|
 | `packers N`, `carriers N`, `loaders N` | the size of each crew | required |
-| `hallway N` | how many boxes fit in the hallway | required |
-| `room NAME BOX...` | a room and its boxes, each named by one word | |
+| `hallway N` | how many spaces the hallway has | required |
+| `room NAME BOX...` | a room and its boxes, each named by one word. `chair*3` stands for `chair1 chair2 chair3`, with a count up to 10,000 | |
+| `for ROOM SETTING...`, `for ROOM/BOX SETTING...` | what a room's boxes or some of them need, after that room's line | |
 | `pack TIME`, `carry TIME`, `load TIME` | how long each job takes for one box | 2m, 1m, 30s |
 | `timeout TIME` | how long one try at a stalled handoff lasts | 30s |
 | `tries N` | how many tries time out before the box is stuck | 3 |
@@ -78,31 +79,62 @@ These are the commands. With `--live`, you can also type them as the move runs.
 | `stall HANDOFF ROOM/BOX TIME` | The same, for one box |
 | `halt` | Stops the move, with every box where it is |
 
+## Furniture
+    room den box*20 chair*4 sofa
+    for den carry 2m
+    for den/chair*4 pack 1m
+    for den/sofa space 3 carriers 2 carry 8m
+
+A `for` line gives one or more of these, in any order. For each, a box's own value beats its room's.
+
+| Setting | Meaning | Default |
+|-|-|-|
+| `space N` | how many of the hallway's spaces the box takes | 1 |
+| `carriers N` | how many carry it together, out or back, from 1 to 9 | 1 |
+| `pack TIME`, `carry TIME`, `load TIME` | how long each job takes for the box | the plan's |
+
+A line is refused if it repeats a setting for the same room or box, or asks for more space or
+carriers than there are. The carriers wait, idle, until enough of them are free for their next box,
+and a team is named as in `(carriers 1+3)`. In the report, "held at most" counts spaces, and every
+other count is of boxes. NOTES.md has the rules for who goes first.
+
 ## How it works
-Each worker is a task (src/crew.stet), and they share a ledger of boxes (src/ledger.stet). Time is
-simulated: a timekeeper moves the clock on once every worker is waiting (src/site.stet). A trial is
-the same simulation, run on a changed plan (src/trials.stet).
+Each worker is a task (src/crew.stet), and they share a ledger of boxes (src/ledger.stet). One
+carrier's task acts for a whole team, which a roster picks (src/roster.stet). Time is simulated: a
+timekeeper moves the clock on once every worker is waiting (src/site.stet). A trial is the same
+simulation, run on a changed plan (src/trials.stet).
 
 Returning boxes need hallway space too. They can't jam the crew, because a carrier never stands
-waiting for space with a box in hand, and packers leave the last space to a box that's coming back.
+waiting for space with a box in hand, and packers leave enough for the biggest box that's coming back.
+Nor can teams, because a team only forms once all of it is free and its box can move.
 
 ## What's proved, and what's tested
 Proved of the ledger and the choice of jobs, for any order of steps:
-- The hallway never holds more boxes than its capacity, which never changes. A box is only kept out
-  if it's full, or if a packer would take the last space from a box that's coming back.
+- The boxes in the hallway never take more spaces than it has, and no size ever changes. A box is
+  kept out just when it doesn't fit, when its packer would leave too little for a box that's coming
+  back, or when a bigger one is marked as waiting. That packers mark their waits is only tested.
 - Each box has exactly one place and one room, none appears or vanishes, and the count for each
   place is right.
 - A cancel stops that room's boxes and no others. A loaded box stays loaded. A canceled box that
   isn't loaded never will be, and if it's between its room and the truck, it can only end up back in
   its room or stuck. Nothing but a cancel keeps a box at home or sends it back.
 - No box goes round in circles. Carriers and loaders always have space to put down what they hold,
-  and once they have, somebody has a step to take until every box is settled.
+  and once they have, there are enough carriers for any box, and somebody has a step to take until
+  every box is settled.
 - A job takes the first box, in the plan's order, of those that wait in its place. No box is carried
-  out while one could be fetched back instead.
+  out while one waits in the hallway to go back, or while the first that waits at the curb would fit.
+
+Proved of teams:
+- On the roster, a box that's being carried has exactly as many carriers as it needs, any other box
+  has none, and no carrier has two. That enough are free is checked at each pick-up.
+- A team is picked from the free carriers, by who's been free longest and then by number, and all of
+  it is free once the box is put down.
+- That the log and the report name those carriers, and that each one's time is counted, is only tested.
 
 Proved of turns, stalls and retries:
 - A turn goes to the longest wait of those that can end, and one is given whenever a wait can end.
-  That the timekeeper offers every turn before it moves the clock on is only tested.
+  That the timekeeper offers every turn before it moves the clock on, and that a team ranks in a tie
+  as its lowest number, are only tested.
 - A stall is recorded for its whole length, against just the handoffs that it names.
 - A worker only gives a box up after the plan's number of tries have timed out. That each try lasts
   as long as it should, and only times out under a stall, is only tested.
@@ -111,10 +143,10 @@ Proved of the numbers in the report:
 - The headline's four counts are right for the ledger, and add up to the number of boxes.
 - The exit code chosen for a move is 3 after a halt, else 1 if any box is stuck, else 0. It's only 0
   if every box is delivered or at home. Exit code 2, and ending by a signal, are only tested.
-- Each stretch of time is added once for each worker, and the peaks cover every box in the hallway
-  or waiting at the curb. Shares are rounded and compared exactly, and the busiest role is the first
-  of those with the largest busy share. What a worker's time counts as, working the shares out
-  from the totals, and how long the hallway was full are only tested.
+- Each stretch of time is added once for each worker, and the peaks cover every space that's taken
+  in the hallway and every box that's waiting at the curb. Shares are rounded and compared exactly,
+  and the busiest role is the first of those with the largest busy share. What a worker's time counts
+  as, working the shares out from the totals, and how long the hallway was full are only tested.
 
 Proved of the trials:
 - A trial's plan has its one change and no halts, and is otherwise the plan that it was made from.
@@ -129,20 +161,22 @@ cover calls that return, so they don't rule out a panic. The compiler also check
 `--live`, the simulation reads neither the real clock nor random numbers, and that trials neither
 read that clock nor print to the console.
 
-Checked at run time, where a failure would stop the program: that the crew isn't jammed, that each
-move a worker makes is allowed, that the clock never runs backward, and that a finished move has no
-unsettled box.
+Checked at run time, where a failure would stop the program: that no box needs more space or
+carriers than there are, that the crew isn't jammed, that each move a worker makes is allowed, that
+the clock never runs backward, and that a finished move has no unsettled box.
 
 Only tested:
 - That the workers' tasks take the right steps at the right times, so that every move ends.
-- That the ledger is set up with the plan's boxes and hallway size, and that each cancel or stall is
-  carried out on time, on the room or box that it names. The proofs above begin from there.
-- Reading the plan, typed commands, signals, and that the report lists each box once, where it is.
+- That the ledger and the roster are set up with the plan's boxes, sizes and teams, and that each
+  cancel or stall is carried out on time, on the room or box that it names. The proofs above begin
+  from there.
+- Reading the plan and its `for` lines, typed commands, signals, and that the report lists each box
+  once, where it is.
 - That neither the order in which the tasks run nor the speed of `--live` changes the result.
 
-The tests play the outside world against generated plans of up to 15 boxes (src/samples.tests).
-src/audit.tests checks each step against the spec, and the report's headline and lists against those
-steps. src/model.tests compares the steps, their times, the percentages, the peaks, the trials and
-the bottleneck with a plain model's. src/main.tests follows the report's advice, by editing the plan
-and running it again. The scripts in test/ run the built program, with real signals and with 100,000
-boxes.
+The tests play the outside world against generated plans of up to 15 boxes, with and without
+furniture (src/samples.tests). src/audit.tests checks each step against the spec, and the report's
+headline and lists against those steps. src/model.tests compares the steps, their times, the
+percentages, the peaks, the trials and the bottleneck with a plain model's. src/main.tests follows
+the report's advice, by editing the plan and running it again. The scripts in test/ run the built
+program, with real signals and with 100,000 boxes.
