@@ -3,7 +3,6 @@
 // A worker does everything that takes time by waiting here. Once all of them are waiting, the
 // timekeeper gives one a turn, or moves the clock on if nobody can act yet. That's why a move of
 // hours runs at once, and why its result doesn't depend on how the tasks are scheduled.
-import arrays
 import tasks
 import ./house { Room }
 import ./jobs { Job, Role, Worker }
@@ -26,10 +25,11 @@ pub type Activity =
   | helping(leader: Size)     // a team-mate, whose task acts for both until the box is put down
 
 table use_of(activity: Activity) -> Use {
-  :idle                 => :idle
-  :working(_, _) or :turning_back(_) or :helping(_) => :working
-  :stalled(_, _)        => :stalled
-  :waiting_for_space(_) => :blocked
+  :idle                              => :idle
+  :working(_, _) or :turning_back(_) => :working
+  :helping(_)                        => :working
+  :stalled(_, _)                     => :stalled
+  :waiting_for_space(_)              => :blocked
 }
 
 data Wait { activity: Activity, since: Duration, until: Duration? }
@@ -167,6 +167,8 @@ fn SiteState.ready_job(self, role: Role) -> Job? {
 
   if role != :carrier or @roster.can_pick_up(job.box) { job } else { none }
 }
+
+fn SiteState.has_job(self, role: Role) -> Bool { @ready_job(role) is not none }
 
 fn SiteState.take_job(edit self, worker: Worker) -> Job? {
   // It sets nothing stuck. The owner allows its exception in `crew.work` only while this stays.
@@ -309,7 +311,7 @@ fn SiteState.give_turn(edit self) -> Bool {
   claim result or every id in 0..@waits.size { (old self).ready_since(id) == end_of_time }
 
   // This is worked out once, and not for each of a large crew.
-  has_job = arrays.map(Role.all, role => @ready_job(role) is not none)
+  has_job = [@has_job(:packer), @has_job(:carrier), @has_job(:loader)]
   var chosen: Size? = none, chosen_since = end_of_time, chosen_rank: Size = 0
   for id, slot in @waits {
     invariant every other in 0..id {
