@@ -1,11 +1,11 @@
 # Notes
 
 ## Open questions
-- **Does a team rank as its lowest number before it has picked its box up?** We say no. Until then
-  its members are idle carriers, and the job begins on the turn of the one who's been free longest.
-  Say that carrier 3 has been idle for as long as carrier 2 has been carrying, and that carriers 1
-  and 2 reach the curb together. Carrier 2 then puts their box down before carriers 1+3 pick theirs
-  up. The other reading would swap those two steps.
+- **What should happen when those who stay can't finish the move?** Say the only loader leaves with
+  boxes still to load, or two carriers are left with a piano that needs three. Letting them go would
+  jam the crew for good, and rule 4 forbids that. So we refuse such a plan, or such a typed `leave`,
+  but only if the move really would be left unfinished. You might prefer a report of how far it gets,
+  or to have the worker stay on until they can be spared.
 
 ## Rules that must always hold
 1. The boxes in the hallway never take more spaces than it has.
@@ -22,6 +22,9 @@
 9. Trials change nothing in the real move: its log, its exit code or the rest of its report.
 10. A box is only ever carried by exactly as many carriers as it needs, and no carrier has two boxes
     at once.
+11. A worker who has gone never touches another box.
+12. No box is dropped or changes hands because its worker is leaving.
+13. A plan with no `leave` gives the same answer as it did before there was such a command.
 
 ## Other rules
 - Waiting for a full hallway isn't a stall. A packer waits for space for as long as it takes, and
@@ -46,6 +49,8 @@
 - A team is the carriers who've been free longest, then by number. It acts as one carrier, and ranks
   in ties as its lowest number. It stays together through stalls and turning back, and shares one set
   of tries. All are free as soon as it puts the box down, and each member's time counts in the table.
+- A team ranks as its lowest number only once it has picked its box up. Until then its members are
+  idle carriers, and the job begins on the turn of the one who's been free longest.
 - If several workers can act at the same moment, the one whose job or wait began first goes first.
   Each try is a new wait, but a stall that's extended doesn't begin one. In a tie it's packers, then
   carriers, then loaders, each by number.
@@ -62,6 +67,21 @@
   handoff of each box has its own tries. A stall that ends just as a try would time out lets the box
   through. A cancel ends the retries of a box that's on its way out.
 - Stalls that overlap last until the later one ends. Canceling a room twice changes nothing.
+- A worker who's told to leave goes at once if idle, and otherwise the moment their box is out of
+  their hands. A cancel takes it out of a packer's or a loader's hands. One who goes just as the move
+  ends is listed as having left, and one who still has a box at a halt isn't.
+- A `leave` may come before the line for its crew, so its number is checked once the plan has been
+  read, just ahead of the `for` lines. It's logged even if the worker has been told before.
+- A plan is refused with exit code 2, before any step is printed, if its move would come to a
+  standstill with too few workers left and no command still to come. The line that's named is the
+  `leave` of the last to go in the role that's short. A whole role may leave if it isn't needed again.
+- A typed `leave` is a mistake if the move would then come to such a standstill, going by the plan
+  and what has been typed so far.
+- If the move comes to that standstill anyway, it's halted there, and standard error says which role
+  is short. That takes a typed `cancel` or `stall`, or more than a million timeouts, which is as far
+  as we look ahead.
+- A role's shares are of the time that its workers were there. If they all left at the very start,
+  every share is 0%.
 - A trial keeps every `for` line, and gets every command but `halt`: the plan's, even those that came
   too late for the real move, and those that were typed in time to take effect. One that was typed
   just after the crew had acted at some moment comes after them in the trial too. "No stalls" is only
@@ -69,14 +89,14 @@
 - Finishing times are compared exactly, and the difference is rounded down to a second as the clock
   is, so `0:00:00 sooner` is a saving. Of changes that save as much, the earlier line is the bottleneck.
 - A trial can't be simulated if its number would pass 9,223,372,036,854,775,807, if it would outlast
-  the clock, or once more tries have timed out than twice the real move's, plus a million. It's then
-  never the bottleneck.
+  the clock or be left with too few workers to finish, or once more tries have timed out than twice
+  the real move's, plus a million. It's then never the bottleneck.
 - With its trials, a run may take about six times as long as the move alone, or longer if a trial
-  uses its spare million timeouts.
+  uses its spare million timeouts. Looking ahead for a standstill may take as long as one more move.
 - A halted move's busiest role is the one that spent the largest share of its time working or
   stalled. In a tie it's the earliest of packers, carriers and loaders. It's "mostly stalled" if it
   spent longer stalled than working.
-- A move that takes no time gets no analysis, and no trials.
+- A move that takes no time gets no analysis, no list of who left, and no trials.
 - Each percentage is rounded by itself, with a half going up, so a row may not add up to 100%. A
   carrier who goes on with a canceled box, until there's space to turn back, counts as working.
 - A packer who leaves space for a returning box, or waits behind a bigger one, counts under "hallway
