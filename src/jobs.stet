@@ -12,6 +12,11 @@ pub table Role | plural: Str {
 // `id` is the worker's position in the whole crew, and `number` counts from 1 within the role.
 pub data Worker { id: Size, role: Role, number: Int }
 
+// One of the plan's crew, as the log names them.
+pub data Member { role: Role, number: Int }
+
+pub fn Worker.member(self) -> Member { Member { role: @role, number: @number } }
+
 // A job begins when a worker picks a box up `from` a place, and it's then `held`. A worker takes
 // the first job listed that can begin, so returns clear the hallway before more boxes go out.
 pub table JobKind     | role: Role | from: Place          | held: Place {

@@ -15,13 +15,14 @@ pub data Carrier { worker: Worker, box: BoxId? = none, free_since: Duration = 0s
 
 pub type Roster {
   pub readonly team_sizes: List<TeamSize>,  // by box
-  pub readonly carriers: List<Carrier>,     // by number
+  pub readonly carriers: List<Carrier>,     // those who are here, by number
+  pub readonly gone_count: Size = 0,
   free_count: Size,
 }
   // A box has its whole team or nobody. No carrier can have two, since a Carrier has room for one.
   claim every box, size in @team_sizes { @carrying(box) == 0 or @carrying(box) == size }
   claim @free_count == @carriers.count(carrier => carrier.box is none)
-  claim every size in @team_sizes { size <= @carriers.size }
+  claim every size in @team_sizes { size <= @carriers.size + @gone_count }
   claim every carrier in @carriers {
     carrier.box is none or (carrier.box is some(box) and box < @team_sizes.size)
   }
@@ -51,11 +52,12 @@ pub fn Roster.can_pick_up(self, box: BoxId) -> Bool {
   @team_sizes[box] <= @free_count
 }
 
-// Once every box is put down, there are enough carriers for any of them.
+// Once every box is put down, there are enough carriers for any of them, unless too many have gone.
 pub proof fn free_carriers_are_enough(roster: Roster, box: BoxId) {
   require box < roster.team_sizes.size
   require every other in 0..roster.team_sizes.size { roster.carrying(other) == 0 }
-  claim roster.can_pick_up(box)
+  claim roster.can_pick_up(box) == (roster.team_sizes[box] <= roster.carriers.size)
+  claim roster.can_pick_up(box) or roster.gone_count > 0
 
   prove every carrier in roster.carriers { carrier.box is none } by {
     if carrier.box is some(held) { prove roster.carrying(held) > 0 }
@@ -143,4 +145,21 @@ pub fn Roster.put_down(edit self, box: BoxId, now: Duration) {
     carrier = Carrier { worker: carrier.worker, free_since: now }
     @free_count += 1
   }
+}
+
+// Takes off a carrier who has gone home, so that no team can have them again.
+pub fn Roster.remove(edit self, worker: Worker) {
+  // No box loses a carrier, and the others stay as they were.
+  claim every box: Int { @carrying(box) == (old self).carrying(box) }
+  claim any at, was in (old self).carriers {
+    was.worker == worker
+      and was.box is none
+      and @carriers == (old self).carriers[..at] + (old self).carriers[at + 1..]
+  }
+
+  at = @carriers.find_where(carrier => carrier.worker == worker and carrier.box is none)
+    else panic("a carrier only goes home empty-handed")
+  _ = @carriers.remove(at)
+  @free_count -= 1
+  @gone_count += 1
 }

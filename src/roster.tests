@@ -26,3 +26,13 @@ test "a team is those who've been free longest, then by number, and is listed by
   roster.pick_up(2)
   expect roster.numbers(2) == [2, 4]
 }
+
+test "a carrier who has gone is in no later team, and the others keep their numbers" {
+  var roster = roster_of(4, [1, 2, 3])
+  roster.pick_up(0)
+  roster.remove(roster.carriers[1].worker)
+  expect roster.numbers(0) == [1] and not roster.can_pick_up(2)
+
+  roster.pick_up(1)
+  expect roster.numbers(1) == [3, 4]
+}
