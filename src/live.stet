@@ -4,7 +4,6 @@ import queue
 import system
 import tasks
 import ./commands { Command, Event }
-import ./house { House }
 import ./journal { Entry }
 import ./plan { Plan }
 import ./simulation { Outcome }
@@ -24,7 +23,7 @@ pub fn run(plan: Plan, speed: Count, log: fn(Entry)) -> Outcome {
     tasks.cancel_when(
       () => simulation.run(plan, log, (now, next) => pass_time(start, speed, now, next)),
       () => {
-        listen(plan.house)
+        listen(plan)
         _ = tasks.sleep(forever)  // The move goes on after its input ends.
       },
     )
@@ -52,18 +51,22 @@ fn pass_time(start: MonotonicTime, speed: Count, now: Duration, next: Duration) 
 }
 
 // A mistyped line is reported, and the move goes on.
-fn listen(house: House) {
+fn listen(plan: Plan) {
   io.each_stdin_line(line => {
-    command = read_command(house, line) catch mistake { return complain(mistake.message) }
+    command = read_command(plan, line) catch mistake { return complain(mistake.message) }
     if command is some(valid) { _ = queue.put(inbox, valid) }
   }) catch e {
     if not tasks.is_canceled() { complain("no more commands can be read: {e}") }
   }
 }
 
-fn read_command(house: House, line: [u8]) -> Command? {
+fn read_command(plan: Plan, line: [u8]) -> Command? {
   typed = words.split(line)
-  if typed.is_empty() { none } else { commands.parse(house, typed) }
+  if typed.is_empty() { return none }
+
+  command = commands.parse(plan.house, typed)
+  plan.check(command)
+  command
 }
 
 fn complain(message: Str) { Log.line("crew: {system.unquoted_line(message)}") }

@@ -991,3 +991,32 @@ test "a box that needs more carriers than the crew has is refused by its line" w
     expect run_command("plan") == CommandResult { exit_code: 2, stderr }
   })
 }
+
+test "a leave for a worker that the crew doesn't have is refused by its line" with scenarios {
+  (worker, message) = each(
+    ("carrier 3", "there's no carrier 3, since the crew has 2"),
+    ("driver 1", "expected packer, carrier or loader, but got 'driver'"),
+  )
+
+  plan = "packers 2\ncarriers 2\nloaders 2\nhallway 2\nroom den box*2\nat 1m leave {worker}\n"
+  with_plan(plan, () => {
+    expect run_command("plan")
+      == CommandResult { exit_code: 2, stderr: "crew: line 6: {message}\n" }
+  })
+}
+
+test "a typed leave acts like one in a plan, and a wrong number is reported" with scenarios {
+  sim.set_max_delay(0ms)
+  plan = small_move.replace("packers 1", "packers 2")
+  with_plan(plan, () => {
+    process = start_command("plan --live 10")
+    _ = tasks.sleep(0.55s)
+    process.type_text("leave packer 3\nleave packer 1\n")
+    expect process.wait_for_exit(1m) == 0
+    expect process.stderr() == "crew: there's no packer 3, since the crew has 2\n"
+
+    scenarios.write_file("scripted", "{plan}at 5.5s leave packer 1")
+    expect process.stdout() == run_command("scripted --log").stdout
+    expect process.stdout().contains("0:00:05  leave packer 1\n")
+  })
+}

@@ -1,5 +1,5 @@
 // Reads the crew chief's plan. README.md describes the format.
-import ./commands { Event }
+import ./commands { Command, Event }
 import ./house { House }
 import ./jobs { Role }
 import ./survey { Needs, Survey }
@@ -35,6 +35,17 @@ pub fn Plan.crew_size(self, role: Role) -> Count {
   }
 }
 
+// Fails if the command names a worker that the crew doesn't have.
+pub fn Plan.check(self, command: Command) {
+  claim fails == (command is :leave(member) and member.number > @crew_size(member.role))
+
+  :leave(member) = command else return
+  (role, size) = (member.role, @crew_size(member.role))
+  if member.number > size {
+    fail Mistake { message: "there's no {role.name} {member.number}, since the crew has {size}" }
+  }
+}
+
 pub fn parse(input: [u8]) -> Plan {
   // These four numbers never survive, since the plan has to give each of them.
   var plan = Plan { house: House.new(), packers: 1, carriers: 1, loaders: 1, hallway: 1 }
@@ -48,6 +59,12 @@ pub fn parse(input: [u8]) -> Plan {
 
   if required_settings.first_where(setting => not given.has(setting)) is some(missing) {
     fail BadPlan { line: none, message: "the plan needs a line such as '{missing} 2'" }
+  }
+
+  for event in plan.events {
+    plan.check(event.command) catch mistake {
+      fail BadPlan { line: event.line, message: mistake.message }
+    }
   }
 
   if survey.first_excess(plan.hallway, plan.carriers) is some((line, mistake)) {
@@ -76,8 +93,10 @@ fn Plan.read_line(
     [] => {}
     ["room", name, ..] => @house.add_room(name, line[2..].flat_map(words.box_names))
     ["for", ..] => survey.read_line(@house, number, line[1..])
-    ["at", time, ..] =>
-      @events.push(Event { at: words.span(time), command: commands.parse(@house, line[2..]) })
+    ["at", time, ..] => {
+      at = words.span(time)
+      @events.push(Event { at, command: commands.parse(@house, line[2..]), line: number })
+    }
     [setting, value] => {
       @set(setting, value)
       if not given.add(setting) { fail Mistake { message: "'{setting}' is set twice" } }

@@ -27,9 +27,9 @@ test "the crew sizes and the hallway have to be given" {
 test "events are put in order of time, and ties keep the plan's order" {
   plan = parse("{crew}room den tv\nat 2m cancel den\nat 2m halt\nat 1m halt")
   expect plan.events == [
-    Event { at: 1m, command: :halt },
-    Event { at: 2m, command: :cancel(plan.house.room("den")) },
-    Event { at: 2m, command: :halt },
+    Event { at: 1m, command: :halt, line: 8 },
+    Event { at: 2m, command: :cancel(plan.house.room("den")), line: 6 },
+    Event { at: 2m, command: :halt, line: 7 },
   ]
 }
 
@@ -50,9 +50,13 @@ test refusal {
   "pack -1s"               => "5: expected a time such as 45s or 1h30m, but got '-1s'"
   "pack 5"                 => "5: expected a time such as 45s or 1h30m, but got '5'"
   "at 1m cancel den"       => "5: the room 'den' hasn't been listed"
-  "at 1m"                  => "5: expected 'cancel ROOM', 'stall HANDOFF [ROOM/BOX] TIME' or 'halt'"
+  "at 1m"                  => "5: expected 'cancel ROOM', 'stall HANDOFF [ROOM/BOX] TIME', 'leave ROLE N' or 'halt'"
   "at 1m stall lift 1s"    => "5: expected stage, carry, load or return, but got 'lift'"
   "at 1m stall load tv 1s" => "5: the box 'tv' hasn't been listed as ROOM/BOX"
+  "at 1m leave packer 3"   => "accepted"
+  "at 1m leave carrier 3"  => "5: there's no carrier 3, since the crew has 2"
+  "at 1m leave loader 0"   => "5: expected a whole number from 1 up, but got '0'"
+  "at 1m leave loaders 1"  => "5: expected packer, carrier or loader, but got 'loaders'"
   "tries 0"                => "5: expected a whole number from 1 up, but got '0'"
   "drivers 2"              => "5: there's no setting called 'drivers'"
 }
@@ -156,4 +160,9 @@ test "a * counts nothing in a room's name or a stall" {
   expect parse("{crew}room den*2 a*2").house.box_names == ["den*2/a1", "den*2/a2"]
   expect refusal("room den a*2\nat 0s stall load den/a*2 1s")
     == "6: the box 'den/a*2' hasn't been listed as ROOM/BOX"
+}
+
+test "a leave may come before the line for its crew" {
+  expect parse("at 1m leave packer 3\n{crew}").events.size == 1
+  expect parse("at 1m leave packer 4\n{crew}") fails BadPlan { line: 1, .. }
 }

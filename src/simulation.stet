@@ -119,6 +119,7 @@ fn obey(command: Command) -> Ending? {
   match command {
     :cancel(room) => Site.cancel(room)
     :stall(stall) => Site.stall(stall)
+    :leave(member) => Site.leave(member)
     :halt => return :halted
   }
 

@@ -222,3 +222,25 @@ test "the only box of a huge crew goes out and back with two fresh teams" {
   expect carrying_at(3m, "{crew}; room den piano; for den carriers 9; at 2m cancel den")
     == ["0:03:00  den/piano: back in its room (carriers 10+11+12+13+14+15+16+17+18)"]
 }
+
+test "an idle worker goes at once, and the others keep their numbers" {
+  expect carrying_at(0s, "{three_carriers}; room den a b c; at 0s leave carrier 2") == [
+    "0:00:00  den/a: on the way to the curb (carrier 1)",
+    "0:00:00  den/b: on the way to the curb (carrier 3)",
+  ]
+}
+
+test "a worker who's leaving finishes with their team's box, whoever leads it" {
+  (leaver, next_team) = each((1, "2+3"), (2, "1+3"))
+  lines = "{three_carriers}; room den sofa bed; for den carriers 2; at 10s leave carrier {leaver}"
+  expect carrying_at(1m, lines) == [
+    "0:01:00  den/sofa: at the curb (carriers 1+2)",
+    "0:01:00  den/bed: on the way to the curb (carriers {next_team})",
+  ]
+}
+
+test "a packer who's leaving takes no other box once a cancel has taken theirs" {
+  crew = "packers 2; carriers 1; loaders 1; hallway 1; pack 10s; room den a; room attic b c"
+  events = each("at 1s leave packer 1; at 2s cancel den", "at 2s cancel den; at 2s leave packer 1")
+  expect move("{crew}; {events}; at 3s halt").places() == [:kept, :packing, :unpacked]
+}

@@ -4,8 +4,9 @@
 // timekeeper gives one a turn, or moves the clock on if nobody can act yet. That's why a move of
 // hours runs at once, and why its result doesn't depend on how the tasks are scheduled.
 import tasks
+import ./attendance { Attendance }
 import ./house { Room }
-import ./jobs { Job, Role, Worker }
+import ./jobs { Job, Member, Role, Worker }
 import ./journal { Entry, Happening }
 import ./ledger { Ledger, respects_fate }
 import ./roster { Roster, Team, TeamSize, free_carriers_are_enough }
@@ -23,9 +24,10 @@ pub type Activity =
   | waiting_for_space(BoxId)  // until the box can be staged, or is no longer being packed
   | turning_back(BoxId)       // until the hallway has space for the box
   | helping(leader: Size)     // a team-mate, whose task acts for both until the box is put down
+  | gone                      // home, for good
 
 table use_of(activity: Activity) -> Use {
-  :idle                              => :idle
+  :idle or :gone                     => :idle
   :working(_, _) or :turning_back(_) => :working
   :helping(_)                        => :working
   :stalled(_, _)                     => :stalled
@@ -57,6 +59,7 @@ pub shared port Site = SiteState {
   cancel,
   stall,
   stall_end,
+  leave,
   record,
   take_entries,
   begin_wait,
@@ -71,7 +74,8 @@ pub type SiteState {
   ledger: Ledger,
   crew: List<Worker>,
   roster: Roster,
-  holders: Map<BoxId, Team> = Map(),  // who last picked up each box, until they put it down
+  holders: Map<BoxId, Team> = Map(),  // who has each box that's in hand
+  attendance: Attendance = Attendance.new(),
   stalls: Stalls = Stalls.new(),
   entries: List<Entry> = [],  // those that nobody has taken yet
   tally: Tally = Tally.new(),
@@ -157,11 +161,19 @@ fn SiteState.timeouts_so_far(self) -> Int { @timeout_count }
 
 // While the carriers' next job waits for its team, they take no other.
 fn SiteState.ready_job(self, role: Role) -> Job? {
-  // Waiting for a team can't jam the crew, since the wait is over once no box is being carried.
-  claim if not @ledger.boxes.places.any(is_carried) { result == jobs.next_job(@ledger, role) }
+  // Waiting for a team can't jam the crew, since the wait is over once no box is being carried,
+  // unless too many carriers have gone.
+  claim if not @ledger.boxes.places.any(is_carried) and result != jobs.next_job(@ledger, role) {
+    role == :carrier
+      and @roster.gone_count > 0
+      and jobs.next_job(@ledger, role) is some(next)
+      and @roster.team_sizes[next.box] > @roster.carriers.size
+  }
 
   job = try jobs.next_job(@ledger, role)
-  prove if not @ledger.boxes.places.any(is_carried) { @roster.can_pick_up(job.box) } by {
+  prove if not @ledger.boxes.places.any(is_carried) and not @roster.can_pick_up(job.box) {
+    @roster.gone_count > 0 and @roster.team_sizes[job.box] > @roster.carriers.size
+  } by {
     free_carriers_are_enough(@roster, job.box)
   }
 
@@ -198,9 +210,48 @@ fn SiteState.move(edit self, worker: Worker, box: BoxId, to: Place) {
     panic("a worker acts for their own team")
   }
 
+  if not @attendance.gone.is_empty() and team.members().any(each => @has_gone(each)) {
+    panic("a worker who has gone touches no box")
+  }
+
   if not team.others.is_empty() { @set_leader(team, worker, is_together: is_carried(to)) }
-  if is_in_hand(to) { @holders[box] = team } else { _ = @holders.swap_remove(box) }
+  if is_in_hand(to) { @holders[box] = team } else { @let_go(box) }
   @record(:moved(team, box, to))
+}
+
+// The box is out of its holders' hands, so any of them who are leaving go now.
+fn SiteState.let_go(edit self, box: BoxId) {
+  team = @holders.swap_remove(box) else panic("somebody picked the box up")
+  if @attendance.leaving.is_empty() { return }
+
+  for worker in team.members() {
+    if @attendance.release(worker.member(), @clock) { @send_home(worker) }
+  }
+}
+
+fn SiteState.leave(edit self, member: Member) {
+  // No box is dropped, or changes hands.
+  claim identical(@ledger, old @ledger) and identical(@holders, old @holders)
+
+  if not @attendance.tell(member) or @has_box(member) { return }
+
+  _ = @attendance.release(member, @clock)
+  worker = @crew.first_where(worker => worker.member() == member) else return
+  @send_home(worker)
+}
+
+fn SiteState.has_box(self, member: Member) -> Bool {
+  @holders.any((_, team) => team.members().any(worker => worker.member() == member))
+}
+
+fn SiteState.has_gone(self, worker: Worker) -> Bool {
+  not @attendance.gone.is_empty() and @attendance.gone.has(worker.member())
+}
+
+// A task that isn't idle yet finds out in `begin_wait`.
+fn SiteState.send_home(edit self, worker: Worker) {
+  if worker.role == :carrier { @roster.remove(worker) }
+  if edit @waits[worker.id] is some(wait) and wait.activity == :idle { wait.activity = :gone }
 }
 
 // Has the leader's task act for the whole team, or else leaves the others idle from now on.
@@ -225,6 +276,7 @@ fn SiteState.cancel(edit self, room: Room) {
   for offset, was in before {
     box = room.first + offset
     if @place(box) != was { @record(:recalled(box, @place(box))) }
+    if is_in_hand(was) and not is_in_hand(@place(box)) { @let_go(box) }
   }
 }
 
@@ -246,7 +298,8 @@ fn SiteState.begin_wait(
   until: Duration?,
   since: Duration?,
 ) {
-  @waits[worker.id] = Wait { activity, since: since else @clock, until }
+  doing: Activity = if @has_gone(worker) { :gone } else { activity }
+  @waits[worker.id] = Wait { activity: doing, since: since else @clock, until }
   @active_count -= 1
   if @active_count == 0 { crew_waiting.wake_all() }
 }
@@ -266,7 +319,7 @@ spec fn SiteState.can_act(self, role: Role, wait: Wait) -> Bool {
     :working(box, held) | :stalled(box, held) => places.get(box) != held
     :waiting_for_space(box) => places.get(box) != :packing or @ledger.has_space(box, :staged)
     :turning_back(box) => box < places.size and @ledger.can_move(box, :returning)
-    :helping(_) => false
+    :helping(_) | :gone => false
   }
 }
 
@@ -281,7 +334,7 @@ fn SiteState.is_over(self, worker: Worker, wait: Wait, has_job: [Bool; role_coun
     :working(box, held) | :stalled(box, held) => @place(box) != held
     :waiting_for_space(box) => @place(box) != :packing or @ledger.has_space(box, :staged)
     :turning_back(box) => @ledger.can_move(box, :returning)
-    :helping(_) => false
+    :helping(_) | :gone => false
   }
 }
 

@@ -73,7 +73,8 @@ fn changed(plan: Plan, change: Change) -> Plan? {
   claim if result is some(tried) {
     identical(tried, Plan { ..plan, packers, carriers, loaders, hallway, events: tried.events })
       and tried.events == plan.events.filter(event => {
-        event.command is :cancel(_) or (event.command is :stall(_) and change != :no_stalls)
+        event.command is :cancel(_) | :leave(_)
+          or (event.command is :stall(_) and change != :no_stalls)
       })
   }
 
