@@ -1,6 +1,6 @@
 // The part of the report that says where the move bogged down.
 import unicode
-import ./jobs { Role }
+import ./jobs { Member, Role }
 import ./plan { Plan }
 import ./share { Share, is_larger }
 import ./simulation { Outcome }
@@ -13,7 +13,8 @@ pub fn text(plan: Plan, outcome: Outcome, tried: [Trial]) -> Text {
   require not outcome.tally.is_empty()
 
   tally = outcome.tally
-  var lines: List<Text> = [time_table(plan, tally), hallway_line(plan, tally), curb_line(tally)]
+  var lines: List<Text> = [time_table(plan, tally)]
+  lines += departure_lines(outcome.departures) + [hallway_line(plan, tally), curb_line(tally)]
   if outcome.ending == :halted {
     lines.push(busiest_line(plan, tally))
   } else if not tried.is_empty() {
@@ -21,6 +22,12 @@ pub fn text(plan: Plan, outcome: Outcome, tried: [Trial]) -> Text {
   }
 
   "{lines.join("\n")}\n"
+}
+
+fn departure_lines(departures: Map<Member, Duration>) -> List<Text> {
+  departures.entry_list()
+    .sorted_by(entry => (Int(entry.key.role), entry.key.number))
+    .map(entry => "{entry.key.role.title} {entry.key.number} left at {clock_time(entry.value)}.")
 }
 
 fn hallway_line(plan: Plan, tally: Tally) -> Text {

@@ -138,3 +138,37 @@ test trial_line {
   Trial { change: :no_stalls, effect: Effect { time_saved: -1.9s, more_stuck: -1000 } } =>
     "No stalls: 0:00:01 later, 1,000 fewer stuck."
 }
+
+const two_each = "packers 2; carriers 2; loaders 2; hallway 1; pack 10s; carry 10s; load 10s"
+
+// Returns who has left, in a move that has its one box loaded at 30s unless these events stop it.
+fn who_left(events: Str) -> Text {
+  lines = analysis_of("{two_each}; room den a; {events}").lines()
+  lines.filter(line => line.contains(" left at ")).join(" ")
+}
+
+test who_left {
+  "at 25s leave loader 1"                      => "Loader 1 left at 0:00:30."
+  "at 25s leave loader 1; at 26s halt"         => ""
+  "at 31s leave loader 1"                      => ""
+  "at 1s leave loader 2; at 2s leave loader 2" => "Loader 2 left at 0:00:01."
+  "at 1s leave packer 1; at 2s cancel den"     => "Packer 1 left at 0:00:02."
+  "at 21s leave loader 1; at 22s cancel den"   => "Loader 1 left at 0:00:22."
+  "at 11s leave carrier 1; at 12s cancel den"  => "Carrier 1 left at 0:00:22."
+}
+
+test "those who left are listed in the table's order, and then by number" {
+  expect who_left("at 1s leave loader 2; at 2s leave packer 2; at 3s leave packer 1")
+    == "Packer 1 left at 0:00:10. Packer 2 left at 0:00:02. Loader 2 left at 0:00:01."
+}
+
+test "the busiest role goes by the time that its workers were there" {
+  lines = "{two_each}; room den a; for den carry 15s; at 26s halt"
+  expect busiest_in(lines) == "Busiest so far: the carriers."
+  expect busiest_in("{lines}; at 0s leave packer 2") == "Busiest so far: the packers."
+}
+
+test "a role that was never there has no share of anything" {
+  result = analysis_of("{one_each}; room den a; at 0s leave loader 1; at 1m cancel den")
+  expect result.lines()[3].words().list() == ["1", "loader", "0%", "0%", "0%", "0%"]
+}

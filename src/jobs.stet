@@ -3,10 +3,10 @@ import ./ledger { Ledger, a_clear_hallway_admits_a_box }
 import ./route { is_in_hallway, is_settled }
 import ./whereabouts { BoxId, Place, is_first }
 
-pub table Role | plural: Str {
-  packer       | "packers"
-  carrier      | "carriers"
-  loader       | "loaders"
+pub table Role | plural: Str | title: Str {
+  packer       | "packers"   | "Packer"
+  carrier      | "carriers"  | "Carrier"
+  loader       | "loaders"   | "Loader"
 }
 
 // `id` is the worker's position in the whole crew, and `number` counts from 1 within the role.

@@ -1020,3 +1020,109 @@ test "a typed leave acts like one in a plan, and a wrong number is reported" wit
     expect process.stdout().contains("0:00:05  leave packer 1\n")
   })
 }
+
+test "an idle worker goes at once, and the shares are of the time that they were there"
+    with scenarios {
+  plan = """
+    packers 2
+    carriers 2
+    loaders 1
+    hallway 2
+    pack 1m
+    carry 2m
+    room den box*4
+    at 30s leave carrier 1
+    """
+
+  expected = """
+    0:00:00  den/box1: being packed (packer 1)
+    0:00:00  den/box2: being packed (packer 2)
+    0:00:30  leave carrier 1
+    0:01:00  den/box1: in the hallway (packer 1)
+    0:01:00  den/box2: in the hallway (packer 2)
+    0:01:00  den/box1: on the way to the curb (carrier 2)
+    0:01:00  den/box3: being packed (packer 1)
+    0:01:00  den/box4: being packed (packer 2)
+    0:02:00  den/box3: in the hallway (packer 1)
+    0:03:00  den/box1: at the curb (carrier 2)
+    0:03:00  den/box1: being loaded (loader 1)
+    0:03:00  den/box2: on the way to the curb (carrier 2)
+    0:03:00  den/box4: in the hallway (packer 2)
+    0:03:30  den/box1: on the truck (loader 1)
+    0:05:00  den/box2: at the curb (carrier 2)
+    0:05:00  den/box2: being loaded (loader 1)
+    0:05:00  den/box3: on the way to the curb (carrier 2)
+    0:05:30  den/box2: on the truck (loader 1)
+    0:07:00  den/box3: at the curb (carrier 2)
+    0:07:00  den/box3: being loaded (loader 1)
+    0:07:00  den/box4: on the way to the curb (carrier 2)
+    0:07:30  den/box3: on the truck (loader 1)
+    0:09:00  den/box4: at the curb (carrier 2)
+    0:09:00  den/box4: being loaded (loader 1)
+    0:09:30  den/box4: on the truck (loader 1)
+
+    Finished at 0:09:30 with 4 boxes: 4 delivered.
+
+    crew        working  hallway full  stalled  idle
+    2 packers       21%            5%       0%   74%
+    2 carriers      80%            0%       0%   20%
+    1 loader        21%            0%       0%   79%
+
+    Carrier 1 left at 0:00:30.
+    The hallway was full 32% of the time, and held at most 2 of 2.
+    No boxes waited at the curb.
+    One more packer: same time.
+    One more carrier: 0:03:30 sooner.
+    One more loader: same time.
+    One more hallway space: same time.
+    Bottleneck: the carriers.
+
+    den
+      delivered: box1 box2 box3 box4
+
+    """
+
+  with_plan(plan, () => {
+    expect run_command("plan --log") == CommandResult { stdout: expected }
+  })
+}
+
+test "a halted move lists only those who have gone" with scenarios {
+  plan = """
+    packers 2
+    carriers 2
+    loaders 2
+    hallway 2
+    carry 3m
+    room den box*6
+    at 1m leave loader 2
+    at 3m leave carrier 1
+    at 4m halt
+    """
+
+  expected = """
+    Halted at 0:04:00 with 6 boxes: 6 unfinished.
+
+    crew        working  hallway full  stalled  idle
+    2 packers      100%            0%       0%    0%
+    2 carriers      50%            0%       0%   50%
+    2 loaders        0%            0%       0%  100%
+
+    Loader 2 left at 0:01:00.
+    No boxes waited in the hallway.
+    No boxes waited at the curb.
+    Busiest so far: the packers.
+
+    den
+      on the way to the curb (carrier 1): box1
+      on the way to the curb (carrier 2): box2
+      being packed (packer 1): box3
+      being packed (packer 2): box4
+      in its room, not packed yet: box5 box6
+
+    """
+
+  with_plan(plan, () => {
+    expect run_command("plan") == CommandResult { exit_code: 3, stdout: expected }
+  })
+}

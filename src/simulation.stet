@@ -2,6 +2,7 @@
 import tasks
 import ./commands { Command, Event }
 import ./crew
+import ./jobs { Member }
 import ./journal { Entry }
 import ./ledger { Ledger }
 import ./plan { Plan }
@@ -19,7 +20,8 @@ pub data Outcome {
   ending: Ending,
   time: Duration,
   ledger: Ledger,
-  holders: Map<BoxId, Team>,  // who has each box that's in hand
+  holders: Map<BoxId, Team>,          // who has each box that's in hand
+  departures: Map<Member, Duration>,  // in order of time
   tally: Tally,
   timeout_count: Int,
   typed: List<Event>,  // the commands that took effect and weren't in the plan
@@ -66,6 +68,7 @@ pub fn run(
       time: Site.now(),
       ledger: Site.snapshot(),
       holders: Site.all_holders(),
+      departures: Site.departures(),
       tally: Site.time_spent(),
       timeout_count: Site.timeouts_so_far(),
       typed,

@@ -50,6 +50,7 @@ pub shared port Site = SiteState {
   snapshot,
   holder,
   all_holders,
+  departures,
   time_spent,
   timeouts_so_far,
   take_job,
@@ -155,6 +156,8 @@ fn SiteState.holder(self, box: BoxId) -> Team {
 
 fn SiteState.all_holders(self) -> Map<BoxId, Team> { @holders }
 
+fn SiteState.departures(self) -> Map<Member, Duration> { @attendance.gone }
+
 fn SiteState.time_spent(self) -> Tally { @tally }
 
 fn SiteState.timeouts_so_far(self) -> Int { @timeout_count }
@@ -224,20 +227,14 @@ fn SiteState.let_go(edit self, box: BoxId) {
   team = @holders.swap_remove(box) else panic("somebody picked the box up")
   if @attendance.leaving.is_empty() { return }
 
-  for worker in team.members() {
-    if @attendance.release(worker.member(), @clock) { @send_home(worker) }
-  }
+  for worker in team.members() { @release(worker.member()) }
 }
 
 fn SiteState.leave(edit self, member: Member) {
   // No box is dropped, or changes hands.
   claim identical(@ledger, old @ledger) and identical(@holders, old @holders)
 
-  if not @attendance.tell(member) or @has_box(member) { return }
-
-  _ = @attendance.release(member, @clock)
-  worker = @crew.first_where(worker => worker.member() == member) else return
-  @send_home(worker)
+  if @attendance.tell(member) and not @has_box(member) { @release(member) }
 }
 
 fn SiteState.has_box(self, member: Member) -> Bool {
@@ -248,8 +245,13 @@ fn SiteState.has_gone(self, worker: Worker) -> Bool {
   not @attendance.gone.is_empty() and @attendance.gone.has(worker.member())
 }
 
-// A task that isn't idle yet finds out in `begin_wait`.
-fn SiteState.send_home(edit self, worker: Worker) {
+// Sends an empty-handed worker home, if they're leaving. A task that isn't idle yet finds out in
+// `begin_wait`.
+fn SiteState.release(edit self, member: Member) {
+  if not @attendance.release(member, @clock) { return }
+
+  @tally.sign_out(member.role)
+  worker = @crew.first_where(worker => worker.member() == member) else return
   if worker.role == :carrier { @roster.remove(worker) }
   if edit @waits[worker.id] is some(wait) and wait.activity == :idle { wait.activity = :gone }
 }

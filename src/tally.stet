@@ -18,6 +18,8 @@ pub type Tally {
   elapsed: Duration,
   // Each total is over a whole role, so it can be more than a Duration holds.
   worker_micros: [[i128; use_count]; role_count],
+  gone_count: [Int; role_count],
+  gone_micros: [i128; role_count],  // how long those workers were there
   hallway_full_time: Duration,
   pub readonly hallway_peak: Int,  // in spaces
   pub readonly curb_peak: Int,     // in boxes
@@ -27,6 +29,8 @@ pub fn Tally.new() -> Tally {
   Tally {
     elapsed: 0s,
     worker_micros: [[0; use_count]; role_count],
+    gone_count: [0; role_count],
+    gone_micros: [0; role_count],
     hallway_full_time: 0s,
     hallway_peak: 0,
     curb_peak: 0,
@@ -71,11 +75,19 @@ pub fn Tally.hallway_full_share(self) -> Share {
   Share { part: @hallway_full_time.micros(), whole: @elapsed.micros() }
 }
 
-// Returns the share of a role's time that went on this.
+// Stops a worker's time, which has run from the start until now.
+pub fn Tally.sign_out(edit self, role: Role) {
+  @gone_count[Int(role)] += 1
+  @gone_micros[Int(role)] += @elapsed.micros()
+}
+
+// Returns the share of the time for which a role's workers were there that went on this.
 pub fn Tally.share(self, role: Role, crew_size: Int, use: Use) -> Share {
   require not @is_empty()
 
-  whole = i128(@elapsed.micros()) * crew_size
+  staying = crew_size - @gone_count[Int(role)]
+  whole = i128(@elapsed.micros()) * staying + @gone_micros[Int(role)]
+  if whole == 0 { return Share { part: 0, whole: 1 } }  // They all left at the very start.
   if use != :idle { return Share { part: @micros(role, use), whole } }
 
   // Spare workers have no task to count their time, so idle time is whatever is left.
