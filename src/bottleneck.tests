@@ -149,6 +149,7 @@ fn who_left(events: Str) -> Text {
 
 test who_left {
   "at 25s leave loader 1"                      => "Loader 1 left at 0:00:30."
+  "at 20s leave loader 1"                      => "Loader 1 left at 0:00:20."
   "at 25s leave loader 1; at 26s halt"         => ""
   "at 31s leave loader 1"                      => ""
   "at 1s leave loader 2; at 2s leave loader 2" => "Loader 2 left at 0:00:01."

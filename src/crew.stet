@@ -7,7 +7,8 @@ import ./stalls { Handoff, is_given_up }
 import ./whereabouts { BoxId, Place }
 
 // Lists the workers that get a task. A box needs one packer, one loader and a team of carriers, or
-// two teams if it comes back, so any workers beyond that would never get a turn.
+// two teams if it comes back, so any workers beyond that would never get a turn. They're
+// spares, and one takes over the task of each worker who leaves while idle.
 pub fn muster(plan: Plan) -> List<Worker> {
   var crew = List<Worker>()
   for role in Role.all {
@@ -21,7 +22,7 @@ pub fn muster(plan: Plan) -> List<Worker> {
 }
 
 // Takes one job after another, until the worker is dismissed.
-pub fn work(worker: Worker, plan: Plan) {
+pub fn work(first: Worker, plan: Plan) {
   // No worker gives a box up, except at a handoff that has just timed out. `take_job` has a
   // claim of its own.
   claim before Site.move(_, _, to) {
@@ -31,8 +32,10 @@ pub fn work(worker: Worker, plan: Plan) {
   // One timeout isn't enough, so every try is made by `hand_off`, which counts them.
   claim never uses times_out except [hand_off]
 
+  var worker = first
   loop {
     wait(worker, :idle)
+    worker = Site.worker(worker.id)
     job = Site.take_job(worker) else continue
     match job.kind {
       :pack => pack(worker, plan, job.box)

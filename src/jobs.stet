@@ -9,7 +9,7 @@ pub table Role | plural: Str | title: Str {
   loader       | "loaders"   | "Loader"
 }
 
-// `id` is the worker's position in the whole crew, and `number` counts from 1 within the role.
+// `id` says which task acts for the worker, and `number` counts from 1 within the role.
 pub data Worker { id: Size, role: Role, number: Int }
 
 // One of the plan's crew, as the log names them.

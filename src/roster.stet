@@ -147,6 +147,15 @@ pub fn Roster.put_down(edit self, box: BoxId, now: Duration) {
   }
 }
 
+// Adds a carrier who has been free from the start, and has a higher number than the others.
+pub fn Roster.add(edit self, worker: Worker) {
+  claim every box: Int { @carrying(box) == (old self).carrying(box) }
+  claim @carriers == (old self).carriers + [Carrier { worker }]
+
+  @carriers.push(Carrier { worker })
+  @free_count += 1
+}
+
 // Takes off a carrier who has gone home, so that no team can have them again.
 pub fn Roster.remove(edit self, worker: Worker) {
   // No box loses a carrier, and the others stay as they were.

@@ -52,7 +52,7 @@ pub fn run(
   with Site = SiteState.new(ledger, workers, plan.needs.map(needs => needs.carriers)) {
     var typed = List<Event>()
     ending = tasks.cancel_when(
-      () => keep_time(plan.events, edit typed, log, pass_time, max_timeouts),
+      () => keep_time(plan, edit typed, log, pass_time, max_timeouts),
       () => tasks.each_index(
         workers.size,
         id => crew.work(workers[id], plan),
@@ -87,13 +87,13 @@ pub fn run_at_once(plan: Plan, log: fn(Entry), max_timeouts: Int? = none) -> Out
 
 // Adds each event that `pass_time` returns to `typed`.
 fn keep_time(
-  events: [Event],
+  plan: Plan,
   edit typed: List<Event>,
   log: fn(Entry),
   pass_time: fn(Duration, Duration) -> Event?,
   max_timeouts: Int?,
 ) -> Ending {
-  var upcoming = events
+  var upcoming = plan.events[..]
   while site.wait_for_crew() {
     for entry in Site.take_entries() { log(entry) }
     if Site.is_finished() { return :finished }
@@ -102,14 +102,14 @@ fn keep_time(
     if upcoming.first() is some(event) and event.at <= Site.now() {
       if event.is_after_crew and Site.give_turn() { continue }
       upcoming = upcoming[1..]
-      if obey(event.command) is some(ending) { return ending }
+      if obey(plan, event.command) is some(ending) { return ending }
     } else if not Site.give_turn() {
       (now, next) = (Site.now(), next_time(upcoming))
       interruption = pass_time(now, next)
       Site.advance(interruption?.at else next)
       event = interruption else continue
       typed.push(Event { ..event, is_after_crew: event.at == now })
-      if obey(event.command) is some(ending) { return ending }
+      if obey(plan, event.command) is some(ending) { return ending }
     }
   }
 
@@ -117,12 +117,12 @@ fn keep_time(
 }
 
 // Returns how the move ends, if this command ends it.
-fn obey(command: Command) -> Ending? {
+fn obey(plan: Plan, command: Command) -> Ending? {
   if command != :halt { Site.record(:received(command)) }
   match command {
     :cancel(room) => Site.cancel(room)
     :stall(stall) => Site.stall(stall)
-    :leave(member) => Site.leave(member)
+    :leave(member) => Site.leave(member, plan.crew_size(member.role))
     :halt => return :halted
   }
 

@@ -244,3 +244,10 @@ test "a packer who's leaving takes no other box once a cancel has taken theirs" 
   events = each("at 1s leave packer 1; at 2s cancel den", "at 2s cancel den; at 2s leave packer 1")
   expect move("{crew}; {events}; at 3s halt").places() == [:kept, :packing, :unpacked]
 }
+
+test "a huge crew has others to step in, whoever leaves" {
+  crew = "packers 1; carriers {Int.max_value()}; loaders 1; hallway 1; pack 0s"
+  leaves = [5, 2, Int.max_value(), 1, 3, 7].map(number => "at 0s leave carrier {number}").join("; ")
+  expect carrying_at(0s, "{crew}; room den sofa; for den carriers 2; {leaves}")
+    == ["0:00:00  den/sofa: on the way to the curb (carriers 4+6)"]
+}

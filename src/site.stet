@@ -45,6 +45,7 @@ const crew_waiting = tasks.Notify.new()
 
 pub shared port Site = SiteState {
   now,
+  worker,
   place,
   is_finished,
   snapshot,
@@ -83,7 +84,7 @@ pub type SiteState {
   timeout_count: Int = 0,
   clock: Duration = 0s,
   waits: List<Wait?>,  // by the worker's id
-  ranks: List<Size>,   // for ties: the worker's own id, or the lowest in the team that they lead
+  ranks: List<Size>,   // for ties: the worker's own rank, or the lowest in the team that they lead
   active_count: Size,  // how many of those are none
 }
   claim @waits.size == @crew.size and @ranks.size == @crew.size
@@ -107,6 +108,10 @@ pub type SiteState {
   // The clock never runs backward.
   claim every method { @clock >= (old self).clock }
 
+// Puts packers, then carriers, then loaders, each by number. It's one number since every turn
+// compares ranks, and a worker who gets a task has no more than 2^49 others ahead of them.
+fn rank(worker: Worker) -> Size { Int(worker.role) * (1 << 50) + worker.number }
+
 pub fn SiteState.new(
   take ledger: Ledger,
   take crew: List<Worker>,
@@ -117,7 +122,7 @@ pub fn SiteState.new(
 
   size = crew.size
   roster = Roster.new(crew.filter(worker => worker.role == :carrier), team_sizes)
-  ranks = List<Size>.filled_by(size, id => id)
+  ranks = crew.map(rank)
   SiteState {
     ledger,
     crew,
@@ -143,6 +148,8 @@ pub fn wait_for_crew() -> Bool {
 }
 
 fn SiteState.now(self) -> Duration { @clock }
+
+fn SiteState.worker(self, id: Size) -> Worker { @crew[id] }
 
 fn SiteState.place(self, box: BoxId) -> Place { @ledger.place(box) }
 
@@ -230,11 +237,32 @@ fn SiteState.let_go(edit self, box: BoxId) {
   for worker in team.members() { @release(worker.member()) }
 }
 
-fn SiteState.leave(edit self, member: Member) {
+// `crew_size` is the plan's, for that role.
+fn SiteState.leave(edit self, member: Member, crew_size: Int) {
   // No box is dropped, or changes hands.
   claim identical(@ledger, old @ledger) and identical(@holders, old @holders)
 
-  if @attendance.tell(member) and not @has_box(member) { @release(member) }
+  if not @attendance.tell(member) or @has_box(member) { return }
+
+  @release(member)
+  id = @crew.find_where(worker => worker.member() == member) else return
+  if @activity(id) == :gone { @bring_in_spare(id, crew_size) }
+}
+
+// Gives the task of a worker who has gone to the first spare who's still here, if there is one.
+fn SiteState.bring_in_spare(edit self, id: Size, crew_size: Int) {
+  role = @crew[id].role
+  last = @crew.filter(worker => worker.role == role).map(worker => worker.number).max() else never
+  for passed in last..crew_size {
+    spare = Worker { id, role, number: passed + 1 }
+    if @has_gone(spare) { continue }
+
+    @crew[id] = spare
+    @ranks[id] = rank(spare)
+    @waits[id] = Wait { activity: :idle, since: 0s, until: none }
+    if role == :carrier { @roster.add(spare) }
+    return
+  }
 }
 
 fn SiteState.has_box(self, member: Member) -> Bool {
@@ -258,7 +286,7 @@ fn SiteState.release(edit self, member: Member) {
 
 // Has the leader's task act for the whole team, or else leaves the others idle from now on.
 fn SiteState.set_leader(edit self, team: Team, leader: Worker, is_together: Bool) {
-  @ranks[leader.id] = if is_together { team.first.id } else { leader.id }
+  @ranks[leader.id] = rank(if is_together { team.first } else { leader })
   activity: Activity = if is_together { :helping(leader.id) } else { :idle }
   for member in team.members() {
     if member != leader {
