@@ -264,7 +264,7 @@ fn expected_headline(traces: [Trace], outcome: Outcome) -> Text {
 
   match outcome.ending {
     :finished => "Finished {line.replace("on the truck", "delivered")}."
-    :halted => "Halted {line}."
+    :halted | :short_of(_) => "Halted {line}."
   }
 }
 

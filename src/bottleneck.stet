@@ -15,7 +15,7 @@ pub fn text(plan: Plan, outcome: Outcome, tried: [Trial]) -> Text {
   tally = outcome.tally
   var lines: List<Text> = [time_table(plan, tally)]
   lines += departure_lines(outcome.departures) + [hallway_line(plan, tally), curb_line(tally)]
-  if outcome.ending == :halted {
+  if outcome.ending != :finished {
     lines.push(busiest_line(plan, tally))
   } else if not tried.is_empty() {
     lines += tried.map(trial_line) + [bottleneck_line(tried)]

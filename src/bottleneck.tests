@@ -173,3 +173,11 @@ test "a role that was never there has no share of anything" {
   result = analysis_of("{one_each}; room den a; at 0s leave loader 1; at 1m cancel den")
   expect result.lines()[3].words().list() == ["1", "loader", "0%", "0%", "0%", "0%"]
 }
+
+test "a trial that's left with too few workers can't be simulated" {
+  // Only a second packer gets the attic's box out in time for it to have to come back.
+  times = "pack 1m; carry 1s; load 1h"
+  events = "at 63s leave carrier 1; at 65s cancel attic"
+  expect analysis_of("{one_each}; {times}; room den a; room attic b; {events}")
+    .contains("One more packer: can't be simulated.\nOne more carrier: same time.\n")
+}

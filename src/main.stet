@@ -54,7 +54,7 @@ fn exit_code(outcome: Outcome) -> u8 {
   }
 
   claim result
-    == if outcome.ending == :halted {
+    == if outcome.ending != :finished {
       3
     } else if outcome.ledger.boxes.places.any(is_given_up) {
       1
@@ -64,7 +64,7 @@ fn exit_code(outcome: Outcome) -> u8 {
 
   match outcome.ending {
     :finished => if outcome.ledger.boxes.places.any(is_stuck) { 1 } else { 0 }
-    :halted => 3
+    :halted | :short_of(_) => 3
   }
 }
 
@@ -75,6 +75,10 @@ fn run(options: Options) -> u8 {
     (real, trials.run(plan, real))
   }) catch simulation.TooLong(_) {
     fail Refusal { message: "the move would outlast the clock, which runs for 36,000 years" }
+  }
+
+  if outcome.ending is :short_of(role) {
+    Log.line("crew: the move was halted, with too few {role.plural} left to finish it")
   }
 
   if options.log or options.live is not none { Console.print("") }

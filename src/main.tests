@@ -1126,3 +1126,19 @@ test "a halted move lists only those who have gone" with scenarios {
     expect run_command("plan") == CommandResult { exit_code: 3, stdout: expected }
   })
 }
+
+test "a typed cancel that needs a carrier who has gone halts the move" with scenarios {
+  sim.set_max_delay(0ms)
+  with_plan("{small_move}at 41s leave carrier 1", () => {
+    process = start_command("plan --live 10")
+    _ = tasks.sleep(5.55s)
+    process.type_text("cancel attic\n")
+    expect process.wait_for_exit(1s) == 3
+    expect process.stderr()
+      == "crew: the move was halted, with too few carriers left to finish it\n"
+
+    expect process.stdout()
+      .contains("0:00:55  halt\n\nHalted at 0:00:55 with 4 boxes: 3 on the truck, 1 unfinished.")
+    expect process.stdout().ends_with("  at the curb, waiting to go back: lamp\n")
+  })
+}

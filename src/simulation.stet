@@ -2,7 +2,7 @@
 import tasks
 import ./commands { Command, Event }
 import ./crew
-import ./jobs { Member }
+import ./jobs { Member, Role }
 import ./journal { Entry }
 import ./ledger { Ledger }
 import ./plan { Plan }
@@ -14,7 +14,10 @@ import ./tally { Tally }
 import ./timeline { end_of_time }
 import ./whereabouts { BoxId }
 
-pub type Ending = finished | halted
+pub type Ending =
+  | finished
+  | halted
+  | short_of(Role)  // halted at a standstill, since too many of these have left
 
 pub data Outcome {
   ending: Ending,
@@ -25,7 +28,7 @@ pub data Outcome {
   tally: Tally,
   timeout_count: Int,
   typed: List<Event>,  // the commands that took effect and weren't in the plan
-} where ending == :halted or ledger.is_finished()
+} where ending != :finished or ledger.is_finished()
 
 pub fn Outcome.stuck_count(self) -> Int {
   claim result == @ledger.boxes.places.count(is_given_up)
@@ -61,7 +64,7 @@ pub fn run(
 
     // A worker who was given a turn just before a signal still takes it, so the halt is only
     // recorded once the whole crew has stopped.
-    if ending == :halted { Site.record(:received(:halt)) }
+    if ending != :finished { Site.record(:received(:halt)) }
     for entry in Site.take_entries() { log(entry) }
     Outcome {
       ending,
@@ -104,7 +107,8 @@ fn keep_time(
       upcoming = upcoming[1..]
       if obey(plan, event.command) is some(ending) { return ending }
     } else if not Site.give_turn() {
-      (now, next) = (Site.now(), next_time(upcoming))
+      now = Site.now()
+      next = next_time(upcoming) else return :short_of(short_role(plan))
       interruption = pass_time(now, next)
       Site.advance(interruption?.at else next)
       event = interruption else continue
@@ -129,10 +133,23 @@ fn obey(plan: Plan, command: Command) -> Ending? {
   none
 }
 
-// Returns the next time at which anything can happen.
-fn next_time(upcoming: [Event]) -> Duration {
-  deadline = Site.next_deadline() else panic("the crew is jammed")
-  next = if upcoming.first() is some(event) { min(event.at, deadline) } else { deadline }
+// Returns the next time at which anything can happen, or none at a standstill.
+fn next_time(upcoming: [Event]) -> Duration? {
+  (deadline, event_time) = (Site.next_deadline(), upcoming.first()?.at)
+  next = min(try (deadline else event_time), event_time else end_of_time)
   if next >= end_of_time { fail TooLong {} }
   next
+}
+
+// Returns a role that has a job waiting, and too few workers left for it. Nothing else may bring
+// the crew to a standstill.
+fn short_role(plan: Plan) -> Role {
+  (ledger, gone) = (Site.snapshot(), Site.departures())
+  for role in Role.all {
+    job = jobs.next_job(ledger, role) else continue
+    staying = plan.crew_size(role) - gone.count((member, _) => member.role == role)
+    if staying < plan.needs[job.box].team_size(role) { return role }
+  }
+
+  panic("the crew is jammed")
 }

@@ -251,3 +251,26 @@ test "a huge crew has others to step in, whoever leaves" {
   expect carrying_at(0s, "{crew}; room den sofa; for den carriers 2; {leaves}")
     == ["0:00:00  den/sofa: on the way to the curb (carriers 4+6)"]
 }
+
+// Returns how a move of two boxes ends, and when. Undelayed, they're picked up by the packer at 0s
+// and 10s, by the carrier at 10s and 20s, and by the loader at 20s and 30s.
+fn ending_with(events: Str) -> (Ending, Duration) {
+  outcome = move("{one_each}; hallway 1; room den a; room attic b; {events}")
+  (outcome.ending, outcome.time)
+}
+
+test ending_with {
+  // A whole role may leave once it isn't needed again.
+  "at 11s leave packer 1; at 21s leave carrier 1; at 31s leave loader 1" => (:finished, 40s)
+  "at 1s leave packer 1; at 1h cancel attic"    => (:finished, 1h)
+  "at 1s leave packer 1; at 1h halt"            => (:halted, 1h)
+  "at 10s leave packer 1"                       => (:short_of(:packer), 30s)
+  "at 0s leave carrier 1"                       => (:short_of(:carrier), 20s)
+  "at 30s leave loader 1"                       => (:short_of(:loader), 30s)
+  "at 21s leave carrier 1; at 35s cancel attic" => (:short_of(:carrier), 35s)
+}
+
+test "carriers who are too few for a team don't wait for it for good" {
+  outcome = move("{three_carriers}; room den piano; for den carriers 3; at 0s leave carrier 2")
+  expect outcome.ending == :short_of(:carrier) and outcome.places() == [:staged]
+}

@@ -1,5 +1,6 @@
 // The plan's `for` lines, which say how a room or a box differs from the usual.
 import ./house { House }
+import ./jobs { Role }
 import ./roster { TeamSize, max_team_size }
 import ./whereabouts { BoxId }
 import ./words { Count, Mistake, Span }
@@ -11,6 +12,10 @@ pub data Needs {
   pack_time: Span,
   carry_time: Span,
   load_time: Span,
+}
+
+pub fn Needs.team_size(self, role: Role) -> TeamSize {
+  if role == :carrier { @carriers } else { 1 }
 }
 
 // What has been given for one room, or for one box.

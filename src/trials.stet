@@ -16,7 +16,7 @@ pub table Change | label: Str               | bottleneck: Str {
 // How a trial compares with the real move. Either number may be negative.
 pub data Effect { time_saved: Duration, more_stuck: Int }
 
-// There's no effect if the trial is too large or too long to run.
+// There's no effect if the trial is too large or too long to run, or is left with too few workers.
 pub data Trial { change: Change, effect: Effect? }
 
 // Retries are the only steps that the number of boxes doesn't bound, and a trial may meet a stall
@@ -29,7 +29,7 @@ pub fn run(plan: Plan, real: Outcome, spare: Int = spare_timeouts) -> List<Trial
   claim never uses Clock
   claim never uses Console
 
-  if real.ending == :halted or real.time == 0s { return [] }
+  if real.ending != :finished or real.time == 0s { return [] }
 
   replay = with_typed(plan, real.typed)
   has_stall = replay.events.any(event => event.command is :stall(_))
@@ -58,7 +58,9 @@ fn with_typed(take plan: Plan, typed: [Event]) -> Plan {
 }
 
 fn rerun(plan: Plan, change: Change, max_timeouts: Int) -> Outcome? {
-  simulation.run_at_once(try changed(plan, change), _ => {}, max_timeouts) catch TooLong(_) { none }
+  tried = try changed(plan, change)
+  outcome = simulation.run_at_once(tried, _ => {}, max_timeouts) catch TooLong(_) { return none }
+  if outcome.ending is :short_of(_) { none } else { outcome }
 }
 
 // Returns the plan with this change and no halts, or none if a number can't go any higher.
