@@ -6,7 +6,9 @@ import tasks
 import ./commands { Command, Event }
 import ./journal { Entry }
 import ./plan { Plan }
+import ./rehearsal
 import ./simulation { Outcome }
+import ./trials { with_typed }
 import ./words { Count }
 
 // While the inbox is full, the listener stops reading.
@@ -21,7 +23,12 @@ pub fn run(plan: Plan, speed: Count, log: fn(Entry)) -> Outcome {
   start = Clock.monotonic()
   with Inbox = queue.Queue<Command>.new(inbox_size) {
     tasks.cancel_when(
-      () => simulation.run(plan, log, (now, next) => pass_time(start, speed, now, next)),
+      () => simulation.run(
+        plan,
+        log,
+        (now, next) => pass_time(start, speed, now, next),
+        typed => accepts(plan, typed),
+      ),
       () => {
         listen(plan)
         _ = tasks.sleep(forever)  // The move goes on after its input ends.
@@ -48,6 +55,15 @@ fn pass_time(start: MonotonicTime, speed: Count, now: Duration, next: Duration) 
 
   // The real clock is past `next` if the simulation has fallen behind.
   Event { at: ((Clock.monotonic() - start) * speed).clamp(now, next), command }
+}
+
+// Refuses the last of these if it's a `leave`, and the move couldn't be finished after it.
+fn accepts(plan: Plan, typed: [Event]) -> Bool {
+  some(:leave(member)) = typed.last()?.command else return true
+  (last, _) = rehearsal.fatal_leave(with_typed(plan, typed)) else return true
+  who = "{member.role.name} {member.number}"
+  complain("{who} can't leave, since too few {last.role.plural} would be left to finish the move")
+  false
 }
 
 // A mistyped line is reported, and the move goes on.

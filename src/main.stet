@@ -6,6 +6,7 @@ import system
 import ./journal { Entry }
 import ./live
 import ./plan as plans { Plan }
+import ./rehearsal
 import ./report
 import ./route { is_stuck }
 import ./simulation { Outcome }
@@ -40,6 +41,14 @@ fn read_plan(file: cli.File) -> Plan {
 fn print_step(plan: Plan, entry: Entry) { Console.print(report.log_line(plan.house, entry)) }
 
 fn run_move(plan: Plan, options: Options) -> Outcome {
+  if rehearsal.fatal_leave(plan) is some((member, event)) {
+    line = event.line else panic("a plan's command has a line")
+    who = "{member.role.name} {member.number}"
+    fail Refusal {
+      message: "line {line}: without {who}, too few {member.role.plural} are left to finish the move",
+    }
+  }
+
   if options.live is some(speed) {
     return live.run(plan, speed, entry => print_step(plan, entry))
   }

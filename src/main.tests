@@ -1142,3 +1142,27 @@ test "a typed cancel that needs a carrier who has gone halts the move" with scen
     expect process.stdout().ends_with("  at the curb, waiting to go back: lamp\n")
   })
 }
+
+test "a plan that would be left with too few workers is refused before any step" with scenarios {
+  (role, options) = (each("packer", "carrier", "loader"), each("", " --log", " --live 1"))
+  stderr = "crew: line 10: without {role} 1, too few {role}s are left to finish the move\n"
+  with_plan("{small_move}at 15s leave {role} 1", () => {
+    expect run_command("plan{options}") == CommandResult { exit_code: 2, stderr }
+  })
+}
+
+test "a typed leave is refused just while the move can't do without the worker" with scenarios {
+  with_live_move(process => {
+    _ = tasks.sleep(1.55s)
+    process.type_text("leave packer 1\n")
+    _ = tasks.sleep(1s)
+    process.type_text("cancel attic\nleave packer 1\n")
+    expect process.wait_for_exit(1m) == 0
+    expect process.stderr()
+      == "crew: packer 1 can't leave, since too few packers would be left to finish the move\n"
+
+    scenarios.write_file("scripted", "{small_move}at 25.5s cancel attic\nat 25.5s leave packer 1")
+    expect process.stdout() == run_command("scripted --log").stdout
+    expect process.stdout().contains("\nPacker 1 left at 0:00:25.\n")
+  })
+}

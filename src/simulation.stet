@@ -43,11 +43,13 @@ pub data TooLong {}
 // Passes each entry to `log` as it happens. If this task is canceled, the move is halted.
 //
 // Before the clock moves on, `pass_time` gets its time and the next one. It may take real time, and
-// may return an event between the two, at which the clock then stops instead.
+// may return an event between the two, at which the clock then stops instead. That event is
+// dropped unless `accepts` agrees, given the events that it accepted before and then this one.
 pub fn run(
   plan: Plan,
   log: fn(Entry),
   pass_time: fn(Duration, Duration) -> Event?,
+  accepts: fn([Event]) -> Bool,
   max_timeouts: Int? = none,
 ) -> Outcome {
   workers = crew.muster(plan)
@@ -55,7 +57,7 @@ pub fn run(
   with Site = SiteState.new(ledger, workers, plan.needs.map(needs => needs.carriers)) {
     var typed = List<Event>()
     ending = tasks.cancel_when(
-      () => keep_time(plan, edit typed, log, pass_time, max_timeouts),
+      () => keep_time(plan, edit typed, log, pass_time, accepts, max_timeouts),
       () => tasks.each_index(
         workers.size,
         id => crew.work(workers[id], plan),
@@ -85,15 +87,16 @@ pub fn run_at_once(plan: Plan, log: fn(Entry), max_timeouts: Int? = none) -> Out
   claim never uses Clock except [log]
   claim never uses Random except [log]
 
-  run(plan, log, (_, _) => none, max_timeouts)
+  run(plan, log, (_, _) => none, _ => true, max_timeouts)
 }
 
-// Adds each event that `pass_time` returns to `typed`.
+// Adds each event that `pass_time` returns to `typed`, if it's accepted.
 fn keep_time(
   plan: Plan,
   edit typed: List<Event>,
   log: fn(Entry),
   pass_time: fn(Duration, Duration) -> Event?,
+  accepts: fn([Event]) -> Bool,
   max_timeouts: Int?,
 ) -> Ending {
   var upcoming = plan.events[..]
@@ -113,6 +116,11 @@ fn keep_time(
       Site.advance(interruption?.at else next)
       event = interruption else continue
       typed.push(Event { ..event, is_after_crew: event.at == now })
+      if not accepts(typed) {
+        _ = typed.pop()
+        continue
+      }
+
       if obey(plan, event.command) is some(ending) { return ending }
     }
   }

@@ -21,7 +21,7 @@ pub data Trial { change: Change, effect: Effect? }
 
 // Retries are the only steps that the number of boxes doesn't bound, and a trial may meet a stall
 // that the real move missed. This many more take about a third of a second with a small crew.
-const spare_timeouts = 1_000_000
+pub const spare_timeouts = 1_000_000
 
 // Returns no trials for a move that was halted or took no time, or if this task is canceled.
 pub fn run(plan: Plan, real: Outcome, spare: Int = spare_timeouts) -> List<Trial> {
@@ -52,7 +52,7 @@ pub fn run(plan: Plan, real: Outcome, spare: Int = spare_timeouts) -> List<Trial
 
 // Returns a plan that repeats a live move step for step. A command that was typed in time for a
 // moment went ahead of the plan's own.
-fn with_typed(take plan: Plan, typed: [Event]) -> Plan {
+pub fn with_typed(take plan: Plan, typed: [Event]) -> Plan {
   plan.events = (copy typed + plan.events).sorted_by(event => (event.at, event.is_after_crew))
   plan
 }

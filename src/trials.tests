@@ -15,6 +15,7 @@ fn run_typing(plan: Plan, events: [Event], is_late: [Bool; 8]) -> (Outcome, List
       count += 1
       Event { at: max(event.at, now), command: event.command }
     },
+    _ => true,
   )
 
   (outcome, entries)
