@@ -2,11 +2,11 @@
 // written from SPEC.md, and uses none of the program's rules.
 import tasks
 import ./commands { Command }
-import ./jobs { Worker }
+import ./jobs { Member, Worker }
 import ./journal { Entry }
 import ./plan { Plan }
 import ./report
-import ./samples { Furnished, Instant, Sample, run }
+import ./samples { Furnished, Instant, Leaves, Sample, run }
 import ./simulation { Outcome }
 import ./stalls { Handoff }
 import ./survey { Needs }
@@ -79,21 +79,24 @@ fn spaces_in(plan: Plan, traces: [Trace], places: [Place]) -> List<Int> {
 
 // Time only passes once nobody is standing idle beside a box that they could take, unless they're
 // too few for the carriers' next one.
-fn audit_idleness(plan: Plan, traces: [Trace]) {
+fn audit_idleness(plan: Plan, traces: [Trace], told: Set<Member>) {
   places = traces.map(trace => trace.place)
-  if places.has(:unpacked) { expect idle_count(plan, traces, :packer) == 0 }
-  if places.has(:at_curb) { expect idle_count(plan, traces, :loader) == 0 }
+  if places.has(:unpacked) { expect idle_count(plan, traces, told, :packer) == 0 }
+  if places.has(:at_curb) { expect idle_count(plan, traces, told, :loader) == 0 }
 
   for place in [Place.recalled_in_hallway, :recalled_at_curb, :staged] {
     needs = plan.needs[places.find(place) else continue]
     if place == :recalled_at_curb and needs.space > free_space(plan, traces) { continue }
-    expect idle_count(plan, traces, :carrier) < needs.carriers
+    expect idle_count(plan, traces, told, :carrier) < needs.carriers
     return
   }
 }
 
-fn idle_count(plan: Plan, traces: [Trace], role: jobs.Role) -> Int {
-  plan.crew_size(role) - traces.sum(trace => trace.holders.count(worker => worker.role == role))
+// Anyone who's been told to leave either has a box or has gone.
+fn idle_count(plan: Plan, traces: [Trace], told: Set<Member>, role: jobs.Role) -> Int {
+  var taken = copy told
+  for trace in traces { taken.extend(trace.holders.map(worker => worker.member())) }
+  plan.crew_size(role) - taken.count(member => member.role == role)
 }
 
 // Returns the handoff that a box in this place is heading for, and how long its job takes.
@@ -155,9 +158,10 @@ fn audit_timeout(plan: Plan, trace: Trace, box: BoxId, handoff: Handoff, now: Du
 fn audit(sample: Sample, outcome: Outcome, entries: [Entry]) -> List<Trace> {
   plan = sample.plan()
   var traces = List.filled(plan.house.box_names.size, Trace {}), now = 0s
+  var told = Set<Member>(), gone = Map<Member, Duration>()
   for entry in entries {
     expect entry.at >= now
-    if entry.at > now { audit_idleness(plan, traces) }
+    if entry.at > now { audit_idleness(plan, traces, told) }
     while now < entry.at {
       audit_lateness(plan, edit traces, now, sample.tick.length)
       now += sample.tick.length
@@ -167,9 +171,11 @@ fn audit(sample: Sample, outcome: Outcome, entries: [Entry]) -> List<Trace> {
 
     match entry.happening {
       :received(:cancel(room)) => for box in room.first..room.end { traces[box].is_canceled = true }
+      :received(:leave(member)) => _ = told.add(member)
       :received(_) => {}
       :moved(movers, box, to) => {
         team = movers.members()
+        expect not team.any(worker => gone.has(worker.member()))
         audit_move(plan, traces[box], team, box, to, now)
         traces[box] = Trace {
           ..traces[box],
@@ -199,8 +205,13 @@ fn audit(sample: Sample, outcome: Outcome, entries: [Entry]) -> List<Trace> {
     }
 
     expect free_space(plan, traces) >= 0
+    for member in told {
+      has_box = traces.any(trace => trace.holders.any(worker => worker.member() == member))
+      if not has_box and not gone.has(member) { gone[member] = now }
+    }
   }
 
+  expect outcome.departures == gone
   expect traces.map(trace => trace.place) == outcome.ledger.boxes.places
   expect outcome.time == now
   audit_report(samples.report_on(plan, outcome), sample, traces, outcome)
@@ -297,6 +308,23 @@ test "so it does whatever its sizes and teams" (house: Furnished) {
   audit_to_the_end(house.build())
 }
 
+// The rest of the audit sees to it that a box stays with its holders until they put it down.
+fn audit_leaves(sample: Sample, leaves: Leaves) {
+  (outcome, entries) = run(sample.plan_with(leaves))
+  _ = audit(sample, outcome, entries)
+}
+
+test "a worker who leaves finishes with their box, and touches no other" (
+  sample: Sample,
+  leaves: Leaves,
+) {
+  audit_leaves(sample, leaves)
+}
+
+test "so does a member of a team" (house: Furnished, leaves: Leaves) {
+  audit_leaves(house.build(), leaves)
+}
+
 test "a halt at any time reports the move as far as it had got" (sample: Sample, at: Instant) {
   (whole, all_entries) = run(sample.plan())
   (outcome, entries) = run(sample.plan(halt_at: at))
@@ -348,6 +376,10 @@ test "nor does it change a generated move, or its report" (sample: Sample) {
 }
 
 test "nor one with teams" (house: Furnished) { audit_any_order(house.build().plan()) }
+
+test "nor one that workers leave" (house: Furnished, leaves: Leaves) {
+  audit_any_order(house.build().plan_with(leaves))
+}
 
 const interrupt = tasks.Notify.new()
 

@@ -5,14 +5,21 @@ import ./commands { Command }
 import ./jobs { Role, Worker }
 import ./journal { Entry, Happening }
 import ./plan { Plan }
+import ./rehearsal
 import ./report
 import ./roster { Team }
-import ./samples { Few, Furnished, Instant, Sample, Tick }
+import ./samples { Few, Furnished, Instant, Leaves, Sample, Tick }
 import ./simulation { Ending }
 import ./stalls { Handoff }
 import ./whereabouts { BoxId, Place }
 
-type Phase = idle | working | blocked | trying(deadline: Duration) | turning_back
+type Phase =
+  | idle
+  | working
+  | blocked
+  | trying(deadline: Duration)
+  | turning_back
+  | gone(at: Duration)
 
 // Unless the worker is idle, `box` was picked up into `held`, and the work on it ends at `due`.
 // Each member of a team has the same Hand, apart from `worker`.
@@ -35,7 +42,8 @@ type Model {
   places: List<Place>,
   hands: List<Hand>,
   now: Duration = 0s,
-  obeyed: Size = 0,  // how many of the plan's events have taken effect
+  obeyed: Size = 0,              // how many of the plan's events have taken effect
+  told: List<(Role, Int)> = [],  // to leave
   entries: List<Entry> = [],
   ticks: List<Snapshot> = [],
 }
@@ -63,12 +71,42 @@ fn Model.run(edit self, tick: Duration) -> Ending {
       @obey(command)
       if command == :halt { return :halted }
     } else if not @give_turn() {
+      if @short_role() is some(role) {
+        @record(:received(:halt))
+        return :short_of(role)
+      }
+
       @ticks.push(Snapshot { places: @places, hands: @hands })
       @now += tick
     }
+
+    @see_off()
   }
 
   :finished
+}
+
+// Everyone who's been told to leave, and has no box, goes.
+fn Model.see_off(edit self) {
+  for edit hand in @hands {
+    if hand.phase is :gone(_) or not @told.has((hand.worker.role, hand.worker.number)) { continue }
+    is_taken_away = hand.held is :packing | :loading and @places.get(hand.box) != hand.held
+    if hand.phase == :idle or is_taken_away { hand.phase = :gone(@now) }
+  }
+}
+
+// If nothing more can happen, returns the first role that has too few left for its next box.
+fn Model.short_role(self) -> Role? {
+  if @obeyed < @plan.events.size { return none }
+  if @hands.any(hand => hand.phase is :working | :trying(_) | :turning_back) { return none }
+
+  for role in [Role.packer, Role.carrier, Role.loader] {
+    (box, _) = @find_job(role) else continue
+    here = @hands.count(hand => hand.worker.role == role and hand.phase is not :gone(_))
+    if here < if role == :carrier { @plan.needs[box].carriers } else { 1 } { return role }
+  }
+
+  panic("the model is jammed")
 }
 
 fn is_done(place: Place) -> Bool {
@@ -77,6 +115,7 @@ fn is_done(place: Place) -> Bool {
 
 fn Model.obey(edit self, command: Command) {
   @record(:received(command))
+  if command is :leave(member) { @told.push((member.role, member.number)) }
   :cancel(room) = command else return
   for box in room.first..room.end {
     @places[box] = match @places[box] {
@@ -228,6 +267,7 @@ table column(phase: Phase) -> Str {
   :blocked                  => "hallway full"
   :trying(_)                => "stalled"
   :idle                     => "idle"
+  :gone(_)                  => "gone"
 }
 
 // Adds up the ticks that a role's workers spent in one column of the report.
@@ -239,7 +279,16 @@ fn Model.spent(self, role: Role, heading: Str) -> Int {
 
 fn Model.crew_size(self, role: Role) -> Int { @hands.count(hand => hand.worker.role == role) }
 
+// The ticks for which a role's workers were there. If there were none, any whole gives 0%.
+fn Model.present(self, role: Role) -> Int {
+  max(@crew_size(role) * @ticks.size - @spent(role, "gone"), 1)
+}
+
 fn percent(part: Int, whole: Int) -> Text { "{(200 * part + whole) / (2 * whole)}%" }
+
+fn clock(time: Duration) -> Text {
+  "0:{(time.seconds() / 60).zero_pad(2)}:{(time.seconds() % 60).zero_pad(2)}"
+}
 
 // Returns the report's lines on where the time went, with one space between columns.
 fn Model.analysis(self, ending: Ending, tick: Duration) -> List<Text> {
@@ -250,14 +299,20 @@ fn Model.analysis(self, ending: Ending, tick: Duration) -> List<Text> {
     size = @crew_size(role)
     var line = "{size} {role.name}{if size == 1 { "" } else { "s" }}"
     for heading in ["working", "hallway full", "stalled", "idle"] {
-      line.add(" {percent(@spent(role, heading), size * @ticks.size)}")
+      line.add(" {percent(@spent(role, heading), @present(role))}")
     }
 
     lines.push(line)
   }
 
+  for hand in @hands {
+    :gone(at) = hand.phase else continue
+    name = hand.worker.role.name
+    lines.push("{name[..1].upper_ascii()}{name[1..]} {hand.worker.number} left at {clock(at)}.")
+  }
+
   lines += [@hallway_line(), @curb_line()]
-  if ending == :halted { lines + [@busiest_line()] } else { lines + @trial_lines(tick) }
+  if ending != :finished { lines + [@busiest_line()] } else { lines + @trial_lines(tick) }
 }
 
 fn Model.hallway_line(self) -> Text {
@@ -279,9 +334,10 @@ fn Model.curb_line(self) -> Text {
 }
 
 fn Model.busiest_line(self) -> Text {
-  // Every crew size divides 60, so this is exact. The sort is stable.
+  // Each role's whole divides this, so the shares are exact. The sort is stable.
+  scale = @present(:packer) * @present(:carrier) * @present(:loader)
   role = [Role.packer, Role.carrier, Role.loader].sorted_by(role => {
-    -(@spent(role, "working") + @spent(role, "stalled")) * 60 / @crew_size(role)
+    -(@spent(role, "working") + @spent(role, "stalled")) * scale / @present(role)
   })[0]
 
   is_stalled = @spent(role, "stalled") > @spent(role, "working")
@@ -300,9 +356,9 @@ fn changed_plans(real: Plan) -> List<(Text, Text, Plan)> {
     ("One more hallway space", "the hallway", Plan { ..plan, hallway: plan.hallway + 1 }),
   ]
 
-  cancels = plan.events.filter(event => event.command is :cancel(_))
-  if cancels != plan.events {
-    changes.push(("No stalls", "stalled handoffs", Plan { ..plan, events: cancels }))
+  others = plan.events.filter(event => event.command is :cancel(_) | :leave(_))
+  if others != plan.events {
+    changes.push(("No stalls", "stalled handoffs", Plan { ..plan, events: others }))
   }
 
   changes
@@ -312,9 +368,12 @@ fn Model.trial_lines(self, tick: Duration) -> List<Text> {
   var lines = List<Text>(), helpful = List<(Duration, Text)>()
   for (label, name, plan) in changed_plans(@plan) {
     var trial = Model(plan)
-    _ = trial.run(tick)
-    seconds = (max(trial.now, @now) - min(trial.now, @now)).seconds()
-    gap = "0:{(seconds / 60).zero_pad(2)}:{(seconds % 60).zero_pad(2)}"
+    if trial.run(tick) != :finished {
+      lines.push("{label}: can't be simulated.")
+      continue
+    }
+
+    gap = clock(max(trial.now, @now) - min(trial.now, @now))
     var line = "{label}: "
     if trial.now < @now { line.add("{gap} sooner") }
     if trial.now == @now { line.add("same time") }
@@ -348,6 +407,7 @@ fn compare_plan(plan: Plan, tick: Tick) {
   expect entries.map(entry => story(plan, entry)) == model.entries.map(entry => story(plan, entry))
   expect (outcome.ending, outcome.time) == (ending, model.now)
   expect outcome.ledger.boxes.places == model.places
+  expect (rehearsal.fatal_leave(plan) is not none) == (ending is :short_of(_))
   expect reported_analysis(samples.report_on(plan, outcome)) == model.analysis(ending, tick.length)
 }
 
@@ -365,6 +425,25 @@ test "so does one with several teams out at once" (house: Furnished, more: (Few,
   plan = house.build().plan()
   larger = Plan { ..plan, carriers: plan.carriers + more.0, hallway: plan.hallway + more.1 }
   compare_plan(larger, house.sample.tick)
+}
+
+test "so does one that workers leave" (sample: Sample, leaves: Leaves, halt_at: Instant?) {
+  compare_plan(sample.plan_with(leaves, halt_at), sample.tick)
+}
+
+test "so does one that members of teams leave" (house: Furnished, leaves: Leaves, more: Few) {
+  plan = house.build().plan_with(leaves)
+  compare_plan(Plan { ..plan, carriers: plan.carriers + more }, house.sample.tick)
+}
+
+test "so does one whose spare workers have to step in" (
+  sample: Sample,
+  leaves: Leaves,
+  boxes: Few,
+) {
+  early = leaves.map(((at, role, number)) => (Instant(at / 8), role, number))
+  plan = Sample { ..sample, crew: (3, 3, 3), rooms: [boxes / 2, boxes % 2, 0] }.plan_with(early)
+  compare_plan(Plan { ..plan, packers: 4, carriers: 6, loaders: 4 }, sample.tick)
 }
 
 test "so does an eventful one, halted at any time" {

@@ -1,4 +1,5 @@
 // Generated plans, in which the tests play the outside world.
+import ./jobs { Role }
 import ./journal { Entry }
 import ./plan as plans { Plan }
 import ./report
@@ -93,6 +94,20 @@ fn Sample.settings(self, piece: Furniture) -> Text {
 }
 
 pub fn Sample.plan(self, halt_at: Int? = none) -> Plan { plans.parse(@text(halt_at)) }
+
+// A leave that names a worker who isn't there is left out of the plan.
+pub type Leaves = List<(Instant, Role, Few)> where it.size <= 6
+
+pub fn Sample.plan_with(self, leaves: Leaves, halt_at: Int? = none) -> Plan {
+  var text = @text(halt_at)
+  for (at, role, number) in leaves {
+    if number <= [@crew.0, @crew.1, @crew.2][Int(role)] {
+      text.add("at {@time(at)} leave {role.name} {number}\n")
+    }
+  }
+
+  plans.parse(text)
+}
 
 pub fn run(plan: Plan) -> (Outcome, List<Entry>) {
   var entries = List<Entry>()

@@ -31,6 +31,13 @@ test "a live move is replayed step for step" (
   expect samples.run(with_typed(plan, outcome.typed)).1 == entries
 }
 
+test "so is one with typed leaves" (sample: Sample, leaves: samples.Leaves, is_late: [Bool; 8]) {
+  plan = sample.plan()
+  events = Sample { ..sample, upsets: [] }.plan_with(leaves).events
+  (outcome, entries) = run_typing(plan, events, is_late)
+  expect samples.run(with_typed(plan, outcome.typed)).1 == entries
+}
+
 // Tries a plan whose lines are separated by semicolons.
 fn trials_of(lines: Str, spare: Int) -> List<Trial> {
   plan = plans.parse(lines.replace(";", "\n"))
