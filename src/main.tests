@@ -1166,3 +1166,256 @@ test "a typed leave is refused just while the move can't do without the worker" 
     expect process.stdout().contains("\nPacker 1 left at 0:00:25.\n")
   })
 }
+
+test "a team's member goes once the box is down, and telling them again changes nothing"
+    with scenarios {
+  plan = """
+    packers 3
+    carriers 3
+    loaders 1
+    hallway 3
+    pack 1m
+    room den sofa box*2 bed
+    for den/sofa carriers 2 carry 4m
+    for den/bed carriers 2 pack 5m carry 2m
+    at 2m leave carrier 2
+    at 3m leave carrier 2
+    """
+
+  expected = """
+    0:00:00  den/sofa: being packed (packer 1)
+    0:00:00  den/box1: being packed (packer 2)
+    0:00:00  den/box2: being packed (packer 3)
+    0:01:00  den/sofa: in the hallway (packer 1)
+    0:01:00  den/box1: in the hallway (packer 2)
+    0:01:00  den/box2: in the hallway (packer 3)
+    0:01:00  den/sofa: on the way to the curb (carriers 1+2)
+    0:01:00  den/box1: on the way to the curb (carrier 3)
+    0:01:00  den/bed: being packed (packer 1)
+    0:02:00  leave carrier 2
+    0:02:00  den/box1: at the curb (carrier 3)
+    0:02:00  den/box1: being loaded (loader 1)
+    0:02:00  den/box2: on the way to the curb (carrier 3)
+    0:02:30  den/box1: on the truck (loader 1)
+    0:03:00  leave carrier 2
+    0:03:00  den/box2: at the curb (carrier 3)
+    0:03:00  den/box2: being loaded (loader 1)
+    0:03:30  den/box2: on the truck (loader 1)
+    0:05:00  den/sofa: at the curb (carriers 1+2)
+    0:05:00  den/sofa: being loaded (loader 1)
+    0:05:30  den/sofa: on the truck (loader 1)
+    0:06:00  den/bed: in the hallway (packer 1)
+    0:06:00  den/bed: on the way to the curb (carriers 1+3)
+    0:08:00  den/bed: at the curb (carriers 1+3)
+    0:08:00  den/bed: being loaded (loader 1)
+    0:08:30  den/bed: on the truck (loader 1)
+
+    Finished at 0:08:30 with 4 boxes: 4 delivered.
+
+    crew        working  hallway full  stalled  idle
+    3 packers       31%            0%       0%   69%
+    3 carriers      64%            0%       0%   36%
+    1 loader        24%            0%       0%   76%
+
+    Carrier 2 left at 0:05:00.
+    The hallway was full 0% of the time, and held at most 1 of 3.
+    No boxes waited at the curb.
+    One more packer: 0:01:00 sooner.
+    One more carrier: same time.
+    One more loader: same time.
+    One more hallway space: same time.
+    Bottleneck: the packers.
+
+    den
+      delivered: sofa box1 box2 bed
+
+    """
+
+  with_plan(plan, () => {
+    expect run_command("plan --log") == CommandResult { stdout: expected }
+  })
+}
+
+test "a worker who's leaving stays through a wait for space, or a stall" with scenarios {
+  plan = """
+    packers 2
+    carriers 1
+    loaders 2
+    hallway 1
+    pack 1m
+    carry 2m
+    tries 2
+    room den box*5
+    at 0s stall load den/box1 forever
+    at 3m45s leave loader 1
+    at 2m30s leave packer 2
+    """
+
+  expected = """
+    0:00:00  stall load den/box1 forever
+    0:00:00  den/box1: being packed (packer 1)
+    0:00:00  den/box2: being packed (packer 2)
+    0:01:00  den/box1: in the hallway (packer 1)
+    0:01:00  den/box1: on the way to the curb (carrier 1)
+    0:01:00  den/box3: being packed (packer 1)
+    0:01:00  den/box2: in the hallway (packer 2)
+    0:01:00  den/box4: being packed (packer 2)
+    0:02:30  leave packer 2
+    0:03:00  den/box1: at the curb (carrier 1)
+    0:03:00  den/box1: being loaded (loader 1)
+    0:03:00  den/box2: on the way to the curb (carrier 1)
+    0:03:00  den/box3: in the hallway (packer 1)
+    0:03:00  den/box5: being packed (packer 1)
+    0:03:45  leave loader 1
+    0:04:00  den/box1: load timed out on try 1 (loader 1)
+    0:04:30  den/box1: load timed out on try 2 (loader 1)
+    0:04:30  den/box1: stuck at the curb, couldn't be loaded (loader 1)
+    0:05:00  den/box2: at the curb (carrier 1)
+    0:05:00  den/box2: being loaded (loader 2)
+    0:05:00  den/box3: on the way to the curb (carrier 1)
+    0:05:00  den/box4: in the hallway (packer 2)
+    0:05:30  den/box2: on the truck (loader 2)
+    0:07:00  den/box3: at the curb (carrier 1)
+    0:07:00  den/box3: being loaded (loader 2)
+    0:07:00  den/box4: on the way to the curb (carrier 1)
+    0:07:00  den/box5: in the hallway (packer 1)
+    0:07:30  den/box3: on the truck (loader 2)
+    0:09:00  den/box4: at the curb (carrier 1)
+    0:09:00  den/box4: being loaded (loader 2)
+    0:09:00  den/box5: on the way to the curb (carrier 1)
+    0:09:30  den/box4: on the truck (loader 2)
+    0:11:00  den/box5: at the curb (carrier 1)
+    0:11:00  den/box5: being loaded (loader 2)
+    0:11:30  den/box5: on the truck (loader 2)
+
+    Finished at 0:11:30 with 5 boxes: 4 delivered, 1 stuck.
+
+    crew       working  hallway full  stalled  idle
+    2 packers      30%           42%       0%   27%
+    1 carrier      87%            0%       0%   13%
+    2 loaders      16%            0%       6%   78%
+
+    Packer 2 left at 0:05:00.
+    Loader 1 left at 0:04:30.
+    The hallway was full 70% of the time, and held at most 1 of 1.
+    No boxes waited at the curb.
+    One more packer: same time.
+    One more carrier: 0:04:00 sooner.
+    One more loader: same time.
+    One more hallway space: same time.
+    No stalls: same time, 1 fewer stuck.
+    Bottleneck: the carriers.
+
+    den
+      stuck at the curb, couldn't be loaded: box1
+      delivered: box2 box3 box4 box5
+
+    """
+
+  with_plan(plan, () => {
+    expect run_command("plan --log") == CommandResult { exit_code: 1, stdout: expected }
+  })
+}
+
+test "a carrier who's leaving turns back with a canceled box first" with scenarios {
+  plan = """
+    packers 1
+    carriers 2
+    loaders 1
+    hallway 2
+    pack 1m
+    carry 2m
+    room den tv
+    room hall box*2
+    at 90s leave carrier 1
+    at 2m cancel den
+    """
+
+  expected = """
+    0:00:00  den/tv: being packed (packer 1)
+    0:01:00  den/tv: in the hallway (packer 1)
+    0:01:00  den/tv: on the way to the curb (carrier 1)
+    0:01:00  hall/box1: being packed (packer 1)
+    0:01:30  leave carrier 1
+    0:02:00  cancel den
+    0:02:00  den/tv: on the way to the curb, waiting to turn back
+    0:02:00  hall/box1: in the hallway (packer 1)
+    0:02:00  hall/box1: on the way to the curb (carrier 2)
+    0:02:00  hall/box2: being packed (packer 1)
+    0:02:00  den/tv: in the hallway, going back (carrier 1)
+    0:03:00  hall/box2: in the hallway (packer 1)
+    0:04:00  den/tv: back in its room (carrier 1)
+    0:04:00  hall/box1: at the curb (carrier 2)
+    0:04:00  hall/box1: being loaded (loader 1)
+    0:04:00  hall/box2: on the way to the curb (carrier 2)
+    0:04:30  hall/box1: on the truck (loader 1)
+    0:06:00  hall/box2: at the curb (carrier 2)
+    0:06:00  hall/box2: being loaded (loader 1)
+    0:06:30  hall/box2: on the truck (loader 1)
+
+    Finished at 0:06:30 with 3 boxes: 2 delivered, 1 left at home.
+
+    crew        working  hallway full  stalled  idle
+    1 packer        46%            0%       0%   54%
+    2 carriers      67%            0%       0%   33%
+    1 loader        15%            0%       0%   85%
+
+    Carrier 1 left at 0:04:00.
+    The hallway was full 15% of the time, and held at most 2 of 2.
+    No boxes waited at the curb.
+    One more packer: 0:01:00 sooner.
+    One more carrier: 0:01:00 sooner.
+    One more loader: same time.
+    One more hallway space: same time.
+    Bottleneck: the packers.
+
+    den
+      back in its room: tv
+
+    hall
+      delivered: box1 box2
+
+    """
+
+  with_plan(plan, () => {
+    expect run_command("plan --log") == CommandResult { stdout: expected }
+  })
+}
+
+test "a leave that comes after the move has finished is ignored" with scenarios {
+  plan = """
+    packers 2
+    carriers 2
+    loaders 1
+    hallway 2
+    room den box*4
+    at 2m leave packer 1
+    at 1h leave carrier 2
+    """
+
+  expected = """
+    Finished at 0:07:30 with 4 boxes: 4 delivered.
+
+    crew        working  hallway full  stalled  idle
+    2 packers       84%            0%       0%   16%
+    2 carriers      27%            0%       0%   73%
+    1 loader        27%            0%       0%   73%
+
+    Packer 1 left at 0:02:00.
+    No boxes waited in the hallway.
+    At most 1 box waited at the curb.
+    One more packer: 0:02:00 sooner.
+    One more carrier: same time.
+    One more loader: same time.
+    One more hallway space: same time.
+    Bottleneck: the packers.
+
+    den
+      delivered: box1 box2 box3 box4
+
+    """
+
+  with_plan(plan, () => {
+    expect run_command("plan") == CommandResult { stdout: expected }
+  })
+}
