@@ -242,6 +242,15 @@ fn SiteState.leave(edit self, member: Member, crew_size: Int) {
   // No box is dropped, or changes hands.
   claim identical(@ledger, old @ledger) and identical(@holders, old @holders)
 
+  // A worker who hasn't been told before goes now unless they have a box, and nobody else does.
+  spec was = old @attendance
+  spec goes =
+    not was.leaving.has(member) and not was.gone.has(member) and not (old self).has_box(member)
+  claim every other: Member {
+    @attendance.gone.get(other)
+      == if goes and other == member { some(@clock) } else { was.gone.get(other) }
+  }
+
   if not @attendance.tell(member) or @has_box(member) { return }
 
   @release(member)
