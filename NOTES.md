@@ -79,7 +79,7 @@
   and what has been typed so far.
 - If the move comes to that standstill anyway, it's halted there, and standard error says which role
   is short. That takes a typed `cancel` or `stall`, or more than a million timeouts, which is as far
-  as we look ahead.
+  as we look ahead. A signal that comes while we look ahead at a plan halts the move at its start.
 - A role's shares are of the time that its workers were there. If they all left at the very start,
   every share is 0%.
 - A trial keeps every `for` line, and gets every command but `halt`: the plan's, even those that came

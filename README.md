@@ -45,9 +45,9 @@ then prints the report and ends by that signal.
 ## The bottleneck
 After a move finishes, it's tried again from the start with each of the changes above. Each trial
 gets the same commands, planned or typed, except for `halt`. Its line says how much sooner or later
-it finished, and how many more or fewer boxes got stuck, or that it's too large or too long and
-`can't be simulated`. The bottleneck is the change that saves the most time without leaving more
-boxes stuck, if there is one.
+it finished, and how many more or fewer boxes got stuck, or that it's too large, too long or too
+short of workers and `can't be simulated`. The bottleneck is the change that saves the most time
+without leaving more boxes stuck, if there is one.
 
 Only one change is tried at a time, so two roles that keep pace with each other may each show little
 gain, even if more of both would help a lot.
@@ -77,6 +77,7 @@ These are the commands. With `--live`, you can also type them as the move runs.
 | `cancel ROOM` | Its loaded boxes go on to the destination, those still in the room stay, and the rest go back through the hallway |
 | `stall HANDOFF TIME` | Holds up that handoff for this long, or `forever`. It's `stage` (into the hallway), `carry` (onto the curb), `load` (onto the truck) or `return` (back into a room) |
 | `stall HANDOFF ROOM/BOX TIME` | The same, for one box |
+| `leave ROLE N` | Sends that `packer`, `carrier` or `loader` home, by the number that the log uses |
 | `halt` | Stops the move, with every box where it is |
 
 ## Furniture
@@ -98,11 +99,25 @@ carriers than there are. The carriers wait, idle, until enough of them are free 
 and a team is named as in `(carriers 1+3)`. In the report, "held at most" counts spaces, and every
 other count is of boxes. NOTES.md has the rules for who goes first.
 
+## Leaving early
+    at 2h leave carrier 3
+
+An idle worker goes at once. One who has a box, alone or in a team, first finishes with it as usual.
+The others keep their numbers, and telling a worker again changes nothing. Under the table, the
+report has a line such as `Carrier 3 left at 2:01:30.` for each worker who has gone. The table's
+shares, and `Busiest so far`, are of the time that the workers were there. Trials keep every `leave`,
+and their extra worker stays to the end.
+
+A plan is refused if too few would be left to finish the move, and so is a typed `leave`. If a typed
+`cancel` or `stall` then makes work for somebody who has gone, the move is halted once nothing more
+can be done. NOTES.md has the details.
+
 ## How it works
 Each worker is a task (src/crew.stet), and they share a ledger of boxes (src/ledger.stet). One
 carrier's task acts for a whole team, which a roster picks (src/roster.stet). Time is simulated: a
 timekeeper moves the clock on once every worker is waiting (src/site.stet). A trial is the same
-simulation, run on a changed plan (src/trials.stet).
+simulation, run on a changed plan (src/trials.stet). So is the rehearsal that finds out whether too
+many are leaving (src/rehearsal.stet).
 
 Returning boxes need hallway space too. They can't jam the crew, because a carrier never stands
 waiting for space with a box in hand, and packers leave enough for the biggest box that's coming back.
@@ -119,8 +134,8 @@ Proved of the ledger and the choice of jobs, for any order of steps:
   isn't loaded never will be, and if it's between its room and the truck, it can only end up back in
   its room or stuck. Nothing but a cancel keeps a box at home or sends it back.
 - No box goes round in circles. Carriers and loaders always have space to put down what they hold,
-  and once they have, there are enough carriers for any box, and somebody has a step to take until
-  every box is settled.
+  and once they have, some role has a step to take until every box is settled. There are then enough
+  carriers for any box, unless so many have gone that fewer are left than it needs.
 - A job takes the first box, in the plan's order, of those that wait in its place. No box is carried
   out while one waits in the hallway to go back, or while the first that waits at the curb would fit.
 
@@ -130,6 +145,15 @@ Proved of teams:
 - A team is picked from the free carriers, by who's been free longest and then by number, and all of
   it is free once the box is put down.
 - That the log and the report name those carriers, and that each one's time is counted, is only tested.
+
+Proved of leaving:
+- A `leave` moves no box, and changes nobody's hold on one. The first time that a worker is told, they
+  go at once just if they have no box. Nobody else goes then, and telling them again sends nobody home.
+- On the record of who has gone, nobody comes back, and no time of leaving changes. Taking a carrier
+  off the roster leaves every box its whole team. That the carrier has no box is checked each time.
+- That a worker who has gone touches no box is checked at every step, and not proved.
+- That a worker goes the moment their box is out of their hands, that spare workers step in, and that
+  just those plans and commands are refused that would leave too few, are only tested.
 
 Proved of turns, stalls and retries:
 - A turn goes to the longest wait of those that can end, and one is given whenever a wait can end.
@@ -141,12 +165,13 @@ Proved of turns, stalls and retries:
 
 Proved of the numbers in the report:
 - The headline's four counts are right for the ledger, and add up to the number of boxes.
-- The exit code chosen for a move is 3 after a halt, else 1 if any box is stuck, else 0. It's only 0
-  if every box is delivered or at home. Exit code 2, and ending by a signal, are only tested.
+- The exit code chosen for a move is 3 if it didn't finish, else 1 if any box is stuck, else 0. It's
+  only 0 if every box is delivered or at home. Exit code 2, and ending by a signal, are only tested.
 - Each stretch of time is added once for each worker, and the peaks cover every space that's taken
   in the hallway and every box that's waiting at the curb. Shares are rounded and compared exactly,
   and the busiest role is the first of those with the largest busy share. What a worker's time counts
-  as, working the shares out from the totals, and how long the hallway was full are only tested.
+  as, how long they were there, working the shares out from the totals, and how long the hallway was
+  full are only tested.
 
 Proved of the trials:
 - A trial's plan has its one change and no halts, and is otherwise the plan that it was made from.
@@ -162,21 +187,22 @@ cover calls that return, so they don't rule out a panic. The compiler also check
 read that clock nor print to the console.
 
 Checked at run time, where a failure would stop the program: that no box needs more space or
-carriers than there are, that the crew isn't jammed, that each move a worker makes is allowed, that
-the clock never runs backward, and that a finished move has no unsettled box.
+carriers than there are, that the crew only comes to a standstill for lack of workers who have left,
+that each move a worker makes is allowed, that the clock never runs backward, and that a finished
+move has no unsettled box.
 
 Only tested:
 - That the workers' tasks take the right steps at the right times, so that every move ends.
 - That the ledger and the roster are set up with the plan's boxes, sizes and teams, and that each
-  cancel or stall is carried out on time, on the room or box that it names. The proofs above begin
+  command is carried out on time, on the room, box or worker that it names. The proofs above begin
   from there.
 - Reading the plan and its `for` lines, typed commands, signals, and that the report lists each box
   once, where it is.
 - That neither the order in which the tasks run nor the speed of `--live` changes the result.
 
 The tests play the outside world against generated plans of up to 15 boxes, with and without
-furniture (src/samples.tests). src/audit.tests checks each step against the spec, and the report's
-headline and lists against those steps. src/model.tests compares the steps, their times, the
-percentages, the peaks, the trials and the bottleneck with a plain model's. src/main.tests follows
-the report's advice, by editing the plan and running it again. The scripts in test/ run the built
-program, with real signals and with 100,000 boxes.
+furniture and leaves (src/samples.tests). src/audit.tests checks each step against the spec, and the
+report's headline and lists against those steps. src/model.tests compares the steps, their times, the
+percentages, who left, the peaks, the trials and the bottleneck with a plain model's. src/main.tests
+follows the report's advice, by editing the plan and running it again. The scripts in test/ run the
+built program, with real signals and with 100,000 boxes.
