@@ -43,9 +43,9 @@ fn print_step(plan: Plan, entry: Entry) { Console.print(report.log_line(plan.hou
 fn run_move(plan: Plan, options: Options) -> Outcome {
   if rehearsal.fatal_leave(plan) is some((member, event)) {
     line = event.line else panic("a plan's command has a line")
-    who = "{member.role.name} {member.number}"
+    (who, role) = ("{member.role.name} {member.number}", member.role)
     fail Refusal {
-      message: "line {line}: without {who}, too few {member.role.plural} are left to finish the move",
+      message: "line {line}: without {who}, too few {role.plural} are left to finish the move",
     }
   }
 
