@@ -124,54 +124,56 @@ waiting for space with a box in hand, and packers leave enough for the biggest b
 Nor can teams, because a team only forms once all of it is free and its box can move.
 
 ## What's proved, and what's tested
-Proved of the ledger and the choice of jobs, for any order of steps:
-- The boxes in the hallway never take more spaces than it has, and no size ever changes. A box is
-  kept out just when it doesn't fit, when its packer would leave too little for a box that's coming
-  back, or when a bigger one is marked as waiting. That packers mark their waits is only tested.
+Proved of boxes and the choice of jobs, for any order of steps:
+- The boxes in the hallway never take more spaces than it has, and no size ever changes.
+- A box may enter the hallway if it fits, except that a packer has to leave enough for a box that's
+  coming back, and let a bigger box that's waiting go first. Keeping track of which packers are
+  waiting is only tested.
 - Each box has exactly one place and one room, none appears or vanishes, and the count for each
   place is right.
 - A cancel stops that room's boxes and no others. A loaded box stays loaded. A canceled box that
   isn't loaded never will be, and if it's between its room and the truck, it can only end up back in
   its room or stuck. Nothing but a cancel keeps a box at home or sends it back.
-- No box goes round in circles. Carriers and loaders always have space to put down what they hold,
-  and once they have, some role has a step to take until every box is settled. There are then enough
-  carriers for any box, unless so many have gone that fewer are left than it needs.
+- No box goes round in circles, and a full hallway can't jam the crew. Carriers and loaders always
+  have space to put down what they hold. Once they have, some box has space to move on, until every
+  box is loaded, left at home or stuck.
 - A job takes the first box, in the plan's order, of those that wait in its place. No box is carried
   out while one waits in the hallway to go back, or while the first that waits at the curb would fit.
 
 Proved of teams:
-- On the roster, a box that's being carried has exactly as many carriers as it needs, any other box
-  has none, and no carrier has two. That enough are free is checked at each pick-up.
-- A team is picked from the free carriers, by who's been free longest and then by number, and all of
-  it is free once the box is put down.
+- A box that's being carried has exactly as many carriers as it needs, even as workers leave. Any
+  other box has none, and no carrier has two. That enough are free is checked at each pick-up.
+- A team is the carriers who've been free longest, and all of it is free once the box is put down.
+  Noting the time when each became free, and settling ties by number, are only tested.
+- As long as no carrier has gone home, there are enough for any box once their hands are empty.
 - That the log and the report name those carriers, and that each one's time is counted, is only tested.
 
 Proved of leaving:
-- A `leave` moves no box, and changes nobody's hold on one. The first time that a worker is told, they
-  go at once just if they have no box. Nobody else goes then, and telling them again sends nobody home.
-- On the record of who has gone, nobody comes back, and no time of leaving changes. Taking a carrier
-  off the roster leaves every box its whole team. That the carrier has no box is checked each time.
-- That a worker who has gone touches no box is checked at every step, and not proved.
-- That a worker goes the moment their box is out of their hands, that spare workers step in, and that
-  just those plans and commands are refused that would leave too few, are only tested.
+- A `leave` moves no box, and takes none out of anybody's hands. It sends nobody home but the worker
+  that it names, and nobody at all if they've been told before.
+- That worker goes at once, unless they're found to have a box. Finding out whether they have one is
+  only tested, and so is their going the moment it's out of their hands.
+- Once a worker is recorded as gone, they stay so, and their time of leaving never changes. That they
+  touch no box afterward isn't proved, but is checked each time that a worker moves one.
+- Whether those who stay can finish the move isn't proved. That idle workers take over, and that a
+  `leave` is refused when too few would be left, are only tested.
 
 Proved of turns, stalls and retries:
-- A turn goes to the longest wait of those that can end, and one is given whenever a wait can end.
-  That the timekeeper offers every turn before it moves the clock on, and that a team ranks in a tie
-  as its lowest number, are only tested.
+- If any workers can act, one is given the turn, and none of the others has waited longer. That all
+  of them act before the clock moves on, and the order of workers and teams in a tie, are only tested.
 - A stall is recorded for its whole length, against just the handoffs that it names.
 - A worker only gives a box up after the plan's number of tries have timed out. That each try lasts
   as long as it should, and only times out under a stall, is only tested.
 
 Proved of the numbers in the report:
-- The headline's four counts are right for the ledger, and add up to the number of boxes.
+- The headline's four counts match where the boxes are, and add up to the number of boxes.
 - The exit code chosen for a move is 3 if it didn't finish, else 1 if any box is stuck, else 0. It's
   only 0 if every box is delivered or at home. Exit code 2, and ending by a signal, are only tested.
-- Each stretch of time is added once for each worker, and the peaks cover every space that's taken
-  in the hallway and every box that's waiting at the curb. Shares are rounded and compared exactly,
-  and the busiest role is the first of those with the largest busy share. What a worker's time counts
-  as, how long they were there, working the shares out from the totals, and how long the hallway was
-  full are only tested.
+- The two "at most" figures count every space that's taken in the hallway, and every box that's
+  waiting at the curb. That they're updated whenever time passes is only tested.
+- Shares are rounded and compared exactly, and the busiest role is the first of those with the
+  largest busy share. The shares themselves are only tested: whose time is counted, what it counts
+  as, how long each worker was there, and how long the hallway was full.
 
 Proved of the trials:
 - A trial's plan has its one change and no halts, and is otherwise the plan that it was made from.
