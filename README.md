@@ -146,7 +146,7 @@ Proved of teams:
 - A team is the carriers who've been free longest, and all of it is free once the box is put down.
   Noting the time when each became free, and settling ties by number, are only tested.
 - As long as no carrier has gone home, there are enough for any box once their hands are empty.
-- That the log and the report name those carriers, and that each one's time is counted, is only tested.
+- Naming a team in the log and the report, and counting each member's time, are only tested.
 
 Proved of leaving:
 - A `leave` moves no box, and takes none out of anybody's hands. It sends nobody home but the worker
