@@ -1419,3 +1419,85 @@ test "a leave that comes after the move has finished is ignored" with scenarios 
     expect run_command("plan") == CommandResult { stdout: expected }
   })
 }
+
+test "the carriers are the bottleneck when it takes a whole team to help" with scenarios {
+  plan = """
+    packers 1
+    carriers 2
+    loaders 1
+    hallway 2
+    room hall box*4
+    room den sofa*20
+    for den carriers 2 carry 10m
+    """
+
+  expected = """
+    Finished at 3:30:30 with 24 boxes: 24 delivered.
+
+    crew        working  hallway full  stalled  idle
+    1 packer        23%           63%       0%   14%
+    2 carriers      96%            0%       0%    4%
+    1 loader         6%            0%       0%   94%
+
+    The hallway was full 84% of the time, and held at most 2 of 2.
+    No boxes waited at the curb.
+    One more packer: 0:04:00 sooner.
+    One more carrier: same time.
+    2 more carriers: 1:38:00 sooner.
+    One more loader: same time.
+    One more hallway space: same time.
+    Bottleneck: the carriers.
+
+    hall
+      delivered: box1 box2 box3 box4
+
+    den
+      delivered: sofa1 sofa2 sofa3 sofa4 sofa5 sofa6 sofa7 sofa8 sofa9 sofa10 sofa11 sofa12 sofa13 sofa14 sofa15 sofa16 sofa17 sofa18 sofa19 sofa20
+
+    """
+
+  with_plan(plan, () => {
+    expect run_command("plan") == CommandResult { stdout: expected }
+  })
+}
+
+test "a team's saving counts per carrier, and a tie goes to the earlier line" with scenarios {
+  plan = """
+    packers 1
+    carriers 3
+    loaders 1
+    hallway 2
+    room hall box*2
+    room den piano*3
+    for den carriers 3 carry 6m
+    """
+
+  expected = """
+    Finished at 0:24:30 with 5 boxes: 5 delivered.
+
+    crew        working  hallway full  stalled  idle
+    1 packer        41%            0%       0%   59%
+    3 carriers      76%            0%       0%   24%
+    1 loader        10%            0%       0%   90%
+
+    The hallway was full 8% of the time, and held at most 2 of 2.
+    No boxes waited at the curb.
+    One more packer: 0:02:00 sooner.
+    One more carrier: same time.
+    3 more carriers: 0:06:00 sooner.
+    One more loader: same time.
+    One more hallway space: same time.
+    Bottleneck: the packers.
+
+    hall
+      delivered: box1 box2
+
+    den
+      delivered: piano1 piano2 piano3
+
+    """
+
+  with_plan(plan, () => {
+    expect run_command("plan") == CommandResult { stdout: expected }
+  })
+}
