@@ -4,7 +4,7 @@ import tasks
 import unix
 import server/scenarios { CommandResult, run_command, start_command }
 import ./plan as plans
-import ./samples { Instant, Sample }
+import ./samples { Furnished, Instant, Sample }
 
 const small_move = """
   packers 1
@@ -621,40 +621,52 @@ fn finish_of(text: Str) -> (Duration, Int) {
   (outcome.time, outcome.ledger.boxes.places.count(place => place.name.starts_with("stuck")))
 }
 
-fn with_one_more(text: Str, setting: Str, count: Int) -> Text {
-  text.replace("{setting} {count}\n", "{setting} {count + 1}\n")
+fn with_more(text: Str, setting: Str, count: Int, more: Int = 1) -> Text {
+  text.replace("{setting} {count}\n", "{setting} {count + more}\n")
 }
 
 // Plays a chief who edits the plan in each way that the report could advise, and runs it again.
+// They'd hire a whole team too, but weigh what it saves against its size.
 fn best_advice(sample: Sample) -> Text {
   text = sample.text()
-  edits: List<(Text, Text)> = [
-    ("the packers", with_one_more(text, "packers", sample.crew.0)),
-    ("the carriers", with_one_more(text, "carriers", sample.crew.1)),
-    ("the loaders", with_one_more(text, "loaders", sample.crew.2)),
-    ("the hallway", with_one_more(text, "hallway", sample.hallway)),
-    ("stalled handoffs", text.lines().filter(line => not line.contains(" stall ")).join("\n")),
+  team = sample.plan().needs.map(needs => Int(needs.carriers)).max() else 1
+  edits: List<(Text, Int, Text)> = [
+    ("the packers", 1, with_more(text, "packers", sample.crew.0)),
+    ("the carriers", 1, with_more(text, "carriers", sample.crew.1)),
+    ("the carriers", team, with_more(text, "carriers", sample.crew.1, team)),
+    ("the loaders", 1, with_more(text, "loaders", sample.crew.2)),
+    ("the hallway", 1, with_more(text, "hallway", sample.hallway)),
+    ("stalled handoffs", 1, text.lines().filter(line => not line.contains(" stall ")).join("\n")),
   ]
 
   (real_time, real_stuck) = finish_of(text)
-  var best = "none that one change would ease", best_time = real_time
-  for (advice, edited) in edits {
+  var best = "none that one change would ease", best_saving = 0s, best_cost = 1
+  for (advice, cost, edited) in edits {
     (time, stuck) = finish_of(edited)
-    if time < best_time and stuck <= real_stuck {
+    if (real_time - time) * best_cost > best_saving * cost and stuck <= real_stuck {
       best = advice
-      best_time = time
+      best_saving = real_time - time
+      best_cost = cost
     }
   }
 
   best
 }
 
-test "following the report's advice saves the most time" (sample: Sample) with scenarios {
+fn check_advice(sample: Sample) {
   with_plan(sample.text(), () => {
     advice = run_command("plan").stdout.lines().filter(line => line.starts_with("Bottleneck"))
     takes_time = finish_of(sample.text()).0 > 0s
     expect advice.join("\n") == if takes_time { "Bottleneck: {best_advice(sample)}." } else { "" }
   })
+}
+
+test "following the report's advice saves the most time" (sample: Sample) with scenarios {
+  check_advice(sample)
+}
+
+test "so it does, for each worker hired, when boxes need teams" (house: Furnished) with scenarios {
+  check_advice(house.build())
 }
 
 test "a box that's too big is refused by its line, even if the hallway comes later" with scenarios {

@@ -346,6 +346,8 @@ fn Model.busiest_line(self) -> Text {
 
 fn Model.stuck_count(self) -> Int { @places.count(place => place.name.starts_with("stuck")) }
 
+fn largest_team(plan: Plan) -> Int { plan.needs.map(needs => Int(needs.carriers)).max() else 1 }
+
 // Returns each trial's label, what it's called as a bottleneck, and its plan.
 fn changed_plans(real: Plan) -> List<(Text, Text, Plan)> {
   plan = Plan { ..real, events: real.events.filter(event => event.command != :halt) }
@@ -355,6 +357,12 @@ fn changed_plans(real: Plan) -> List<(Text, Text, Plan)> {
     ("One more loader", "the loaders", Plan { ..plan, loaders: plan.loaders + 1 }),
     ("One more hallway space", "the hallway", Plan { ..plan, hallway: plan.hallway + 1 }),
   ]
+
+  team = largest_team(plan)
+  if team >= 2 {
+    larger = Plan { ..plan, carriers: plan.carriers + team }
+    changes.insert(2, ("{team} more carriers", "the carriers", larger))
+  }
 
   others = plan.events.filter(event => event.command is :cancel(_) | :leave(_))
   if others != plan.events {
@@ -383,11 +391,14 @@ fn Model.trial_lines(self, tick: Duration) -> List<Text> {
     if stuck > real_stuck { line.add(", {stuck - real_stuck} more stuck") }
     if stuck < real_stuck { line.add(", {real_stuck - stuck} fewer stuck") }
     lines.push("{line}.")
-    if trial.now < @now and stuck <= real_stuck { helpful.push((trial.now, name)) }
+
+    // Each saving is scaled up to a whole team's worth of that change, so that nothing is rounded.
+    worth = (@now - trial.now) * if label.ends_with("carriers") { 1 } else { largest_team(@plan) }
+    if trial.now < @now and stuck <= real_stuck { helpful.push((worth, name)) }
   }
 
   // The sort is stable.
-  best = helpful.sorted_by(each => each.0).first()?.1 else "none that one change would ease"
+  best = helpful.sorted_by(each => -each.0).first()?.1 else "none that one change would ease"
   lines + ["Bottleneck: {best}."]
 }
 
