@@ -24,7 +24,10 @@
     at once.
 11. A worker who has gone never touches another box.
 12. No box is dropped or changes hands because its worker is leaving.
-13. A plan with no `leave` gives the same answer as it did before there was such a command.
+13. A plan with no `leave` gives the same answer as it did before there was such a command, apart
+    from the trial of one more team.
+14. No other change that leaves no more boxes stuck saves more than the bottleneck, counting a team's
+    saving per carrier.
 
 ## Other rules
 - Waiting for a full hallway isn't a stall. A packer waits for space for as long as it takes, and
@@ -88,11 +91,14 @@
   tried if one of those commands is a stall.
 - Finishing times are compared exactly, and the difference is rounded down to a second as the clock
   is, so `0:00:00 sooner` is a saving. Of changes that save as much, the earlier line is the bottleneck.
+- The team that's tried is the largest that any box needs, canceled or not. A `for` line whose value
+  no box ends up with doesn't count. The team's saving is divided by its size with no rounding.
 - A trial can't be simulated if its number would pass 9,223,372,036,854,775,807, if it would outlast
   the clock or be left with too few workers to finish, or once more tries have timed out than twice
   the real move's, plus a million. It's then never the bottleneck.
-- With its trials, a run may take about six times as long as the move alone, or longer if a trial
-  uses its spare million timeouts. Looking ahead for a standstill may take as long as one more move.
+- With its trials, a run may take about six times as long as the move alone, seven if a box needs a
+  team, or longer if a trial uses its spare million timeouts. Looking ahead for a standstill may take
+  as long as one more move.
 - A halted move's busiest role is the one that spent the largest share of its time working or
   stalled. In a tie it's the earliest of packers, carriers and loaders. It's "mostly stalled" if it
   spent longer stalled than working.

@@ -49,6 +49,10 @@ it finished, and how many more or fewer boxes got stuck, or that it's too large,
 short of workers and `can't be simulated`. The bottleneck is the change that saves the most time
 without leaving more boxes stuck, if there is one.
 
+One more carrier may have nobody to pair with. So if some box needs a team, as many more carriers as
+the largest team are tried too, on a line such as `2 more carriers: 1:38:00 sooner.` That line shows
+the whole saving, but for choosing the bottleneck it counts per carrier, here as 0:49:00.
+
 Only one change is tried at a time, so two roles that keep pace with each other may each show little
 gain, even if more of both would help a lot.
 
@@ -106,7 +110,7 @@ An idle worker goes at once. One who has a box, alone or in a team, first finish
 The others keep their numbers, and telling a worker again changes nothing. Under the table, the
 report has a line such as `Carrier 3 left at 2:01:30.` for each worker who has gone. The table's
 shares, and `Busiest so far`, are of the time that the workers were there. Trials keep every `leave`,
-and their extra worker stays to the end.
+and their extra workers stay to the end.
 
 A plan is refused if too few would be left to finish the move, and so is a typed `leave`. If a typed
 `cancel` or `stall` then makes work for somebody who has gone, the move is halted once nothing more
@@ -179,9 +183,11 @@ Proved of the trials:
 - A trial's plan has its one change and no halts, and is otherwise the plan that it was made from.
 - The time saved and the difference in stuck boxes are exact for the two moves that are compared.
 - Going by those numbers, the bottleneck saves time and leaves no more boxes stuck. No other such
-  change saves more, or as much on an earlier line, and one is named whenever there is one.
-- Which trials are run, adding the typed commands to their plans, comparing each with the real move
-  and no other, and giving one up as too long are only tested.
+  change saves more, or as much on an earlier line, counting a team's saving per carrier. One is
+  named whenever there is one.
+- The list of changes to try has a team just when some box needs one, and it's the largest such team.
+- The rest of that list and its order, running each trial, adding the typed commands to their plans,
+  comparing each with the real move and no other, and giving one up as too long are only tested.
 
 These proofs stop at the values: putting them into words, and printing them, is only tested. They
 cover calls that return, so they don't rule out a panic. The compiler also checks that without

@@ -6,7 +6,7 @@ import ./share { Share, is_larger }
 import ./simulation { Outcome }
 import ./tally { Tally, Use }
 import ./timeline { clock_time }
-import ./trials { Trial, best_change }
+import ./trials { Change, Trial, best_change }
 
 // A finished move has no trials if a signal cut them short.
 pub fn text(plan: Plan, outcome: Outcome, tried: [Trial]) -> Text {
@@ -54,9 +54,20 @@ fn time_table(plan: Plan, tally: Tally) -> Text {
   unicode.format_table(rows, [:left, :right, :right, :right, :right])
 }
 
+// Returns how a change's line begins, and what it's called as the bottleneck.
+table wording(change: Change) -> (Text, Str) {
+  :packer     => ("One more packer", "the packers")
+  :carrier    => ("One more carrier", "the carriers")
+  :team(size) => ("{size} more carriers", "the carriers")
+  :loader     => ("One more loader", "the loaders")
+  :hallway    => ("One more hallway space", "the hallway")
+  :no_stalls  => ("No stalls", "stalled handoffs")
+}
+
 fn trial_line(trial: Trial) -> Text {
-  effect = trial.effect else return "{trial.change.label}: can't be simulated."
-  "{trial.change.label}: {time_difference(effect.time_saved)}{stuck_difference(effect.more_stuck)}."
+  (label, _) = wording(trial.change)
+  effect = trial.effect else return "{label}: can't be simulated."
+  "{label}: {time_difference(effect.time_saved)}{stuck_difference(effect.more_stuck)}."
 }
 
 fn time_difference(saved: Duration) -> Text {
@@ -71,7 +82,8 @@ fn stuck_difference(more: Int) -> Text {
 
 fn bottleneck_line(tried: [Trial]) -> Text {
   change = best_change(tried) else return "Bottleneck: none that one change would ease."
-  "Bottleneck: {change.bottleneck}."
+  (_, name) = wording(change)
+  "Bottleneck: {name}."
 }
 
 fn busiest_line(plan: Plan, tally: Tally) -> Text {

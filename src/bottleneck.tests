@@ -132,6 +132,19 @@ test "nor can a trial that would outlast the clock, and the others still run" {
     .contains("One more packer: can't be simulated.\nOne more carrier: same time.\n")
 }
 
+test "the team that's tried is the largest that any box needs, canceled or not" {
+  crew = "packers 1; carriers 4; loaders 1; hallway 1; room den a b; room attic c; room cellar"
+  teams = "for den carriers 4; for den/a carriers 2; for den/b carriers 1; for attic carriers 3"
+  expect analysis_of("{crew}; {teams}; for cellar carriers 4; at 0s cancel attic")
+    .contains("One more carrier: same time.\n3 more carriers: same time.\nOne more loader: ")
+}
+
+test "a team can't be simulated if just one more carrier would fit in a number" {
+  crew = "packers 1; carriers {Int.max_value() - 1}; loaders 1; hallway 1"
+  expect analysis_of("{crew}; room den a; for den carriers 2")
+    .contains("One more carrier: same time.\n2 more carriers: can't be simulated.\n")
+}
+
 test trial_line {
   Trial { change: :loader, effect: Effect { time_saved: -100h, more_stuck: 1234 } }     =>
     "One more loader: 100:00:00 later, 1,234 more stuck."

@@ -783,6 +783,7 @@ test "a team's job waits for enough carriers, who take no other meanwhile" with 
     No boxes waited at the curb.
     One more packer: same time.
     One more carrier: 0:02:00 sooner.
+    2 more carriers: 0:02:00 sooner.
     One more loader: same time.
     One more hallway space: same time.
     Bottleneck: the carriers.
@@ -824,6 +825,7 @@ test "a surveyed house is reported, and its trials keep the for lines" with scen
     At most 1 box waited at the curb.
     One more packer: 0:01:20 sooner.
     One more carrier: 0:04:00 sooner.
+    2 more carriers: 0:05:00 sooner.
     One more loader: same time.
     One more hallway space: same time.
     Bottleneck: the carriers.
@@ -893,6 +895,7 @@ test "a team leaves a canceled box at the curb, and fetches it once it fits" wit
     At most 1 box waited at the curb.
     One more packer: 0:01:30 sooner.
     One more carrier: 0:02:30 sooner.
+    2 more carriers: 0:02:30 sooner.
     One more loader: same time.
     One more hallway space: 0:02:30 sooner.
     Bottleneck: the carriers.
@@ -942,6 +945,7 @@ test "a team shares one set of tries" with scenarios {
     No boxes waited at the curb.
     One more packer: same time.
     One more carrier: same time.
+    3 more carriers: same time.
     One more loader: same time.
     One more hallway space: same time.
     No stalls: 0:00:30 sooner, 1 fewer stuck.
@@ -1234,6 +1238,7 @@ test "a team's member goes once the box is down, and telling them again changes 
     No boxes waited at the curb.
     One more packer: 0:01:00 sooner.
     One more carrier: same time.
+    2 more carriers: same time.
     One more loader: same time.
     One more hallway space: same time.
     Bottleneck: the packers.

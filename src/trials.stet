@@ -1,17 +1,12 @@
 // Tries a finished move again with one change at a time, to find which would help the most.
 import ./commands { Command, Event }
 import ./plan { Plan }
+import ./roster { TeamSize }
 import ./simulation { Outcome, TooLong }
 import ./stalls { is_given_up }
 
-// These are in the report's order, which also settles ties.
-pub table Change | label: Str               | bottleneck: Str {
-  packer         | "One more packer"        | "the packers"
-  carrier        | "One more carrier"       | "the carriers"
-  loader         | "One more loader"        | "the loaders"
-  hallway        | "One more hallway space" | "the hallway"
-  no_stalls      | "No stalls"              | "stalled handoffs"
-}
+// Each adds one of its kind, except that `team` adds that many carriers.
+pub type Change = packer | carrier | team(TeamSize) | loader | hallway | no_stalls
 
 // How a trial compares with the real move. Either number may be negative.
 pub data Effect { time_saved: Duration, more_stuck: Int }
@@ -32,14 +27,11 @@ pub fn run(plan: Plan, real: Outcome, spare: Int = spare_timeouts) -> List<Trial
   if real.ending != :finished or real.time == 0s { return [] }
 
   replay = with_typed(plan, real.typed)
-  has_stall = replay.events.any(event => event.command is :stall(_))
 
-  // One more worker can double the number who are retrying at once.
+  // One more worker or team can double the number who are retrying at once.
   max_timeouts = 2 * real.timeout_count + spare
   var trials = List<Trial>()
-  for change in Change.all {
-    if change == :no_stalls and not has_stall { continue }
-
+  for change in changes_to_try(replay) {
     outcome = rerun(replay, change, max_timeouts)
 
     // A trial's plan has no halts, so only a signal can have halted it.
@@ -48,6 +40,26 @@ pub fn run(plan: Plan, real: Outcome, spare: Int = spare_timeouts) -> List<Trial
   }
 
   trials
+}
+
+// These are in the report's order, which also settles ties.
+fn changes_to_try(plan: Plan) -> List<Change> {
+  // One more carrier may have nobody to pair with, so the largest team is tried too, and no other.
+  claim every size: TeamSize {
+    result.has(:team(size))
+      == (size >= 2
+        and plan.needs.any(needs => needs.carriers == size)
+        and plan.needs.all(needs => needs.carriers <= size))
+  }
+
+  var changes: List<Change> = [:packer, :carrier]
+  if plan.needs.max_by(needs => needs.carriers) is some(heaviest) and heaviest.carriers >= 2 {
+    changes.push(:team(heaviest.carriers))
+  }
+
+  changes += [:loader, :hallway]
+  if plan.events.any(event => event.command is :stall(_)) { changes.push(:no_stalls) }
+  changes
 }
 
 // Returns a plan that repeats a live move step for step. A command that was typed in time for a
@@ -66,7 +78,12 @@ fn rerun(plan: Plan, change: Change, max_timeouts: Int) -> Outcome? {
 // Returns the plan with this change and no halts, or none if a number can't go any higher.
 fn changed(plan: Plan, change: Change) -> Plan? {
   spec packers = plan.packers + if change == :packer { 1 } else { 0 }
-  spec carriers = plan.carriers + if change == :carrier { 1 } else { 0 }
+  spec carriers = plan.carriers + match change {
+    :carrier => 1
+    :team(size) => size
+    else => 0
+  }
+
   spec loaders = plan.loaders + if change == :loader { 1 } else { 0 }
   spec hallway = plan.hallway + if change == :hallway { 1 } else { 0 }
   claim (result is none) == (max(max(packers, carriers), max(loaders, hallway)) > Int.max_value())
@@ -85,6 +102,7 @@ fn changed(plan: Plan, change: Change) -> Plan? {
   match change {
     :packer => tried.packers = try plan.packers.checked_add(1)
     :carrier => tried.carriers = try plan.carriers.checked_add(1)
+    :team(size) => tried.carriers = try plan.carriers.checked_add(size)
     :loader => tried.loaders = try plan.loaders.checked_add(1)
     :hallway => tried.hallway = try plan.hallway.checked_add(1)
     :no_stalls => {}
@@ -113,12 +131,23 @@ fn compare(tried: Outcome, real: Outcome) -> Effect {
   }
 }
 
-// The time that a trial saves, if it could be run and leaves no more boxes stuck.
-spec fn safe_saving(trial: Trial) -> Duration {
-  if trial.effect is some(effect) and effect.more_stuck <= 0 { effect.time_saved } else { 0s }
+// The microseconds that a trial saves, if it could be run and leaves no more boxes stuck.
+spec fn safe_saving(trial: Trial) -> Int {
+  if trial.effect is some(effect) and effect.more_stuck <= 0 {
+    effect.time_saved.micros()
+  } else {
+    0
+  }
+}
+
+// Compares the savings exactly, with a team's divided by its size.
+spec fn saves_more(a: Trial, b: Trial) -> Bool {
+  safe_saving(a) * (if b.change is :team(size) { size } else { 1 })
+    > safe_saving(b) * (if a.change is :team(size) { size } else { 1 })
 }
 
 // Returns the change that saves the most time without leaving more boxes stuck, if any saves time.
+// A team's saving counts per carrier.
 pub fn best_change(trials: [Trial]) -> Change? {
   // A chief is never sent after a change that wasn't run, saves no time or gets more boxes stuck.
   claim if result is some(change) {
@@ -134,31 +163,39 @@ pub fn best_change(trials: [Trial]) -> Change? {
   claim if result is some(change) {
     any at, chosen in trials {
       chosen.change == change
-        and every trial in trials { safe_saving(trial) <= safe_saving(chosen) }
-        and every earlier in 0..at { safe_saving(trials[earlier]) < safe_saving(chosen) }
+        and every trial in trials { not saves_more(trial, chosen) }
+        and every earlier in 0..at { saves_more(chosen, trials[earlier]) }
     }
   } else {
-    every trial in trials { safe_saving(trial) <= 0s }
+    every trial in trials { safe_saving(trial) <= 0 }
   }
 
-  var best: Change? = none, most_saved = 0s
+  var best: Change? = none, best_saved: i128 = 0, best_size: TeamSize = 1
   for index, trial in trials {
-    invariant every other in 0..index { safe_saving(trials[other]) <= most_saved }
     invariant if best is some(change) {
-      most_saved > 0s and any at in 0..index {
+      best_saved > 0 and best_size == change.size() and any at in 0..index {
         trials[at].change == change
-          and safe_saving(trials[at]) == most_saved
-          and every earlier in 0..at { safe_saving(trials[earlier]) < most_saved }
+          and safe_saving(trials[at]) == best_saved
+          and every other in 0..index { not saves_more(trials[other], trials[at]) }
+          and every earlier in 0..at { saves_more(trials[at], trials[earlier]) }
       }
     } else {
-      most_saved == 0s
+      best_saved == 0 and every other in 0..index { safe_saving(trials[other]) <= 0 }
     }
 
-    if trial.effect is some(effect) and effect.more_stuck <= 0 and effect.time_saved > most_saved {
+    effect = trial.effect else continue
+    (saved, size) = (i128(effect.time_saved.micros()), trial.change.size())
+    if effect.more_stuck <= 0 and saved * best_size > best_saved * size {
       best = trial.change
-      most_saved = effect.time_saved
+      best_saved = saved
+      best_size = size
     }
   }
 
   best
+}
+
+// What a change's saving is divided by.
+fn Change.size(self) -> TeamSize {
+  if self is :team(size) { size } else { 1 }
 }

@@ -2,6 +2,7 @@ import tasks
 import ./journal { Entry }
 import ./plan as plans
 import ./samples { Sample }
+import ./timeline { end_of_time }
 
 // Runs a plan while these events are typed, each either in time for its moment or just too late.
 fn run_typing(plan: Plan, events: [Event], is_late: [Bool; 8]) -> (Outcome, List<Entry>) {
@@ -79,4 +80,21 @@ test "a signal at any point in the trials leaves none of them" {
   )
 
   expect tried == []
+}
+
+// Returns the best of one more packer, nine more carriers and one more loader, given their savings.
+fn best_of(packer: Duration, team: Duration, loader: Duration) -> Change? {
+  savings: List<(Change, Duration)> = [(:packer, packer), (:team(9), team), (:loader, loader)]
+  best_change(savings.map(((change, time_saved)) => {
+    Trial { change, effect: Effect { time_saved, more_stuck: 0 } }
+  }))
+}
+
+test best_of {
+  0s, 1us, 0s                  => :team(9)
+  1us, 9us, 0s                 => :packer
+  1us, 10us, 0s                => :team(9)
+  0s, 9us, 1us                 => :team(9)
+  0s, 8us, 1us                 => :loader
+  0s, end_of_time, end_of_time => :loader
 }
