@@ -1518,3 +1518,21 @@ test "a team's saving counts per carrier, and a tie goes to the earlier line" wi
     expect run_command("plan") == CommandResult { stdout: expected }
   })
 }
+
+test "a label that begins with # is refused, and drops no boxes" with scenarios {
+  message = "a name can't hold a #, and to begin a comment here it needs a space on each side"
+  with_plan("packers 1\ncarriers 1\nloaders 1\nhallway 2\nroom den tv #A2 lamp sofa\n", () => {
+    expect run_command("plan")
+      == CommandResult { exit_code: 2, stderr: "crew: line 5: {message}\n" }
+  })
+}
+
+test "such a label in a typed command is a mistake" with scenarios {
+  with_live_move(process => {
+    process.type_text("cancel den #A2\n#A2\ncancel attic # A2\n")
+    expect process.wait_for_exit(1m) == 0
+    expect process.stderr()
+      == "crew: a name can't hold a #, and to begin a comment here it needs a space on each side\n"
+    expect process.stdout().contains("4 boxes: 2 delivered, 2 left at home.")
+  })
+}
