@@ -76,6 +76,9 @@ table Spelling | before: Str | after: Str | must_be_accepted: Bool {
   numbered     | "box#"      | ""         | false
   number_only  | "#"         | ""         | false
   marked       | "box"       | "#"        | false
+  labeled      | "#A"        | ""         | false
+  doubled      | "##"        | ""         | false
+  symbol       | "#→"        | ""         | false
 }
 
 table Gap  | text: Str {

@@ -10,6 +10,16 @@ pub type Span = Duration where it >= 0s
 
 // Splits a line into words, and drops its comment, which runs from a # to the end.
 pub fn split(line: [u8]) -> List<Text> {
+  // No word is lost or changed, unless the writer plainly began a comment there.
+  claim if succeeds and line.utf8() is some(whole) {
+    written = unicode.words(whole)
+    result.size <= written.size
+      and every at, word in result { word == written[at] }
+      and (result.size == written.size
+        or written[result.size] == "#"
+        or (result.is_empty() and written[0].starts_with("#")))
+  }
+
   text = line.utf8() else fail Mistake { message: "the line isn't UTF-8" }
   if unicode.trim(text).chars.any(is_line_break) {
     fail Mistake { message: "a line has to end with LF or CR LF" }
