@@ -60,8 +60,12 @@ A halted move gets no trials, and names the role that was `Busiest so far`. A si
 trials ends them, and the finished move is reported without their lines or a bottleneck.
 
 ## The plan
-A plan has one item on each line. `#` begins a comment, so a name can't hold one. A time is written
-as `45s` or `1h30m`.
+A plan has one item on each line. A time is written as `45s` or `1h30m`.
+
+A `#` before any word begins a comment. After a word, the line's first `#` begins one only with a
+space before it, and a space or the line's end after it. Otherwise the line is refused, or is a
+mistake if it's typed, so a name can't hold a `#`. `room den tv #A2 lamp` is refused, but `# A2` is a
+comment, so `room den tv # A2 lamp` has one box.
 
 | Line | Meaning | Default |
 |-|-|-|
@@ -128,6 +132,10 @@ waiting for space with a box in hand, and packers leave enough for the biggest b
 Nor can teams, because a team only forms once all of it is free and its box can move.
 
 ## What's proved, and what's tested
+Proved of reading a line, planned or typed:
+- Splitting it into words loses or changes none, apart from those from a lone `#` on, or a whole line
+  that begins with `#`. That comments are accepted and left out is only tested.
+
 Proved of boxes and the choice of jobs, for any order of steps:
 - The boxes in the hallway never take more spaces than it has, and no size ever changes.
 - A box may enter the hallway if it fits, except that a packer has to leave enough for a box that's

@@ -38,7 +38,8 @@ test refusal {
   "room a x\nroom a y"     => "6: the room 'a' is listed twice"
   "room a x\nroom a"       => "6: the room 'a' is listed twice"
   "room a x # x # x"       => "accepted"
-  "room a x #heavy"        => "accepted"
+  "room a x # A2 #lamp"    => "accepted"
+  "room a x #\r\n"         => "accepted"
   "room a x #"             => "accepted"
   " #1 is room#2"          => "accepted"
   "room a x x"             => "5: the box 'a/x' is listed twice"
@@ -64,7 +65,15 @@ test refusal {
 expect parse([0xff]) fails BadPlan { line: 1, .. }
 
 test "a # in a name doesn't hide the rest of its line" {
-  line = each("room den box#1 box#2", "room den #1 #2", "room bed#1 a b", "at 1m cancel bed#2")
+  line = each(
+    "room den box#1 box#2",
+    "room den #1 #2",
+    "room bed#1 a b",
+    "at 1m cancel bed#2",
+    "room a x #heavy",
+    "room a x# heavy",
+  )
+
   expect refusal("room bed\n{line}")
     == "6: a name can't hold a #, and to begin a comment here it needs a space on each side"
 }

@@ -8,7 +8,8 @@ pub data Mistake { message: Text }
 pub type Count = Int where it >= 1
 pub type Span = Duration where it >= 0s
 
-// Splits a line into words, and drops its comment, which runs from a # to the end.
+// Splits a line into words, and drops its comment. That runs to the end, from a # that comes before
+// any word or has a space on each side.
 pub fn split(line: [u8]) -> List<Text> {
   // No word is lost or changed, unless the writer plainly began a comment there.
   claim if succeeds and line.utf8() is some(whole) {
@@ -25,27 +26,22 @@ pub fn split(line: [u8]) -> List<Text> {
     fail Mistake { message: "a line has to end with LF or CR LF" }
   }
 
-  (item, comment) = text.cut('#')
-  if comment is some(rest) and is_hash_in_name(item, rest) {
+  all = unicode.words(text).map(word => copy word)
+  comment = all.find_where(word => word.has('#')) else return all
+  if comment == 0 and all[0].starts_with("#") { return [] }
+
+  // Taking box#2 or #A2 for a comment would lose the rest of the line's boxes.
+  if all[comment] != "#" {
     fail Mistake {
       message: "a name can't hold a #, and to begin a comment here it needs a space on each side",
     }
   }
 
-  unicode.words(item).map(word => copy word)
+  all[..comment]
 }
 
 // An editor may show a new line at any of these, where we'd read on as if it were the same one.
 fn is_line_break(char: Char) -> Bool { char is '\r' | '\u{b}' | '\u{85}' | '\u{2028}' | '\u{2029}' }
-
-// Whether a # between these two texts looks like part of a name, such as box#2 or #2. Taking that
-// for a comment would lose the rest of the line's boxes.
-fn is_hash_in_name(before: Str, after: Str) -> Bool {
-  if before.is_blank() { return false }
-
-  is_joined = before.char_list().last() is some(last) and not last.is_space()
-  is_joined or (after.get(0) is some(first) and first.is_digit())
-}
 
 pub fn count(word: Str) -> Count {
   if word.to_int() is some(number) and number >= 1 { return number }
