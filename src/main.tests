@@ -1536,3 +1536,52 @@ test "such a label in a typed command is a mistake" with scenarios {
     expect process.stdout().contains("4 boxes: 2 delivered, 2 left at home.")
   })
 }
+
+test "a page break inside a line is refused, and hides no room or cancel" with scenarios {
+  line = each("room den a b # page 1\u{c}room hall c d", "room den a b\u{c}at 1m cancel den")
+  stderr = "crew: line 5: a line has to end with LF or CR LF\n"
+  with_plan("packers 1\ncarriers 1\nloaders 1\nhallway 2\n{line}\n", () => {
+    expect run_command("plan") == CommandResult { exit_code: 2, stderr }
+  })
+}
+
+test "a page break at either end of a line is harmless, and so are comments" with scenarios {
+  plan = """
+    #Page one
+    packers 1
+    carriers 1
+    loaders 1
+    hallway 2
+    room den tv # A2 #lamp\u{c}
+    \u{c}
+    \u{c}room hall coats #
+    """
+
+  expected = """
+    Finished at 0:05:30 with 2 boxes: 2 delivered.
+
+    crew       working  hallway full  stalled  idle
+    1 packer       73%            0%       0%   27%
+    1 carrier      36%            0%       0%   64%
+    1 loader       18%            0%       0%   82%
+
+    No boxes waited in the hallway.
+    No boxes waited at the curb.
+    One more packer: 0:01:00 sooner.
+    One more carrier: same time.
+    One more loader: same time.
+    One more hallway space: same time.
+    Bottleneck: the packers.
+
+    den
+      delivered: tv
+
+    hall
+      delivered: coats
+
+    """
+
+  with_plan(plan, () => {
+    expect run_command("plan") == CommandResult { stdout: expected }
+  })
+}
