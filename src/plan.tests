@@ -1,3 +1,4 @@
+import unicode
 import ./house { Room }
 
 const crew = "packers 3\ncarriers 2\nloaders 1\nhallway 4\n"
@@ -148,6 +149,21 @@ test "any space separates two boxes" {
 test "a line break of another kind doesn't join two lines" {
   (first, line_break) = (each("room den tv", "# Upstairs"), each("\r", "\u{2028}"))
   expect refusal("{first}{line_break}room attic trunk") == "5: a line has to end with LF or CR LF"
+}
+
+// This goes by Unicode's tables, so that it shares no list of characters with the program.
+test "white space either leaves a gap in its line, or is only accepted at the line's ends" {
+  for code in 0..=0x10ffff {
+    char = Char.of(u32(code)) else continue
+    if not char.is_space() or char == '\n' { continue }
+
+    expect parse("{crew}{char}room den a{char}").house.box_names == ["den/a"]
+    is_gap = char == '\t' or unicode.category(char) == :space_separator
+    expected = if is_gap { "accepted" } else { "5: a line has to end with LF or CR LF" }
+    for first in ["room den a", "room den a # heavy", "# Upstairs"] {
+      expect (code, refusal("{first}{char}room hall b")) == (code, expected)
+    }
+  }
 }
 
 test "a count after a box's name stands for that many, numbered from 1" {
