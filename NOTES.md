@@ -25,7 +25,7 @@
 11. A worker who has gone never touches another box.
 12. No box is dropped or changes hands because its worker is leaving.
 13. A plan with no `leave` gives the same answer as it did before there was such a command, apart
-    from the trial of one more team, and the refusal of a `#` such as `#A2`'s.
+    from the trial of one more team, and refusing a label such as `#A2` or a form feed inside a line.
 14. No other change that leaves no more boxes stuck saves more than the bottleneck, counting a team's
     saving per carrier.
 
@@ -117,7 +117,7 @@
 - A `for` line that asks for too much space or too many carriers is refused even if no box ends up
   with that value. That's checked last, so any other mistake in the plan is reported first.
 - Any space separates words, even a no-break one. Lines end with LF or CR LF, and a line with another
-  kind of line break inside it is refused.
+  kind of line break inside it, such as a form feed, is refused. One at either end is harmless.
 - With `--live`, a mistyped command is reported on standard error and the move goes on, as it does
   when the input ends. Without it, no commands are read from standard input.
 - With `timeout 0s`, a typed command isn't heard until the retries end. A signal still halts the move.

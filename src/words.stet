@@ -41,7 +41,9 @@ pub fn split(line: [u8]) -> List<Text> {
 }
 
 // An editor may show a new line at any of these, where we'd read on as if it were the same one.
-fn is_line_break(char: Char) -> Bool { char is '\r' | '\u{b}' | '\u{85}' | '\u{2028}' | '\u{2029}' }
+fn is_line_break(char: Char) -> Bool {
+  char is '\r' | '\u{b}' | '\u{c}' | '\u{85}' | '\u{2028}' | '\u{2029}'
+}
 
 pub fn count(word: Str) -> Count {
   if word.to_int() is some(number) and number >= 1 { return number }
