@@ -1585,3 +1585,81 @@ test "a page break at either end of a line is harmless, and so are comments" wit
     expect run_command("plan") == CommandResult { stdout: expected }
   })
 }
+
+test "a halted move says that too few loaders are left" with scenarios {
+  plan = """
+    packers 1
+    carriers 1
+    loaders 1
+    hallway 2
+    room den box*20
+    at 10m leave loader 1
+    at 8h halt
+    """
+
+  expected = """
+    Halted at 8:00:00 with 20 boxes: 4 on the truck, 16 unfinished.
+
+    crew       working  hallway full  stalled  idle
+    1 packer        8%            0%       0%   92%
+    1 carrier       4%            0%       0%   96%
+    1 loader       20%            0%       0%   80%
+
+    Loader 1 left at 0:10:00.
+    Too few loaders are left to finish the move.
+    No boxes waited in the hallway.
+    At most 16 boxes waited at the curb.
+    Busiest so far: the loaders.
+
+    den
+      on the truck: box1 box2 box3 box4
+      at the curb: box5 box6 box7 box8 box9 box10 box11 box12 box13 box14 box15 box16 box17 box18 box19 box20
+
+    """
+
+  with_plan(plan, () => {
+    expect run_command("plan") == CommandResult { exit_code: 3, stdout: expected }
+  })
+}
+
+test "a role is short of a team, but not of a worker who's leaving and still has a box" with scenarios {
+  plan = """
+    packers 1
+    carriers 2
+    loaders 1
+    hallway 2
+    load 10m
+    room den a b sofa c
+    for den/sofa carriers 2
+    at 4m leave loader 1
+    at 4m leave carrier 1
+    at 7m leave packer 1
+    at 9m halt
+    """
+
+  expected = """
+    Halted at 0:09:00 with 4 boxes: 4 unfinished.
+
+    crew        working  hallway full  stalled  idle
+    1 packer       100%            0%       0%    0%
+    2 carriers      15%            0%       0%   85%
+    1 loader        67%            0%       0%   33%
+
+    Packer 1 left at 0:08:00.
+    Carrier 1 left at 0:04:00.
+    Too few carriers are left to finish the move.
+    The hallway was full 11% of the time, and held at most 2 of 2.
+    At most 1 box waited at the curb.
+    Busiest so far: the packers.
+
+    den
+      being loaded (loader 1): a
+      at the curb: b
+      in the hallway: sofa c
+
+    """
+
+  with_plan(plan, () => {
+    expect run_command("plan") == CommandResult { exit_code: 3, stdout: expected }
+  })
+}
