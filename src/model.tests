@@ -311,8 +311,29 @@ fn Model.analysis(self, ending: Ending, tick: Duration) -> List<Text> {
     lines.push("{name[..1].upper_ascii()}{name[1..]} {hand.worker.number} left at {clock(at)}.")
   }
 
+  for role in [Role.packer, Role.carrier, Role.loader] {
+    if @is_short(role) {
+      lines.push("Too few {role.name}s are left to finish the move.")
+    }
+  }
+
   lines += [@hallway_line(), @curb_line()]
   if ending != :finished { lines + [@busiest_line()] } else { lines + @trial_lines(tick) }
+}
+
+fn Model.is_short(self, role: Role) -> Bool {
+  here = @hands.count(hand => hand.worker.role == role and hand.phase is not :gone(_))
+  for box, place in @places {
+    needed = match (role, place) {
+      (:packer, :unpacked) | (:loader, :at_curb) => 1
+      (:carrier, :staged | :recalled_in_hallway | :recalled_at_curb) => @plan.needs[box].carriers
+      else => 0
+    }
+
+    if needed > here { return true }
+  }
+
+  false
 }
 
 fn Model.hallway_line(self) -> Text {
@@ -445,6 +466,15 @@ test "so does one that workers leave" (sample: Sample, leaves: Leaves, halt_at: 
 test "so does one that members of teams leave" (house: Furnished, leaves: Leaves, more: Few) {
   plan = house.build().plan_with(leaves)
   compare_plan(Plan { ..plan, carriers: plan.carriers + more }, house.sample.tick)
+}
+
+test "so does one that's halted after they've left" (
+  house: Furnished,
+  leaves: Leaves,
+  at: Instant,
+) {
+  early = leaves.map(((told, role, number)) => (Instant(told * at / 30), role, number))
+  compare_plan(house.build().plan_with(early, halt_at: at), house.sample.tick)
 }
 
 test "so does one whose spare workers have to step in" (
