@@ -28,6 +28,7 @@
     from the trial of one more team, and refusing a label such as `#A2` or a form feed inside a line.
 14. No other change that leaves no more boxes stuck saves more than the bottleneck, counting a team's
     saving per carrier.
+15. A halted move's report names every short role, and no other, unless the move took no time.
 
 ## Other rules
 - Waiting for a full hallway isn't a stall. A packer waits for space for as long as it takes, and
@@ -83,6 +84,9 @@
 - If the move comes to that standstill anyway, it's halted there, and standard error says which role
   is short. That takes a typed `cancel` or `stall`, or more than a million timeouts, which is as far
   as we look ahead. A signal that comes while we look ahead at a plan halts the move at its start.
+- A box waits for packers when it isn't packed yet, for carriers when it's staged or waiting to go
+  back, and for loaders when it's at the curb on its way out. It makes no role short until it gets
+  there, but then it does even if other boxes are ahead of it.
 - A role's shares are of the time that its workers were there. If they all left at the very start,
   every share is 0%.
 - A trial keeps every `for` line, and gets every command but `halt`: the plan's, even those that came
@@ -102,7 +106,7 @@
 - A halted move's busiest role is the one that spent the largest share of its time working or
   stalled. In a tie it's the earliest of packers, carriers and loaders. It's "mostly stalled" if it
   spent longer stalled than working.
-- A move that takes no time gets no analysis, no list of who left, and no trials.
+- A move that takes no time gets no analysis, no list of who left or is short, and no trials.
 - Each percentage is rounded by itself, with a half going up, so a row may not add up to 100%. A
   carrier who goes on with a canceled box, until there's space to turn back, counts as working.
 - A packer who leaves space for a returning box, or waits behind a bigger one, counts under "hallway

@@ -120,6 +120,10 @@ A plan is refused if too few would be left to finish the move, and so is a typed
 `cancel` or `stall` then makes work for somebody who has gone, the move is halted once nothing more
 can be done. NOTES.md has the details.
 
+However a move is halted, the lines on who left are followed by one such as `Too few loaders are left
+to finish the move.` for each role that's short. That means that some box waiting for the role needs
+more of its workers than remain. One who's leaving but still has a box remains.
+
 ## How it works
 Each worker is a task (src/crew.stet), and they share a ledger of boxes (src/ledger.stet). One
 carrier's task acts for a whole team, which a roster picks (src/roster.stet). Time is simulated: a
@@ -167,6 +171,8 @@ Proved of leaving:
   only tested, and so is their going the moment it's out of their hands.
 - Once a worker is recorded as gone, they stay so, and their time of leaving never changes. That they
   touch no box afterward isn't proved, but is checked each time that a worker moves one.
+- Given where the boxes are and who has gone, a role is found short just when some box waiting for it
+  needs more workers than remain. That the report has a line for each such role is only tested.
 - Whether those who stay can finish the move isn't proved. That idle workers take over, and that a
   `leave` is refused when too few would be left, are only tested.
 
@@ -219,6 +225,6 @@ Only tested:
 The tests play the outside world against generated plans of up to 15 boxes, with and without
 furniture and leaves (src/samples.tests). src/audit.tests checks each step against the spec, and the
 report's headline and lists against those steps. src/model.tests compares the steps, their times, the
-percentages, who left, the peaks, the trials and the bottleneck with a plain model's. src/main.tests
+percentages, who left or is short, the peaks, the trials and the bottleneck with a plain model's. src/main.tests
 follows the report's advice, by editing the plan and running it again. The scripts in test/ run the
 built program, with real signals and with 100,000 boxes.

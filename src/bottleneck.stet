@@ -3,6 +3,7 @@ import unicode
 import ./jobs { Member, Role }
 import ./plan { Plan }
 import ./share { Share, is_larger }
+import ./shortage { is_short }
 import ./simulation { Outcome }
 import ./tally { Tally, Use }
 import ./timeline { clock_time }
@@ -14,7 +15,8 @@ pub fn text(plan: Plan, outcome: Outcome, tried: [Trial]) -> Text {
 
   tally = outcome.tally
   var lines: List<Text> = [time_table(plan, tally)]
-  lines += departure_lines(outcome.departures) + [hallway_line(plan, tally), curb_line(tally)]
+  lines += departure_lines(outcome.departures) + shortage_lines(plan, outcome)
+  lines += [hallway_line(plan, tally), curb_line(tally)]
   if outcome.ending != :finished {
     lines.push(busiest_line(plan, tally))
   } else if not tried.is_empty() {
@@ -28,6 +30,13 @@ fn departure_lines(departures: Map<Member, Duration>) -> List<Text> {
   departures.entry_list()
     .sorted_by(entry => (Int(entry.key.role), entry.key.number))
     .map(entry => "{entry.key.role.title} {entry.key.number} left at {clock_time(entry.value)}.")
+}
+
+// There are none for a finished move, since no box is waiting.
+fn shortage_lines(plan: Plan, outcome: Outcome) -> List<Text> {
+  Role.all
+    .filter(role => is_short(role, plan, outcome.ledger.boxes.places, outcome.departures))
+    .map(role => "Too few {role.plural} are left to finish the move.")
 }
 
 fn hallway_line(plan: Plan, tally: Tally) -> Text {

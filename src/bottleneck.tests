@@ -194,3 +194,27 @@ test "a trial that's left with too few workers can't be simulated" {
   expect analysis_of("{one_each}; {times}; room den a; room attic b; {events}")
     .contains("One more packer: can't be simulated.\nOne more carrier: same time.\n")
 }
+
+// Undelayed, a and b are staged at 10s and 20s, and the sofa at 30s. Loading a takes from 20s on.
+const sofa_last = """
+  packers 1; carriers 2; loaders 1; hallway 3; pack 10s; carry 10s; load 1h
+  room den a b; room attic sofa c; for attic/sofa carriers 2
+  """
+
+// Returns the roles that are called short, if the move is halted at 35s.
+fn short_roles(events: Str) -> Text {
+  lines = analysis_of("{sofa_last}; {events}; at 35s halt").lines()
+  lines.filter(line => line.starts_with("Too few ")).map(line => line.words().list()[2]).join(" ")
+}
+
+test short_roles {
+  "at 0s leave loader 1; at 0s leave carrier 1; at 21s leave packer 1" => "packers carriers loaders"
+  // The sofa hasn't reached the carriers, and the loader still has a box.
+  "at 0s leave carrier 1; at 11s leave packer 1" => "packers"
+  "at 21s leave loader 1"                        => ""
+  // A box that's going back waits for carriers, wherever it is.
+  "at 0s leave carrier 1; at 31s cancel attic"   => "carriers"
+  "at 0s leave loader 1; at 34s cancel den"      => ""
+  // The sofa is behind a box that one carrier can take back.
+  "at 0s leave carrier 1; at 34s cancel den"     => "carriers"
+}

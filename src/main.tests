@@ -1155,6 +1155,7 @@ test "a typed cancel that needs a carrier who has gone halts the move" with scen
 
     expect process.stdout()
       .contains("0:00:55  halt\n\nHalted at 0:00:55 with 4 boxes: 3 on the truck, 1 unfinished.")
+    expect process.stdout().contains("\nToo few carriers are left to finish the move.\n")
     expect process.stdout().ends_with("  at the curb, waiting to go back: lamp\n")
   })
 }
@@ -1622,7 +1623,8 @@ test "a halted move says that too few loaders are left" with scenarios {
   })
 }
 
-test "a role is short of a team, but not of a worker who's leaving and still has a box" with scenarios {
+test "a role is short of a team, but not of a worker who's leaving and still has a box"
+    with scenarios {
   plan = """
     packers 1
     carriers 2
@@ -1661,5 +1663,25 @@ test "a role is short of a team, but not of a worker who's leaving and still has
 
   with_plan(plan, () => {
     expect run_command("plan") == CommandResult { exit_code: 3, stdout: expected }
+  })
+}
+
+test "a move that's halted by a signal or a typed command names its short role" with scenarios {
+  is_signal = each(true, false)
+  sim.set_max_delay(0ms)
+  with_plan("{small_move}at 0s leave loader 1\nat 1h halt", () => {
+    process = start_command("plan --live 10")
+    _ = tasks.sleep(2.55s)
+    if is_signal { process.signal(:int) } else { process.type_text("halt\n") }
+    expect process.wait_for_exit(1s) == if is_signal { 130 } else { 3 }
+    expect process.stdout()
+      .contains("Loader 1 left at 0:00:00.\nToo few loaders are left to finish the move.\n")
+  })
+}
+
+test "a move that's halted at its start names no short role" with scenarios {
+  with_plan("{small_move}at 0s leave packer 1\nat 0s halt", () => {
+    run = run_command("plan")
+    expect run.exit_code == 3 and not run.stdout.contains("Too few")
   })
 }

@@ -8,6 +8,7 @@ import ./ledger { Ledger }
 import ./plan { Plan }
 import ./roster { Team }
 import ./route { is_stuck }
+import ./shortage { is_short }
 import ./site { Dismissed, Site, SiteState }
 import ./stalls { is_given_up }
 import ./tally { Tally }
@@ -149,15 +150,10 @@ fn next_time(upcoming: [Event]) -> Duration? {
   next
 }
 
-// Returns a role that has a job waiting, and too few workers left for it. Nothing else may bring
+// Returns a role that has a box waiting, and too few workers left for it. Nothing else may bring
 // the crew to a standstill.
 fn short_role(plan: Plan) -> Role {
   (ledger, gone) = (Site.snapshot(), Site.departures())
-  for role in Role.all {
-    job = jobs.next_job(ledger, role) else continue
-    staying = plan.crew_size(role) - gone.count((member, _) => member.role == role)
-    if staying < plan.needs[job.box].team_size(role) { return role }
-  }
-
-  panic("the crew is jammed")
+  Role.all.first_where(role => is_short(role, plan, ledger.boxes.places, gone))
+    else panic("the crew is jammed")
 }
