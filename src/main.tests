@@ -1685,3 +1685,29 @@ test "a move that's halted at its start names no short role" with scenarios {
     expect run.exit_code == 3 and not run.stdout.contains("Too few")
   })
 }
+
+test "a typed leave isn't blamed for a standstill that was coming anyway" with scenarios {
+  plan = """
+    packers 2
+    carriers 2
+    loaders 1
+    hallway 2
+    room den piano
+    for den carriers 2 load 20m
+    at 4m leave carrier 2
+    at 2h leave packer 1
+    """
+
+  sim.set_max_delay(0ms)
+  with_plan(plan, () => {
+    process = start_command("plan --live 60")
+    _ = tasks.sleep(8s)
+    process.type_text("cancel den\nleave packer 2\nleave carrier 2\n")
+    expect process.wait_for_exit(2m) == 3
+    expect process.stderr()
+      == "crew: the move was halted, with too few carriers left to finish it\n"
+
+    expect process.stdout().contains("0:08:00  leave packer 2\n0:08:00  leave carrier 2\n")
+    expect process.stdout().contains("Packer 2 left at 0:08:00.\nCarrier 2 left at 0:04:00.\n")
+  })
+}
