@@ -1,4 +1,5 @@
 import sim
+import ./samples { Furnished, Leaves }
 
 test "a command is heard even if the move has fallen behind, and doesn't skip the next step" {
   sim.set_max_delay(0ms)
@@ -9,5 +10,73 @@ test "a command is heard even if the move has fallen behind, and doesn't skip th
 
     _ = queue.put(inbox, :halt)
     expect pass_time(start, 1, 2s, 3s) == Event { at: 3s, command: :halt }
+  }
+}
+
+// Runs a move in which these events are typed, each as its time comes.
+fn run_typing(plan: Plan, events: [Event], is_accepted: fn([Event]) -> Bool) -> Outcome {
+  var count = 0
+  simulation.run(
+    plan,
+    _ => {},
+    (_, next) => {
+      event = try events.get(count)
+      if event.at > next { return none }
+      count += 1
+      event
+    },
+    is_accepted,
+  )
+}
+
+// Finds out by playing the move, and not by a rehearsal.
+fn comes_to_standstill(plan: Plan, typed: [Event]) -> Bool {
+  run_typing(plan, typed, _ => true).ending is :short_of(_)
+}
+
+// Returns each list of typed events that was put to `accepts`, with its answer.
+fn verdicts(plan: Plan, events: [Event]) -> List<(List<Event>, Bool)> {
+  var given = List<(List<Event>, Bool)>()
+  _ = run_typing(plan, events, typed => {
+    is_accepted = accepts(plan, typed)
+    given.push((copy typed, is_accepted))
+    is_accepted
+  })
+
+  given
+}
+
+// Returns a plan that has these leaves, and the house's cancels and stalls to type, among others.
+fn script(house: Furnished, planned: Leaves, typed: Leaves) -> (Plan, List<Event>) {
+  sample = house.build()
+  (samples.Sample { ..sample, upsets: [] }.plan_with(planned), sample.plan_with(typed).events)
+}
+
+test "a typed leave is refused just when that saves the move from a standstill" (
+  house: Furnished,
+  planned: Leaves,
+  typed: Leaves,
+) {
+  (plan, events) = script(house, planned, typed)
+  for (so_far, is_accepted) in verdicts(plan, events) {
+    last = so_far.size - 1
+    is_to_blame = so_far[last].command is :leave(_)
+      and comes_to_standstill(plan, so_far)
+      and not comes_to_standstill(plan, so_far[..last])
+    expect is_accepted == not is_to_blame
+  }
+}
+
+test "telling a worker to leave again is never a mistake" (
+  house: Furnished,
+  planned: Leaves,
+  typed: Leaves,
+) {
+  (plan, events) = script(house, planned, typed)
+  again = (copy plan.events + events).map(event => Event { ..event, at: event.at + 1ms })
+  for (so_far, is_accepted) in verdicts(plan, (events + again).sorted_by(event => event.at)) {
+    last = so_far[so_far.size - 1]
+    earlier = plan.events.filter(event => event.at < last.at) + so_far[..so_far.size - 1]
+    if earlier.any(event => event.command == last.command) { expect is_accepted }
   }
 }
