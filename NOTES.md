@@ -1,11 +1,7 @@
 # Notes
 
 ## Open questions
-- **What should happen when those who stay can't finish the move?** Say the only loader leaves with
-  boxes still to load, or two carriers are left with a piano that needs three. Letting them go would
-  jam the crew for good, and rule 4 forbids that. So we refuse such a plan, or such a typed `leave`,
-  but only if the move really would be left unfinished. You might prefer a report of how far it gets,
-  or to have the worker stay on until they can be spared.
+None.
 
 ## Rules that must always hold
 1. The boxes in the hallway never take more spaces than it has.
@@ -29,6 +25,7 @@
 14. No other change that leaves no more boxes stuck saves more than the bottleneck, counting a team's
     saving per carrier.
 15. A halted move's report names every short role, and no other, unless the move took no time.
+16. Telling a worker to leave again is never a mistake.
 
 ## Other rules
 - Waiting for a full hallway isn't a stall. A packer waits for space for as long as it takes, and
@@ -79,8 +76,9 @@
 - A plan is refused with exit code 2, before any step is printed, if its move would come to a
   standstill with too few workers left and no command still to come. The line that's named is the
   `leave` of the last to go in the role that's short. A whole role may leave if it isn't needed again.
-- A typed `leave` is a mistake if the move would then come to such a standstill, going by the plan
-  and what has been typed so far.
+- A typed `leave` is a mistake if the move would come to such a standstill with it, and wouldn't
+  without it, going by the plan and what has been typed so far. If either is too far ahead to tell,
+  it's accepted.
 - If the move comes to that standstill anyway, it's halted there, and standard error says which role
   is short. That takes a typed `cancel` or `stall`, or more than a million timeouts, which is as far
   as we look ahead. A signal that comes while we look ahead at a plan halts the move at its start.
@@ -102,7 +100,7 @@
   the real move's, plus a million. It's then never the bottleneck.
 - With its trials, a run may take about six times as long as the move alone, seven if a box needs a
   team, or longer if a trial uses its spare million timeouts. Looking ahead for a standstill may take
-  as long as one more move.
+  as long as one more move, or two for a typed `leave`.
 - A halted move's busiest role is the one that spent the largest share of its time working or
   stalled. In a tie it's the earliest of packers, carriers and loaders. It's "mostly stalled" if it
   spent longer stalled than working.

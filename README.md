@@ -116,9 +116,10 @@ report has a line such as `Carrier 3 left at 2:01:30.` for each worker who has g
 shares, and `Busiest so far`, are of the time that the workers were there. Trials keep every `leave`,
 and their extra workers stay to the end.
 
-A plan is refused if too few would be left to finish the move, and so is a typed `leave`. If a typed
-`cancel` or `stall` then makes work for somebody who has gone, the move is halted once nothing more
-can be done. NOTES.md has the details.
+A plan is refused if its move would come to a standstill with too few workers left. A typed `leave`
+is refused only if that would happen with it, and wouldn't without it. If a typed `cancel` or `stall`
+makes work for somebody who has gone, the move is halted once nothing more can be done. NOTES.md has
+the details.
 
 However a move is halted, the lines on who left are followed by one such as `Too few loaders are left
 to finish the move.` for each role that's short. That means that some box waiting for the role needs
@@ -173,8 +174,9 @@ Proved of leaving:
   touch no box afterward isn't proved, but is checked each time that a worker moves one.
 - Given where the boxes are and who has gone, a role is found short just when some box waiting for it
   needs more workers than remain. That the report has a line for each such role is only tested.
-- Whether those who stay can finish the move isn't proved. That idle workers take over, and that a
-  `leave` is refused when too few would be left, are only tested.
+- Whether those who stay can finish the move isn't proved. That idle workers take over, that a `leave`
+  is refused just when it's to blame for a standstill, and that repeating one never is, are only
+  tested.
 
 Proved of turns, stalls and retries:
 - If any workers can act, one is given the turn, and none of the others has waited longer. That all

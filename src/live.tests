@@ -1,4 +1,5 @@
 import sim
+import ./plan as plans
 import ./samples { Furnished, Leaves }
 
 test "a command is heard even if the move has fallen behind, and doesn't skip the next step" {
@@ -79,4 +80,14 @@ test "telling a worker to leave again is never a mistake" (
     earlier = plan.events.filter(event => event.at < last.at) + so_far[..so_far.size - 1]
     if earlier.any(event => event.command == last.command) { expect is_accepted }
   }
+}
+
+test "nor is it if a signal comes at any point while we look ahead" {
+  lines = "packers 1; carriers 1; loaders 1; hallway 1; room den a b; at 0s leave loader 1"
+  plan = plans.parse(lines.replace(";", "\n"))
+  yield_count = each(0..150)
+  expect tasks.cancel_when(
+    () => accepts(plan, [Event { ..plan.events[0], at: 1s }]),
+    () => for _ in 0..yield_count { _ = tasks.yield_now() },
+  )
 }

@@ -1,4 +1,5 @@
 // Runs a move ahead of time, so that a `leave` that would jam the crew for good can be refused.
+import tasks
 import ./commands { Event }
 import ./jobs { Member, Role }
 import ./plan { Plan }
@@ -17,6 +18,14 @@ pub fn fatal_leave(plan: Plan, max_timeouts: Int = spare_timeouts) -> (Member, E
   event = plan.events.first_where(event => event.command == :leave(last))
     else panic("a worker only goes when told")
   (last, event)
+}
+
+// It isn't sure of a move that's too long to rehearse, or if a signal cuts the rehearsal short.
+pub fn surely_avoids_standstill(plan: Plan, max_timeouts: Int = spare_timeouts) -> Bool {
+  if not Role.all.any(role => may_run_short(plan, role)) { return true }
+
+  outcome = simulation.run_at_once(plan, _ => {}, max_timeouts) catch TooLong(_) { return false }
+  outcome.ending is not :short_of(_) and not tasks.is_canceled()
 }
 
 fn may_run_short(plan: Plan, role: Role) -> Bool {

@@ -25,3 +25,18 @@ test "a rehearsal doesn't wait out retries that a typed command could end" {
   retries = "tries 1000000000000; at 0s stall load forever"
   expect blamed_line("at 0s leave carrier 1; {retries}") is none
 }
+
+const long_retries = "tries 1000; at 0s stall load den/a forever"
+
+fn is_sure(events: Str) -> Bool {
+  surely_avoids_standstill(plans.parse("{two_each}; {events}".replace(";", "\n")), 100)
+}
+
+test is_sure {
+  "at 0s leave carrier 1"                   => false
+  "at 0s leave carrier 1; at 1m cancel den" => true
+  "at 0s leave carrier 1; at 1h halt"       => true
+  // The first of these does come to a standstill, but further ahead than we look.
+  "at 0s leave carrier 1; {long_retries}"   => false
+  "at 0s leave packer 1; {long_retries}"    => true
+}
