@@ -16,6 +16,7 @@ awk 'BEGIN {
 "$PROGRAM" plan > report
 grep -q '^Finished at .* with 100,000 boxes: 50,000 delivered, 50,000 left at home\.$' report
 grep -q 'held at most 12 of 12\.$' report
+grep -q '^9 more carriers: ' report
 [ "$(grep -c '^  back in its room: ' report)" = 5 ]
 [ "$(grep -Eow 'r[0-9]+b[0-9]+' report | wc -l)" = 100000 ]
 [ "$(grep -Eow 'r[0-9]+b[0-9]+' report | sort -u | wc -l)" = 100000 ]

@@ -24,3 +24,10 @@ code=0
 [ "$code" = 2 ]
 [ ! -s report ]
 grep -q '^crew: line 71: without loader 2, too few loaders ' error
+
+# A halt that's still to come lets the same plan run, and its report says who's short.
+echo 'at 9000h halt' >> plan
+code=0
+"$PROGRAM" plan > report || code=$?
+[ "$code" = 3 ]
+[ "$(grep '^Too few ' report)" = 'Too few loaders are left to finish the move.' ]
