@@ -88,3 +88,6 @@ still open.
    `at 0s stall load forever` took 37 s, and with 100 boxes it was stopped after 170 s. With 999999
    for each crew and the hallway, 1,000 boxes took half a second and 10,000 took 47 s. Nothing is
    printed meanwhile. You've accepted slow crews of many thousands, but should `tries` have a limit?
+
+## The owner's answers
+The form feed and cases 1, 2, 3 and 5 have been mended. Cases 4, 6, 7 and 8 stand as they are.
