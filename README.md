@@ -227,6 +227,7 @@ Only tested:
 The tests play the outside world against generated plans of up to 15 boxes, with and without
 furniture and leaves (src/samples.tests). src/audit.tests checks each step against the spec, and the
 report's headline and lists against those steps. src/model.tests compares the steps, their times, the
-percentages, who left or is short, the peaks, the trials and the bottleneck with a plain model's. src/main.tests
-follows the report's advice, by editing the plan and running it again. The scripts in test/ run the
-built program, with real signals and with 100,000 boxes.
+percentages, who left or is short, the peaks, the trials and the bottleneck with a plain model's.
+src/main.tests follows the report's advice, by editing the plan and running it again. src/live.tests
+judges each typed `leave` by playing the move with it and without. The scripts in test/ run the built
+program, with real signals and with 100,000 boxes.
