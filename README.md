@@ -125,6 +125,14 @@ However a move is halted, the lines on who left are followed by one such as `Too
 to finish the move.` for each role that's short. That means that some box waiting for the role needs
 more of its workers than remain. One who's leaving but still has a box remains.
 
+## Limits
+- `can't be simulated` doesn't say which of its reasons applies.
+- The bottleneck goes by time saved. When a stall leaves many boxes stuck, only the "No stalls" line
+  shows what ending it would rescue.
+- A room's name is one word, so `room living room sofa` has a box called `room`.
+- Every try is simulated, so a huge `tries` under an endless stall is slow.
+- A refused `leave` doesn't say how long the worker must stay.
+
 ## How it works
 Each worker is a task (src/crew.stet), and they share a ledger of boxes (src/ledger.stet). One
 carrier's task acts for a whole team, which a roster picks (src/roster.stet). Time is simulated: a
