@@ -1711,3 +1711,307 @@ test "a typed leave isn't blamed for a standstill that was coming anyway" with s
     expect process.stdout().contains("Packer 2 left at 0:08:00.\nCarrier 2 left at 0:04:00.\n")
   })
 }
+
+test "a plan whose only loader leaves too soon is refused, and logs no step" with scenarios {
+  plan = """
+    packers 1
+    carriers 1
+    loaders 1
+    hallway 2
+    room den box*20
+    at 10m leave loader 1
+    """
+
+  stderr = "crew: line 6: without loader 1, too few loaders are left to finish the move\n"
+  with_plan(plan, () => {
+    expect run_command("plan --log") == CommandResult { exit_code: 2, stderr }
+  })
+}
+
+test "a trial can't be simulated if it frees a box for a loader who has gone" with scenarios {
+  plan = """
+    packers 1
+    carriers 1
+    loaders 1
+    hallway 2
+    room den a b
+    at 0s stall stage den/b forever
+    at 4m leave loader 1
+    """
+
+  expected = """
+    Finished at 0:05:30 with 2 boxes: 1 delivered, 1 stuck.
+
+    crew       working  hallway full  stalled  idle
+    1 packer       73%            0%      27%    0%
+    1 carrier      18%            0%       0%   82%
+    1 loader       13%            0%       0%   88%
+
+    Loader 1 left at 0:04:00.
+    No boxes waited in the hallway.
+    No boxes waited at the curb.
+    One more packer: 0:02:00 sooner.
+    One more carrier: same time.
+    One more loader: same time.
+    One more hallway space: same time.
+    No stalls: can't be simulated.
+    Bottleneck: the packers.
+
+    den
+      delivered: a
+      stuck in its room, couldn't be staged: b
+
+    """
+
+  with_plan(plan, () => {
+    expect run_command("plan") == CommandResult { exit_code: 1, stdout: expected }
+  })
+}
+
+test "--log shows each try at staging a box and at returning one" with scenarios {
+  plan = """
+    packers 1
+    carriers 1
+    loaders 1
+    hallway 2
+    tries 2
+    room den a b
+    room attic c
+    at 0s stall stage attic/c forever
+    at 0s stall return den/b forever
+    at 4m30s cancel den
+    """
+
+  expected = """
+    0:00:00  stall stage attic/c forever
+    0:00:00  stall return den/b forever
+    0:00:00  den/a: being packed (packer 1)
+    0:02:00  den/a: in the hallway (packer 1)
+    0:02:00  den/a: on the way to the curb (carrier 1)
+    0:02:00  den/b: being packed (packer 1)
+    0:03:00  den/a: at the curb (carrier 1)
+    0:03:00  den/a: being loaded (loader 1)
+    0:03:30  den/a: on the truck (loader 1)
+    0:04:00  den/b: in the hallway (packer 1)
+    0:04:00  den/b: on the way to the curb (carrier 1)
+    0:04:00  attic/c: being packed (packer 1)
+    0:04:30  cancel den
+    0:04:30  den/b: on the way to the curb, waiting to turn back
+    0:04:30  den/b: in the hallway, going back (carrier 1)
+    0:06:00  den/b: return timed out on try 1 (carrier 1)
+    0:06:30  attic/c: stage timed out on try 1 (packer 1)
+    0:06:30  den/b: return timed out on try 2 (carrier 1)
+    0:06:30  den/b: stuck at the curb, couldn't be returned (carrier 1)
+    0:07:00  attic/c: stage timed out on try 2 (packer 1)
+    0:07:00  attic/c: stuck in its room, couldn't be staged (packer 1)
+
+    Finished at 0:07:00 with 3 boxes: 1 delivered, 2 stuck.
+
+    crew       working  hallway full  stalled  idle
+    1 packer       86%            0%      14%    0%
+    1 carrier      36%            0%      14%   50%
+    1 loader        7%            0%       0%   93%
+
+    The hallway was full 0% of the time, and held at most 1 of 2.
+    No boxes waited at the curb.
+    One more packer: 0:00:30 sooner.
+    One more carrier: same time.
+    One more loader: same time.
+    One more hallway space: same time.
+    No stalls: 0:00:30 later, 2 fewer stuck.
+    Bottleneck: the packers.
+
+    den
+      delivered: a
+      stuck at the curb, couldn't be returned: b
+
+    attic
+      stuck in its room, couldn't be staged: c
+
+    """
+
+  with_plan(plan, () => {
+    expect run_command("plan --log") == CommandResult { exit_code: 1, stdout: expected }
+  })
+}
+
+test "spare carriers make up both of a box's teams when others have left" with scenarios {
+  plan = """
+    packers 1
+    carriers 9
+    loaders 1
+    hallway 2
+    room den sofa
+    for den carriers 2
+    at 0s leave carrier 1
+    at 0s leave carrier 3
+    at 0s leave carrier 5
+    at 3m10s cancel den
+    """
+
+  expected = """
+    0:00:00  leave carrier 1
+    0:00:00  leave carrier 3
+    0:00:00  leave carrier 5
+    0:00:00  den/sofa: being packed (packer 1)
+    0:02:00  den/sofa: in the hallway (packer 1)
+    0:02:00  den/sofa: on the way to the curb (carriers 2+4)
+    0:03:00  den/sofa: at the curb (carriers 2+4)
+    0:03:00  den/sofa: being loaded (loader 1)
+    0:03:10  cancel den
+    0:03:10  den/sofa: at the curb, waiting to go back
+    0:03:10  den/sofa: in the hallway, going back (carriers 6+7)
+    0:04:10  den/sofa: back in its room (carriers 6+7)
+
+    Finished at 0:04:10 with 1 box: 1 left at home.
+
+    crew        working  hallway full  stalled  idle
+    1 packer        48%            0%       0%   52%
+    9 carriers      16%            0%       0%   84%
+    1 loader         4%            0%       0%   96%
+
+    Carrier 1 left at 0:00:00.
+    Carrier 3 left at 0:00:00.
+    Carrier 5 left at 0:00:00.
+    The hallway was full 0% of the time, and held at most 1 of 2.
+    No boxes waited at the curb.
+    One more packer: same time.
+    One more carrier: same time.
+    2 more carriers: same time.
+    One more loader: same time.
+    One more hallway space: same time.
+    Bottleneck: none that one change would ease.
+
+    den
+      back in its room: sofa
+
+    """
+
+  with_plan(plan, () => {
+    expect run_command("plan --log") == CommandResult { stdout: expected }
+  })
+}
+
+test "a halt just after a cancel reports the boxes that are waiting to go back" with scenarios {
+  plan = """
+    packers 1
+    carriers 1
+    loaders 1
+    hallway 1
+    pack 3s
+    carry 8s
+    load 19s
+    room den box*9
+    at 45s cancel den
+    at 46s halt
+    """
+
+  expected = """
+    Halted at 0:00:46 with 9 boxes: 1 on the truck, 2 left at home, 6 unfinished.
+
+    crew       working  hallway full  stalled  idle
+    1 packer       50%           48%       0%    2%
+    1 carrier      93%            0%       0%    7%
+    1 loader       74%            0%       0%   26%
+
+    The hallway was full 87% of the time, and held at most 1 of 1.
+    At most 4 boxes waited at the curb.
+    Busiest so far: the carriers.
+
+    den
+      on the truck: box1
+      at the curb, waiting to go back: box2 box3 box4 box5
+      on the way to the curb, waiting to turn back (carrier 1): box6
+      in the hallway, waiting to go back: box7
+      never left its room: box8 box9
+
+    """
+
+  with_plan(plan, () => {
+    expect run_command("plan") == CommandResult { exit_code: 3, stdout: expected }
+  })
+}
+
+test "a halted move names all three roles if each is short" with scenarios {
+  plan = """
+    packers 1
+    carriers 2
+    loaders 1
+    hallway 2
+    room den a sofa c
+    for den/sofa carriers 2
+    at 0s leave loader 1
+    at 0s leave carrier 2
+    at 3m leave packer 1
+    at 10m halt
+    """
+
+  expected = """
+    Halted at 0:10:00 with 3 boxes: 3 unfinished.
+
+    crew        working  hallway full  stalled  idle
+    1 packer       100%            0%       0%    0%
+    2 carriers      10%            0%       0%   90%
+    1 loader         0%            0%       0%    0%
+
+    Packer 1 left at 0:04:00.
+    Carrier 2 left at 0:00:00.
+    Loader 1 left at 0:00:00.
+    Too few packers are left to finish the move.
+    Too few carriers are left to finish the move.
+    Too few loaders are left to finish the move.
+    The hallway was full 0% of the time, and held at most 1 of 2.
+    At most 1 box waited at the curb.
+    Busiest so far: the packers.
+
+    den
+      at the curb: a
+      in the hallway: sofa
+      in its room, not packed yet: c
+
+    """
+
+  with_plan(plan, () => {
+    expect run_command("plan") == CommandResult { exit_code: 3, stdout: expected }
+  })
+}
+
+test "a move with no boxes gets no analysis" with scenarios {
+  plan = """
+    packers 1
+    carriers 1
+    loaders 1
+    hallway 2
+    room den
+    """
+
+  expected = """
+    Finished at 0:00:00 with 0 boxes.
+
+    den
+
+    """
+
+  with_plan(plan, () => {
+    expect run_command("plan") == CommandResult { stdout: expected }
+  })
+}
+
+test "a setting that's given twice is reported before an earlier box that's too big"
+    with scenarios {
+  plan = """
+    packers 1
+    carriers 1
+    loaders 1
+    hallway 2
+    room den a b*2
+    for den/a space 3
+    for den/b2 carry 1s
+    for den/b*2 carry 2s
+    """
+
+  stderr = "crew: line 8: 'carry' is set twice for 'den/b2'\n"
+  with_plan(plan, () => {
+    expect run_command("plan") == CommandResult { exit_code: 2, stderr }
+  })
+}
