@@ -27,7 +27,7 @@ pub fn work(first: Worker, plan: Plan) {
   // claim of its own.
   claim before Site.move(_, _, to) {
     if is_given_up(to) { last times_out returned true }
-  } except [Site.take_job]
+  }
 
   // One timeout isn't enough, so every try is made by `hand_off`, which counts them.
   claim never uses times_out except [hand_off]

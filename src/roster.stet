@@ -11,6 +11,8 @@ pub data Team { first: Worker, others: List<Worker> = [] }
 
 pub fn Team.members(self) -> List<Worker> { [@first] + @others }
 
+pub fn Team.has(self, worker: Worker) -> Bool { @first == worker or @others.has(worker) }
+
 pub data Carrier { worker: Worker, box: BoxId? = none, free_since: Duration = 0s }
 
 pub type Roster {

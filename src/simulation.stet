@@ -2,6 +2,7 @@
 import tasks
 import ./commands { Command, Event }
 import ./crew
+import ./custody { Custody }
 import ./jobs { Member, Role }
 import ./journal { Entry }
 import ./ledger { Ledger }
@@ -55,7 +56,8 @@ pub fn run(
 ) -> Outcome {
   workers = crew.muster(plan)
   ledger = Ledger.new(plan.needs.map(needs => needs.space), plan.hallway)
-  with Site = SiteState.new(ledger, workers, plan.needs.map(needs => needs.carriers)) {
+  custody = Custody.new(ledger, workers, plan.needs.map(needs => needs.carriers))
+  with Site = SiteState.new(custody, workers) {
     var typed = List<Event>()
     ending = tasks.cancel_when(
       () => keep_time(plan, edit typed, log, pass_time, accepts, max_timeouts),

@@ -5,12 +5,13 @@
 // hours runs at once, and why its result doesn't depend on how the tasks are scheduled.
 import tasks
 import ./attendance { Attendance }
+import ./custody { Custody }
 import ./house { Room }
 import ./jobs { Job, Member, Role, Worker }
 import ./journal { Entry, Happening }
 import ./ledger { Ledger, respects_fate }
-import ./roster { Roster, Team, TeamSize, free_carriers_are_enough }
-import ./route { is_carried, is_in_hand, is_outbound }
+import ./roster { Team }
+import ./route { is_in_hand, is_outbound }
 import ./stalls { Handoff, Stall, Stalls, is_given_up }
 import ./tally { Tally, Use }
 import ./timeline { end_of_time }
@@ -73,10 +74,8 @@ pub shared port Site = SiteState {
 }
 
 pub type SiteState {
-  ledger: Ledger,
+  custody: Custody,
   crew: List<Worker>,
-  roster: Roster,
-  holders: Map<BoxId, Team> = Map(),  // who has each box that's in hand
   attendance: Attendance = Attendance.new(),
   stalls: Stalls = Stalls.new(),
   entries: List<Entry> = [],  // those that nobody has taken yet
@@ -88,21 +87,20 @@ pub type SiteState {
   active_count: Size,  // how many of those are none
 }
   claim @waits.size == @crew.size and @ranks.size == @crew.size
-  // A box that's being carried has exactly the carriers that it needs, and any other box has none.
-  claim @roster.team_sizes.size == @ledger.spaces.size
-  claim every box, place in @ledger.boxes.places {
-    @roster.carrying(box) == if is_carried(place) { @roster.team_sizes[box] } else { 0 }
-  }
-  claim every method { @roster.team_sizes == (old self).roster.team_sizes }
-  // The ledger's rules hold for the whole move, since nothing here swaps it for another.
+  // The roster's and the ledger's rules hold for the whole move, since neither is swapped for
+  // another.
   claim every method {
-    @ledger.capacity == (old self).ledger.capacity and @ledger.spaces == (old self).ledger.spaces
+    @custody.roster.team_sizes == (old self).custody.roster.team_sizes
   }
   claim every method {
-    @ledger.boxes.places.size == (old self).ledger.boxes.places.size
+    (before, after) = ((old self).custody.ledger, @custody.ledger)
+    after.capacity == before.capacity and after.spaces == before.spaces
   }
   claim every method {
-    every box, was in (old self).ledger.boxes.places { respects_fate(was, @ledger.place(box)) }
+    @custody.ledger.boxes.places.size == (old self).custody.ledger.boxes.places.size
+  }
+  claim every method {
+    every box, was in (old self).custody.ledger.boxes.places { respects_fate(was, @place(box)) }
   }
 
   // The clock never runs backward.
@@ -112,25 +110,10 @@ pub type SiteState {
 // compares ranks, and a worker who gets a task has no more than 2^49 others ahead of them.
 fn rank(worker: Worker) -> Size { Int(worker.role) * (1 << 50) + worker.number }
 
-pub fn SiteState.new(
-  take ledger: Ledger,
-  take crew: List<Worker>,
-  team_sizes: [TeamSize],
-) -> SiteState {
-  proved require team_sizes.size == ledger.spaces.size
-  proved require every place in ledger.boxes.places { place == :unpacked }
-
+pub fn SiteState.new(take custody: Custody, take crew: List<Worker>) -> SiteState {
   size = crew.size
-  roster = Roster.new(crew.filter(worker => worker.role == :carrier), team_sizes)
   ranks = crew.map(rank)
-  SiteState {
-    ledger,
-    crew,
-    roster,
-    ranks,
-    waits: List<Wait?>.filled(size, none),
-    active_count: size,
-  }
+  SiteState { custody, crew, ranks, waits: List<Wait?>.filled(size, none), active_count: size }
 }
 
 // Returns when the activity ends, or when the clock reaches `until`. To resume an earlier wait
@@ -151,17 +134,15 @@ fn SiteState.now(self) -> Duration { @clock }
 
 fn SiteState.worker(self, id: Size) -> Worker { @crew[id] }
 
-fn SiteState.place(self, box: BoxId) -> Place { @ledger.place(box) }
+fn SiteState.place(self, box: BoxId) -> Place { @custody.ledger.place(box) }
 
-fn SiteState.is_finished(self) -> Bool { @ledger.is_finished() }
+fn SiteState.is_finished(self) -> Bool { @custody.ledger.is_finished() }
 
-fn SiteState.snapshot(self) -> Ledger { @ledger }
+fn SiteState.snapshot(self) -> Ledger { @custody.ledger }
 
-fn SiteState.holder(self, box: BoxId) -> Team {
-  @holders.get(box) else panic("somebody picked the box up")
-}
+fn SiteState.holder(self, box: BoxId) -> Team { @custody.holder(box) }
 
-fn SiteState.all_holders(self) -> Map<BoxId, Team> { @holders }
+fn SiteState.all_holders(self) -> Map<BoxId, Team> { @custody.holders }
 
 fn SiteState.departures(self) -> Map<Member, Duration> { @attendance.gone }
 
@@ -169,69 +150,46 @@ fn SiteState.time_spent(self) -> Tally { @tally }
 
 fn SiteState.timeouts_so_far(self) -> Int { @timeout_count }
 
-// While the carriers' next job waits for its team, they take no other.
-fn SiteState.ready_job(self, role: Role) -> Job? {
-  // Waiting for a team can't jam the crew, since the wait is over once no box is being carried,
-  // unless too many carriers have gone.
-  claim if not @ledger.boxes.places.any(is_carried) and result != jobs.next_job(@ledger, role) {
-    role == :carrier
-      and @roster.gone_count > 0
-      and jobs.next_job(@ledger, role) is some(next)
-      and @roster.team_sizes[next.box] > @roster.carriers.size
-  }
-
-  job = try jobs.next_job(@ledger, role)
-  prove if not @ledger.boxes.places.any(is_carried) and not @roster.can_pick_up(job.box) {
-    @roster.gone_count > 0 and @roster.team_sizes[job.box] > @roster.carriers.size
-  } by {
-    free_carriers_are_enough(@roster, job.box)
-  }
-
-  if role != :carrier or @roster.can_pick_up(job.box) { job } else { none }
-}
-
-fn SiteState.has_job(self, role: Role) -> Bool { @ready_job(role) is not none }
-
 fn SiteState.take_job(edit self, worker: Worker) -> Job? {
-  // It sets nothing stuck. The owner allows its exception in `crew.work` only while this stays.
-  claim every box, was in (old @ledger).boxes.places {
+  // It sets nothing stuck. This has to stay, since the claim in `crew.work` only covers `move`.
+  claim every box, was in (old @custody.ledger).boxes.places {
     @place(box) == was or not is_given_up(@place(box))
   }
 
-  job = try @ready_job(worker.role)
-  @move(worker, job.box, job.kind.held)
+  job = try @custody.ready_job(worker.role)
+  team = @custody.pick_up(worker, job)
+  @record_move(worker, team, job.box, job.kind.held)
+  @set_leader(team, worker, is_together: true)
   job
 }
 
-fn SiteState.can_move(self, box: BoxId, to: Place) -> Bool { @ledger.can_move(box, to) }
+fn SiteState.can_move(self, box: BoxId, to: Place) -> Bool { @custody.ledger.can_move(box, to) }
 
 fn SiteState.set_blocked(edit self, box: BoxId, is_blocked: Bool) {
-  @ledger.set_blocked(box, is_blocked)
+  @custody.set_blocked(box, is_blocked)
 }
 
+// Moves a box that the worker's team already has.
 fn SiteState.move(edit self, worker: Worker, box: BoxId, to: Place) {
-  from = @place(box)
-  if not @ledger.move(box, to) { panic("a worker only makes a move that's allowed") }
-  if is_carried(to) and not is_carried(from) { @roster.pick_up(box) }
-  team = if is_carried(from) or is_carried(to) { @roster.team(box) } else { Team { first: worker } }
-  if is_carried(from) and not is_carried(to) { @roster.put_down(box, @clock) }
+  team = @custody.move(box, to, @clock)
+  @record_move(worker, team, box, to)
+  if is_in_hand(to) { return }
 
-  if team.first != worker and not team.others.has(worker) {
-    panic("a worker acts for their own team")
-  }
+  @set_leader(team, worker, is_together: false)
+  @see_off(team)
+}
 
+fn SiteState.record_move(edit self, worker: Worker, team: Team, box: BoxId, to: Place) {
+  if not team.has(worker) { panic("a worker acts for their own team") }
   if not @attendance.gone.is_empty() and team.members().any(each => @has_gone(each)) {
     panic("a worker who has gone touches no box")
   }
 
-  if not team.others.is_empty() { @set_leader(team, worker, is_together: is_carried(to)) }
-  if is_in_hand(to) { @holders[box] = team } else { @let_go(box) }
   @record(:moved(team, box, to))
 }
 
-// The box is out of its holders' hands, so any of them who are leaving go now.
-fn SiteState.let_go(edit self, box: BoxId) {
-  team = @holders.swap_remove(box) else panic("somebody picked the box up")
+// The team's box is out of its hands, so any of its members who are leaving go now.
+fn SiteState.see_off(edit self, team: Team) {
   if @attendance.leaving.is_empty() { return }
 
   for worker in team.members() { @release(worker.member()) }
@@ -240,18 +198,19 @@ fn SiteState.let_go(edit self, box: BoxId) {
 // `crew_size` is the plan's, for that role.
 fn SiteState.leave(edit self, member: Member, crew_size: Int) {
   // No box is dropped, or changes hands.
-  claim identical(@ledger, old @ledger) and identical(@holders, old @holders)
+  claim identical(@custody.ledger, old @custody.ledger)
+    and identical(@custody.holders, old @custody.holders)
 
   // A worker who hasn't been told before goes now unless they have a box, and nobody else does.
   spec was = old @attendance
   spec goes =
-    not was.leaving.has(member) and not was.gone.has(member) and not (old self).has_box(member)
+    not was.leaving.has(member) and not was.gone.has(member) and not (old @custody).has_box(member)
   claim every other: Member {
     @attendance.gone.get(other)
       == if goes and other == member { some(@clock) } else { was.gone.get(other) }
   }
 
-  if not @attendance.tell(member) or @has_box(member) { return }
+  if not @attendance.tell(member) or @custody.has_box(member) { return }
 
   @release(member)
   id = @crew.find_where(worker => worker.member() == member) else return
@@ -269,13 +228,9 @@ fn SiteState.bring_in_spare(edit self, id: Size, crew_size: Int) {
     @crew[id] = spare
     @ranks[id] = rank(spare)
     @waits[id] = Wait { activity: :idle, since: 0s, until: none }
-    if role == :carrier { @roster.add(spare) }
+    @custody.add_worker(spare)
     return
   }
-}
-
-fn SiteState.has_box(self, member: Member) -> Bool {
-  @holders.any((_, team) => team.members().any(worker => worker.member() == member))
 }
 
 fn SiteState.has_gone(self, worker: Worker) -> Bool {
@@ -289,12 +244,14 @@ fn SiteState.release(edit self, member: Member) {
 
   @tally.sign_out(member.role)
   worker = @crew.first_where(worker => worker.member() == member) else return
-  if worker.role == :carrier { @roster.remove(worker) }
+  @custody.remove_worker(worker)
   if edit @waits[worker.id] is some(wait) and wait.activity == :idle { wait.activity = :gone }
 }
 
 // Has the leader's task act for the whole team, or else leaves the others idle from now on.
 fn SiteState.set_leader(edit self, team: Team, leader: Worker, is_together: Bool) {
+  if team.others.is_empty() { return }
+
   @ranks[leader.id] = rank(if is_together { team.first } else { leader })
   activity: Activity = if is_together { :helping(leader.id) } else { :idle }
   for member in team.members() {
@@ -306,17 +263,13 @@ fn SiteState.set_leader(edit self, team: Team, leader: Worker, is_together: Bool
 
 fn SiteState.cancel(edit self, room: Room) {
   // None of the room's boxes is still heading for the truck, and no other box is touched.
-  claim every box, was in (old @ledger).boxes.places {
+  claim every box, was in (old @custody.ledger).boxes.places {
     if room.first <= box < room.end { not is_outbound(@place(box)) } else { @place(box) == was }
   }
 
-  before = copy @ledger.boxes.places[room.first..room.end]
-  @ledger.cancel(room.first, room.end)
-  for offset, was in before {
-    box = room.first + offset
-    if @place(box) != was { @record(:recalled(box, @place(box))) }
-    if is_in_hand(was) and not is_in_hand(@place(box)) { @let_go(box) }
-  }
+  recall = @custody.cancel(room)
+  for box in recall.boxes { @record(:recalled(box, @place(box))) }
+  for team in recall.freed { @see_off(team) }
 }
 
 fn SiteState.stall(edit self, stall: Stall) { @stalls.begin(stall, @clock) }
@@ -347,23 +300,20 @@ fn SiteState.is_waiting(self, worker: Worker) -> Bool { @waits[worker.id] is not
 
 fn SiteState.is_crew_waiting(self) -> Bool { @active_count == 0 }
 
-spec fn SiteState.has_ready_job(self, role: Role) -> Bool {
-  jobs.next_job(@ledger, role) is some(job) and (role != :carrier or @roster.can_pick_up(job.box))
-}
-
 spec fn SiteState.can_act(self, role: Role, wait: Wait) -> Bool {
-  places = @ledger.boxes.places
+  places = @custody.ledger.boxes.places
   (wait.until is some(until) and until <= @clock) or match wait.activity {
-    :idle => @has_ready_job(role)
+    :idle => @custody.has_ready_job(role)
     :working(box, held) | :stalled(box, held) => places.get(box) != held
-    :waiting_for_space(box) => places.get(box) != :packing or @ledger.has_space(box, :staged)
-    :turning_back(box) => box < places.size and @ledger.can_move(box, :returning)
+    :waiting_for_space(box) =>
+      places.get(box) != :packing or @custody.ledger.has_space(box, :staged)
+    :turning_back(box) => box < places.size and @custody.ledger.can_move(box, :returning)
     :helping(_) | :gone => false
   }
 }
 
 fn SiteState.is_over(self, worker: Worker, wait: Wait, has_job: [Bool; role_count]) -> Bool {
-  proved require has_job[Int(worker.role)] == @has_ready_job(worker.role)
+  proved require has_job[Int(worker.role)] == @custody.has_ready_job(worker.role)
   claim result == @can_act(worker.role, wait)
 
   if wait.until is some(until) and until <= @clock { return true }
@@ -371,8 +321,8 @@ fn SiteState.is_over(self, worker: Worker, wait: Wait, has_job: [Bool; role_coun
   match wait.activity {
     :idle => has_job[Int(worker.role)]
     :working(box, held) | :stalled(box, held) => @place(box) != held
-    :waiting_for_space(box) => @place(box) != :packing or @ledger.has_space(box, :staged)
-    :turning_back(box) => @ledger.can_move(box, :returning)
+    :waiting_for_space(box) => @place(box) != :packing or @custody.ledger.has_space(box, :staged)
+    :turning_back(box) => @custody.ledger.can_move(box, :returning)
     :helping(_) | :gone => false
   }
 }
@@ -403,7 +353,7 @@ fn SiteState.give_turn(edit self) -> Bool {
   claim result or every id in 0..@waits.size { (old self).ready_since(id) == end_of_time }
 
   // This is worked out once, and not for each of a large crew.
-  has_job = [@has_job(:packer), @has_job(:carrier), @has_job(:loader)]
+  has_job = [@custody.has_job(:packer), @custody.has_job(:carrier), @custody.has_job(:loader)]
   var chosen: Size? = none, chosen_since = end_of_time, chosen_rank: Size = 0
   for id, slot in @waits {
     invariant every other in 0..id {
@@ -445,7 +395,7 @@ fn SiteState.advance(edit self, to: Duration) {
     (worker.role, use_of(if activity is :helping(leader) { @activity(leader) } else { activity }))
   })
 
-  @tally.add(to - @clock, @ledger, workers)
+  @tally.add(to - @clock, @custody.ledger, workers)
   @clock = to
 }
 
