@@ -9,6 +9,8 @@ pub table Role | plural: Str | title: Str {
   loader       | "loaders"   | "Loader"
 }
 
+pub const role_count = Role.all.size
+
 // `id` says which task acts for the worker, and `number` counts from 1 within the role.
 pub data Worker { id: Size, role: Role, number: Int }
 

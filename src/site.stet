@@ -7,40 +7,20 @@ import tasks
 import ./attendance { Attendance }
 import ./custody { Custody }
 import ./house { Room }
-import ./jobs { Job, Member, Role, Worker }
-import ./journal { Entry, Happening }
+import ./jobs { Job, Member, Worker }
+import ./journal { Entry, Happening, Journal }
 import ./ledger { Ledger, respects_fate }
 import ./roster { Team }
 import ./route { is_in_hand, is_outbound }
 import ./stalls { Handoff, Stall, Stalls, is_given_up }
-import ./tally { Tally, Use }
+import ./tally { Tally }
 import ./timeline { end_of_time }
+import ./turns { Activity, Turns, Wait }
 import ./whereabouts { BoxId, Place }
-
-// What a worker is doing while it waits, which decides what can end the wait early.
-pub type Activity =
-  | idle                      // until there's a job
-  | working(BoxId, Place)     // until the box is no longer in that place
-  | stalled(BoxId, Place)     // likewise
-  | waiting_for_space(BoxId)  // until the box can be staged, or is no longer being packed
-  | turning_back(BoxId)       // until the hallway has space for the box
-  | helping(leader: Size)     // a team-mate, whose task acts for both until the box is put down
-  | gone                      // home, for good
-
-table use_of(activity: Activity) -> Use {
-  :idle or :gone                     => :idle
-  :working(_, _) or :turning_back(_) => :working
-  :helping(_)                        => :working
-  :stalled(_, _)                     => :stalled
-  :waiting_for_space(_)              => :blocked
-}
-
-data Wait { activity: Activity, since: Duration, until: Duration? }
 
 // Unwinds a worker's task when the move is over.
 pub data Dismissed {}
 
-const role_count = Role.all.size
 const turn_given = tasks.Notify.new()
 const crew_waiting = tasks.Notify.new()
 
@@ -75,18 +55,12 @@ pub shared port Site = SiteState {
 
 pub type SiteState {
   custody: Custody,
-  crew: List<Worker>,
+  turns: Turns,
   attendance: Attendance = Attendance.new(),
   stalls: Stalls = Stalls.new(),
-  entries: List<Entry> = [],  // those that nobody has taken yet
+  journal: Journal = Journal.new(),
   tally: Tally = Tally.new(),
-  timeout_count: Int = 0,
-  clock: Duration = 0s,
-  waits: List<Wait?>,  // by the worker's id
-  ranks: List<Size>,   // for ties: the worker's own rank, or the lowest in the team that they lead
-  active_count: Size,  // how many of those are none
 }
-  claim @waits.size == @crew.size and @ranks.size == @crew.size
   // The roster's and the ledger's rules hold for the whole move, since neither is swapped for
   // another.
   claim every method {
@@ -104,16 +78,10 @@ pub type SiteState {
   }
 
   // The clock never runs backward.
-  claim every method { @clock >= (old self).clock }
+  claim every method { @turns.clock >= (old self).turns.clock }
 
-// Puts packers, then carriers, then loaders, each by number. It's one number since every turn
-// compares ranks, and a worker who gets a task has no more than 2^49 others ahead of them.
-fn rank(worker: Worker) -> Size { Int(worker.role) * (1 << 50) + worker.number }
-
-pub fn SiteState.new(take custody: Custody, take crew: List<Worker>) -> SiteState {
-  size = crew.size
-  ranks = crew.map(rank)
-  SiteState { custody, crew, ranks, waits: List<Wait?>.filled(size, none), active_count: size }
+pub fn SiteState.new(take custody: Custody, workers: [Worker]) -> SiteState {
+  SiteState { custody, turns: Turns.new(workers) }
 }
 
 // Returns when the activity ends, or when the clock reaches `until`. To resume an earlier wait
@@ -130,9 +98,9 @@ pub fn wait_for_crew() -> Bool {
   crew_waiting.wait_until(() => Site.is_crew_waiting()) and tasks.may_wait()
 }
 
-fn SiteState.now(self) -> Duration { @clock }
+fn SiteState.now(self) -> Duration { @turns.clock }
 
-fn SiteState.worker(self, id: Size) -> Worker { @crew[id] }
+fn SiteState.worker(self, id: Size) -> Worker { @turns.workers[id] }
 
 fn SiteState.place(self, box: BoxId) -> Place { @custody.ledger.place(box) }
 
@@ -148,7 +116,7 @@ fn SiteState.departures(self) -> Map<Member, Duration> { @attendance.gone }
 
 fn SiteState.time_spent(self) -> Tally { @tally }
 
-fn SiteState.timeouts_so_far(self) -> Int { @timeout_count }
+fn SiteState.timeouts_so_far(self) -> Int { @journal.timeout_count }
 
 fn SiteState.take_job(edit self, worker: Worker) -> Job? {
   // It sets nothing stuck. This has to stay, since the claim in `crew.work` only covers `move`.
@@ -159,7 +127,7 @@ fn SiteState.take_job(edit self, worker: Worker) -> Job? {
   job = try @custody.ready_job(worker.role)
   team = @custody.pick_up(worker, job)
   @record_move(worker, team, job.box, job.kind.held)
-  @set_leader(team, worker, is_together: true)
+  @turns.form_team(team, worker.id)
   job
 }
 
@@ -171,11 +139,11 @@ fn SiteState.set_blocked(edit self, box: BoxId, is_blocked: Bool) {
 
 // Moves a box that the worker's team already has.
 fn SiteState.move(edit self, worker: Worker, box: BoxId, to: Place) {
-  team = @custody.move(box, to, @clock)
+  team = @custody.move(box, to, @now())
   @record_move(worker, team, box, to)
   if is_in_hand(to) { return }
 
-  @set_leader(team, worker, is_together: false)
+  @turns.disband(team, worker.id)
   @see_off(team)
 }
 
@@ -207,27 +175,26 @@ fn SiteState.leave(edit self, member: Member, crew_size: Int) {
     not was.leaving.has(member) and not was.gone.has(member) and not (old @custody).has_box(member)
   claim every other: Member {
     @attendance.gone.get(other)
-      == if goes and other == member { some(@clock) } else { was.gone.get(other) }
+      == if goes and other == member { some(@now()) } else { was.gone.get(other) }
   }
 
   if not @attendance.tell(member) or @custody.has_box(member) { return }
 
   @release(member)
-  id = @crew.find_where(worker => worker.member() == member) else return
-  if @activity(id) == :gone { @bring_in_spare(id, crew_size) }
+  id = @turns.workers.find_where(worker => worker.member() == member) else return
+  if @turns.activity(id) == :gone { @bring_in_spare(id, crew_size) }
 }
 
 // Gives the task of a worker who has gone to the first spare who's still here, if there is one.
 fn SiteState.bring_in_spare(edit self, id: Size, crew_size: Int) {
-  role = @crew[id].role
-  last = @crew.filter(worker => worker.role == role).map(worker => worker.number).max() else never
+  role = @turns.workers[id].role
+  last = @turns.workers.filter(worker => worker.role == role).map(worker => worker.number).max()
+    else never
   for passed in last..crew_size {
     spare = Worker { id, role, number: passed + 1 }
     if @has_gone(spare) { continue }
 
-    @crew[id] = spare
-    @ranks[id] = rank(spare)
-    @waits[id] = Wait { activity: :idle, since: 0s, until: none }
+    @turns.assign(id, spare)
     @custody.add_worker(spare)
     return
   }
@@ -240,25 +207,12 @@ fn SiteState.has_gone(self, worker: Worker) -> Bool {
 // Sends an empty-handed worker home, if they're leaving. A task that isn't idle yet finds out in
 // `begin_wait`.
 fn SiteState.release(edit self, member: Member) {
-  if not @attendance.release(member, @clock) { return }
+  if not @attendance.release(member, @now()) { return }
 
   @tally.sign_out(member.role)
-  worker = @crew.first_where(worker => worker.member() == member) else return
+  worker = @turns.workers.first_where(worker => worker.member() == member) else return
   @custody.remove_worker(worker)
-  if edit @waits[worker.id] is some(wait) and wait.activity == :idle { wait.activity = :gone }
-}
-
-// Has the leader's task act for the whole team, or else leaves the others idle from now on.
-fn SiteState.set_leader(edit self, team: Team, leader: Worker, is_together: Bool) {
-  if team.others.is_empty() { return }
-
-  @ranks[leader.id] = rank(if is_together { team.first } else { leader })
-  activity: Activity = if is_together { :helping(leader.id) } else { :idle }
-  for member in team.members() {
-    if member != leader {
-      @waits[member.id] = Wait { activity, since: @clock, until: none }
-    }
-  }
+  @turns.vacate(worker.id)
 }
 
 fn SiteState.cancel(edit self, room: Room) {
@@ -272,16 +226,13 @@ fn SiteState.cancel(edit self, room: Room) {
   for team in recall.freed { @see_off(team) }
 }
 
-fn SiteState.stall(edit self, stall: Stall) { @stalls.begin(stall, @clock) }
+fn SiteState.stall(edit self, stall: Stall) { @stalls.begin(stall, @now()) }
 
 fn SiteState.stall_end(self, handoff: Handoff, box: BoxId) -> Duration { @stalls.end(handoff, box) }
 
-fn SiteState.record(edit self, take happening: Happening) {
-  if happening is :timed_out(_, _, _, _) { @timeout_count += 1 }
-  @entries.push(Entry { at: @clock, happening })
-}
+fn SiteState.record(edit self, take happening: Happening) { @journal.record(@now(), happening) }
 
-fn SiteState.take_entries(edit self) -> List<Entry> { replace(edit @entries, []) }
+fn SiteState.take_entries(edit self) -> List<Entry> { @journal.take_entries() }
 
 fn SiteState.begin_wait(
   edit self,
@@ -291,114 +242,27 @@ fn SiteState.begin_wait(
   since: Duration?,
 ) {
   doing: Activity = if @has_gone(worker) { :gone } else { activity }
-  @waits[worker.id] = Wait { activity: doing, since: since else @clock, until }
-  @active_count -= 1
-  if @active_count == 0 { crew_waiting.wake_all() }
+  @turns.begin_wait(worker.id, Wait { activity: doing, since: since else @now(), until })
+  if @is_crew_waiting() { crew_waiting.wake_all() }
 }
 
-fn SiteState.is_waiting(self, worker: Worker) -> Bool { @waits[worker.id] is not none }
+fn SiteState.is_waiting(self, worker: Worker) -> Bool { @turns.is_waiting(worker.id) }
 
-fn SiteState.is_crew_waiting(self) -> Bool { @active_count == 0 }
-
-spec fn SiteState.can_act(self, role: Role, wait: Wait) -> Bool {
-  places = @custody.ledger.boxes.places
-  (wait.until is some(until) and until <= @clock) or match wait.activity {
-    :idle => @custody.has_ready_job(role)
-    :working(box, held) | :stalled(box, held) => places.get(box) != held
-    :waiting_for_space(box) =>
-      places.get(box) != :packing or @custody.ledger.has_space(box, :staged)
-    :turning_back(box) => box < places.size and @custody.ledger.can_move(box, :returning)
-    :helping(_) | :gone => false
-  }
-}
-
-fn SiteState.is_over(self, worker: Worker, wait: Wait, has_job: [Bool; role_count]) -> Bool {
-  proved require has_job[Int(worker.role)] == @custody.has_ready_job(worker.role)
-  claim result == @can_act(worker.role, wait)
-
-  if wait.until is some(until) and until <= @clock { return true }
-
-  match wait.activity {
-    :idle => has_job[Int(worker.role)]
-    :working(box, held) | :stalled(box, held) => @place(box) != held
-    :waiting_for_space(box) => @place(box) != :packing or @custody.ledger.has_space(box, :staged)
-    :turning_back(box) => @custody.ledger.can_move(box, :returning)
-    :helping(_) | :gone => false
-  }
-}
-
-// When this worker's wait began, if they can act now. Otherwise it's the end of time.
-spec fn SiteState.ready_since(self, id: Int) -> Duration {
-  if 0 <= id < @waits.size and @waits[id] is some(wait) and @can_act(@crew[id].role, wait) {
-    wait.since
-  } else {
-    end_of_time
-  }
-}
+fn SiteState.is_crew_waiting(self) -> Bool { @turns.is_crew_waiting() }
 
 // Wakes the worker who has waited longest of those who can act. Returns false if nobody can.
 fn SiteState.give_turn(edit self) -> Bool {
-  // Nobody who can act is passed over for a worker who began to wait later, or who began at the
-  // same time and ranks behind them.
-  claim every id in 0..@waits.size {
-    if (old self).waits[id] is not none and @waits[id] is none {
-      (old self).ready_since(id) < end_of_time and every other in 0..@waits.size {
-        ((old self).ready_since(id), @ranks[id]) <= ((old self).ready_since(other), @ranks[other])
-      }
-    }
-  }
+  spec was = old @turns
+  claim result == any task in 0..was.waits.size { was.ready_since(task, @custody) < end_of_time }
 
-  claim result
-    == any id in 0..@waits.size { (old self).waits[id] is not none and @waits[id] is none }
-  claim result or every id in 0..@waits.size { (old self).ready_since(id) == end_of_time }
-
-  // This is worked out once, and not for each of a large crew.
-  has_job = [@custody.has_job(:packer), @custody.has_job(:carrier), @custody.has_job(:loader)]
-  var chosen: Size? = none, chosen_since = end_of_time, chosen_rank: Size = 0
-  for id, slot in @waits {
-    invariant every other in 0..id {
-      (chosen_since, chosen_rank) <= (@ready_since(other), @ranks[other])
-    }
-
-    invariant if chosen is some(best) {
-      best < id
-        and (chosen_since, chosen_rank) == (@ready_since(best), @ranks[best])
-        and chosen_since < end_of_time
-    } else {
-      chosen_since == end_of_time and chosen_rank == 0
-    }
-
-    wait = slot else continue
-    is_ahead =
-      wait.since < chosen_since or (wait.since == chosen_since and @ranks[id] < chosen_rank)
-    if is_ahead and @is_over(@crew[id], wait, has_job) {
-      chosen = id
-      chosen_since = wait.since
-      chosen_rank = @ranks[id]
-    }
-  }
-
-  id = chosen else return false
-  @waits[id] = none
-  @active_count += 1
-  turn_given.derive(id).wake_all()
+  task = @turns.give(@custody) else return false
+  turn_given.derive(task).wake_all()
   true
 }
 
-fn SiteState.next_deadline(self) -> Duration? { @waits.filter_map(wait => wait?.until).min() }
+fn SiteState.next_deadline(self) -> Duration? { @turns.next_deadline() }
 
 fn SiteState.advance(edit self, to: Duration) {
-  require @clock <= to
-
-  workers = @crew.map(worker => {
-    activity = @activity(worker.id)
-    (worker.role, use_of(if activity is :helping(leader) { @activity(leader) } else { activity }))
-  })
-
-  @tally.add(to - @clock, @custody.ledger, workers)
-  @clock = to
-}
-
-fn SiteState.activity(self, id: Size) -> Activity {
-  @waits[id]?.activity else panic("time only passes while the whole crew is waiting")
+  @tally.add(to - @now(), @custody.ledger, @turns.time_uses())
+  @turns.advance(to)
 }

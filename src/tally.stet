@@ -1,5 +1,5 @@
 // Adds up where the time goes, to find where the move bogs down.
-import ./jobs { Role }
+import ./jobs { Role, role_count }
 import ./ledger { Ledger, spaces_taken }
 import ./share { Share }
 
@@ -11,7 +11,6 @@ pub table Use | label: Str {
   idle        | "idle"
 }
 
-const role_count = Role.all.size
 const use_count = Use.all.size
 
 pub type Tally {
