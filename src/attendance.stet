@@ -1,46 +1,46 @@
 // Who has been told to leave, and who has gone.
-import ./jobs { Member }
+import ./jobs { Worker }
 
 pub type Attendance {
-  pub readonly leaving: Set<Member>,         // told, but not gone yet
-  pub readonly gone: Map<Member, Duration>,  // with when they went, in that order
+  pub readonly leaving: Set<Worker>,         // told, but not gone yet
+  pub readonly gone: Map<Worker, Duration>,  // with when they went, in that order
 }
-  claim every member in @leaving { not @gone.has(member) }
+  claim every worker in @leaving { not @gone.has(worker) }
   // Nobody comes back, or goes a second time.
   claim every method {
-    every member, at in (old self).gone { @gone.get(member) == at }
+    every worker, at in (old self).gone { @gone.get(worker) == at }
   }
 
 pub fn Attendance.new() -> Attendance { Attendance { leaving: Set(), gone: Map() } }
 
 // Returns false, and changes nothing, if they've been told before.
-pub fn Attendance.tell(edit self, member: Member) -> Bool {
-  claim result == not ((old self).leaving.has(member) or (old self).gone.has(member))
+pub fn Attendance.tell(edit self, worker: Worker) -> Bool {
+  claim result == not ((old self).leaving.has(worker) or (old self).gone.has(worker))
   claim identical(@gone, (old self).gone)
-  claim every other: Member {
-    @leaving.has(other) == ((old self).leaving.has(other) or (result and other == member))
+  claim every other: Worker {
+    @leaving.has(other) == ((old self).leaving.has(other) or (result and other == worker))
   }
 
-  not @gone.has(member) and @leaving.add(member)
+  not @gone.has(worker) and @leaving.add(worker)
 }
 
 // Lets a worker go if they're leaving, and returns whether they went.
-pub fn Attendance.release(edit self, member: Member, now: Duration) -> Bool {
-  claim result == (old self).leaving.has(member)
-  claim every other: Member {
-    is_going = result and other == member
+pub fn Attendance.release(edit self, worker: Worker, now: Duration) -> Bool {
+  claim result == (old self).leaving.has(worker)
+  claim every other: Worker {
+    is_going = result and other == worker
     @gone.get(other) == (if is_going { some(now) } else { (old self).gone.get(other) })
       and @leaving.has(other) == ((old self).leaving.has(other) and not is_going)
   }
 
-  if not @leaving.has(member) { return false }
-  _ = @leaving.swap_remove(member)
-  @gone[member] = now
+  if not @leaving.has(worker) { return false }
+  _ = @leaving.swap_remove(worker)
+  @gone[worker] = now
   true
 }
 
 test "only a worker who's been told goes, and only once" {
-  (first, second) = (Member { role: :packer, number: 1 }, Member { role: :loader, number: 1 })
+  (first, second) = (Worker { role: :packer, number: 1 }, Worker { role: :loader, number: 1 })
   var attendance = Attendance.new()
   expect attendance.tell(first) and not attendance.tell(first)
   expect attendance.release(first, 1s) and not attendance.release(second, 1s)

@@ -2,7 +2,7 @@
 // written from SPEC.md, and uses none of the program's rules.
 import tasks
 import ./commands { Command }
-import ./jobs { Member, Worker }
+import ./jobs { Worker }
 import ./journal { Entry }
 import ./plan { Plan }
 import ./report
@@ -79,7 +79,7 @@ fn spaces_in(plan: Plan, traces: [Trace], places: [Place]) -> List<Int> {
 
 // Time only passes once nobody is standing idle beside a box that they could take, unless they're
 // too few for the carriers' next one.
-fn audit_idleness(plan: Plan, traces: [Trace], told: Set<Member>) {
+fn audit_idleness(plan: Plan, traces: [Trace], told: Set<Worker>) {
   places = traces.map(trace => trace.place)
   if places.has(:unpacked) { expect idle_count(plan, traces, told, :packer) == 0 }
   if places.has(:at_curb) { expect idle_count(plan, traces, told, :loader) == 0 }
@@ -93,10 +93,10 @@ fn audit_idleness(plan: Plan, traces: [Trace], told: Set<Member>) {
 }
 
 // Anyone who's been told to leave either has a box or has gone.
-fn idle_count(plan: Plan, traces: [Trace], told: Set<Member>, role: jobs.Role) -> Int {
+fn idle_count(plan: Plan, traces: [Trace], told: Set<Worker>, role: jobs.Role) -> Int {
   var taken = copy told
-  for trace in traces { taken.extend(trace.holders.map(worker => worker.member())) }
-  plan.crew_size(role) - taken.count(member => member.role == role)
+  for trace in traces { taken.extend(trace.holders) }
+  plan.crew_size(role) - taken.count(worker => worker.role == role)
 }
 
 // Returns the handoff that a box in this place is heading for, and how long its job takes.
@@ -158,7 +158,7 @@ fn audit_timeout(plan: Plan, trace: Trace, box: BoxId, handoff: Handoff, now: Du
 fn audit(sample: Sample, outcome: Outcome, entries: [Entry]) -> List<Trace> {
   plan = sample.plan()
   var traces = List.filled(plan.house.box_names.size, Trace {}), now = 0s
-  var told = Set<Member>(), gone = Map<Member, Duration>()
+  var told = Set<Worker>(), gone = Map<Worker, Duration>()
   for entry in entries {
     expect entry.at >= now
     if entry.at > now { audit_idleness(plan, traces, told) }
@@ -171,11 +171,11 @@ fn audit(sample: Sample, outcome: Outcome, entries: [Entry]) -> List<Trace> {
 
     match entry.happening {
       :received(:cancel(room)) => for box in room.first..room.end { traces[box].is_canceled = true }
-      :received(:leave(member)) => _ = told.add(member)
+      :received(:leave(worker)) => _ = told.add(worker)
       :received(_) => {}
       :moved(movers, box, to) => {
         team = movers.members()
-        expect not team.any(worker => gone.has(worker.member()))
+        expect not team.any(worker => gone.has(worker))
         audit_move(plan, traces[box], team, box, to, now)
         traces[box] = Trace {
           ..traces[box],
@@ -205,9 +205,9 @@ fn audit(sample: Sample, outcome: Outcome, entries: [Entry]) -> List<Trace> {
     }
 
     expect free_space(plan, traces) >= 0
-    for member in told {
-      has_box = traces.any(trace => trace.holders.any(worker => worker.member() == member))
-      if not has_box and not gone.has(member) { gone[member] = now }
+    for worker in told {
+      has_box = traces.any(trace => trace.holders.has(worker))
+      if not has_box and not gone.has(worker) { gone[worker] = now }
     }
   }
 

@@ -1,6 +1,6 @@
 // The part of the report that says where the move bogged down.
 import unicode
-import ./jobs { Member, Role }
+import ./jobs { Role, Worker }
 import ./plan { Plan }
 import ./share { Share, is_larger }
 import ./shortage { is_short }
@@ -26,7 +26,7 @@ pub fn text(plan: Plan, outcome: Outcome, tried: [Trial]) -> Text {
   "{lines.join("\n")}\n"
 }
 
-fn departure_lines(departures: Map<Member, Duration>) -> List<Text> {
+fn departure_lines(departures: Map<Worker, Duration>) -> List<Text> {
   departures.entry_list()
     .sorted_by(entry => (Int(entry.key.role), entry.key.number))
     .map(entry => "{entry.key.role.title} {entry.key.number} left at {clock_time(entry.value)}.")

@@ -1,12 +1,12 @@
 // What the outside world can do to a move.
 import ./house { House, Room }
-import ./jobs { Member, Role }
+import ./jobs { Role, Worker }
 import ./stalls { Handoff, Stall }
 import ./timeline { end_of_time }
 import ./whereabouts { BoxId }
 import ./words { Mistake }
 
-pub type Command = cancel(Room) | stall(Stall) | leave(Member) | halt
+pub type Command = cancel(Room) | stall(Stall) | leave(Worker) | halt
 
 // A command, and the simulated time at which it arrives. It takes effect before anything that the
 // crew does at that time, unless it was typed after they had taken their turns.
@@ -22,7 +22,7 @@ pub fn parse(house: House, line: [Text]) -> Command {
     ["cancel", room] => :cancel(house.room(room))
     ["stall", handoff, length] => :stall(parse_stall(handoff, none, length))
     ["stall", handoff, box, length] => :stall(parse_stall(handoff, house.box(box), length))
-    ["leave", role, number] => :leave(parse_member(role, number))
+    ["leave", role, number] => :leave(parse_worker(role, number))
     ["halt"] => :halt
     else => fail Mistake {
       message: "expected 'cancel ROOM', 'stall HANDOFF [ROOM/BOX] TIME', 'leave ROLE N' or 'halt'",
@@ -38,9 +38,9 @@ fn parse_stall(word: Str, box: BoxId?, length: Str) -> Stall {
 }
 
 // `Plan.check` says whether the crew has this number.
-fn parse_member(word: Str, number: Str) -> Member {
+fn parse_worker(word: Str, number: Str) -> Worker {
   role = Role.from_name(word)
     else fail Mistake { message: "expected packer, carrier or loader, but got '{word}'" }
 
-  Member { role, number: words.count(number) }
+  Worker { role, number: words.count(number) }
 }

@@ -1,6 +1,6 @@
 // Who has each box. This keeps the ledger of boxes and the roster of carriers in step.
 import ./house { Room }
-import ./jobs { Job, Member, Role, Worker }
+import ./jobs { Job, Role, Worker }
 import ./ledger { Ledger }
 import ./roster { Roster, Team, TeamSize, free_carriers_are_enough }
 import ./route { is_carried, is_in_hand }
@@ -29,9 +29,7 @@ pub fn Custody.holder(self, box: BoxId) -> Team {
   @holders.get(box) else panic("somebody picked the box up")
 }
 
-pub fn Custody.has_box(self, member: Member) -> Bool {
-  @holders.any((_, team) => team.members().any(worker => worker.member() == member))
-}
+pub fn Custody.has_box(self, worker: Worker) -> Bool { @holders.any((_, team) => team.has(worker)) }
 
 pub spec fn Custody.has_ready_job(self, role: Role) -> Bool {
   jobs.next_job(@ledger, role) is some(job) and (role != :carrier or @roster.can_pick_up(job.box))

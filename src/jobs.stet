@@ -11,13 +11,8 @@ pub table Role | plural: Str | title: Str {
 
 pub const role_count = Role.all.size
 
-// `id` says which task acts for the worker, and `number` counts from 1 within the role.
-pub data Worker { id: Size, role: Role, number: Int }
-
-// One of the plan's crew, as the log names them.
-pub data Member { role: Role, number: Int }
-
-pub fn Worker.member(self) -> Member { Member { role: @role, number: @number } }
+// One of the plan's crew. `number` counts from 1 within the role.
+pub data Worker { role: Role, number: Int }
 
 // A job begins when a worker picks a box up `from` a place, and it's then `held`. A worker takes
 // the first job listed that can begin, so returns clear the hallway before more boxes go out.

@@ -60,12 +60,12 @@ fn pass_time(start: MonotonicTime, speed: Count, now: Duration, next: Duration) 
 // Refuses the last of these if it's a `leave`, and the move would come to a standstill with it, but
 // not without it.
 fn accepts(plan: Plan, typed: [Event]) -> Bool {
-  some(:leave(member)) = typed.last()?.command else return true
+  some(:leave(worker)) = typed.last()?.command else return true
   (last, _) = rehearsal.fatal_leave(with_typed(plan, typed)) else return true
   without = with_typed(plan, typed[..typed.size - 1])
   if not rehearsal.surely_avoids_standstill(without) { return true }
 
-  who = "{member.role.name} {member.number}"
+  who = "{worker.role.name} {worker.number}"
   complain("{who} can't leave, since too few {last.role.plural} would be left to finish the move")
   false
 }

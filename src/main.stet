@@ -41,9 +41,9 @@ fn read_plan(file: cli.File) -> Plan {
 fn print_step(plan: Plan, entry: Entry) { Console.print(report.log_line(plan.house, entry)) }
 
 fn run_move(plan: Plan, options: Options) -> Outcome {
-  if rehearsal.fatal_leave(plan) is some((member, event)) {
+  if rehearsal.fatal_leave(plan) is some((worker, event)) {
     line = event.line else panic("a plan's command has a line")
-    (who, role) = ("{member.role.name} {member.number}", member.role)
+    (who, role) = ("{worker.role.name} {worker.number}", worker.role)
     fail Refusal {
       message: "line {line}: without {who}, too few {role.plural} are left to finish the move",
     }

@@ -55,9 +55,7 @@ fn Model.new(plan: Plan) -> Model {
     (Role.carrier, plan.carriers),
     (Role.loader, plan.loaders),
   ] {
-    for number in 1..=size {
-      hands.push(Hand { worker: Worker { id: hands.size, role, number } })
-    }
+    for number in 1..=size { hands.push(Hand { worker: Worker { role, number } }) }
   }
 
   Model { plan, places: List.filled(plan.house.box_names.size, Place.unpacked), hands }
@@ -115,7 +113,7 @@ fn is_done(place: Place) -> Bool {
 
 fn Model.obey(edit self, command: Command) {
   @record(:received(command))
-  if command is :leave(member) { @told.push((member.role, member.number)) }
+  if command is :leave(worker) { @told.push((worker.role, worker.number)) }
   :cancel(room) = command else return
   for box in room.first..room.end {
     @places[box] = match @places[box] {
@@ -133,7 +131,10 @@ fn Model.obey(edit self, command: Command) {
 fn Model.give_turn(edit self) -> Bool {
   for hand in @hands.sorted_by(hand => hand.since) {
     next = @act(hand) else continue
-    for worker in next.team { @hands[worker.id] = Hand { ..next, worker, since: @now } }
+    for edit mate in @hands {
+      if next.team.has(mate.worker) { mate = Hand { ..next, worker: mate.worker, since: @now } }
+    }
+
     return true
   }
 
@@ -429,7 +430,6 @@ fn reported_analysis(text: Str) -> List<Text> {
   lines.map(line => line.words().list().join(" "))
 }
 
-// The journals are compared as lines of text, which leave out a worker's id.
 fn compare(sample: Sample, halt_at: Int? = none) { compare_plan(sample.plan(halt_at), sample.tick) }
 
 fn compare_plan(plan: Plan, tick: Tick) {

@@ -37,12 +37,12 @@ pub fn Plan.crew_size(self, role: Role) -> Count {
 
 // Fails if the command names a worker that the crew doesn't have.
 pub fn Plan.check(self, command: Command) {
-  claim fails == (command is :leave(member) and member.number > @crew_size(member.role))
+  claim fails == (command is :leave(worker) and worker.number > @crew_size(worker.role))
 
-  :leave(member) = command else return
-  (role, size) = (member.role, @crew_size(member.role))
-  if member.number > size {
-    fail Mistake { message: "there's no {role.name} {member.number}, since the crew has {size}" }
+  :leave(worker) = command else return
+  (role, size) = (worker.role, @crew_size(worker.role))
+  if worker.number > size {
+    fail Mistake { message: "there's no {role.name} {worker.number}, since the crew has {size}" }
   }
 }
 

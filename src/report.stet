@@ -59,7 +59,7 @@ fn command_text(house: House, command: Command) -> Text {
 
       "stall {stall.handoff.word}{target} {length}"
     }
-    :leave(member) => "leave {member.role.name} {member.number}"
+    :leave(worker) => "leave {worker.role.name} {worker.number}"
     :halt => "halt"
   }
 }

@@ -1,5 +1,5 @@
 fn roster_of(count: Size, team_sizes: [TeamSize]) -> Roster {
-  Roster.new(List.filled_by(count, id => Worker { id, role: :carrier, number: id + 1 }), team_sizes)
+  Roster.new(List.filled_by(count, at => Worker { role: :carrier, number: at + 1 }), team_sizes)
 }
 
 fn Roster.numbers(self, box: BoxId) -> List<Int> {

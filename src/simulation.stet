@@ -3,7 +3,7 @@ import tasks
 import ./commands { Command, Event }
 import ./crew
 import ./custody { Custody }
-import ./jobs { Member, Role }
+import ./jobs { Role, Worker }
 import ./journal { Entry }
 import ./ledger { Ledger }
 import ./plan { Plan }
@@ -26,7 +26,7 @@ pub data Outcome {
   time: Duration,
   ledger: Ledger,
   holders: Map<BoxId, Team>,          // who has each box that's in hand
-  departures: Map<Member, Duration>,  // in order of time
+  departures: Map<Worker, Duration>,  // in order of time
   tally: Tally,
   timeout_count: Int,
   typed: List<Event>,  // the commands that took effect and weren't in the plan
@@ -61,10 +61,7 @@ pub fn run(
     var typed = List<Event>()
     ending = tasks.cancel_when(
       () => keep_time(plan, edit typed, log, pass_time, accepts, max_timeouts),
-      () => tasks.each_index(
-        workers.size,
-        id => crew.work(workers[id], plan),
-      ) catch Dismissed(_) {},
+      () => tasks.each_index(workers.size, task => crew.work(task, plan)) catch Dismissed(_) {},
     )
 
     // A worker who was given a turn just before a signal still takes it, so the halt is only
@@ -137,7 +134,7 @@ fn obey(plan: Plan, command: Command) -> Ending? {
   match command {
     :cancel(room) => Site.cancel(room)
     :stall(stall) => Site.stall(stall)
-    :leave(member) => Site.leave(member, plan.crew_size(member.role))
+    :leave(worker) => Site.leave(worker, plan.crew_size(worker.role))
     :halt => return :halted
   }
 

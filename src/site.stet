@@ -7,7 +7,7 @@ import tasks
 import ./attendance { Attendance }
 import ./custody { Custody }
 import ./house { Room }
-import ./jobs { Job, Member, Worker }
+import ./jobs { Job, Worker }
 import ./journal { Entry, Happening, Journal }
 import ./ledger { Ledger, respects_fate }
 import ./roster { Team }
@@ -15,7 +15,7 @@ import ./route { is_in_hand, is_outbound }
 import ./stalls { Handoff, Stall, Stalls, is_given_up }
 import ./tally { Tally }
 import ./timeline { end_of_time }
-import ./turns { Activity, Turns, Wait }
+import ./turns { Activity, TaskId, Turns, Wait }
 import ./whereabouts { BoxId, Place }
 
 // Unwinds a worker's task when the move is over.
@@ -26,7 +26,6 @@ const crew_waiting = tasks.Notify.new()
 
 pub shared port Site = SiteState {
   now,
-  worker,
   place,
   is_finished,
   snapshot,
@@ -86,11 +85,9 @@ pub fn SiteState.new(take custody: Custody, workers: [Worker]) -> SiteState {
 
 // Returns when the activity ends, or when the clock reaches `until`. To resume an earlier wait
 // without losing its place in line, pass the time that it began as `since`.
-pub fn wait(worker: Worker, activity: Activity, until: Duration? = none, since: Duration? = none) {
-  Site.begin_wait(worker, activity, until, since)
-  if not turn_given.derive(worker.id).wait_until(() => not Site.is_waiting(worker)) {
-    fail Dismissed {}
-  }
+pub fn wait(task: TaskId, activity: Activity, until: Duration? = none, since: Duration? = none) {
+  Site.begin_wait(task, activity, until, since)
+  if not turn_given.derive(task).wait_until(() => not Site.is_waiting(task)) { fail Dismissed {} }
 }
 
 // Returns once every worker is waiting, or false if this task is canceled.
@@ -99,8 +96,6 @@ pub fn wait_for_crew() -> Bool {
 }
 
 fn SiteState.now(self) -> Duration { @turns.clock }
-
-fn SiteState.worker(self, id: Size) -> Worker { @turns.workers[id] }
 
 fn SiteState.place(self, box: BoxId) -> Place { @custody.ledger.place(box) }
 
@@ -112,22 +107,23 @@ fn SiteState.holder(self, box: BoxId) -> Team { @custody.holder(box) }
 
 fn SiteState.all_holders(self) -> Map<BoxId, Team> { @custody.holders }
 
-fn SiteState.departures(self) -> Map<Member, Duration> { @attendance.gone }
+fn SiteState.departures(self) -> Map<Worker, Duration> { @attendance.gone }
 
 fn SiteState.time_spent(self) -> Tally { @tally }
 
 fn SiteState.timeouts_so_far(self) -> Int { @journal.timeout_count }
 
-fn SiteState.take_job(edit self, worker: Worker) -> Job? {
+fn SiteState.take_job(edit self, task: TaskId) -> Job? {
   // It sets nothing stuck. This has to stay, since the claim in `crew.work` only covers `move`.
   claim every box, was in (old @custody.ledger).boxes.places {
     @place(box) == was or not is_given_up(@place(box))
   }
 
+  worker = @turns.workers[task]
   job = try @custody.ready_job(worker.role)
   team = @custody.pick_up(worker, job)
-  @record_move(worker, team, job.box, job.kind.held)
-  @turns.form_team(team, worker.id)
+  @record_move(task, team, job.box, job.kind.held)
+  @turns.form_team(team, task)
   job
 }
 
@@ -137,18 +133,18 @@ fn SiteState.set_blocked(edit self, box: BoxId, is_blocked: Bool) {
   @custody.set_blocked(box, is_blocked)
 }
 
-// Moves a box that the worker's team already has.
-fn SiteState.move(edit self, worker: Worker, box: BoxId, to: Place) {
+// Moves a box that the task's team already has.
+fn SiteState.move(edit self, task: TaskId, box: BoxId, to: Place) {
   team = @custody.move(box, to, @now())
-  @record_move(worker, team, box, to)
+  @record_move(task, team, box, to)
   if is_in_hand(to) { return }
 
-  @turns.disband(team, worker.id)
+  @turns.disband(team, task)
   @see_off(team)
 }
 
-fn SiteState.record_move(edit self, worker: Worker, team: Team, box: BoxId, to: Place) {
-  if not team.has(worker) { panic("a worker acts for their own team") }
+fn SiteState.record_move(edit self, task: TaskId, team: Team, box: BoxId, to: Place) {
+  if not team.has(@turns.workers[task]) { panic("a worker acts for their own team") }
   if not @attendance.gone.is_empty() and team.members().any(each => @has_gone(each)) {
     panic("a worker who has gone touches no box")
   }
@@ -160,11 +156,11 @@ fn SiteState.record_move(edit self, worker: Worker, team: Team, box: BoxId, to: 
 fn SiteState.see_off(edit self, team: Team) {
   if @attendance.leaving.is_empty() { return }
 
-  for worker in team.members() { @release(worker.member()) }
+  for worker in team.members() { @release(worker) }
 }
 
 // `crew_size` is the plan's, for that role.
-fn SiteState.leave(edit self, member: Member, crew_size: Int) {
+fn SiteState.leave(edit self, worker: Worker, crew_size: Int) {
   // No box is dropped, or changes hands.
   claim identical(@custody.ledger, old @custody.ledger)
     and identical(@custody.holders, old @custody.holders)
@@ -172,16 +168,16 @@ fn SiteState.leave(edit self, member: Member, crew_size: Int) {
   // A worker who hasn't been told before goes now unless they have a box, and nobody else does.
   spec was = old @attendance
   spec goes =
-    not was.leaving.has(member) and not was.gone.has(member) and not (old @custody).has_box(member)
-  claim every other: Member {
+    not was.leaving.has(worker) and not was.gone.has(worker) and not (old @custody).has_box(worker)
+  claim every other: Worker {
     @attendance.gone.get(other)
-      == if goes and other == member { some(@now()) } else { was.gone.get(other) }
+      == if goes and other == worker { some(@now()) } else { was.gone.get(other) }
   }
 
-  if not @attendance.tell(member) or @custody.has_box(member) { return }
+  if not @attendance.tell(worker) or @custody.has_box(worker) { return }
 
-  @release(member)
-  id = @turns.workers.find_where(worker => worker.member() == member) else return
+  @release(worker)
+  id = @turns.task_of(worker) else return
   if @turns.activity(id) == :gone { @bring_in_spare(id, crew_size) }
 }
 
@@ -191,7 +187,7 @@ fn SiteState.bring_in_spare(edit self, id: Size, crew_size: Int) {
   last = @turns.workers.filter(worker => worker.role == role).map(worker => worker.number).max()
     else never
   for passed in last..crew_size {
-    spare = Worker { id, role, number: passed + 1 }
+    spare = Worker { role, number: passed + 1 }
     if @has_gone(spare) { continue }
 
     @turns.assign(id, spare)
@@ -201,18 +197,18 @@ fn SiteState.bring_in_spare(edit self, id: Size, crew_size: Int) {
 }
 
 fn SiteState.has_gone(self, worker: Worker) -> Bool {
-  not @attendance.gone.is_empty() and @attendance.gone.has(worker.member())
+  not @attendance.gone.is_empty() and @attendance.gone.has(worker)
 }
 
 // Sends an empty-handed worker home, if they're leaving. A task that isn't idle yet finds out in
 // `begin_wait`.
-fn SiteState.release(edit self, member: Member) {
-  if not @attendance.release(member, @now()) { return }
+fn SiteState.release(edit self, worker: Worker) {
+  if not @attendance.release(worker, @now()) { return }
 
-  @tally.sign_out(member.role)
-  worker = @turns.workers.first_where(worker => worker.member() == member) else return
+  @tally.sign_out(worker.role)
+  task = @turns.task_of(worker) else return
   @custody.remove_worker(worker)
-  @turns.vacate(worker.id)
+  @turns.vacate(task)
 }
 
 fn SiteState.cancel(edit self, room: Room) {
@@ -236,17 +232,17 @@ fn SiteState.take_entries(edit self) -> List<Entry> { @journal.take_entries() }
 
 fn SiteState.begin_wait(
   edit self,
-  worker: Worker,
+  task: TaskId,
   activity: Activity,
   until: Duration?,
   since: Duration?,
 ) {
-  doing: Activity = if @has_gone(worker) { :gone } else { activity }
-  @turns.begin_wait(worker.id, Wait { activity: doing, since: since else @now(), until })
+  doing: Activity = if @has_gone(@turns.workers[task]) { :gone } else { activity }
+  @turns.begin_wait(task, Wait { activity: doing, since: since else @now(), until })
   if @is_crew_waiting() { crew_waiting.wake_all() }
 }
 
-fn SiteState.is_waiting(self, worker: Worker) -> Bool { @turns.is_waiting(worker.id) }
+fn SiteState.is_waiting(self, task: TaskId) -> Bool { @turns.is_waiting(task) }
 
 fn SiteState.is_crew_waiting(self) -> Bool { @turns.is_crew_waiting() }
 

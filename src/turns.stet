@@ -32,8 +32,9 @@ pub data Wait { activity: Activity, since: Duration, until: Duration? }
 pub type Turns {
   pub readonly clock: Duration = 0s,
   pub readonly workers: List<Worker>,  // who the task acts for
-  pub readonly waits: List<Wait?>,  // none while the task is running
-  ranks: List<Size>,  // for ties: the worker's own rank, or the lowest in the team that they lead
+  pub readonly waits: List<Wait?>,     // none while the task is running
+  tasks: Map<Worker, TaskId>,
+  ranks: List<Size>,    // for ties: the worker's own rank, or the lowest in the team that they lead
   running_count: Size,  // how many tasks have no wait
 }
   claim @waits.size == @workers.size and @ranks.size == @workers.size
@@ -43,13 +44,18 @@ pub type Turns {
 fn rank(worker: Worker) -> Size { Int(worker.role) * (1 << 50) + worker.number }
 
 pub fn Turns.new(workers: [Worker]) -> Turns {
+  var tasks = Map<Worker, TaskId>()
+  for task, worker in workers { tasks[worker] = task }
   Turns {
     workers,
+    tasks,
     waits: List<Wait?>.filled(workers.size, none),
     ranks: workers.map(rank),
     running_count: workers.size,
   }
 }
+
+pub fn Turns.task_of(self, worker: Worker) -> TaskId? { @tasks.get(worker) }
 
 pub fn Turns.begin_wait(edit self, task: TaskId, wait: Wait) {
   @waits[task] = wait
@@ -77,8 +83,8 @@ pub fn Turns.disband(edit self, team: Team, leader: TaskId) {
 }
 
 fn Turns.set_team_mates(edit self, team: Team, leader: TaskId, activity: Activity) {
-  for member in team.members() {
-    task = member.id
+  for worker in team.members() {
+    task = @task_of(worker) else panic("a carrier on the roster has a task")
     if task != leader { @waits[task] = Wait { activity, since: @clock, until: none } }
   }
 }
@@ -90,6 +96,8 @@ pub fn Turns.vacate(edit self, task: TaskId) {
 
 // Gives a vacant task to a spare, who has been idle from the start.
 pub fn Turns.assign(edit self, task: TaskId, spare: Worker) {
+  _ = @tasks.swap_remove(@workers[task])
+  @tasks[spare] = task
   @workers[task] = spare
   @ranks[task] = rank(spare)
   @waits[task] = Wait { activity: :idle, since: 0s, until: none }
@@ -200,9 +208,9 @@ pub fn Turns.advance(edit self, to: Duration) {
 
 // Returns what each worker's time counts as, until the next turn.
 pub fn Turns.time_uses(self) -> List<(Role, Use)> {
-  @workers.map(worker => {
-    activity = @activity(worker.id)
-    (worker.role, use_of(if activity is :helping(leader) { @activity(leader) } else { activity }))
+  List.filled_by(@workers.size, task => {
+    own = @activity(task)
+    (@workers[task].role, use_of(if own is :helping(leader) { @activity(leader) } else { own }))
   })
 }
 
