@@ -1,5 +1,6 @@
 // Who has been told to leave, and who has gone.
 import ./jobs { Worker }
+import ./roster { Team }
 
 pub type Attendance {
   pub readonly leaving: Set<Worker>,         // told, but not gone yet
@@ -12,6 +13,10 @@ pub type Attendance {
   }
 
 pub fn Attendance.new() -> Attendance { Attendance { leaving: Set(), gone: Map() } }
+
+pub fn Attendance.is_all_here(self, team: Team) -> Bool {
+  @gone.is_empty() or not team.members().any(worker => @gone.has(worker))
+}
 
 // Returns false, and changes nothing, if they've been told before.
 pub fn Attendance.tell(edit self, worker: Worker) -> Bool {

@@ -1,26 +1,10 @@
-// What each worker does. Every worker is a task of its own, which runs `work`. One
+// What each worker does. Every worker but a spare has a task, which runs `work`. One
 // carrier's task acts for a whole team.
-import ./jobs { Role, Worker }
 import ./plan { Plan }
 import ./site { Site, wait }
 import ./stalls { Handoff, is_given_up }
 import ./turns { TaskId }
 import ./whereabouts { BoxId, Place }
-
-// Lists the workers that get a task. A box needs one packer, one loader and a team of carriers, or
-// two teams if it comes back, so any workers beyond that would never get a turn. They're
-// spares, and one takes over the task of each worker who leaves while idle.
-pub fn muster(plan: Plan) -> List<Worker> {
-  var crew = List<Worker>()
-  for role in Role.all {
-    most_jobs = plan.needs.sum(needs => if role == :carrier { 2 * needs.carriers } else { 1 })
-    for number in 1..=min(plan.crew_size(role), max(most_jobs, 1)) {
-      crew.push(Worker { role, number })
-    }
-  }
-
-  crew
-}
 
 // Takes one job after another, until the task is dismissed.
 pub fn work(task: TaskId, plan: Plan) {

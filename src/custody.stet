@@ -89,22 +89,20 @@ pub fn Custody.set_blocked(edit self, box: BoxId, is_blocked: Bool) {
   @ledger.set_blocked(box, is_blocked)
 }
 
-// The boxes whose places a cancel changed, and the teams whose hands it took them out of.
-pub data Recall { boxes: List<BoxId> = [], freed: List<Team> = [] }
-
-pub fn Custody.cancel(edit self, room: Room) -> Recall {
+// Passes each box whose place changes to `on_recall`, and returns the teams that lose their boxes.
+pub fn Custody.cancel(edit self, room: Room, on_recall: fn(BoxId, Place)) -> List<Team> {
   before = copy @ledger.boxes.places[room.first..room.end]
   @ledger.cancel(room.first, room.end)
 
-  var recall = Recall {}
+  var freed = List<Team>()
   for offset, was in before {
     box = room.first + offset
     place = @ledger.place(box)
-    if place != was { recall.boxes.push(box) }
-    if is_in_hand(was) and not is_in_hand(place) { recall.freed.push(let_go(edit @holders, box)) }
+    if place != was { on_recall(box, place) }
+    if is_in_hand(was) and not is_in_hand(place) { freed.push(let_go(edit @holders, box)) }
   }
 
-  recall
+  freed
 }
 
 pub fn Custody.add_worker(edit self, worker: Worker) {

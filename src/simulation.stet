@@ -11,6 +11,7 @@ import ./roster { Team }
 import ./route { is_stuck }
 import ./shortage { is_short }
 import ./site { Dismissed, Site, SiteState }
+import ./spares { muster }
 import ./stalls { is_given_up }
 import ./tally { Tally }
 import ./timeline { end_of_time }
@@ -54,10 +55,10 @@ pub fn run(
   accepts: fn([Event]) -> Bool,
   max_timeouts: Int? = none,
 ) -> Outcome {
-  workers = crew.muster(plan)
+  (workers, spares) = muster(plan)
   ledger = Ledger.new(plan.needs.map(needs => needs.space), plan.hallway)
   custody = Custody.new(ledger, workers, plan.needs.map(needs => needs.carriers))
-  with Site = SiteState.new(custody, workers) {
+  with Site = SiteState.new(custody, workers, spares) {
     var typed = List<Event>()
     ending = tasks.cancel_when(
       () => keep_time(plan, edit typed, log, pass_time, accepts, max_timeouts),
@@ -108,7 +109,7 @@ fn keep_time(
     if upcoming.first() is some(event) and event.at <= Site.now() {
       if event.is_after_crew and Site.give_turn() { continue }
       upcoming = upcoming[1..]
-      if obey(plan, event.command) is some(ending) { return ending }
+      if obey(event.command) is some(ending) { return ending }
     } else if not Site.give_turn() {
       now = Site.now()
       next = next_time(upcoming) else return :short_of(short_role(plan))
@@ -121,7 +122,7 @@ fn keep_time(
         continue
       }
 
-      if obey(plan, event.command) is some(ending) { return ending }
+      if obey(event.command) is some(ending) { return ending }
     }
   }
 
@@ -129,12 +130,12 @@ fn keep_time(
 }
 
 // Returns how the move ends, if this command ends it.
-fn obey(plan: Plan, command: Command) -> Ending? {
+fn obey(command: Command) -> Ending? {
   if command != :halt { Site.record(:received(command)) }
   match command {
     :cancel(room) => Site.cancel(room)
     :stall(stall) => Site.stall(stall)
-    :leave(worker) => Site.leave(worker, plan.crew_size(worker.role))
+    :leave(worker) => Site.leave(worker)
     :halt => return :halted
   }
 

@@ -1,4 +1,5 @@
-// The state that the workers' tasks share: the ledger, the simulated clock and who's waiting.
+// The state that the workers' tasks share. Each part of it has its own module, and this one passes
+// each step of the move on to the parts that it changes.
 //
 // A worker does everything that takes time by waiting here. Once all of them are waiting, the
 // timekeeper gives one a turn, or moves the clock on if nobody can act yet. That's why a move of
@@ -12,6 +13,7 @@ import ./journal { Entry, Happening, Journal }
 import ./ledger { Ledger, respects_fate }
 import ./roster { Team }
 import ./route { is_in_hand, is_outbound }
+import ./spares { Spares }
 import ./stalls { Handoff, Stall, Stalls, is_given_up }
 import ./tally { Tally }
 import ./timeline { end_of_time }
@@ -55,6 +57,7 @@ pub shared port Site = SiteState {
 pub type SiteState {
   custody: Custody,
   turns: Turns,
+  spares: Spares,
   attendance: Attendance = Attendance.new(),
   stalls: Stalls = Stalls.new(),
   journal: Journal = Journal.new(),
@@ -79,8 +82,8 @@ pub type SiteState {
   // The clock never runs backward.
   claim every method { @turns.clock >= (old self).turns.clock }
 
-pub fn SiteState.new(take custody: Custody, workers: [Worker]) -> SiteState {
-  SiteState { custody, turns: Turns.new(workers) }
+pub fn SiteState.new(take custody: Custody, workers: [Worker], take spares: Spares) -> SiteState {
+  SiteState { custody, turns: Turns.new(workers), spares }
 }
 
 // Returns when the activity ends, or when the clock reaches `until`. To resume an earlier wait
@@ -119,7 +122,7 @@ fn SiteState.take_job(edit self, task: TaskId) -> Job? {
     @place(box) == was or not is_given_up(@place(box))
   }
 
-  worker = @turns.workers[task]
+  worker = @turns.worker(task)
   job = try @custody.ready_job(worker.role)
   team = @custody.pick_up(worker, job)
   @record_move(task, team, job.box, job.kind.held)
@@ -144,23 +147,14 @@ fn SiteState.move(edit self, task: TaskId, box: BoxId, to: Place) {
 }
 
 fn SiteState.record_move(edit self, task: TaskId, team: Team, box: BoxId, to: Place) {
-  if not team.has(@turns.workers[task]) { panic("a worker acts for their own team") }
-  if not @attendance.gone.is_empty() and team.members().any(each => @has_gone(each)) {
-    panic("a worker who has gone touches no box")
-  }
+  if not team.has(@turns.worker(task)) { panic("a worker acts for their own team") }
+  if not @attendance.is_all_here(team) { panic("a worker who has gone touches no box") }
 
   @record(:moved(team, box, to))
 }
 
-// The team's box is out of its hands, so any of its members who are leaving go now.
-fn SiteState.see_off(edit self, team: Team) {
-  if @attendance.leaving.is_empty() { return }
-
-  for worker in team.members() { @release(worker) }
-}
-
-// `crew_size` is the plan's, for that role.
-fn SiteState.leave(edit self, worker: Worker, crew_size: Int) {
+// A worker who has a box goes later, in `see_off`.
+fn SiteState.leave(edit self, worker: Worker) {
   // No box is dropped, or changes hands.
   claim identical(@custody.ledger, old @custody.ledger)
     and identical(@custody.holders, old @custody.holders)
@@ -174,41 +168,31 @@ fn SiteState.leave(edit self, worker: Worker, crew_size: Int) {
       == if goes and other == worker { some(@now()) } else { was.gone.get(other) }
   }
 
-  if not @attendance.tell(worker) or @custody.has_box(worker) { return }
-
-  @release(worker)
-  id = @turns.task_of(worker) else return
-  if @turns.activity(id) == :gone { @bring_in_spare(id, crew_size) }
+  if @attendance.tell(worker) and not @custody.has_box(worker) { @send_home(worker) }
 }
 
-// Gives the task of a worker who has gone to the first spare who's still here, if there is one.
-fn SiteState.bring_in_spare(edit self, id: Size, crew_size: Int) {
-  role = @turns.workers[id].role
-  last = @turns.workers.filter(worker => worker.role == role).map(worker => worker.number).max()
-    else never
-  for passed in last..crew_size {
-    spare = Worker { role, number: passed + 1 }
-    if @has_gone(spare) { continue }
+// The team's box is out of its hands, so any of its members who are leaving go now.
+fn SiteState.see_off(edit self, team: Team) {
+  if @attendance.leaving.is_empty() { return }
 
-    @turns.assign(id, spare)
-    @custody.add_worker(spare)
-    return
-  }
+  for worker in team.members() { @send_home(worker) }
 }
 
-fn SiteState.has_gone(self, worker: Worker) -> Bool {
-  not @attendance.gone.is_empty() and @attendance.gone.has(worker)
-}
-
-// Sends an empty-handed worker home, if they're leaving. A task that isn't idle yet finds out in
-// `begin_wait`.
-fn SiteState.release(edit self, worker: Worker) {
+// Sends an empty-handed worker home, if they've been told to leave.
+fn SiteState.send_home(edit self, worker: Worker) {
   if not @attendance.release(worker, @now()) { return }
 
   @tally.sign_out(worker.role)
-  task = @turns.task_of(worker) else return
+  task = @turns.vacate(worker) else return  // A spare has no task, and isn't on the roster.
   @custody.remove_worker(worker)
-  @turns.vacate(task)
+
+  // A task that isn't parked yet is just ending a job. `muster` counted a worker for every job, so
+  // that leaves enough for the rest without a spare.
+  if not @turns.is_parked(task) { return }
+
+  spare = @spares.call_up(worker.role, @attendance) else return
+  @turns.assign(task, spare)
+  @custody.add_worker(spare)
 }
 
 fn SiteState.cancel(edit self, room: Room) {
@@ -217,9 +201,9 @@ fn SiteState.cancel(edit self, room: Room) {
     if room.first <= box < room.end { not is_outbound(@place(box)) } else { @place(box) == was }
   }
 
-  recall = @custody.cancel(room)
-  for box in recall.boxes { @record(:recalled(box, @place(box))) }
-  for team in recall.freed { @see_off(team) }
+  now = @now()
+  freed = @custody.cancel(room, (box, place) => @journal.record(now, :recalled(box, place)))
+  for team in freed { @see_off(team) }
 }
 
 fn SiteState.stall(edit self, stall: Stall) { @stalls.begin(stall, @now()) }
@@ -237,8 +221,7 @@ fn SiteState.begin_wait(
   until: Duration?,
   since: Duration?,
 ) {
-  doing: Activity = if @has_gone(@turns.workers[task]) { :gone } else { activity }
-  @turns.begin_wait(task, Wait { activity: doing, since: since else @now(), until })
+  @turns.begin_wait(task, Wait { activity, since: since else @now(), until })
   if @is_crew_waiting() { crew_waiting.wake_all() }
 }
 

@@ -8,7 +8,7 @@ import ./whereabouts { BoxId, Place }
 
 pub type TaskId = Size
 
-// What a worker is doing while it waits, which decides what can end the wait early.
+// What a worker's task is doing while it waits, which decides what can end the wait early.
 pub type Activity =
   | idle                      // until there's a job
   | working(BoxId, Place)     // until the box is no longer in that place
@@ -16,10 +16,10 @@ pub type Activity =
   | waiting_for_space(BoxId)  // until the box can be staged, or is no longer being packed
   | turning_back(BoxId)       // until the hallway has space for the box
   | helping(leader: TaskId)   // a team-mate, whose task acts for both until the box is put down
-  | gone                      // home, for good
+  | parked                    // its worker has gone, and no spare has taken over
 
 table use_of(activity: Activity) -> Use {
-  :idle or :gone                     => :idle
+  :idle or :parked                   => :idle
   :working(_, _) or :turning_back(_) => :working
   :helping(_)                        => :working
   :stalled(_, _)                     => :stalled
@@ -28,14 +28,17 @@ table use_of(activity: Activity) -> Use {
 
 pub data Wait { activity: Activity, since: Duration, until: Duration? }
 
+const parked = Wait { activity: :parked, since: 0s, until: none }
+
 // Each of the lists has an item for every task.
 pub type Turns {
   pub readonly clock: Duration = 0s,
-  pub readonly workers: List<Worker>,  // who the task acts for
-  pub readonly waits: List<Wait?>,     // none while the task is running
-  tasks: Map<Worker, TaskId>,
-  ranks: List<Size>,    // for ties: the worker's own rank, or the lowest in the team that they lead
-  running_count: Size,  // how many tasks have no wait
+  workers: List<Worker>,            // who the task acts for
+  is_vacant: List<Bool>,            // whether that worker has gone home
+  tasks: Map<Worker, TaskId>,       // for those who haven't
+  ranks: List<Size>,                // for ties: the worker's own, or the lowest in their team
+  pub readonly waits: List<Wait?>,  // none while the task is running
+  running_count: Size,              // how many tasks have no wait
 }
   claim @waits.size == @workers.size and @ranks.size == @workers.size
 
@@ -48,6 +51,7 @@ pub fn Turns.new(workers: [Worker]) -> Turns {
   for task, worker in workers { tasks[worker] = task }
   Turns {
     workers,
+    is_vacant: List.filled(workers.size, false),
     tasks,
     waits: List<Wait?>.filled(workers.size, none),
     ranks: workers.map(rank),
@@ -55,10 +59,10 @@ pub fn Turns.new(workers: [Worker]) -> Turns {
   }
 }
 
-pub fn Turns.task_of(self, worker: Worker) -> TaskId? { @tasks.get(worker) }
+pub fn Turns.worker(self, task: TaskId) -> Worker { @workers[task] }
 
 pub fn Turns.begin_wait(edit self, task: TaskId, wait: Wait) {
-  @waits[task] = wait
+  @waits[task] = if @is_vacant[task] { parked } else { wait }
   @running_count -= 1
 }
 
@@ -78,27 +82,33 @@ pub fn Turns.form_team(edit self, team: Team, leader: TaskId) {
 pub fn Turns.disband(edit self, team: Team, leader: TaskId) {
   if team.others.is_empty() { return }
 
-  @ranks[leader] = rank(@workers[leader])
+  @ranks[leader] = rank(@worker(leader))
   @set_team_mates(team, leader, :idle)
 }
 
 fn Turns.set_team_mates(edit self, team: Team, leader: TaskId, activity: Activity) {
   for worker in team.members() {
-    task = @task_of(worker) else panic("a carrier on the roster has a task")
+    task = @tasks.get(worker) else panic("a carrier on the roster has a task")
     if task != leader { @waits[task] = Wait { activity, since: @clock, until: none } }
   }
 }
 
-// A task that isn't idle yet finds out when it next waits.
-pub fn Turns.vacate(edit self, task: TaskId) {
-  if edit @waits[task] is some(wait) and wait.activity == :idle { wait.activity = :gone }
+// Takes a worker off their task, if they have one, and returns it. An idle task is parked at once,
+// and any other when it next waits.
+pub fn Turns.vacate(edit self, worker: Worker) -> TaskId? {
+  task = try @tasks.swap_remove(worker)
+  @is_vacant[task] = true
+  if @waits[task]?.activity == :idle { @waits[task] = parked }
+  task
 }
 
-// Gives a vacant task to a spare, who has been idle from the start.
+pub fn Turns.is_parked(self, task: TaskId) -> Bool { @waits[task] == parked }
+
+// Gives a parked task to a spare, who has been idle from the start.
 pub fn Turns.assign(edit self, task: TaskId, spare: Worker) {
-  _ = @tasks.swap_remove(@workers[task])
   @tasks[spare] = task
   @workers[task] = spare
+  @is_vacant[task] = false
   @ranks[task] = rank(spare)
   @waits[task] = Wait { activity: :idle, since: 0s, until: none }
 }
@@ -111,7 +121,7 @@ spec fn Turns.can_act(self, task: Int, wait: Wait, custody: Custody) -> Bool {
     :working(box, held) | :stalled(box, held) => places.get(box) != held
     :waiting_for_space(box) => places.get(box) != :packing or ledger.has_space(box, :staged)
     :turning_back(box) => box < places.size and ledger.can_move(box, :returning)
-    :helping(_) | :gone => false
+    :helping(_) | :parked => false
   }
 }
 
@@ -133,7 +143,7 @@ fn Turns.is_over(
     :working(box, held) | :stalled(box, held) => ledger.place(box) != held
     :waiting_for_space(box) => ledger.place(box) != :packing or ledger.has_space(box, :staged)
     :turning_back(box) => ledger.can_move(box, :returning)
-    :helping(_) | :gone => false
+    :helping(_) | :parked => false
   }
 }
 
@@ -214,6 +224,6 @@ pub fn Turns.time_uses(self) -> List<(Role, Use)> {
   })
 }
 
-pub fn Turns.activity(self, task: TaskId) -> Activity {
+fn Turns.activity(self, task: TaskId) -> Activity {
   @waits[task]?.activity else panic("time only passes while the whole crew is waiting")
 }
