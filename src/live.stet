@@ -6,9 +6,8 @@ import tasks
 import ./commands { Command, Event }
 import ./journal { Entry }
 import ./plan { Plan }
-import ./rehearsal
+import ./rehearsal { rehearse }
 import ./simulation { Outcome }
-import ./trials { with_typed }
 import ./words { Count }
 
 // While the inbox is full, the listener stops reading.
@@ -27,7 +26,7 @@ pub fn run(plan: Plan, speed: Count, log: fn(Entry)) -> Outcome {
         plan,
         log,
         (now, next) => pass_time(start, speed, now, next),
-        typed => accepts(plan, typed),
+        (earlier, event) => accepts(plan, earlier, event),
       ),
       () => {
         listen(plan)
@@ -57,17 +56,17 @@ fn pass_time(start: MonotonicTime, speed: Count, now: Duration, next: Duration) 
   Event { at: ((Clock.monotonic() - start) * speed).clamp(now, next), command }
 }
 
-// Refuses the last of these if it's a `leave`, and the move would come to a standstill with it, but
-// not without it.
-fn accepts(plan: Plan, typed: [Event]) -> Bool {
-  some(:leave(worker)) = typed.last()?.command else return true
-  (last, _) = rehearsal.fatal_leave(with_typed(plan, typed)) else return true
-  without = with_typed(plan, typed[..typed.size - 1])
-  if not rehearsal.surely_avoids_standstill(without) { return true }
+// Refuses a `leave` if the move would come to a standstill with it, and surely wouldn't without it.
+fn accepts(plan: Plan, earlier: [Event], event: Event) -> Bool {
+  :leave(worker) = event.command else return true
+  if rehearse(plan.with_typed(copy earlier + [event])) is :standstill(last)
+      and rehearse(plan.with_typed(earlier)) == :no_standstill {
+    who = "{worker.role.name} {worker.number}"
+    complain("{who} can't leave, since too few {last.role.plural} would be left to finish the move")
+    return false
+  }
 
-  who = "{worker.role.name} {worker.number}"
-  complain("{who} can't leave, since too few {last.role.plural} would be left to finish the move")
-  false
+  true
 }
 
 // A mistyped line is reported, and the move goes on.

@@ -15,7 +15,7 @@ test "a command is heard even if the move has fallen behind, and doesn't skip th
 }
 
 // Runs a move in which these events are typed, each as its time comes.
-fn run_typing(plan: Plan, events: [Event], is_accepted: fn([Event]) -> Bool) -> Outcome {
+fn run_typing(plan: Plan, events: [Event], is_accepted: fn([Event], Event) -> Bool) -> Outcome {
   var count = 0
   simulation.run(
     plan,
@@ -32,15 +32,15 @@ fn run_typing(plan: Plan, events: [Event], is_accepted: fn([Event]) -> Bool) -> 
 
 // Finds out by playing the move, and not by a rehearsal.
 fn comes_to_standstill(plan: Plan, typed: [Event]) -> Bool {
-  run_typing(plan, typed, _ => true).ending is :short_of(_)
+  run_typing(plan, typed, (_, _) => true).ending is :short_of(_)
 }
 
 // Returns each list of typed events that was put to `accepts`, with its answer.
 fn verdicts(plan: Plan, events: [Event]) -> List<(List<Event>, Bool)> {
   var given = List<(List<Event>, Bool)>()
-  _ = run_typing(plan, events, typed => {
-    is_accepted = accepts(plan, typed)
-    given.push((copy typed, is_accepted))
+  _ = run_typing(plan, events, (earlier, event) => {
+    is_accepted = accepts(plan, earlier, event)
+    given.push((copy earlier + [event], is_accepted))
     is_accepted
   })
 
@@ -87,7 +87,7 @@ test "nor is it if a signal comes at any point while we look ahead" {
   plan = plans.parse(lines.replace(";", "\n"))
   yield_count = each(0..150)
   expect tasks.cancel_when(
-    () => accepts(plan, [Event { ..plan.events[0], at: 1s }]),
+    () => accepts(plan, [], Event { ..plan.events[0], at: 1s }),
     () => for _ in 0..yield_count { _ = tasks.yield_now() },
   )
 }

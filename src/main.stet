@@ -6,7 +6,7 @@ import system
 import ./journal { Entry }
 import ./live
 import ./plan as plans { Plan }
-import ./rehearsal
+import ./rehearsal { rehearse }
 import ./report
 import ./route { is_stuck }
 import ./simulation { Outcome }
@@ -40,15 +40,18 @@ fn read_plan(file: cli.File) -> Plan {
 
 fn print_step(plan: Plan, entry: Entry) { Console.print(report.log_line(plan.house, entry)) }
 
-fn run_move(plan: Plan, options: Options) -> Outcome {
-  if rehearsal.fatal_leave(plan) is some((worker, event)) {
-    line = event.line else panic("a plan's command has a line")
-    (who, role) = ("{worker.role.name} {worker.number}", worker.role)
-    fail Refusal {
-      message: "line {line}: without {who}, too few {role.plural} are left to finish the move",
-    }
+// A move that's too long to rehearse is accepted, since a typed command or a signal may yet end it.
+fn refuse_standstill(plan: Plan) {
+  :standstill(worker) = rehearse(plan) else return
+  line = plan.line_of_leave(worker)
+  (who, role) = ("{worker.role.name} {worker.number}", worker.role)
+  fail Refusal {
+    message: "line {line}: without {who}, too few {role.plural} are left to finish the move",
   }
+}
 
+fn run_move(plan: Plan, options: Options) -> Outcome {
+  refuse_standstill(plan)
   if options.live is some(speed) {
     return live.run(plan, speed, entry => print_step(plan, entry))
   }

@@ -439,7 +439,7 @@ fn compare_plan(plan: Plan, tick: Tick) {
   expect entries.map(entry => story(plan, entry)) == model.entries.map(entry => story(plan, entry))
   expect (outcome.ending, outcome.time) == (ending, model.now)
   expect outcome.ledger.boxes.places == model.places
-  expect (rehearsal.fatal_leave(plan) is not none) == (ending is :short_of(_))
+  expect (rehearsal.rehearse(plan) is :standstill(_)) == (ending is :short_of(_))
   expect reported_analysis(samples.report_on(plan, outcome)) == model.analysis(ending, tick.length)
 }
 

@@ -1,7 +1,7 @@
 // Reads the crew chief's plan. README.md describes the format.
 import ./commands { Command, Event }
 import ./house { House }
-import ./jobs { Role }
+import ./jobs { Role, Worker }
 import ./survey { Needs, Survey }
 import ./words { Count, Mistake, Span }
 
@@ -33,6 +33,19 @@ pub fn Plan.crew_size(self, role: Role) -> Count {
     :carrier => @carriers
     :loader => @loaders
   }
+}
+
+// Returns a plan that repeats a live move step for step. A command that was typed in time for a
+// moment went ahead of the plan's own.
+pub fn Plan.with_typed(self, typed: [Event]) -> Plan {
+  events = (copy typed + @events).sorted_by(event => (event.at, event.is_after_crew))
+  Plan { ..self, events }
+}
+
+// Returns the line of the earliest `leave` for this worker.
+pub fn Plan.line_of_leave(self, worker: Worker) -> Int {
+  @events.first_where(event => event.command == :leave(worker))?.line
+    else panic("a line of the plan tells the worker to leave")
 }
 
 // Fails if the command names a worker that the crew doesn't have.

@@ -5,8 +5,9 @@ const two_each =
 
 // Returns the line that's blamed, if these events follow the plan's first six lines.
 fn blamed_line(events: Str) -> Int? {
-  (_, event) = try fatal_leave(plans.parse("{two_each}; {events}".replace(";", "\n")), 100)
-  event.line
+  plan = plans.parse("{two_each}; {events}".replace(";", "\n"))
+  :standstill(worker) = rehearse(plan, 100) else return none
+  plan.line_of_leave(worker)
 }
 
 test blamed_line {
@@ -28,15 +29,15 @@ test "a rehearsal doesn't wait out retries that a typed command could end" {
 
 const long_retries = "tries 1000; at 0s stall load den/a forever"
 
-fn is_sure(events: Str) -> Bool {
-  surely_avoids_standstill(plans.parse("{two_each}; {events}".replace(";", "\n")), 100)
+fn verdict(events: Str) -> Verdict {
+  rehearse(plans.parse("{two_each}; {events}".replace(";", "\n")), 100)
 }
 
-test is_sure {
-  "at 0s leave carrier 1"                   => false
-  "at 0s leave carrier 1; at 1m cancel den" => true
-  "at 0s leave carrier 1; at 1h halt"       => true
+test verdict {
+  "at 0s leave carrier 1"                   => :standstill(Worker { role: :carrier, number: 1 })
+  "at 0s leave carrier 1; at 1m cancel den" => :no_standstill
+  "at 0s leave carrier 1; at 1h halt"       => :no_standstill
   // The first of these does come to a standstill, but further ahead than we look.
-  "at 0s leave carrier 1; {long_retries}"   => false
-  "at 0s leave packer 1; {long_retries}"    => true
+  "at 0s leave carrier 1; {long_retries}"   => :unknown
+  "at 0s leave packer 1; {long_retries}"    => :no_standstill
 }

@@ -47,12 +47,12 @@ pub data TooLong {}
 //
 // Before the clock moves on, `pass_time` gets its time and the next one. It may take real time, and
 // may return an event between the two, at which the clock then stops instead. That event is
-// dropped unless `accepts` agrees, given the events that it accepted before and then this one.
+// dropped unless `accepts` agrees, given the events that it accepted before.
 pub fn run(
   plan: Plan,
   log: fn(Entry),
   pass_time: fn(Duration, Duration) -> Event?,
-  accepts: fn([Event]) -> Bool,
+  accepts: fn([Event], Event) -> Bool,
   max_timeouts: Int? = none,
 ) -> Outcome {
   (workers, spares) = muster(plan)
@@ -88,7 +88,7 @@ pub fn run_at_once(plan: Plan, log: fn(Entry), max_timeouts: Int? = none) -> Out
   claim never uses Clock except [log]
   claim never uses Random except [log]
 
-  run(plan, log, (_, _) => none, _ => true, max_timeouts)
+  run(plan, log, (_, _) => none, (_, _) => true, max_timeouts)
 }
 
 // Adds each event that `pass_time` returns to `typed`, if it's accepted.
@@ -97,7 +97,7 @@ fn keep_time(
   edit typed: List<Event>,
   log: fn(Entry),
   pass_time: fn(Duration, Duration) -> Event?,
-  accepts: fn([Event]) -> Bool,
+  accepts: fn([Event], Event) -> Bool,
   max_timeouts: Int?,
 ) -> Ending {
   var upcoming = plan.events[..]
@@ -111,22 +111,25 @@ fn keep_time(
       upcoming = upcoming[1..]
       if obey(event.command) is some(ending) { return ending }
     } else if not Site.give_turn() {
-      now = Site.now()
       next = next_time(upcoming) else return :short_of(short_role(plan))
-      interruption = pass_time(now, next)
-      Site.advance(interruption?.at else next)
-      event = interruption else continue
-      typed.push(Event { ..event, is_after_crew: event.at == now })
-      if not accepts(typed) {
-        _ = typed.pop()
-        continue
-      }
+      event = advance_clock(next, pass_time) else continue
+      if not accepts(typed, event) { continue }
 
+      typed.push(event)
       if obey(event.command) is some(ending) { return ending }
     }
   }
 
   :halted
+}
+
+// Moves the clock on to `next`, unless a command is typed first. Then it stops there, and returns
+// it.
+fn advance_clock(next: Duration, pass_time: fn(Duration, Duration) -> Event?) -> Event? {
+  now = Site.now()
+  typed = pass_time(now, next)
+  Site.advance(typed?.at else next)
+  typed.map(event => Event { ..event, is_after_crew: event.at == now })
 }
 
 // Returns how the move ends, if this command ends it.

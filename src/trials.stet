@@ -1,8 +1,9 @@
 // Tries a finished move again with one change at a time, to find which would help the most.
 import ./commands { Command, Event }
+import ./forecast { look_ahead, timeout_allowance }
 import ./plan { Plan }
 import ./roster { TeamSize }
-import ./simulation { Outcome, TooLong }
+import ./simulation { Outcome }
 import ./stalls { is_given_up }
 
 // Each adds one of its kind, except that `team` adds that many carriers.
@@ -14,29 +15,31 @@ pub data Effect { time_saved: Duration, more_stuck: Int }
 // There's no effect if the trial is too large or too long to run, or is left with too few workers.
 pub data Trial { change: Change, effect: Effect? }
 
-// Retries are the only steps that the number of boxes doesn't bound, and a trial may meet a stall
-// that the real move missed. This many more take about a third of a second with a small crew.
-pub const spare_timeouts = 1_000_000
-
 // Returns no trials for a move that was halted or took no time, or if this task is canceled.
-pub fn run(plan: Plan, real: Outcome, spare: Int = spare_timeouts) -> List<Trial> {
+pub fn run(plan: Plan, real: Outcome, extra_timeouts: Int = timeout_allowance) -> List<Trial> {
   // Trials neither wait for real time nor print.
   claim never uses Clock
   claim never uses Console
 
   if real.ending != :finished or real.time == 0s { return [] }
 
-  replay = with_typed(plan, real.typed)
+  replay = plan.with_typed(real.typed)
 
-  // One more worker or team can double the number who are retrying at once.
-  max_timeouts = 2 * real.timeout_count + spare
+  // One more worker or team can double the number who are retrying at once, and a trial may meet a
+  // stall that the real move missed.
+  max_timeouts = 2 * real.timeout_count + extra_timeouts
   var trials = List<Trial>()
   for change in changes_to_try(replay) {
-    outcome = rerun(replay, change, max_timeouts)
+    var effect: Effect? = none
+    if changed(replay, change) is some(tried) {
+      match look_ahead(tried, max_timeouts) {
+        :ends(outcome) => effect = compare(outcome, real)
+        :standstill(_) | :too_long => {}
+        :interrupted => return []
+      }
+    }
 
-    // A trial's plan has no halts, so only a signal can have halted it.
-    if outcome?.ending == :halted { return [] }
-    trials.push(Trial { change, effect: outcome.map(tried => compare(tried, real)) })
+    trials.push(Trial { change, effect })
   }
 
   trials
@@ -60,19 +63,6 @@ fn changes_to_try(plan: Plan) -> List<Change> {
   changes += [:loader, :hallway]
   if plan.events.any(event => event.command is :stall(_)) { changes.push(:no_stalls) }
   changes
-}
-
-// Returns a plan that repeats a live move step for step. A command that was typed in time for a
-// moment went ahead of the plan's own.
-pub fn with_typed(take plan: Plan, typed: [Event]) -> Plan {
-  plan.events = (copy typed + plan.events).sorted_by(event => (event.at, event.is_after_crew))
-  plan
-}
-
-fn rerun(plan: Plan, change: Change, max_timeouts: Int) -> Outcome? {
-  tried = try changed(plan, change)
-  outcome = simulation.run_at_once(tried, _ => {}, max_timeouts) catch TooLong(_) { return none }
-  if outcome.ending is :short_of(_) { none } else { outcome }
 }
 
 // Returns the plan with this change and no halts, or none if a number can't go any higher.

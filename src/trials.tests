@@ -16,7 +16,7 @@ fn run_typing(plan: Plan, events: [Event], is_late: [Bool; 8]) -> (Outcome, List
       count += 1
       Event { at: max(event.at, now), command: event.command }
     },
-    _ => true,
+    (_, _) => true,
   )
 
   (outcome, entries)
@@ -29,20 +29,20 @@ test "a live move is replayed step for step" (
 ) {
   plan = sample.plan()
   (outcome, entries) = run_typing(plan, Sample { ..sample, upsets }.plan().events, is_late)
-  expect samples.run(with_typed(plan, outcome.typed)).1 == entries
+  expect samples.run(plan.with_typed(outcome.typed)).1 == entries
 }
 
 test "so is one with typed leaves" (sample: Sample, leaves: samples.Leaves, is_late: [Bool; 8]) {
   plan = sample.plan()
   events = Sample { ..sample, upsets: [] }.plan_with(leaves).events
   (outcome, entries) = run_typing(plan, events, is_late)
-  expect samples.run(with_typed(plan, outcome.typed)).1 == entries
+  expect samples.run(plan.with_typed(outcome.typed)).1 == entries
 }
 
 // Tries a plan whose lines are separated by semicolons.
-fn trials_of(lines: Str, spare: Int) -> List<Trial> {
+fn trials_of(lines: Str, extra_timeouts: Int) -> List<Trial> {
   plan = plans.parse(lines.replace(";", "\n"))
-  run(plan, samples.run(plan).0, spare)
+  run(plan, samples.run(plan).0, extra_timeouts)
 }
 
 const one_each = "packers 1; carriers 1; loaders 1; hallway 1"
@@ -55,18 +55,18 @@ const missed_stall = """
 
 test "a trial that would retry for days is given up, and the others still run" {
   timeout = each("0s", "1s")
-  tried = trials_of("{missed_stall}; timeout {timeout}; tries 1000000000000", spare: 100)
+  tried = trials_of("{missed_stall}; timeout {timeout}; tries 1000000000000", extra_timeouts: 100)
   expect tried.map(trial => trial.effect is none) == [true, false, false, false, false]
 }
 
-test "a trial may use all of its spare timeouts" {
-  expect trials_of("{missed_stall}; timeout 1s; tries 100", spare: 100)[0].effect
+test "a trial may use all of its extra timeouts" {
+  expect trials_of("{missed_stall}; timeout 1s; tries 100", extra_timeouts: 100)[0].effect
     == Effect { time_saved: -100s, more_stuck: 1 }
 }
 
-test "a trial needs no spare timeouts to retry twice as much as the real move" {
+test "a trial needs no extra timeouts to retry twice as much as the real move" {
   times = "pack 0s; carry 0s; load 0s; timeout 1s; tries 1000"
-  tried = trials_of("{one_each}; {times}; room den a b; at 0s stall load 100s", spare: 0)
+  tried = trials_of("{one_each}; {times}; room den a b; at 0s stall load 100s", extra_timeouts: 0)
   expect tried.all(trial => trial.effect is not none)
 }
 
