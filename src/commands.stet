@@ -37,7 +37,7 @@ fn parse_stall(word: Str, box: BoxId?, length: Str) -> Stall {
   Stall { handoff, box, length: if length == "forever" { end_of_time } else { words.span(length) } }
 }
 
-// `Plan.check` says whether the crew has this number.
+// `Plan.check_worker_exists` says whether the crew has this number.
 fn parse_worker(word: Str, number: Str) -> Worker {
   role = Role.from_name(word)
     else fail Mistake { message: "expected packer, carrier or loader, but got '{word}'" }

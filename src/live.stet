@@ -84,7 +84,7 @@ fn read_command(plan: Plan, line: [u8]) -> Command? {
   if typed.is_empty() { return none }
 
   command = commands.parse(plan.house, typed)
-  plan.check(command)
+  plan.check_worker_exists(command)
   command
 }
 

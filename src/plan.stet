@@ -11,21 +11,16 @@ pub data Plan {
   carriers: Count,
   loaders: Count,
   hallway: Count,
-  // A box takes these three times unless a `for` line gives it others.
-  pack_time: Span = 2m,
-  carry_time: Span = 1m,
-  load_time: Span = 30s,
-  timeout: Span = 30s,  // for each try at a handoff
-  tries: Count = 3,
-  events: List<Event> = [],  // in order of time
-  needs: List<Needs> = [],   // by box
+  timeout: Span,  // for each try at a handoff
+  tries: Count,
+  events: List<Event>,  // in order of time
+  needs: List<Needs>,   // by box
 }
 
 // `line` is none if the plan as a whole is at fault.
 pub data BadPlan { line: Int?, message: Text }
 
 const byte_order_mark = "\u{feff}"
-const required_settings: List<Text> = ["packers", "carriers", "loaders", "hallway"]
 
 pub fn Plan.crew_size(self, role: Role) -> Count {
   match role {
@@ -49,7 +44,7 @@ pub fn Plan.line_of_leave(self, worker: Worker) -> Int {
 }
 
 // Fails if the command names a worker that the crew doesn't have.
-pub fn Plan.check(self, command: Command) {
+pub fn Plan.check_worker_exists(self, command: Command) {
   claim fails == (command is :leave(worker) and worker.number > @crew_size(worker.role))
 
   :leave(worker) = command else return
@@ -60,75 +55,102 @@ pub fn Plan.check(self, command: Command) {
 }
 
 pub fn parse(input: [u8]) -> Plan {
-  // These four numbers never survive, since the plan has to give each of them.
-  var plan = Plan { house: House.new(), packers: 1, carriers: 1, loaders: 1, hallway: 1 }
-  var given = Set<Text>(), survey = Survey.new()
+  var draft = Draft {}
   text = input.strip_prefix(byte_order_mark) else input
   for index, line in text.split('\n').list() {
-    plan.read_line(index + 1, words.split(line), edit given, edit survey) catch mistake {
+    draft.read_line(index + 1, words.split(line)) catch mistake {
       fail BadPlan { line: index + 1, message: mistake.message }
     }
   }
 
-  if required_settings.first_where(setting => not given.has(setting)) is some(missing) {
-    fail BadPlan { line: none, message: "the plan needs a line such as '{missing} 2'" }
-  }
-
-  for event in plan.events {
-    plan.check(event.command) catch mistake {
-      fail BadPlan { line: event.line, message: mistake.message }
-    }
-  }
-
-  if survey.first_excess(plan.hallway, plan.carriers) is some((line, mistake)) {
-    fail BadPlan { line, message: mistake.message }
-  }
-
-  usual = Needs {
-    pack_time: plan.pack_time,
-    carry_time: plan.carry_time,
-    load_time: plan.load_time,
-  }
-
-  plan.needs = survey.needs(plan.house, usual)
-  plan.events.sort_by(event => event.at)
-  plan
+  draft.finish()
 }
 
-fn Plan.read_line(
-  edit self,
-  number: Int,
-  line: [Text],
-  edit given: Set<Text>,
-  edit survey: Survey,
-) {
+// What a plan's lines have said so far. A setting with no default is required.
+data Draft {
+  house: House = House.new(),
+  packers: Count? = none,
+  carriers: Count? = none,
+  loaders: Count? = none,
+  hallway: Count? = none,
+  usual: Needs = Needs { pack_time: 2m, carry_time: 1m, load_time: 30s },
+  timeout: Span = 30s,
+  tries: Count = 3,
+  given: Set<Text> = Set(),  // the settings that have had a line
+  events: List<Event> = [],  // in the order of their lines
+  survey: Survey = Survey.new(),
+}
+
+fn Draft.read_line(edit self, number: Int, line: [Text]) {
   match line {
     [] => {}
     ["room", name, ..] => @house.add_room(name, line[2..].flat_map(words.box_names))
-    ["for", ..] => survey.read_line(@house, number, line[1..])
+    ["for", ..] => @survey.read_line(@house, number, line[1..])
     ["at", time, ..] => {
       at = words.span(time)
       @events.push(Event { at, command: commands.parse(@house, line[2..]), line: number })
     }
     [setting, value] => {
       @set(setting, value)
-      if not given.add(setting) { fail Mistake { message: "'{setting}' is set twice" } }
+      if not @given.add(setting) { fail Mistake { message: "'{setting}' is set twice" } }
     }
     else => fail Mistake { message: "expected 'room NAME BOX...', 'at TIME ...' or a setting" }
   }
 }
 
-fn Plan.set(edit self, setting: Str, value: Str) {
+fn Draft.set(edit self, setting: Str, value: Str) {
   match setting {
     "packers" => @packers = words.count(value)
     "carriers" => @carriers = words.count(value)
     "loaders" => @loaders = words.count(value)
     "hallway" => @hallway = words.count(value)
-    "pack" => @pack_time = words.span(value)
-    "carry" => @carry_time = words.span(value)
-    "load" => @load_time = words.span(value)
+    "pack" => @usual.pack_time = words.span(value)
+    "carry" => @usual.carry_time = words.span(value)
+    "load" => @usual.load_time = words.span(value)
     "timeout" => @timeout = words.span(value)
     "tries" => @tries = words.count(value)
     else => fail Mistake { message: "there's no setting called '{setting}'" }
+  }
+}
+
+fn Draft.finish(take self) -> Plan {
+  packers = required("packers", @packers)
+  carriers = required("carriers", @carriers)
+  loaders = required("loaders", @loaders)
+  hallway = required("hallway", @hallway)
+  needs = @survey.needs(@house, @usual)
+  var plan = Plan {
+    house: take @house,
+    packers,
+    carriers,
+    loaders,
+    hallway,
+    timeout: @timeout,
+    tries: @tries,
+    events: take @events,
+    needs,
+  }
+
+  // The events are sorted afterward, so that it's the first wrong line that's reported.
+  check_against_sizes(plan, @survey)
+  plan.events.sort_by(event => event.at)
+  plan
+}
+
+fn required(setting: Str, value: Count?) -> Count {
+  value else fail BadPlan { line: none, message: "the plan needs a line such as '{setting} 2'" }
+}
+
+// Fails if a line asks for a worker, a team or space that isn't there. This waits for the whole
+// plan, since the crew and the hallway may be given after that line.
+fn check_against_sizes(plan: Plan, survey: Survey) {
+  for event in plan.events {
+    plan.check_worker_exists(event.command) catch mistake {
+      fail BadPlan { line: event.line, message: mistake.message }
+    }
+  }
+
+  if survey.first_excess(plan.hallway, plan.carriers) is some((line, mistake)) {
+    fail BadPlan { line, message: mistake.message }
   }
 }

@@ -13,7 +13,7 @@ test "a plan gives the crew, the times and the rooms" {
   plan = parse("\u{feff}{crew}\r\n# Upstairs\nroom den tv books  # heavy\r\nroom hall\ncarry 1m30s")
   expect Role.all.map(role => plan.crew_size(role)) == [3, 2, 1]
   expect plan.hallway == 4
-  expect (plan.pack_time, plan.carry_time, plan.load_time) == (2m, 90s, 30s)
+  expect plan.needs == List.filled(2, Needs { pack_time: 2m, carry_time: 90s, load_time: 30s })
   expect plan.house.box_names == ["den/tv", "den/books"]
   expect plan.house.rooms.values()
     == [Room { name: "den", first: 0, end: 2 }, Room { name: "hall", first: 2, end: 2 }]
@@ -193,4 +193,9 @@ test "a * counts nothing in a room's name or a stall" {
 test "a leave may come before the line for its crew" {
   expect parse("at 1m leave packer 3\n{crew}").events.size == 1
   expect parse("at 1m leave packer 4\n{crew}") fails BadPlan { line: 1, .. }
+}
+
+test "of the checks that wait for the whole plan, the first wrong leave comes first" {
+  expect refusal("room den a\nfor den space 5\nat 2m leave loader 2\nat 1m leave loader 3")
+    == "7: there's no loader 2, since the crew has 1"
 }
