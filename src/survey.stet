@@ -27,13 +27,12 @@ data Settings {
   load_time: Span? = none,
 }
 
-pub type Survey {
-  rooms: Map<Text, Settings>,
-  boxes: Map<BoxId, Settings>,
-  lines: List<(Int, Settings)>,  // what each line gave, with its number
-}
+// What one line asks of the hallway and the crew. Every plan has at least 1 of each.
+data Demand { line: Int, space: Count = 1, carriers: TeamSize = 1 }
 
-pub fn Survey.new() -> Survey { Survey { rooms: Map(), boxes: Map(), lines: [] } }
+pub type Survey { rooms: Map<Text, Settings>, boxes: Map<BoxId, Settings>, demands: List<Demand> }
+
+pub fn Survey.new() -> Survey { Survey { rooms: Map(), boxes: Map(), demands: [] } }
 
 // Reads the words that follow `for`.
 pub fn Survey.read_line(edit self, house: House, number: Int, line: [Text]) {
@@ -45,43 +44,50 @@ pub fn Survey.read_line(edit self, house: House, number: Int, line: [Text]) {
 
   (room_name, boxes) = line[0].cut('/')
   room = house.room(room_name)
+  var demand = Demand { line: number }
   if boxes is some(word) {
     for short_name in words.box_names(word) {
       name = "{room.name}/{short_name}"
-      @boxes.get_or_insert(house.box(name), Settings {}).add(name, line[1..])
+      @boxes.get_or_insert(house.box(name), Settings {}).add(name, line[1..], edit demand)
     }
   } else {
-    @rooms.get_or_insert(room.name, Settings {}).add(room.name, line[1..])
+    @rooms.get_or_insert(room.name, Settings {}).add(room.name, line[1..], edit demand)
   }
 
-  var given = Settings {}
-  given.add(line[0], line[1..])
-  @lines.push((number, given))
+  @demands.push(demand)
 }
 
 // Returns the first line that asks for more than there is, by its number. This has to wait for the
 // end of the plan, since the hallway and the crew may be given after the line.
 pub fn Survey.first_excess(self, hallway: Count, crew: Count) -> (Int, Mistake)? {
-  for (number, given) in @lines {
-    if given.space is some(space) and space > hallway {
-      return (number, Mistake { message: "it needs {space} spaces, but the hallway has {hallway}" })
+  for demand in @demands {
+    (line, space, team) = (demand.line, demand.space, demand.carriers)
+    if space > hallway {
+      return (line, Mistake { message: "it needs {space} spaces, but the hallway has {hallway}" })
     }
 
-    if given.carriers is some(team) and team > crew {
-      return (number, Mistake { message: "it needs {team} carriers, but the crew has {crew}" })
+    if team > crew {
+      return (line, Mistake { message: "it needs {team} carriers, but the crew has {crew}" })
     }
   }
 
   none
 }
 
-// `pairs` has each setting and then its value. `owner` is the name of the room or the box.
-fn Settings.add(edit self, owner: Str, pairs: [Text]) {
+// `pairs` has each setting and then its value. `owner` is the name of the room or the box. Any
+// space or carriers are noted in `demand` too.
+fn Settings.add(edit self, owner: Str, pairs: [Text], edit demand: Demand) {
   for at in 0..pairs.size by 2 {
     (setting, value) = (pairs[at], pairs[at + 1])
     is_new = match setting {
-      "space" => replace(edit @space, words.count(value)) is none
-      "carriers" => replace(edit @carriers, team_size(value)) is none
+      "space" => {
+        demand.space = words.count(value)
+        replace(edit @space, demand.space) is none
+      }
+      "carriers" => {
+        demand.carriers = team_size(value)
+        replace(edit @carriers, demand.carriers) is none
+      }
       "pack" => replace(edit @pack_time, words.span(value)) is none
       "carry" => replace(edit @carry_time, words.span(value)) is none
       "load" => replace(edit @load_time, words.span(value)) is none
