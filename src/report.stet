@@ -1,6 +1,6 @@
 // Words the outcome of a move for the crew chief.
 import time
-import ./bottleneck
+import ./analysis
 import ./commands { Command }
 import ./house { House, Room }
 import ./journal { Entry }
@@ -72,7 +72,7 @@ fn team_name(team: Team) -> Text {
 
 pub fn text(plan: Plan, outcome: Outcome, tried: [Trial]) -> Text {
   var report = "{headline(outcome)}\n"
-  if not outcome.tally.is_empty() { report.add("\n{bottleneck.text(plan, outcome, tried)}") }
+  if not outcome.tally.is_empty() { report.add("\n{analysis.text(plan, outcome, tried)}") }
   for _, room in plan.house.rooms { report.add("\n{room_section(plan.house, room, outcome)}") }
   report
 }

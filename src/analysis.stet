@@ -1,4 +1,5 @@
-// The part of the report that says where the move bogged down.
+// Words the middle of the report: the time table, who left or is short, the peaks, and then either
+// the trials and their bottleneck, or the busiest role.
 import unicode
 import ./jobs { Role, Worker }
 import ./plan { Plan }
