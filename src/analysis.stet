@@ -30,7 +30,7 @@ pub fn text(plan: Plan, outcome: Outcome, tried: [Trial]) -> Text {
 fn departure_lines(departures: Map<Worker, Duration>) -> List<Text> {
   departures.entry_list()
     .sorted_by(entry => (Int(entry.key.role), entry.key.number))
-    .map(entry => "{entry.key.role.title} {entry.key.number} left at {clock_time(entry.value)}.")
+    .map(entry => "{entry.key.title()} left at {clock_time(entry.value)}.")
 }
 
 // There are none for a finished move, since no box is waiting.

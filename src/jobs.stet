@@ -14,6 +14,12 @@ pub const role_count = Role.all.size
 // One of the plan's crew. `number` counts from 1 within the role.
 pub data Worker { role: Role, number: Int }
 
+// As in "carrier 2".
+pub fn Worker.name(self) -> Text { "{@role.name} {@number}" }
+
+// The same, to begin a sentence.
+pub fn Worker.title(self) -> Text { "{@role.title} {@number}" }
+
 // A job begins when a worker picks a box up `from` a place, and it's then `held`. A worker takes
 // the first job listed that can begin, so returns clear the hallway before more boxes go out.
 pub table JobKind     | role: Role | from: Place          | held: Place {

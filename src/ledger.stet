@@ -4,10 +4,8 @@ import ./route { after_cancel, is_in_hallway, is_outbound, is_owed_space, is_set
 import ./whereabouts { BoxId, Place, Whereabouts }
 import ./words { Count }
 
-pub type Capacity = Int where it >= 1
-
 pub type Ledger {
-  pub readonly capacity: Capacity,
+  pub readonly capacity: Count,
   pub readonly spaces: List<Count>,  // how many each box takes
   pub readonly boxes: Whereabouts,
   pub readonly hallway_load: Int,  // in spaces
@@ -71,7 +69,7 @@ pub spec fn respects_fate(was: Place, now: Place) -> Bool {
   }
 }
 
-pub fn Ledger.new(spaces: [Count], capacity: Capacity) -> Ledger {
+pub fn Ledger.new(spaces: [Count], capacity: Count) -> Ledger {
   require spaces.all(space => space <= capacity)
   claim result.capacity == capacity and result.spaces == spaces
   claim every place in result.boxes.places { place == :unpacked }

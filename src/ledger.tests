@@ -1,10 +1,10 @@
 // Makes a ledger with a box in each of these places on the way to the truck. The hallway has to
 // have space for each box as it passes through.
-fn ledger_with(places: [Place], capacity: Capacity) -> Ledger {
+fn ledger_with(places: [Place], capacity: Count) -> Ledger {
   ledger_with_spaces(places, List<Count>.filled(places.size, 1), capacity)
 }
 
-fn ledger_with_spaces(places: [Place], spaces: [Count], capacity: Capacity) -> Ledger {
+fn ledger_with_spaces(places: [Place], spaces: [Count], capacity: Count) -> Ledger {
   var ledger = Ledger.new(spaces, capacity)
   for box, place in places {
     for step in [Place.packing, :staged, :carried, :at_curb, :loading, :loaded] {

@@ -61,7 +61,7 @@ fn accepts(plan: Plan, earlier: [Event], event: Event) -> Bool {
   :leave(worker) = event.command else return true
   if rehearse(plan.with_typed(copy earlier + [event])) is :standstill(last)
       and rehearse(plan.with_typed(earlier)) == :no_standstill {
-    who = "{worker.role.name} {worker.number}"
+    who = worker.name()
     complain("{who} can't leave, since too few {last.role.plural} would be left to finish the move")
     return false
   }

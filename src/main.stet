@@ -44,7 +44,7 @@ fn print_step(plan: Plan, entry: Entry) { Console.print(report.log_line(plan.hou
 fn refuse_standstill(plan: Plan) {
   :standstill(worker) = rehearse(plan) else return
   line = plan.line_of_leave(worker)
-  (who, role) = ("{worker.role.name} {worker.number}", worker.role)
+  (who, role) = (worker.name(), worker.role)
   fail Refusal {
     message: "line {line}: without {who}, too few {role.plural} are left to finish the move",
   }

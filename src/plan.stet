@@ -48,9 +48,9 @@ pub fn Plan.check_worker_exists(self, command: Command) {
   claim fails == (command is :leave(worker) and worker.number > @crew_size(worker.role))
 
   :leave(worker) = command else return
-  (role, size) = (worker.role, @crew_size(worker.role))
+  size = @crew_size(worker.role)
   if worker.number > size {
-    fail Mistake { message: "there's no {role.name} {worker.number}, since the crew has {size}" }
+    fail Mistake { message: "there's no {worker.name()}, since the crew has {size}" }
   }
 }
 

@@ -59,15 +59,14 @@ fn command_text(house: House, command: Command) -> Text {
 
       "stall {stall.handoff.word}{target} {length}"
     }
-    :leave(worker) => "leave {worker.role.name} {worker.number}"
+    :leave(worker) => "leave {worker.name()}"
     :halt => "halt"
   }
 }
 
 fn team_name(team: Team) -> Text {
-  role = team.first.role
-  if team.others.is_empty() { return "{role.name} {team.first.number}" }
-  "{role.plural} {team.members().map(worker => "{worker.number}").join("+")}"
+  if team.others.is_empty() { return team.first.name() }
+  "{team.first.role.plural} {team.members().map(worker => "{worker.number}").join("+")}"
 }
 
 pub fn text(plan: Plan, outcome: Outcome, tried: [Trial]) -> Text {
