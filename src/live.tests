@@ -14,7 +14,8 @@ test "a command is heard even if the move has fallen behind, and doesn't skip th
   }
 }
 
-// Runs a move in which these events are typed, each as its time comes.
+// Runs a move in which these events are typed, each as its time comes. One that `is_after_crew` is
+// held back until the crew has taken its turns at that time.
 fn run_typing(plan: Plan, events: [Event], is_accepted: fn([Event], Event) -> Bool) -> Outcome {
   var count = 0
   simulation.run(
@@ -22,7 +23,7 @@ fn run_typing(plan: Plan, events: [Event], is_accepted: fn([Event], Event) -> Bo
     _ => {},
     (_, next) => {
       event = try events.get(count)
-      if event.at > next { return none }
+      if event.at > next or (event.at == next and event.is_after_crew) { return none }
       count += 1
       event
     },
@@ -53,12 +54,7 @@ fn script(house: Furnished, planned: Leaves, typed: Leaves) -> (Plan, List<Event
   (samples.Sample { ..sample, upsets: [] }.plan_with(planned), sample.plan_with(typed).events)
 }
 
-test "a typed leave is refused just when that saves the move from a standstill" (
-  house: Furnished,
-  planned: Leaves,
-  typed: Leaves,
-) {
-  (plan, events) = script(house, planned, typed)
+fn check_verdicts(plan: Plan, events: [Event]) {
   for (so_far, is_accepted) in verdicts(plan, events) {
     last = so_far.size - 1
     is_to_blame = so_far[last].command is :leave(_)
@@ -66,6 +62,25 @@ test "a typed leave is refused just when that saves the move from a standstill" 
       and not comes_to_standstill(plan, so_far[..last])
     expect is_accepted == not is_to_blame
   }
+}
+
+test "a typed leave is refused just when that saves the move from a standstill" (
+  house: Furnished,
+  planned: Leaves,
+  typed: Leaves,
+) {
+  (plan, events) = script(house, planned, typed)
+  check_verdicts(plan, events)
+}
+
+test "a leave that's typed just after a refused one is judged after the crew's turns" {
+  // By the time the second is heard, the carrier has picked the only box up, and so may go.
+  lines = "packers 1; carriers 1; loaders 1; hallway 1; pack 10s; room den a"
+  plan = plans.parse(lines.replace(";", "\n"))
+  leaves = "at 10s leave loader 1; at 10s leave carrier 1"
+  events = plans.parse("{lines}; {leaves}".replace(";", "\n")).events
+  expect verdicts(plan, events).map(((_, is_accepted)) => is_accepted) == [false, true]
+  check_verdicts(plan, events)
 }
 
 test "telling a worker to leave again is never a mistake" (
