@@ -1,16 +1,15 @@
-import ./plan as plans
+import ./helpers { one_each, plan_of }
 import ./trials { Effect }
 
-// Runs a plan whose lines are separated by semicolons.
 fn analysis_of(lines: Str) -> Text {
-  plan = plans.parse(lines.replace(";", "\n"))
+  plan = plan_of(lines)
   outcome = simulation.run_at_once(plan, _ => {})
   text(plan, outcome, trials.run(plan, outcome))
 }
 
 // Returns what a halt would say of the busiest role, if it came at the very end of the move.
 fn busiest_in(lines: Str) -> Text {
-  plan = plans.parse(lines.replace(";", "\n"))
+  plan = plan_of(lines)
   busiest_line(plan, simulation.run_at_once(plan, _ => {}).tally)
 }
 
@@ -65,7 +64,7 @@ test "a tie for the busiest goes to the earliest role" {
 
 test "half a percent is rounded up" {
   // The packer works for 29s of 200s, which is 14.5%.
-  crew = "packers 1; carriers 1; loaders 1; hallway 1; pack 29s; carry 171s; load 0s"
+  crew = "{one_each}; pack 29s; carry 171s; load 0s"
   expect analysis_of("{crew}; room den a").lines()[1].words().list()
     == ["1", "packer", "15%", "0%", "0%", "86%"]
 }
@@ -83,8 +82,6 @@ test "boxes that are waiting to go back count toward the pile at the curb" {
   expect analysis_of("{crew}; room den a b c; at 30s cancel den")
     .contains("At most 2 boxes waited at the curb.")
 }
-
-const one_each = "packers 1; carriers 1; loaders 1; hallway 1"
 
 test "a saving of less than a second counts, though the clock doesn't show it" {
   expect analysis_of("{one_each}; pack 0s; carry 0s; load 1us; room den a b").ends_with("""
@@ -152,11 +149,11 @@ test trial_line {
     "No stalls: 0:00:01 later, 1,000 fewer stuck."
 }
 
-const two_each = "packers 2; carriers 2; loaders 2; hallway 1; pack 10s; carry 10s; load 10s"
+const quick_pairs = "packers 2; carriers 2; loaders 2; hallway 1; pack 10s; carry 10s; load 10s"
 
 // Returns who has left, in a move that has its one box loaded at 30s unless these events stop it.
 fn who_left(events: Str) -> Text {
-  lines = analysis_of("{two_each}; room den a; {events}").lines()
+  lines = analysis_of("{quick_pairs}; room den a; {events}").lines()
   lines.filter(line => line.contains(" left at ")).join(" ")
 }
 
@@ -177,7 +174,7 @@ test "those who left are listed in the table's order, and then by number" {
 }
 
 test "the busiest role goes by the time that its workers were there" {
-  lines = "{two_each}; room den a; for den carry 15s; at 26s halt"
+  lines = "{quick_pairs}; room den a; for den carry 15s; at 26s halt"
   expect busiest_in(lines) == "Busiest so far: the carriers."
   expect busiest_in("{lines}; at 0s leave packer 2") == "Busiest so far: the packers."
 }

@@ -1,5 +1,5 @@
 import sim
-import ./plan as plans
+import ./helpers { one_each, plan_of, run_typing }
 import ./samples { Furnished, Leaves }
 
 test "a command is heard even if the move has fallen behind, and doesn't skip the next step" {
@@ -14,26 +14,9 @@ test "a command is heard even if the move has fallen behind, and doesn't skip th
   }
 }
 
-// Runs a move in which these events are typed, each as its time comes. One that `is_after_crew` is
-// held back until the crew has taken its turns at that time.
-fn run_typing(plan: Plan, events: [Event], is_accepted: fn([Event], Event) -> Bool) -> Outcome {
-  var count = 0
-  simulation.run(
-    plan,
-    _ => {},
-    (_, next) => {
-      event = try events.get(count)
-      if event.at > next or (event.at == next and event.is_after_crew) { return none }
-      count += 1
-      event
-    },
-    is_accepted,
-  )
-}
-
 // Finds out by playing the move, and not by a rehearsal.
 fn comes_to_standstill(plan: Plan, typed: [Event]) -> Bool {
-  run_typing(plan, typed, (_, _) => true).ending is :short_of(_)
+  run_typing(plan, typed, (_, _) => true).0.ending is :short_of(_)
 }
 
 // Returns each list of typed events that was put to `accepts`, with its answer.
@@ -75,10 +58,8 @@ test "a typed leave is refused just when that saves the move from a standstill" 
 
 test "a leave that's typed just after a refused one is judged after the crew's turns" {
   // By the time the second is heard, the carrier has picked the only box up, and so may go.
-  lines = "packers 1; carriers 1; loaders 1; hallway 1; pack 10s; room den a"
-  plan = plans.parse(lines.replace(";", "\n"))
-  leaves = "at 10s leave loader 1; at 10s leave carrier 1"
-  events = plans.parse("{lines}; {leaves}".replace(";", "\n")).events
+  plan = plan_of("{one_each}; pack 10s; room den a")
+  events = plan_of("{one_each}; at 10s leave loader 1; at 10s leave carrier 1").events
   expect verdicts(plan, events).map(((_, is_accepted)) => is_accepted) == [false, true]
   check_verdicts(plan, events)
 }
@@ -98,8 +79,7 @@ test "telling a worker to leave again is never a mistake" (
 }
 
 test "nor is it if a signal comes at any point while we look ahead" {
-  lines = "packers 1; carriers 1; loaders 1; hallway 1; room den a b; at 0s leave loader 1"
-  plan = plans.parse(lines.replace(";", "\n"))
+  plan = plan_of("{one_each}; room den a b; at 0s leave loader 1")
   yield_count = each(0..150)
   expect tasks.cancel_when(
     () => accepts(plan, [], Event { ..plan.events[0], at: 1s }),

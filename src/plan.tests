@@ -1,13 +1,11 @@
 import unicode
+import ./helpers { refusal }
 import ./house { Room }
 
 const crew = "packers 3\ncarriers 2\nloaders 1\nhallway 4\n"
 
-// Returns why the plan is refused if these lines follow the crew's.
-fn refusal(lines: Str) -> Text {
-  _ = parse("{crew}{lines}") catch bad { return "{bad.line else 0}: {bad.message}" }
-  "accepted"
-}
+// These lines begin at the plan's fifth.
+fn refusal_after_crew(lines: Str) -> Text { refusal("{crew}{lines}") }
 
 test "a plan gives the crew, the times and the rooms" {
   plan = parse("\u{feff}{crew}\r\n# Upstairs\nroom den tv books  # heavy\r\nroom hall\ncarry 1m30s")
@@ -34,7 +32,7 @@ test "events are put in order of time, and ties keep the plan's order" {
   ]
 }
 
-test refusal {
+test refusal_after_crew {
   "room a x\nroom b x"     => "accepted"
   "room a x\nroom a y"     => "6: the room 'a' is listed twice"
   "room a x\nroom a"       => "6: the room 'a' is listed twice"
@@ -75,7 +73,7 @@ test "a # in a name doesn't hide the rest of its line" {
     "room a x# heavy",
   )
 
-  expect refusal("room bed\n{line}")
+  expect refusal_after_crew("room bed\n{line}")
     == "6: a name can't hold a #, and to begin a comment here it needs a space on each side"
 }
 
@@ -148,7 +146,8 @@ test "any space separates two boxes" {
 
 test "a line break of another kind doesn't join two lines" {
   (first, line_break) = (each("room den tv", "# Upstairs"), each("\r", "\u{2028}"))
-  expect refusal("{first}{line_break}room attic trunk") == "5: a line has to end with LF or CR LF"
+  expect refusal_after_crew("{first}{line_break}room attic trunk")
+    == "5: a line has to end with LF or CR LF"
 }
 
 // This goes by Unicode's tables, so that it shares no list of characters with the program.
@@ -161,7 +160,7 @@ test "white space either leaves a gap in its line, or is only accepted at the li
     is_gap = char == '\t' or unicode.category(char) == :space_separator
     expected = if is_gap { "accepted" } else { "5: a line has to end with LF or CR LF" }
     for first in ["room den a", "room den a # heavy", "# Upstairs"] {
-      expect (code, refusal("{first}{char}room hall b")) == (code, expected)
+      expect (code, refusal_after_crew("{first}{char}room hall b")) == (code, expected)
     }
   }
 }
@@ -175,18 +174,18 @@ test "a count after a box's name stands for that many, numbered from 1" {
 test "any other * in a box's name is refused" {
   word =
     each("a*0", "a*10001", "a*{"9".repeat(30)}", "a*-1", "a*+1", "a*", "*", "*3", "a*2b", "a*2*2")
-  expect refusal("room den {word}")
+  expect refusal_after_crew("room den {word}")
     == "5: expected NAME*COUNT with a count from 1 to 10,000, but got '{word}'"
 }
 
 test "a name can't come out twice" {
   boxes = each("a*11 a11", "a11 a*11", "a*11 a1*1")
-  expect refusal("room den {boxes}") == "5: the box 'den/a11' is listed twice"
+  expect refusal_after_crew("room den {boxes}") == "5: the box 'den/a11' is listed twice"
 }
 
 test "a * counts nothing in a room's name or a stall" {
   expect parse("{crew}room den*2 a*2").house.box_names == ["den*2/a1", "den*2/a2"]
-  expect refusal("room den a*2\nat 0s stall load den/a*2 1s")
+  expect refusal_after_crew("room den a*2\nat 0s stall load den/a*2 1s")
     == "6: the box 'den/a*2' hasn't been listed as ROOM/BOX"
 }
 
@@ -196,6 +195,7 @@ test "a leave may come before the line for its crew" {
 }
 
 test "of the checks that wait for the whole plan, the first wrong leave comes first" {
-  expect refusal("room den a\nfor den space 5\nat 2m leave loader 2\nat 1m leave loader 3")
-    == "7: there's no loader 2, since the crew has 1"
+  expect refusal_after_crew(
+    "room den a\nfor den space 5\nat 2m leave loader 2\nat 1m leave loader 3"
+  ) == "7: there's no loader 2, since the crew has 1"
 }

@@ -1,11 +1,11 @@
-import ./plan as plans
+import ./helpers { plan_of }
 
-const two_each =
+const four_boxes =
   "packers 2; carriers 2; loaders 2; hallway 1; room den a b c d; for den/d carriers 2"
 
 // Returns the line that's blamed, if these events follow the plan's first six lines.
 fn blamed_line(events: Str) -> Int? {
-  plan = plans.parse("{two_each}; {events}".replace(";", "\n"))
+  plan = plan_of("{four_boxes}; {events}")
   :standstill(worker) = rehearse(plan, 100) else return none
   plan.line_of_leave(worker)
 }
@@ -29,9 +29,7 @@ test "a rehearsal doesn't wait out retries that a typed command could end" {
 
 const long_retries = "tries 1000; at 0s stall load den/a forever"
 
-fn verdict(events: Str) -> Verdict {
-  rehearse(plans.parse("{two_each}; {events}".replace(";", "\n")), 100)
-}
+fn verdict(events: Str) -> Verdict { rehearse(plan_of("{four_boxes}; {events}"), 100) }
 
 test verdict {
   "at 0s leave carrier 1"                   => :standstill(Worker { role: :carrier, number: 1 })

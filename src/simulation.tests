@@ -1,17 +1,16 @@
-import ./plan as plans
+import ./helpers { one_each, plan_of }
 import ./report
 import ./samples
 import ./whereabouts { Place }
 
-// Runs a plan whose lines are separated by semicolons.
 fn move(lines: Str) -> Outcome {
-  run_at_once(plans.parse(lines.replace(";", "\n")), _ => {})
+  run_at_once(plan_of(lines), _ => {})
 }
 
-const one_each = "packers 1; carriers 1; loaders 1; pack 10s; carry 10s; load 10s"
+const quick_trio = "packers 1; carriers 1; loaders 1; pack 10s; carry 10s; load 10s"
 
 test "the three roles work at once" {
-  outcome = move("{one_each}; hallway 1; room den a b c d")
+  outcome = move("{quick_trio}; hallway 1; room den a b c d")
   expect outcome.ending == :finished
   expect outcome.ledger.boxes.count(:loaded) == 4
   expect outcome.time == 60s  // One box after another would take 120s.
@@ -30,7 +29,7 @@ test "packers wait for as long as the hallway is full" {
 }
 
 test "a move with no boxes is over at once" {
-  outcome = move("{one_each}; hallway 1; room den")
+  outcome = move("{quick_trio}; hallway 1; room den")
   expect outcome.ending == :finished and outcome.time == 0s
 }
 
@@ -40,20 +39,17 @@ test "a crew can be far larger than the move" {
 }
 
 test "a move that outlasts the clock is refused" {
-  crew = "packers 1; carriers 1; loaders 1; hallway 1"
-  expect move("{crew}; pack 20000y; room den a b") fails TooLong {}
+  expect move("{one_each}; pack 20000y; room den a b") fails TooLong {}
 }
 
 test "the clock runs for 36,000 years, and a stall forever outlasts it" {
-  crew = "packers 1; carriers 1; loaders 1; hallway 1"
-  outcome = move("{crew}; pack 18000y; room den a b; at 0s stall load den/b forever")
+  outcome = move("{one_each}; pack 18000y; room den a b; at 0s stall load den/b forever")
   expect outcome.ledger.boxes.places == [:loaded, :stuck_loading]
   expect outcome.time == 24h * 365 * 36_000 + 3m
 }
 
 test "a move that would outlast the clock can still be halted" {
-  crew = "packers 1; carriers 1; loaders 1; hallway 1"
-  outcome = move("{crew}; pack 20000y; room den a b; at 30000y halt")
+  outcome = move("{one_each}; pack 20000y; room den a b; at 30000y halt")
   expect outcome.ledger.boxes.places == [:loaded, :packing]
 }
 
@@ -80,18 +76,18 @@ test "a cancel sends back everything that has left the room and isn't loaded" {
 
 test "a cancel leaves the other rooms alone, and a second one changes nothing" {
   outcome =
-    move("{one_each}; hallway 1; room a x; room b x; room c x; at 25s cancel b; at 26s cancel b")
+    move("{quick_trio}; hallway 1; room a x; room b x; room c x; at 25s cancel b; at 26s cancel b")
   expect outcome.places() == [:loaded, :returned, :loaded]
 }
 
 test "a cancel wins a tie with a handoff" {
-  expect move("{one_each}; hallway 1; room den a; at 30s cancel den").places() == [:returned]
-  expect move("{one_each}; hallway 1; room den a; at 31s cancel den").places() == [:loaded]
-  expect move("{one_each}; hallway 1; room den a; at 0s cancel den").places() == [:kept]
+  expect move("{quick_trio}; hallway 1; room den a; at 30s cancel den").places() == [:returned]
+  expect move("{quick_trio}; hallway 1; room den a; at 31s cancel den").places() == [:loaded]
+  expect move("{quick_trio}; hallway 1; room den a; at 0s cancel den").places() == [:kept]
 }
 
 test "a carrier turns back at once if the hallway has space" {
-  outcome = move("{one_each}; hallway 1; room den a; at 12s cancel den")
+  outcome = move("{quick_trio}; hallway 1; room den a; at 12s cancel den")
   expect outcome.places() == [:returned] and outcome.time == 22s
 }
 
@@ -108,7 +104,7 @@ test "the only carrier isn't jammed by a full hallway" {
 }
 
 // Undelayed, the box is staged at 10s, reaches the curb at 20s and is loaded at 30s.
-const one_box = "{one_each}; hallway 1; timeout 5s; tries 3; room den a"
+const one_box = "{quick_trio}; hallway 1; timeout 5s; tries 3; room den a"
 
 // Returns where the box ends up, and when.
 fn fate(events: Str) -> (Place, Duration) {
@@ -148,14 +144,14 @@ test "a box that's stuck on its way back frees the hallway" {
 }
 
 test "a box takes its own times, and its own carry time to go back" {
-  lines = "{one_each}; hallway 1; room den a; for den/a pack 1s carry 1m load 1h"
+  lines = "{quick_trio}; hallway 1; room den a; for den/a pack 1s carry 1m load 1h"
   expect move(lines).time == 1h + 1m + 1s
   expect move("{lines}; at 30m cancel den").time == 31m
 }
 
 test "the largest spaces don't overflow" {
   most = Int.max_value()
-  lines = "{one_each}; hallway {most}; room den a; room attic b c; at 25s cancel den"
+  lines = "{quick_trio}; hallway {most}; room den a; room attic b c; at 25s cancel den"
   outcome = move("{lines}; for den space {most}; for attic space {most - 1}")
   expect outcome.places() == [:returned, :loaded, :loaded] and outcome.tally.hallway_peak == most
 }
@@ -182,7 +178,7 @@ test desk_and_lamp_at {
 
 // Returns the carriers' steps at this time.
 fn carrying_at(at: Duration, lines: Str) -> List<Text> {
-  plan = plans.parse(lines.replace(";", "\n"))
+  plan = plan_of(lines)
   steps = samples.run(plan).1.filter(entry => entry.at == at)
   steps.map(entry => report.log_line(plan.house, entry)).filter(line => line.contains("(carrier"))
 }
@@ -255,7 +251,7 @@ test "a huge crew has others to step in, whoever leaves" {
 // Returns how a move of two boxes ends, and when. Undelayed, they're picked up by the packer at 0s
 // and 10s, by the carrier at 10s and 20s, and by the loader at 20s and 30s.
 fn ending_with(events: Str) -> (Ending, Duration) {
-  outcome = move("{one_each}; hallway 1; room den a; room attic b; {events}")
+  outcome = move("{quick_trio}; hallway 1; room den a; room attic b; {events}")
   (outcome.ending, outcome.time)
 }
 

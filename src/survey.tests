@@ -1,14 +1,11 @@
-import ./plan as plans
+import ./helpers { plan_of, refusal }
 
 const crew = "packers 1; carriers 9; loaders 1; hallway 4"
 
-// Reads a plan whose lines are separated by semicolons, and begin with the crew's four.
-fn needs_in(lines: Str) -> List<Needs> { plans.parse("{crew};{lines}".replace(";", "\n")).needs }
+fn needs_in(lines: Str) -> List<Needs> { plan_of("{crew}; {lines}").needs }
 
-fn refusal(lines: Str) -> Text {
-  _ = needs_in("room den a b*2; {lines}") catch bad { return "{bad.line else 0}: {bad.message}" }
-  "accepted"
-}
+// These lines begin at the plan's sixth.
+fn refusal_after_den(lines: Str) -> Text { refusal("{crew}; room den a b*2; {lines}") }
 
 test "a box's own value beats its room's, and that beats the plan's, in any order of lines" {
   lines = ["for den/a pack 1s", "for den carry 2s pack 3s", "pack 4s; carry 5s; load 6s"]
@@ -33,7 +30,7 @@ test "a count picks out that many boxes, however they were listed" {
   expect needs.map(box => box.load_time) == [0s, 30s, 0s]
 }
 
-test refusal {
+test refusal_after_den {
   "for den pack 1s; for den/a pack 1s"        => "accepted"
   "for den pack 1s; for den load 1s"          => "accepted"
   "room hall; for hall pack 1s"               => "accepted"
@@ -56,10 +53,10 @@ test refusal {
   "for den pack 5"                            => "6: expected a time such as 45s or 1h30m, but got '5'"
 }
 
-expect refusal("for den/b* pack 1s")
+expect refusal_after_den("for den/b* pack 1s")
   == "6: expected NAME*COUNT with a count from 1 to 10,000, but got 'b*'"
 
 test "a line needs a setting, and a value for each" {
-  expect refusal(each("for", "for den", "for den pack", "for den pack 1s load"))
+  expect refusal_after_den(each("for", "for den", "for den pack", "for den pack 1s load"))
     == "6: expected 'for ROOM' or 'for ROOM/BOX', then settings and their values"
 }

@@ -1,25 +1,13 @@
 import tasks
-import ./journal { Entry }
-import ./plan as plans
+import ./helpers { one_each, plan_of, run_typing }
 import ./samples { Sample }
 import ./timeline { end_of_time }
 
-// Runs a plan while these events are typed, each either in time for its moment or just too late.
-fn run_typing(plan: Plan, events: [Event], is_late: [Bool; 8]) -> (Outcome, List<Entry>) {
-  var entries = List<Entry>(), count = 0
-  outcome = simulation.run(
-    plan,
-    entry => entries.push(entry),
-    (now, next) => {
-      event = try events.get(count)
-      if event.at > next or (event.at == next and is_late[count]) { return none }
-      count += 1
-      Event { at: max(event.at, now), command: event.command }
-    },
-    (_, _) => true,
-  )
-
-  (outcome, entries)
+// Types each of these events either in time for its moment, or just too late.
+fn check_replay(plan: Plan, events: [Event], is_late: [Bool; 8]) {
+  typed = List.filled_by(events.size, at => Event { ..events[at], is_after_crew: is_late[at] })
+  (outcome, entries) = run_typing(plan, typed, (_, _) => true)
+  expect samples.run(plan.with_typed(outcome.typed)).1 == entries
 }
 
 test "a live move is replayed step for step" (
@@ -27,25 +15,17 @@ test "a live move is replayed step for step" (
   upsets: samples.Upsets,
   is_late: [Bool; 8],
 ) {
-  plan = sample.plan()
-  (outcome, entries) = run_typing(plan, Sample { ..sample, upsets }.plan().events, is_late)
-  expect samples.run(plan.with_typed(outcome.typed)).1 == entries
+  check_replay(sample.plan(), Sample { ..sample, upsets }.plan().events, is_late)
 }
 
 test "so is one with typed leaves" (sample: Sample, leaves: samples.Leaves, is_late: [Bool; 8]) {
-  plan = sample.plan()
-  events = Sample { ..sample, upsets: [] }.plan_with(leaves).events
-  (outcome, entries) = run_typing(plan, events, is_late)
-  expect samples.run(plan.with_typed(outcome.typed)).1 == entries
+  check_replay(sample.plan(), Sample { ..sample, upsets: [] }.plan_with(leaves).events, is_late)
 }
 
-// Tries a plan whose lines are separated by semicolons.
 fn trials_of(lines: Str, extra_timeouts: Int) -> List<Trial> {
-  plan = plans.parse(lines.replace(";", "\n"))
+  plan = plan_of(lines)
   run(plan, samples.run(plan).0, extra_timeouts)
 }
-
-const one_each = "packers 1; carriers 1; loaders 1; hallway 1"
 
 // Only a second packer gets the attic's box out in time for it to have to come back.
 const missed_stall = """
