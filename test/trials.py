@@ -1,9 +1,9 @@
 #!/usr/bin/env python3
 """Runs the built program, $PROGRAM, on a quick move whose first trial would retry for days."""
-import os
 import signal
-import subprocess
 import time
+
+from program import finish, start
 
 # Only a second packer gets the attic's box out in time for it to have to come back.
 PLAN = """
@@ -21,28 +21,16 @@ at 0s stall return forever
 at 65s cancel attic
 """
 
-
-def start(lines, *options):
-    with open("plan", "w") as plan:
-        plan.write(PLAN + lines)
-    command = [os.environ["PROGRAM"], "plan", *options]
-    return subprocess.Popen(command, stdin=subprocess.DEVNULL, stdout=subprocess.PIPE, text=True)
-
-
-def finish(process):
-    with process:
-        return process.stdout.read(), process.wait()
-
-
 signal.alarm(60)
 
-output, code = finish(start("loaders 1\n"))
+output, code = finish(start(PLAN + "loaders 1\n"))
 assert code == 0, code
 assert "One more packer: can't be simulated.\nOne more carrier: same time.\n" in output, output
 
 # A large crew slows each try, so this trial is still running long after the move's last step.
 cellar = " ".join(f"b{box}" for box in range(20_000))
-process = start(f"loaders 20000\nroom cellar {cellar}\nat 0s cancel cellar\n", "--live", "1000")
+lines = f"loaders 20000\nroom cellar {cellar}\nat 0s cancel cellar\n"
+process = start(PLAN + lines, "--live", "1000")
 while "den/a: on the truck" not in process.stdout.readline():
     assert process.poll() is None
 time.sleep(0.5)
