@@ -121,7 +121,7 @@ test "a number that can't go any higher can't be simulated" {
     """)
 }
 
-test "nor can a trial that would outlast the clock, and the others still run" {
+test "a trial that would outlast the clock can't be simulated, and the others still run" {
   // Only a second packer gets the attic's box out in time for it to have to come back.
   times = "pack 1m; carry 10s; load 10s; timeout 20000y"
   events = "at 0s stall return forever; at 65s cancel attic"

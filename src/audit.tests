@@ -304,7 +304,7 @@ test "whatever is canceled or stalls, the move ends with every box accounted for
   audit_to_the_end(sample)
 }
 
-test "so it does whatever its sizes and teams" (house: Furnished) {
+test "whatever its sizes and teams, the move ends with every box accounted for" (house: Furnished) {
   audit_to_the_end(house.build())
 }
 
@@ -321,7 +321,10 @@ test "a worker who leaves finishes with their box, and touches no other" (
   audit_leaves(sample, leaves)
 }
 
-test "so does a member of a team" (house: Furnished, leaves: Leaves) {
+test "a team's member who leaves finishes with its box, and touches no other" (
+  house: Furnished,
+  leaves: Leaves,
+) {
   audit_leaves(house.build(), leaves)
 }
 
@@ -371,13 +374,18 @@ fn audit_any_order(plan: Plan) {
     == samples.report_on(plan, expected_outcome)
 }
 
-test "nor does it change a generated move, or its report" (sample: Sample) {
+test "the order of tasks doesn't change a generated move, or its report" (sample: Sample) {
   audit_any_order(sample.plan())
 }
 
-test "nor one with teams" (house: Furnished) { audit_any_order(house.build().plan()) }
+test "the order of tasks doesn't change a move with teams" (house: Furnished) {
+  audit_any_order(house.build().plan())
+}
 
-test "nor one that workers leave" (house: Furnished, leaves: Leaves) {
+test "the order of tasks doesn't change a move that workers leave" (
+  house: Furnished,
+  leaves: Leaves,
+) {
   audit_any_order(house.build().plan_with(leaves))
 }
 
@@ -412,7 +420,7 @@ test "a signal between any two steps halts the move, and nothing moves afterward
   expect audit_interrupted(samples.eventful()[1], each(1..40))
 }
 
-test "so it does in any order of tasks" {
+test "nothing moves after a signal's halt, in any order of tasks" {
   step_count = each(1..40)
   _ = simulate(only: [], () => audit_interrupted(samples.eventful()[1], step_count))
 }

@@ -78,7 +78,7 @@ test "telling a worker to leave again is never a mistake" (
   }
 }
 
-test "nor is it if a signal comes at any point while we look ahead" {
+test "a repeated leave is accepted even if a signal comes while we look ahead" {
   plan = plan_of("{one_each}; room den a b; at 0s leave loader 1")
   yield_count = each(0..150)
   expect tasks.cancel_when(

@@ -665,7 +665,8 @@ test "following the report's advice saves the most time" (sample: Sample) with s
   check_advice(sample)
 }
 
-test "so it does, for each worker hired, when boxes need teams" (house: Furnished) with scenarios {
+test "with teams, the report's advice saves the most time for each worker hired" (house: Furnished)
+    with scenarios {
   check_advice(house.build())
 }
 
@@ -1528,7 +1529,7 @@ test "a label that begins with # is refused, and drops no boxes" with scenarios 
   })
 }
 
-test "such a label in a typed command is a mistake" with scenarios {
+test "a label that begins with # is a mistake in a typed command" with scenarios {
   with_live_move(process => {
     process.type_text("cancel den #A2\n#A2\ncancel attic # A2\n")
     expect process.wait_for_exit(1m) == 0

@@ -449,26 +449,37 @@ test "a move has the model's steps, times and bottleneck" (sample: Sample, halt_
   compare(sample, halt_at)
 }
 
-test "so does a house full of furniture" (house: Furnished, halt_at: Instant?) {
+test "a house full of furniture agrees with the model" (house: Furnished, halt_at: Instant?) {
   compare(house.build(), halt_at)
 }
 
-test "so does one with several teams out at once" (house: Furnished, more: (Few, Few)) {
+test "a move with several teams out at once agrees with the model" (
+  house: Furnished,
+  more: (Few, Few),
+) {
   plan = house.build().plan()
   larger = Plan { ..plan, carriers: plan.carriers + more.0, hallway: plan.hallway + more.1 }
   compare_plan(larger, house.sample.tick)
 }
 
-test "so does one that workers leave" (sample: Sample, leaves: Leaves, halt_at: Instant?) {
+test "a move that workers leave agrees with the model" (
+  sample: Sample,
+  leaves: Leaves,
+  halt_at: Instant?,
+) {
   compare_plan(sample.plan_with(leaves, halt_at), sample.tick)
 }
 
-test "so does one that members of teams leave" (house: Furnished, leaves: Leaves, more: Few) {
+test "a move that members of teams leave agrees with the model" (
+  house: Furnished,
+  leaves: Leaves,
+  more: Few,
+) {
   plan = house.build().plan_with(leaves)
   compare_plan(Plan { ..plan, carriers: plan.carriers + more }, house.sample.tick)
 }
 
-test "so does one that's halted after they've left" (
+test "a move that's halted after workers have left agrees with the model" (
   house: Furnished,
   leaves: Leaves,
   at: Instant,
@@ -477,7 +488,7 @@ test "so does one that's halted after they've left" (
   compare_plan(house.build().plan_with(early, halt_at: at), house.sample.tick)
 }
 
-test "so does one whose spare workers have to step in" (
+test "a move whose spare workers have to step in agrees with the model" (
   sample: Sample,
   leaves: Leaves,
   boxes: Few,
@@ -487,7 +498,7 @@ test "so does one whose spare workers have to step in" (
   compare_plan(Plan { ..plan, packers: 4, carriers: 6, loaders: 4 }, sample.tick)
 }
 
-test "so does an eventful one, halted at any time" {
+test "an eventful move agrees with the model, whenever it's halted" {
   for sample in samples.eventful() {
     for at in 0..=40 { compare(sample, at) }
   }

@@ -18,7 +18,7 @@ test "a box's own value beats its room's, and that beats the plan's, in any orde
   ]
 }
 
-test "so it does for space and carriers, which are otherwise 1" {
+test "a box's own space and carriers beat its room's, and are otherwise 1" {
   needs = needs_in(
     "room den a b; room hall c; for den/a space 2; for den space 3 carriers 4; for den/b carriers 1"
   )

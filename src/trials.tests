@@ -18,7 +18,11 @@ test "a live move is replayed step for step" (
   check_replay(sample.plan(), Sample { ..sample, upsets }.plan().events, is_late)
 }
 
-test "so is one with typed leaves" (sample: Sample, leaves: samples.Leaves, is_late: [Bool; 8]) {
+test "a live move with typed leaves is replayed step for step" (
+  sample: Sample,
+  leaves: samples.Leaves,
+  is_late: [Bool; 8],
+) {
   check_replay(sample.plan(), Sample { ..sample, upsets: [] }.plan_with(leaves).events, is_late)
 }
 
