@@ -255,14 +255,14 @@ test "--log calls a handoff by the plan's word for it" with scenarios {
   })
 }
 
-// Runs a scene in which the test's sleeps are exact.
-fn with_live_move(scene: fn(scenarios.HostProcess)) {
+// Starts this plan with `--live`, and runs a scene in which the test's sleeps are exact.
+fn with_live_move(text: Str, speed: Int = 10, scene: fn(scenarios.HostProcess)) {
   sim.set_max_delay(0ms)
-  with_plan(small_move, () => scene(start_command("plan --live 10")))
+  with_plan(text, () => scene(start_command("plan --live {speed}")))
 }
 
 test "a live move keeps pace with the clock, even after its input ends" with scenarios {
-  with_live_move(process => {
+  with_live_move(small_move, process => {
     process.close_input()
     _ = tasks.sleep(3.5s)
     expect process.stdout().contains("0:00:30  den/tv: on the truck")
@@ -273,7 +273,7 @@ test "a live move keeps pace with the clock, even after its input ends" with sce
 }
 
 test "commands that are typed act like those in a plan" with scenarios {
-  with_live_move(process => {
+  with_live_move(small_move, process => {
     _ = tasks.sleep(2.55s)
     process.type_text("stall load den/tv forever\n\ncan")
     _ = tasks.sleep(1s)
@@ -290,7 +290,7 @@ test "commands that are typed act like those in a plan" with scenarios {
 }
 
 test "the trials get the typed commands, and take no real time" with scenarios {
-  with_live_move(process => {
+  with_live_move(small_move, process => {
     _ = tasks.sleep(0.55s)
     process.type_text("stall load den/tv forever\n")
     _ = tasks.sleep(3s)
@@ -306,9 +306,7 @@ test "the trials get the typed commands, and take no real time" with scenarios {
 
 test "a command that's typed just after a step gives no trial a head start" with scenarios {
   // Had the cancel come before the handoff at 10s, the box would have stayed in its room.
-  sim.set_max_delay(0ms)
-  with_plan("packers 1\ncarriers 1\nloaders 1\nhallway 1\npack 10s\nroom den tv", () => {
-    process = start_command("plan --live 10")
+  with_live_move("packers 1\ncarriers 1\nloaders 1\nhallway 1\npack 10s\nroom den tv", process => {
     _ = tasks.sleep(1s)
     process.type_text("cancel den\n")
     expect process.wait_for_exit(1m) == 0
@@ -318,7 +316,7 @@ test "a command that's typed just after a step gives no trial a head start" with
 }
 
 test "a mistyped command is reported, and the move goes on" with scenarios {
-  with_live_move(process => {
+  with_live_move(small_move, process => {
     process.type_text("cancel cellar\ncancel attic\n")
     expect process.wait_for_exit(1m) == 0
     expect process.stderr() == "crew: the room 'cellar' hasn't been listed\n"
@@ -327,7 +325,7 @@ test "a mistyped command is reported, and the move goes on" with scenarios {
 }
 
 test "no typed command is lost, even if more arrive at once than the inbox holds" with scenarios {
-  with_live_move(process => {
+  with_live_move(small_move, process => {
     process.type_text("{"stall return 1s\n".repeat(200)}cancel attic\n")
     expect process.wait_for_exit(1m) == 0
     expect process.stdout().count("stall return 1s\n") == 200
@@ -359,7 +357,7 @@ test "the speed has to be at least 1" with scenarios {
 test "a signal halts the move cleanly" with scenarios {
   (signal, code) =
     each((unix.SignalKind.int, 130), (unix.SignalKind.term, 143), (unix.SignalKind.hup, 129))
-  with_live_move(process => {
+  with_live_move(small_move, process => {
     _ = tasks.sleep(2.55s)
     process.signal(signal)
     expect process.wait_for_exit(1s) == code
@@ -370,7 +368,7 @@ test "a signal halts the move cleanly" with scenarios {
 }
 
 test "a reader that goes away ends the command" with scenarios {
-  with_live_move(process => {
+  with_live_move(small_move, process => {
     process.close_output()
     expect process.wait_for_exit(2s) == 141
   })
@@ -1023,10 +1021,8 @@ test "a leave for a worker that the crew doesn't have is refused by its line" wi
 }
 
 test "a typed leave acts like one in a plan, and a wrong number is reported" with scenarios {
-  sim.set_max_delay(0ms)
   plan = small_move.replace("packers 1", "packers 2")
-  with_plan(plan, () => {
-    process = start_command("plan --live 10")
+  with_live_move(plan, process => {
     _ = tasks.sleep(0.55s)
     process.type_text("leave packer 3\nleave packer 1\n")
     expect process.wait_for_exit(1m) == 0
@@ -1145,9 +1141,7 @@ test "a halted move lists only those who have gone" with scenarios {
 }
 
 test "a typed cancel that needs a carrier who has gone halts the move" with scenarios {
-  sim.set_max_delay(0ms)
-  with_plan("{small_move}at 41s leave carrier 1", () => {
-    process = start_command("plan --live 10")
+  with_live_move("{small_move}at 41s leave carrier 1", process => {
     _ = tasks.sleep(5.55s)
     process.type_text("cancel attic\n")
     expect process.wait_for_exit(1s) == 3
@@ -1170,7 +1164,7 @@ test "a plan that would be left with too few workers is refused before any step"
 }
 
 test "a typed leave is refused just while the move can't do without the worker" with scenarios {
-  with_live_move(process => {
+  with_live_move(small_move, process => {
     _ = tasks.sleep(1.55s)
     process.type_text("leave packer 1\n")
     _ = tasks.sleep(1s)
@@ -1530,7 +1524,7 @@ test "a label that begins with # is refused, and drops no boxes" with scenarios 
 }
 
 test "a label that begins with # is a mistake in a typed command" with scenarios {
-  with_live_move(process => {
+  with_live_move(small_move, process => {
     process.type_text("cancel den #A2\n#A2\ncancel attic # A2\n")
     expect process.wait_for_exit(1m) == 0
     expect process.stderr()
@@ -1669,9 +1663,7 @@ test "a role is short of a team, but not of a worker who's leaving and still has
 
 test "a move that's halted by a signal or a typed command names its short role" with scenarios {
   is_signal = each(true, false)
-  sim.set_max_delay(0ms)
-  with_plan("{small_move}at 0s leave loader 1\nat 1h halt", () => {
-    process = start_command("plan --live 10")
+  with_live_move("{small_move}at 0s leave loader 1\nat 1h halt", process => {
     _ = tasks.sleep(2.55s)
     if is_signal { process.signal(:int) } else { process.type_text("halt\n") }
     expect process.wait_for_exit(1s) == if is_signal { 130 } else { 3 }
@@ -1699,9 +1691,7 @@ test "a typed leave isn't blamed for a standstill that was coming anyway" with s
     at 2h leave packer 1
     """
 
-  sim.set_max_delay(0ms)
-  with_plan(plan, () => {
-    process = start_command("plan --live 60")
+  with_live_move(plan, speed: 60, process => {
     _ = tasks.sleep(8s)
     process.type_text("cancel den\nleave packer 2\nleave carrier 2\n")
     expect process.wait_for_exit(2m) == 3
