@@ -1,4 +1,5 @@
-// These tests run the real main on a simulated machine.
+// These tests run the real main on a simulated machine. Those on its report, log and exit codes are
+// here, and those on each other subject have a file in command/.
 import sim
 import tasks
 import unix
@@ -6,7 +7,7 @@ import server/scenarios { CommandResult, run_command, start_command }
 import ./plan as plans
 import ./samples { Furnished, Instant, Sample }
 
-const small_move = """
+pub const small_move = """
   packers 1
   carriers 1
   loaders 1
@@ -20,7 +21,7 @@ const small_move = """
   """
 
 // Runs a scene on a machine that has this text in the file "plan".
-fn with_plan(text: Str, scene: fn()) {
+pub fn with_plan(text: Str, scene: fn()) {
   scenarios.run(main, autostart: false, files: [("plan", text)], scene)
 }
 
@@ -88,21 +89,6 @@ test "the example prints what README.md shows" with scenarios {
 
   with_plan(flat_plan.utf8_lossy(), () => {
     expect run_command("plan") == CommandResult { exit_code: 1, stdout: expected }
-  })
-}
-
-test "a plan that can't be run is refused" with scenarios {
-  (text, message) = each(
-    ("{small_move}room den x", "line 10: the room 'den' is listed twice"),
-    ("room den x", "the plan needs a line such as 'packers 2'"),
-    (
-      small_move.replace("pack 10s", "pack 20000y"),
-      "the move would outlast the clock, which runs for 36,000 years",
-    ),
-  )
-
-  with_plan(text, () => {
-    expect run_command("plan") == CommandResult { exit_code: 2, stderr: "crew: {message}\n" }
   })
 }
 
@@ -668,14 +654,6 @@ test "with teams, the report's advice saves the most time for each worker hired"
   check_advice(house.build())
 }
 
-test "a box that's too big is refused by its line, even if the hallway comes later" with scenarios {
-  plan = "packers 1\ncarriers 2\nloaders 1\nroom den lamp sofa\nfor den/sofa space 3\nhallway 2\n"
-  stderr = "crew: line 5: it needs 3 spaces, but the hallway has 2\n"
-  with_plan(plan, () => {
-    expect run_command("plan") == CommandResult { exit_code: 2, stderr }
-  })
-}
-
 test "a small box waits behind a bigger one" with scenarios {
   plan = """
     packers 2
@@ -998,28 +976,6 @@ test "a halted move names the team that has each box" with scenarios {
   })
 }
 
-test "a box that needs more carriers than the crew has is refused by its line" with scenarios {
-  plan =
-    "packers 1\ncarriers 2\nloaders 1\nhallway 4\nroom den lamp piano\nfor den/piano carriers 3\n"
-  stderr = "crew: line 6: it needs 3 carriers, but the crew has 2\n"
-  with_plan(plan, () => {
-    expect run_command("plan") == CommandResult { exit_code: 2, stderr }
-  })
-}
-
-test "a leave for a worker that the crew doesn't have is refused by its line" with scenarios {
-  (worker, message) = each(
-    ("carrier 3", "there's no carrier 3, since the crew has 2"),
-    ("driver 1", "expected packer, carrier or loader, but got 'driver'"),
-  )
-
-  plan = "packers 2\ncarriers 2\nloaders 2\nhallway 2\nroom den box*2\nat 1m leave {worker}\n"
-  with_plan(plan, () => {
-    expect run_command("plan")
-      == CommandResult { exit_code: 2, stderr: "crew: line 6: {message}\n" }
-  })
-}
-
 test "a typed leave acts like one in a plan, and a wrong number is reported" with scenarios {
   plan = small_move.replace("packers 1", "packers 2")
   with_live_move(plan, process => {
@@ -1152,14 +1108,6 @@ test "a typed cancel that needs a carrier who has gone halts the move" with scen
       .contains("0:00:55  halt\n\nHalted at 0:00:55 with 4 boxes: 3 on the truck, 1 unfinished.")
     expect process.stdout().contains("\nToo few carriers are left to finish the move.\n")
     expect process.stdout().ends_with("  at the curb, waiting to go back: lamp\n")
-  })
-}
-
-test "a plan that would be left with too few workers is refused before any step" with scenarios {
-  (role, options) = (each("packer", "carrier", "loader"), each("", " --log", " --live 1"))
-  stderr = "crew: line 10: without {role} 1, too few {role}s are left to finish the move\n"
-  with_plan("{small_move}at 15s leave {role} 1", () => {
-    expect run_command("plan{options}") == CommandResult { exit_code: 2, stderr }
   })
 }
 
@@ -1515,14 +1463,6 @@ test "a team's saving counts per carrier, and a tie goes to the earlier line" wi
   })
 }
 
-test "a label that begins with # is refused, and drops no boxes" with scenarios {
-  message = "a name can't hold a #, and to begin a comment here it needs a space on each side"
-  with_plan("packers 1\ncarriers 1\nloaders 1\nhallway 2\nroom den tv #A2 lamp sofa\n", () => {
-    expect run_command("plan")
-      == CommandResult { exit_code: 2, stderr: "crew: line 5: {message}\n" }
-  })
-}
-
 test "a label that begins with # is a mistake in a typed command" with scenarios {
   with_live_move(small_move, process => {
     process.type_text("cancel den #A2\n#A2\ncancel attic # A2\n")
@@ -1530,55 +1470,6 @@ test "a label that begins with # is a mistake in a typed command" with scenarios
     expect process.stderr()
       == "crew: a name can't hold a #, and to begin a comment here it needs a space on each side\n"
     expect process.stdout().contains("4 boxes: 2 delivered, 2 left at home.")
-  })
-}
-
-test "a page break inside a line is refused, and hides no room or cancel" with scenarios {
-  line = each("room den a b # page 1\u{c}room hall c d", "room den a b\u{c}at 1m cancel den")
-  stderr = "crew: line 5: a line has to end with LF or CR LF\n"
-  with_plan("packers 1\ncarriers 1\nloaders 1\nhallway 2\n{line}\n", () => {
-    expect run_command("plan") == CommandResult { exit_code: 2, stderr }
-  })
-}
-
-test "a page break at either end of a line is harmless, and so are comments" with scenarios {
-  plan = """
-    #Page one
-    packers 1
-    carriers 1
-    loaders 1
-    hallway 2
-    room den tv # A2 #lamp\u{c}
-    \u{c}
-    \u{c}room hall coats #
-    """
-
-  expected = """
-    Finished at 0:05:30 with 2 boxes: 2 delivered.
-
-    crew       working  hallway full  stalled  idle
-    1 packer       73%            0%       0%   27%
-    1 carrier      36%            0%       0%   64%
-    1 loader       18%            0%       0%   82%
-
-    No boxes waited in the hallway.
-    No boxes waited at the curb.
-    One more packer: 0:01:00 sooner.
-    One more carrier: same time.
-    One more loader: same time.
-    One more hallway space: same time.
-    Bottleneck: the packers.
-
-    den
-      delivered: tv
-
-    hall
-      delivered: coats
-
-    """
-
-  with_plan(plan, () => {
-    expect run_command("plan") == CommandResult { stdout: expected }
   })
 }
 
@@ -1700,22 +1591,6 @@ test "a typed leave isn't blamed for a standstill that was coming anyway" with s
 
     expect process.stdout().contains("0:08:00  leave packer 2\n0:08:00  leave carrier 2\n")
     expect process.stdout().contains("Packer 2 left at 0:08:00.\nCarrier 2 left at 0:04:00.\n")
-  })
-}
-
-test "a plan whose only loader leaves too soon is refused, and logs no step" with scenarios {
-  plan = """
-    packers 1
-    carriers 1
-    loaders 1
-    hallway 2
-    room den box*20
-    at 10m leave loader 1
-    """
-
-  stderr = "crew: line 6: without loader 1, too few loaders are left to finish the move\n"
-  with_plan(plan, () => {
-    expect run_command("plan --log") == CommandResult { exit_code: 2, stderr }
   })
 }
 
@@ -1985,24 +1860,5 @@ test "a move with no boxes gets no analysis" with scenarios {
 
   with_plan(plan, () => {
     expect run_command("plan") == CommandResult { stdout: expected }
-  })
-}
-
-test "a setting that's given twice is reported before an earlier box that's too big"
-    with scenarios {
-  plan = """
-    packers 1
-    carriers 1
-    loaders 1
-    hallway 2
-    room den a b*2
-    for den/a space 3
-    for den/b2 carry 1s
-    for den/b*2 carry 2s
-    """
-
-  stderr = "crew: line 8: 'carry' is set twice for 'den/b2'\n"
-  with_plan(plan, () => {
-    expect run_command("plan") == CommandResult { exit_code: 2, stderr }
   })
 }
