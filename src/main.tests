@@ -21,36 +21,6 @@ pub fn with_plan(text: Str, scene: fn()) {
   scenarios.run(main, autostart: false, files: [("plan", text)], scene)
 }
 
-test "a finished move reports every box" with scenarios {
-  expected = """
-    Finished at 0:01:00 with 4 boxes: 4 delivered.
-
-    crew       working  hallway full  stalled  idle
-    1 packer       67%            0%       0%   33%
-    1 carrier      67%            0%       0%   33%
-    1 loader       67%            0%       0%   33%
-
-    No boxes waited in the hallway.
-    No boxes waited at the curb.
-    One more packer: same time.
-    One more carrier: same time.
-    One more loader: same time.
-    One more hallway space: same time.
-    Bottleneck: none that one change would ease.
-
-    den
-      delivered: tv books
-
-    attic
-      delivered: trunk lamp
-
-    """
-
-  with_plan(small_move, () => {
-    expect run_command("plan") == CommandResult { stdout: expected }
-  })
-}
-
 const flat_plan: [u8] = embed "../examples/flat.plan"
 
 test "the example prints what README.md shows" with scenarios {
@@ -88,11 +58,86 @@ test "the example prints what README.md shows" with scenarios {
   })
 }
 
+test "a finished move reports every box" with scenarios {
+  expected = """
+    Finished at 0:01:00 with 4 boxes: 4 delivered.
+
+    crew       working  hallway full  stalled  idle
+    1 packer       67%            0%       0%   33%
+    1 carrier      67%            0%       0%   33%
+    1 loader       67%            0%       0%   33%
+
+    No boxes waited in the hallway.
+    No boxes waited at the curb.
+    One more packer: same time.
+    One more carrier: same time.
+    One more loader: same time.
+    One more hallway space: same time.
+    Bottleneck: none that one change would ease.
+
+    den
+      delivered: tv books
+
+    attic
+      delivered: trunk lamp
+
+    """
+
+  with_plan(small_move, () => {
+    expect run_command("plan") == CommandResult { stdout: expected }
+  })
+}
+
+test "a move with no boxes gets no analysis" with scenarios {
+  plan = """
+    packers 1
+    carriers 1
+    loaders 1
+    hallway 2
+    room den
+    """
+
+  expected = """
+    Finished at 0:00:00 with 0 boxes.
+
+    den
+
+    """
+
+  with_plan(plan, () => {
+    expect run_command("plan") == CommandResult { stdout: expected }
+  })
+}
+
 test "a missing plan is reported, and there's help" with scenarios {
   with_plan("", () => {
     expect run_command("x")
       == CommandResult { exit_code: 2, stderr: "crew: \"x\": no such file or folder\n" }
     expect run_command("--help").stdout.contains("usage")
+  })
+}
+
+test "a stuck box is reported, and the exit code is 1" with scenarios {
+  with_plan("{small_move}at 0s stall load den/books forever", () => {
+    run = run_command("plan")
+    expect run.exit_code == 1
+    expect run.stdout.starts_with("Finished at 0:02:30 with 4 boxes: 3 delivered, 1 stuck.\n")
+    expect run.stdout.contains("  stuck at the curb, couldn't be loaded: books\n")
+  })
+}
+
+test "a box counts as stuck whichever handoff was given up" with scenarios {
+  (events, label) = each(
+    ("at 0s stall stage attic/trunk forever", "stuck in its room, couldn't be staged"),
+    ("at 0s stall carry attic/trunk forever", "stuck at the curb, couldn't be handed over"),
+    ("at 0s stall return forever\nat 35s cancel attic", "stuck at the curb, couldn't be returned"),
+  )
+
+  with_plan("{small_move}{events}", () => {
+    run = run_command("plan")
+    expect run.exit_code == 1
+    expect run.stdout.lines()[0].ends_with(", 1 stuck.")
+    expect run.stdout.contains("  {label}: trunk\n")
   })
 }
 
@@ -162,27 +207,43 @@ test "a halted move gets no trials, and names the busiest role" with scenarios {
   })
 }
 
-test "a stuck box is reported, and the exit code is 1" with scenarios {
-  with_plan("{small_move}at 0s stall load den/books forever", () => {
-    run = run_command("plan")
-    expect run.exit_code == 1
-    expect run.stdout.starts_with("Finished at 0:02:30 with 4 boxes: 3 delivered, 1 stuck.\n")
-    expect run.stdout.contains("  stuck at the curb, couldn't be loaded: books\n")
-  })
-}
+test "a halt just after a cancel reports the boxes that are waiting to go back" with scenarios {
+  plan = """
+    packers 1
+    carriers 1
+    loaders 1
+    hallway 1
+    pack 3s
+    carry 8s
+    load 19s
+    room den box*9
+    at 45s cancel den
+    at 46s halt
+    """
 
-test "a box counts as stuck whichever handoff was given up" with scenarios {
-  (events, label) = each(
-    ("at 0s stall stage attic/trunk forever", "stuck in its room, couldn't be staged"),
-    ("at 0s stall carry attic/trunk forever", "stuck at the curb, couldn't be handed over"),
-    ("at 0s stall return forever\nat 35s cancel attic", "stuck at the curb, couldn't be returned"),
-  )
+  expected = """
+    Halted at 0:00:46 with 9 boxes: 1 on the truck, 2 left at home, 6 unfinished.
 
-  with_plan("{small_move}{events}", () => {
-    run = run_command("plan")
-    expect run.exit_code == 1
-    expect run.stdout.lines()[0].ends_with(", 1 stuck.")
-    expect run.stdout.contains("  {label}: trunk\n")
+    crew       working  hallway full  stalled  idle
+    1 packer       50%           48%       0%    2%
+    1 carrier      93%            0%       0%    7%
+    1 loader       74%            0%       0%   26%
+
+    The hallway was full 87% of the time, and held at most 1 of 1.
+    At most 4 boxes waited at the curb.
+    Busiest so far: the carriers.
+
+    den
+      on the truck: box1
+      at the curb, waiting to go back: box2 box3 box4 box5
+      on the way to the curb, waiting to turn back (carrier 1): box6
+      in the hallway, waiting to go back: box7
+      never left its room: box8 box9
+
+    """
+
+  with_plan(plan, () => {
+    expect run_command("plan") == CommandResult { exit_code: 3, stdout: expected }
   })
 }
 
@@ -191,6 +252,15 @@ test "a halt decides the exit code, even if a box is stuck" with scenarios {
     run = run_command("plan")
     expect run.exit_code == 3
     expect run.stdout.starts_with("Halted at 0:00:45 with 4 boxes: 1 stuck, 3 unfinished.\n")
+  })
+}
+
+test "the exit code agrees with the report" (sample: Sample, halt_at: Instant?) with scenarios {
+  with_plan(sample.text(halt_at), () => {
+    run = run_command("plan")
+    has_stuck_box = run.stdout.contains("\n  stuck ")
+    expect run.exit_code
+      == if run.stdout.starts_with("Halted") { 3 } else if has_stuck_box { 1 } else { 0 }
   })
 }
 
@@ -234,15 +304,6 @@ test "--log calls a handoff by the plan's word for it" with scenarios {
   with_plan("{small_move}at 0s stall return forever\nat 15s cancel den", () => {
     expect run_command("plan --log").stdout
       .contains("0:00:55  den/tv: return timed out on try 1 (carrier 1)\n")
-  })
-}
-
-test "the exit code agrees with the report" (sample: Sample, halt_at: Instant?) with scenarios {
-  with_plan(sample.text(halt_at), () => {
-    run = run_command("plan")
-    has_stuck_box = run.stdout.contains("\n  stuck ")
-    expect run.exit_code
-      == if run.stdout.starts_with("Halted") { 3 } else if has_stuck_box { 1 } else { 0 }
   })
 }
 
@@ -310,66 +371,5 @@ test "--log shows each try at staging a box and at returning one" with scenarios
 
   with_plan(plan, () => {
     expect run_command("plan --log") == CommandResult { exit_code: 1, stdout: expected }
-  })
-}
-
-test "a halt just after a cancel reports the boxes that are waiting to go back" with scenarios {
-  plan = """
-    packers 1
-    carriers 1
-    loaders 1
-    hallway 1
-    pack 3s
-    carry 8s
-    load 19s
-    room den box*9
-    at 45s cancel den
-    at 46s halt
-    """
-
-  expected = """
-    Halted at 0:00:46 with 9 boxes: 1 on the truck, 2 left at home, 6 unfinished.
-
-    crew       working  hallway full  stalled  idle
-    1 packer       50%           48%       0%    2%
-    1 carrier      93%            0%       0%    7%
-    1 loader       74%            0%       0%   26%
-
-    The hallway was full 87% of the time, and held at most 1 of 1.
-    At most 4 boxes waited at the curb.
-    Busiest so far: the carriers.
-
-    den
-      on the truck: box1
-      at the curb, waiting to go back: box2 box3 box4 box5
-      on the way to the curb, waiting to turn back (carrier 1): box6
-      in the hallway, waiting to go back: box7
-      never left its room: box8 box9
-
-    """
-
-  with_plan(plan, () => {
-    expect run_command("plan") == CommandResult { exit_code: 3, stdout: expected }
-  })
-}
-
-test "a move with no boxes gets no analysis" with scenarios {
-  plan = """
-    packers 1
-    carriers 1
-    loaders 1
-    hallway 2
-    room den
-    """
-
-  expected = """
-    Finished at 0:00:00 with 0 boxes.
-
-    den
-
-    """
-
-  with_plan(plan, () => {
-    expect run_command("plan") == CommandResult { stdout: expected }
   })
 }
