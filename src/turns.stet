@@ -208,7 +208,15 @@ pub fn Turns.give(edit self, custody: Custody) -> TaskId? {
   task
 }
 
-pub fn Turns.next_deadline(self) -> Duration? { @waits.filter_map(wait => wait?.until).min() }
+// This runs whenever the clock moves, so it builds no list of the deadlines.
+pub fn Turns.next_deadline(self) -> Duration? {
+  var earliest: Duration? = none
+  for wait in @waits {
+    if wait?.until is some(until) { earliest = min(until, earliest else until) }
+  }
+
+  earliest
+}
 
 pub fn Turns.advance(edit self, to: Duration) {
   require @clock <= to
