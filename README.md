@@ -1,16 +1,34 @@
 # crew
 
-Simulates a move, to show where it will bog down. Packers stage boxes in a cramped hallway, carriers
-take them to the curb, and loaders put them on the truck, all at once. Rooms can be canceled and
-handoffs can stall, and however the move ends, the report says where every box is.
+`crew` simulates a house move, so that a crew chief can see where it will bog down. Packers stage
+boxes in a cramped hallway, carriers take them to the curb, and loaders put them on the truck, all at
+once. Rooms can be canceled, handoffs can stall and workers can go home early. However the move ends,
+the report says where every box is.
 
-Build it with `stet release -o out/crew`, and then:
+## Running a move
+You describe the move in a plan, which gives the crew, the hallway, the rooms with their boxes, and
+anything that happens along the way. This one is examples/flat.plan:
 
-    out/crew examples/flat.plan             # runs the whole move at once
-    out/crew examples/flat.plan --log       # prints each step too
-    out/crew examples/flat.plan --live 60   # runs a minute each second, and takes typed commands
+    # A small flat with a narrow hallway.
+    packers 3
+    carriers 1
+    loaders 1
+    hallway 2
 
-The first of those prints:
+    room kitchen plates pots pans glasses
+    room study desk books files lamp
+    room bedroom linen coats mirror
+
+    at 0s stall load kitchen/glasses forever  # It won't fit on the truck.
+    at 4m stall carry 45s                     # A neighbor blocks the steps.
+    at 9m cancel study
+
+From the project's top folder, build the program and run it on that plan:
+
+    stet release -o out/crew
+    out/crew examples/flat.plan
+
+It runs the whole move at once, and prints this report:
 
     Finished at 0:17:15 with 11 boxes: 6 delivered, 4 left at home, 1 stuck.
 
@@ -37,6 +55,12 @@ The first of those prints:
 
     bedroom
       delivered: linen coats mirror
+
+The table shows how each role spent its time, and the lines below it show what would speed the move
+up. Here a second carrier would help the most.
+
+Add `--log` to print each step before the report. Add `--live 60` to watch the move at a minute each
+second, and type commands as it goes.
 
 The exit code is 0 if the move finished, 1 if it finished with a box stuck, 2 if the plan or an
 option is wrong, and 3 if it was halted. Ctrl-C, SIGTERM or SIGHUP also halts it, and the program
@@ -134,11 +158,13 @@ more of its workers than remain. One who's leaving but still has a box remains.
 - A refused `leave` doesn't say how long the worker must stay.
 
 ## How it works
-Each worker is a task (src/crew.stet), and they share a ledger of boxes (src/ledger.stet). One
-carrier's task acts for a whole team, which a roster picks (src/roster.stet). Time is simulated: a
-timekeeper moves the clock on once every worker is waiting (src/site.stet). A trial is the same
-simulation, run on a changed plan (src/trials.stet). So is the rehearsal that finds out whether too
-many are leaving (src/rehearsal.stet).
+Each worker is a task (src/crew.stet), and the tasks share one site (src/site.stet). The site keeps
+track of where each box is (src/ledger.stet), who has it (src/custody.stet) and whose turn is next
+(src/turns.stet). One carrier's task acts for a whole team, which a roster picks (src/roster.stet).
+Time is simulated, and a timekeeper moves the clock on once every worker is waiting
+(src/simulation.stet). To look ahead, the program runs the same simulation unseen
+(src/forecast.stet). It does that for each trial (src/trials.stet), and to find out whether too many
+are leaving (src/rehearsal.stet).
 
 Returning boxes need hallway space too. They can't jam the crew, because a carrier never stands
 waiting for space with a box in hand, and packers leave enough for the biggest box that's coming back.

@@ -22,6 +22,10 @@ pub fn with_plan(text: Str, scene: fn()) {
 }
 
 const flat_plan: [u8] = embed "../examples/flat.plan"
+const readme: [u8] = embed "../README.md"
+
+// README.md indents what it shows.
+fn is_in_readme(text: Str) -> Bool { readme.utf8_lossy().replace("\n    ", "\n").contains(text) }
 
 test "the example prints what README.md shows" with scenarios {
   expected = """
@@ -53,6 +57,7 @@ test "the example prints what README.md shows" with scenarios {
 
     """
 
+  expect is_in_readme(flat_plan.utf8_lossy()) and is_in_readme(expected)
   with_plan(flat_plan.utf8_lossy(), () => {
     expect run_command("plan") == CommandResult { exit_code: 1, stdout: expected }
   })
