@@ -170,98 +170,47 @@ Returning boxes need hallway space too. They can't jam the crew, because a carri
 waiting for space with a box in hand, and packers leave enough for the biggest box that's coming back.
 Nor can teams, because a team only forms once all of it is free and its box can move.
 
-## What's proved, and what's tested
-Proved of reading a line, planned or typed:
-- Splitting it into words loses or changes none, apart from those from a lone `#` on, or a whole line
-  that begins with `#`. That comments are accepted and left out is only tested.
+## What's proved
+`stet prove` proves these rules for any plan and any order of steps. They're about the values that
+the program works out, and they cover calls that return, so they don't rule out a panic.
 
-Proved of boxes and the choice of jobs, for any order of steps:
-- The boxes in the hallway never take more spaces than it has, and no size ever changes.
-- A box may enter the hallway if it fits, except that a packer has to leave enough for a box that's
-  coming back, and let a bigger box that's waiting go first. Keeping track of which packers are
-  waiting is only tested.
-- Each box has exactly one place and one room, none appears or vanishes, and the count for each
-  place is right.
-- A cancel stops that room's boxes and no others. A loaded box stays loaded. A canceled box that
-  isn't loaded never will be, and if it's between its room and the truck, it can only end up back in
-  its room or stuck. Nothing but a cancel keeps a box at home or sends it back.
-- No box goes round in circles, and a full hallway can't jam the crew. Carriers and loaders always
-  have space to put down what they hold. Once they have, some box has space to move on, until every
-  box is loaded, left at home or stuck.
-- A job takes the first box, in the plan's order, of those that wait in its place. No box is carried
-  out while one waits in the hallway to go back, or while the first that waits at the curb would fit.
+- Splitting a line into words loses or changes none, apart from those in a comment.
+- Each box has exactly one place and one room, and none appears, vanishes or goes round in circles.
+- The boxes in the hallway never take more spaces than it has, and a full hallway can't jam the crew.
+  Carriers and loaders always have space to put a box down. Once they have, some box has space to move
+  on, until every box is loaded, left at home or stuck.
+- A cancel stops that room's boxes and no others. A loaded box stays loaded, and one that's between
+  its room and the truck can only end up back in its room or stuck. Nothing else sends a box back.
+- A job takes the first box in the plan's order of those that wait in its place. A turn goes to a
+  worker who has waited longest of those who can act.
+- A box that's being carried has exactly as many carriers as it needs, and no carrier has two.
+- A stall is recorded against just the handoffs that it names, and a worker only gives a box up after
+  the plan's number of tries have timed out.
+- A `leave` moves no box, takes none out of anybody's hands, and sends nobody else home. Given who has
+  gone, a role is found short just when a box that waits for it needs more workers than remain.
+- The headline's counts, and the choice among exit codes 0, 1 and 3, match how the move ended and
+  where the boxes are.
+- A trial's plan has its one change and no halts, and is otherwise the same. Going by the trials'
+  results, the bottleneck saves the most time, counting a team's saving per carrier, without leaving
+  more boxes stuck. One is named whenever such a change saves any time.
 
-Proved of teams:
-- A box that's being carried has exactly as many carriers as it needs, even as workers leave. Any
-  other box has none, and no carrier has two. That enough are free is checked at each pick-up.
-- A team is the carriers who've been free longest, and all of it is free once the box is put down.
-  Noting the time when each became free, and settling ties by number, are only tested.
-- As long as no carrier has gone home, there are enough for any box once their hands are empty.
-- Naming a team in the log and the report, and counting each member's time, are only tested.
+## What's checked as it runs
+The program stops if a worker makes a move that isn't allowed or touches a box after going home, if
+the clock runs backward, or if the crew comes to a standstill with no role short. It also stops if a
+move finishes with a box still on its way.
 
-Proved of leaving:
-- A `leave` moves no box, and takes none out of anybody's hands. It sends nobody home but the worker
-  that it names, and nobody at all if they've been told before.
-- That worker goes at once, unless they're found to have a box. Finding out whether they have one is
-  only tested, and so is their going the moment it's out of their hands.
-- Once a worker is recorded as gone, they stay so, and their time of leaving never changes. That they
-  touch no box afterward isn't proved, but is checked each time that a worker moves one.
-- Given where the boxes are and who has gone, a role is found short just when some box waiting for it
-  needs more workers than remain. That the report has a line for each such role is only tested.
-- Whether those who stay can finish the move isn't proved. That idle workers take over, that a `leave`
-  is refused just when it's to blame for a standstill, and that repeating one never is, are only
-  tested.
+## What's only tested
+- The proofs don't show that the workers take the right steps at the right times, or that every move
+  ends. That includes ties, how long each try lasts, and when a worker who's leaving goes.
+- They don't cover making sense of a line's words, setting the move up from the plan, or carrying
+  out each command on time, on the room, box or worker that it names.
+- They don't show that a `leave` is refused just when it's to blame for a standstill.
+- They don't cover running the trials, timing the move for the report's percentages and peaks, the
+  report's wording and its lists of boxes, signals, or exit code 2.
+- They don't show that the result is the same in any order of tasks, and at any speed of `--live`.
 
-Proved of turns, stalls and retries:
-- If any workers can act, one is given the turn, and none of the others has waited longer. That all
-  of them act before the clock moves on, and the order of workers and teams in a tie, are only tested.
-- A stall is recorded for its whole length, against just the handoffs that it names.
-- A worker only gives a box up after the plan's number of tries have timed out. That each try lasts
-  as long as it should, and only times out under a stall, is only tested.
-
-Proved of the numbers in the report:
-- The headline's four counts match where the boxes are, and add up to the number of boxes.
-- The exit code chosen for a move is 3 if it didn't finish, else 1 if any box is stuck, else 0. It's
-  only 0 if every box is delivered or at home. Exit code 2, and ending by a signal, are only tested.
-- The two "at most" figures count every space that's taken in the hallway, and every box that's
-  waiting at the curb. That they're updated whenever time passes is only tested.
-- Shares are rounded and compared exactly, and the busiest role is the first of those with the
-  largest busy share. The shares themselves are only tested: whose time is counted, what it counts
-  as, how long each worker was there, and how long the hallway was full.
-
-Proved of the trials:
-- A trial's plan has its one change and no halts, and is otherwise the plan that it was made from.
-- The time saved and the difference in stuck boxes are exact for the two moves that are compared.
-- Going by those numbers, the bottleneck saves time and leaves no more boxes stuck. No other such
-  change saves more, or as much on an earlier line, counting a team's saving per carrier. One is
-  named whenever there is one.
-- The list of changes to try has a team just when some box needs one, and it's the largest such team.
-- The rest of that list and its order, running each trial, adding the typed commands to their plans,
-  comparing each with the real move and no other, and giving one up as too long are only tested.
-
-These proofs stop at the values: putting them into words, and printing them, is only tested. They
-cover calls that return, so they don't rule out a panic. The compiler also checks that without
-`--live`, the simulation reads neither the real clock nor random numbers, and that trials neither
-read that clock nor print to the console.
-
-Checked at run time, where a failure would stop the program: that no box needs more space or
-carriers than there are, that the crew only comes to a standstill for lack of workers who have left,
-that each move a worker makes is allowed, that the clock never runs backward, and that a finished
-move has no unsettled box.
-
-Only tested:
-- That the workers' tasks take the right steps at the right times, so that every move ends.
-- That the ledger and the roster are set up with the plan's boxes, sizes and teams, and that each
-  command is carried out on time, on the room, box or worker that it names. The proofs above begin
-  from there.
-- Reading the plan and its `for` lines, typed commands, signals, and that the report lists each box
-  once, where it is.
-- That neither the order in which the tasks run nor the speed of `--live` changes the result.
-
-The tests play the outside world against generated plans of up to 15 boxes, with and without
-furniture and leaves (src/samples.tests). src/audit.tests checks each step against the spec, and the
-report's headline and lists against those steps. src/model.tests compares the steps, their times, the
-percentages, who left or is short, the peaks, the trials and the bottleneck with a plain model's.
-src/main.tests follows the report's advice, by editing the plan and running it again. src/live.tests
-judges each typed `leave` by playing the move with it and without. The scripts in test/ run the built
-program, with real signals and with 100,000 boxes.
+`stet test --scripts` runs the tests. They play the outside world against generated plans of up to 15
+boxes (src/samples.tests), check each step against the spec (src/audit.tests), and compare the steps
+and the report with a plain model's (src/model.tests). src/main.tests and src/command/ run the whole
+command on a simulated machine. The scripts in test/ run the built program, with real signals and
+with 100,000 boxes.
